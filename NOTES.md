@@ -1,0 +1,61 @@
+# Notes
+
+## Open questions about the spec
+
+1. **Is a night doubtful or lost when the next microphone test fails?** Here it's doubtful, since
+   nobody knows when the microphone died. It doesn't count either way.
+2. **What if a microphone fails, is left on, and passes its next test?** The brief's rule would
+   allow those nights. Here they're doubtful, since the microphone was known to be dead when they
+   began. Until it passes or is replaced, they're lost.
+3. **Does a card go on filling while the batteries are flat, and the other way round?** Here both
+   do, which can only count too few nights. Neither is used up while the recorder is at base.
+4. **May a lead correct someone else's visit?** Not here. So that a mistake doesn't outlive its
+   author's account, a lead can strike a visit out, and their name and reason stay on it.
+
+## Rules that must always hold
+
+### Who may do what
+
+- Nobody sees anything until they've been invited and have signed in.
+- A **surveyor** sees the whole survey, logs visits, and corrects or strikes out their own.
+- A **lead** does that too, and sets up the wind farm, its seasons, turbines, recorders, batteries
+  and cards. They can strike out anyone's visit, and invite or disable surveyors.
+- An **admin** is a lead who also gives out roles.
+- Only leads and admins see email addresses.
+
+### Nights
+
+- A night is covered only if both the batteries and the card had life left, and the next
+  microphone test passed.
+- A recorder never stands at two turbines on the same night.
+- A night counts once for a turbine, however many recorders stood there.
+- A night doesn't count before it's over.
+
+### Visits
+
+- Nobody can correct someone else's visit, or log one in someone else's name.
+- Nothing is erased from the log. A correction keeps what the visit said before, and a visit that's
+  struck out stays there and never changes again.
+- Nobody logs a visit for a day that hasn't come.
+- A turbine, recorder, battery or card that a visit names can't be removed.
+
+## Other rules that a user would notice
+
+- One server keeps one wind farm. "Today" is the date in its time zone, which is UTC until a lead
+  sets it.
+- A night has the date of its evening. Visits are taken to be by day, so a visit on the 5th tests
+  the nights up to the 4th, and its fresh batteries start with the night of the 5th.
+- A visit's time only puts one day's visits in order. At the same minute, the one that was logged
+  first comes first.
+- A recorder stays at a turbine until a visit there takes it away. Until then, a visit to it
+  anywhere else is refused. To fill in a forgotten stay, log its collection first.
+- The lead lists each type of battery and card with the nights that it lasts, and a surveyor says
+  which they fitted. Changing that number works out past nights again, so new stock that lasts
+  longer should be a new type.
+- A recorder has no life in it until a visit says that batteries and a card were fitted.
+- A night with no recorder is empty, and not lost.
+- If several recorders stand at a turbine, the night gets the best of their results.
+- A season is a run of up to 366 nights, with the number that every turbine needs. Seasons may
+  overlap, and changing or removing one changes no visit.
+- Two turbines can't share a name, whatever its case, and nor can two recorders, two seasons, two
+  types of battery or two types of card.
