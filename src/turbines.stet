@@ -1,0 +1,55 @@
+// The lead's list of turbines.
+import calls { Edit, Seen }
+import unicode
+import extra/text_order
+import server/backend { Staff, Tx }
+import ./access
+import ./records { Name, Turbine }
+import ./state { State }
+
+pub data ListedTurbine { key id: Text, turbine: Turbine }
+
+pub fn in_order(db: State) -> List<ListedTurbine> {
+  var all = db.turbines.all().map(row => ListedTurbine { id: row.key(), turbine: row.value() })
+  text_order.sort_by(edit all, listed => listed.turbine.name)
+  all
+}
+
+export query list(_: Staff, db: State) -> List<ListedTurbine> { in_order(db) }
+
+pub type NameList = Text where it.char_count() <= 2_000, "Add fewer turbines at a time."
+
+// A wind farm's turbines are entered all at once, as in "T1, T2, T3".
+export mutation add(_: Staff, edit db: State, edit tx: Tx, names: NameList) {
+  typed = names.split(',').map(part => Text(unicode.trim(part))).filter(it => not it.is_empty())
+  if typed.is_empty() {
+    fail calls.invalid("Enter at least one name.", field: "names")
+  }
+
+  for part in typed {
+    name = Name.of(part) else fail calls.invalid("Keep each name to 60 characters.", field: "names")
+    save(edit db, tx.new_id(), Turbine { name })
+  }
+}
+
+// allow(mass-assignment): a lead may set every field.
+export mutation update(_: Staff, edit db: State, id: Text, change: Edit<Turbine>) -> Turbine {
+  turbine = change.over(access.turbine(db, id))
+  save(edit db, id, turbine)
+  turbine
+}
+
+// allow(mass-assignment): what was seen is only compared.
+export mutation remove(_: Staff, edit db: State, seen: Seen<ListedTurbine>) {
+  id = seen.value.id
+  seen.check_unchanged(ListedTurbine { id, turbine: access.turbine(db, id) })
+  db.turbines.remove(id)
+}
+
+fn save(edit db: State, id: Str, turbine: Turbine) {
+  if db.turbines.has_conflict(id, turbine) {
+    fail calls.invalid("There's already a turbine called {turbine.name}.")
+  }
+
+  db.turbines.put(id, turbine)
+}
