@@ -1,27 +1,22 @@
 // The server's tables, and the rules that every change to them has to follow. Rows are held in
 // memory, and each change is synced to a log on disk before the reply is sent.
-import unicode
 import server/members
 import server/saved_state
 import server/store
-import ./records { Turbine, UserName }
+import ./indexes { RecorderIndexes, SupplyIndexes, TurbineIndexes }
+import ./records { Recorder, Supply, Turbine, UserName }
 import ./roles { Role }
 
 // The whole team works on one survey, so everyone who is signed in may see all of these rows.
 pub type State {
   // By user id. Show these to others, and not email addresses.
   pub names: store.Table<Text, UserName> = store.Table(),
-  pub turbines: store.Table<Text, Turbine, store.InMemory, ByName> = store.Table(),
+  pub turbines: store.Table<Text, Turbine, store.InMemory, TurbineIndexes> = store.Table(),
+  pub recorders: store.Table<Text, Recorder, store.InMemory, RecorderIndexes> = store.Table(),
+  pub supplies: store.Table<Text, Supply, store.InMemory, SupplyIndexes> = store.Table(),
 }
 
 pub State is store.Tables
-
-// Keeps two rows of a table from having names that people would take for the same.
-pub data ByName { name: store.Index<Text> }
-
-pub ByName is store.Indexes<Text, Turbine> {
-  fn add_keys(edit self, _id: Text, row: Turbine) { @name.add_unique(unicode.name_key(row.name)) }
-}
 
 pub const database = saved_state.Database<State>.new()
 
@@ -43,13 +38,15 @@ pub State is saved_state.Stored {
   // nothing is saved. Each `proved require` has `stet prove` show that no mutation breaks its rule.
   fn rules(before: State, after: State, edit tx: saved_state.Tx) {
     // A new table won't compile until it's listed here.
-    State { names, turbines } = after
+    State { names, turbines, recorders, supplies } = after
     is_lead = tx.role >= Role.lead.rank()
 
     only_own_name = names.all_changes(before.names, (member_id, _, _) => member_id == tx.user_id)
     tx.guard_rule("only a lead can set someone else's name", only_own_name or is_lead)
 
     is_setup_unchanged = turbines.all_changes(before.turbines, (_, _, _) => false)
+      and recorders.all_changes(before.recorders, (_, _, _) => false)
+      and supplies.all_changes(before.supplies, (_, _, _) => false)
     kept_setup = tx.keeps_rule("only a lead can change the setup", is_lead or is_setup_unchanged)
     proved require kept_setup
   }

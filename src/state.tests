@@ -29,4 +29,8 @@ test "only a lead can set someone else's name" {
 test "only a lead can change the setup" {
   expect is_only_for_leads(db => db.turbines.put(each("T2", "T3"), Turbine { name: "North" }))
   expect is_only_for_leads(db => db.turbines.remove("T2"))
+  expect is_only_for_leads(db => db.recorders.put("R9", Recorder { name: "R9" }))
+  expect is_only_for_leads(db => {
+    db.supplies.put("alkaline", Supply { kind: :battery, name: "Alkaline", nights: 99 })
+  })
 }

@@ -1,10 +1,10 @@
 // The lead's list of turbines.
 import calls { Edit, Seen }
-import unicode
 import extra/text_order
 import server/backend { Staff, Tx }
 import ./access
-import ./records { Name, Turbine }
+import ./name_list { NameList }
+import ./records { Turbine }
 import ./state { State }
 
 pub data ListedTurbine { key id: Text, turbine: Turbine }
@@ -17,19 +17,8 @@ pub fn in_order(db: State) -> List<ListedTurbine> {
 
 export query list(_: Staff, db: State) -> List<ListedTurbine> { in_order(db) }
 
-pub type NameList = Text where it.char_count() <= 2_000, "Add fewer turbines at a time."
-
-// A wind farm's turbines are entered all at once, as in "T1, T2, T3".
 export mutation add(_: Staff, edit db: State, edit tx: Tx, names: NameList) {
-  typed = names.split(',').map(part => Text(unicode.trim(part))).filter(it => not it.is_empty())
-  if typed.is_empty() {
-    fail calls.invalid("Enter at least one name.", field: "names")
-  }
-
-  for part in typed {
-    name = Name.of(part) else fail calls.invalid("Keep each name to 60 characters.", field: "names")
-    save(edit db, tx.new_id(), Turbine { name })
-  }
+  for name in name_list.split(names) { save(edit db, tx.new_id(), Turbine { name }) }
 }
 
 // allow(mass-assignment): a lead may set every field.

@@ -1,14 +1,44 @@
 // Where a lead sets up the survey. For anyone else its queries are refused.
+import widgets/tabs
+import ../../../src/recorders
+import ../../../src/supplies
 import ../../../src/turbines
 import ../layout { Shell }
+import ./recorders_part { RecordersPart }
+import ./supplies_part { SuppliesPart }
 import ./turbines_part { TurbinesPart }
 
-view SetupScreen() at "/" in Shell {
+table SetupTab | label: Str {
+  turbines     | "Turbines"
+  recorders    | "Recorders"
+  batteries    | "Batteries"
+  cards        | "Cards"
+}
+
+view SetupScreen(edit part: SetupTab = :turbines) at "/" in Shell {
   live all_turbines = await Server.turbines.list()
+  live all_recorders = await Server.recorders.list()
+  live all_supplies = await Server.supplies.list()
 
   <title>"Setup"</title>
   <main class="flow">
     <h1>"Setup"</h1>
-    <TurbinesPart all={@all_turbines}/>
+    <tabs.Tabs
+      id="setup"
+      aria-label="Parts of the setup"
+      items={SetupTab.all}
+      selected={@part}
+      on.select={@part = value}
+    >
+      view label(tab) { {tab.label} }
+    </tabs.Tabs>
+    <tabs.Panel id="setup">
+      match @part {
+        :turbines => <TurbinesPart all={@all_turbines}/>
+        :recorders => <RecordersPart all={@all_recorders}/>
+        :batteries => <SuppliesPart kind={:battery} all={@all_supplies}/>
+        :cards => <SuppliesPart kind={:card} all={@all_supplies}/>
+      }
+    </tabs.Panel>
   </main>
 }

@@ -1,0 +1,84 @@
+// The types of battery, or of card.
+import calls
+import editing { Draft }
+import widgets/dialog
+import ../../../share/supply_kind { SupplyKind }
+import ../../../src/supplies { ListedSupply, SupplyDetails }
+import ../layout { Field }
+import ./parts { Part, Row, SaveOrCancel }
+
+table example(kind: SupplyKind) -> Str {
+  :battery => "4 × D alkaline"
+  :card    => "64 GB"
+}
+
+pub view SuppliesPart(kind: SupplyKind, all: List<ListedSupply>) {
+  live shown = all.filter(supply => supply.kind == kind)
+  var draft = Draft<SupplyDetails>.blank()
+
+  <Part
+    is_empty={@shown.is_empty()}
+    empty="Add each type of {kind.noun} that surveyors fit, with the nights that it lasts."
+  >
+    view rows() {
+      for supply in @shown { <SupplyRow supply={supply}/> }
+    }
+    view adding() {
+      <h2>"Add a type of {kind.noun}"</h2>
+      <form
+        edits={edit @draft}
+        key={kind}
+        on.submit={
+          await Server.supplies.add(kind, form)
+          form.reset()
+        }
+      >
+        <SupplyFields kind={kind} details={edit @draft}/>
+        <button class="primary">"Add {kind.noun}"</button>
+      </form>
+    }
+  </Part>
+}
+
+view SupplyRow(supply: ListedSupply) {
+  live decision = calls.deciding_on(supply)
+  var is_editing = false
+
+  <Row
+    name={supply.details.name}
+    detail="Lasts {supply.details.nights.with_noun("night", "nights")}"
+    on.edit={@is_editing = true}
+    on.remove={await Server.supplies.remove(@decision.seen)}
+  >
+    if @is_editing {
+      <SupplyEditor supply={supply} on.close={@is_editing = false}/>
+    }
+  </Row>
+}
+
+view SupplyEditor(supply: ListedSupply, on.close) {
+  var draft = Draft.of(supply.details)
+
+  <dialog.Dialog aria-label="Edit {supply.kind.noun}" on.close={on.close()}>
+    <form
+      edits={edit @draft}
+      key={supply.id}
+      on.submit={
+        await Server.supplies.update(supply.id, form)
+        on.close()
+      }
+    >
+      <h2>"Edit {supply.kind.noun}"</h2>
+      <SupplyFields kind={supply.kind} details={edit @draft}/>
+      <p class="alert warning">
+        "This changes past nights too. If new stock lasts longer or less long, add it as a new type."
+      </p>
+      <SaveOrCancel on.cancel={on.close()}/>
+    </form>
+  </dialog.Dialog>
+}
+
+view SupplyFields(kind: SupplyKind, edit details: Draft<SupplyDetails>) {
+  <Field label="Name" value={edit @details.name} placeholder={example(kind)} required/>
+  <Field label="Nights it lasts" inputmode="numeric" value={edit @details.nights} required/>
+}

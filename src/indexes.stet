@@ -1,0 +1,23 @@
+// The other keys that the tables' rows are found by.
+import unicode
+import server/store
+import ./records { Recorder, Supply, Turbine }
+
+// These keep two rows of a table from having names that people would take for the same.
+pub data TurbineIndexes { name: store.Index<Text> }
+pub data RecorderIndexes { name: store.Index<Text> }
+pub data SupplyIndexes { kind_and_name: store.Index<(Text, Text)> }
+
+pub TurbineIndexes is store.Indexes<Text, Turbine> {
+  fn add_keys(edit self, _id: Text, row: Turbine) { @name.add_unique(unicode.name_key(row.name)) }
+}
+
+pub RecorderIndexes is store.Indexes<Text, Recorder> {
+  fn add_keys(edit self, _id: Text, row: Recorder) { @name.add_unique(unicode.name_key(row.name)) }
+}
+
+pub SupplyIndexes is store.Indexes<Text, Supply> {
+  fn add_keys(edit self, _id: Text, row: Supply) {
+    @kind_and_name.add_unique((Text(row.kind.name), unicode.name_key(row.name)))
+  }
+}

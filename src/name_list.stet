@@ -1,0 +1,17 @@
+// Turbines and recorders are entered several at a time, as in "T1, T2, T3".
+import calls
+import unicode
+import ./records { Name }
+
+pub type NameList = Text where it.char_count() <= 2_000, "Add fewer at a time."
+
+pub fn split(names: NameList) -> List<Name> {
+  typed = names.split(',').map(part => Text(unicode.trim(part))).filter(it => not it.is_empty())
+  if typed.is_empty() {
+    fail calls.invalid("Enter at least one name.", field: "names")
+  }
+
+  typed.map(part => {
+    Name.of(part) else fail calls.invalid("Keep each name to 60 characters.", field: "names")
+  })
+}

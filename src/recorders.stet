@@ -1,0 +1,44 @@
+// The lead's list of recorders.
+import calls { Edit, Seen }
+import extra/text_order
+import server/backend { Staff, Tx }
+import ./access
+import ./name_list { NameList }
+import ./records { Recorder }
+import ./state { State }
+
+pub data ListedRecorder { key id: Text, recorder: Recorder }
+
+pub fn in_order(db: State) -> List<ListedRecorder> {
+  var all = db.recorders.all().map(row => ListedRecorder { id: row.key(), recorder: row.value() })
+  text_order.sort_by(edit all, listed => listed.recorder.name)
+  all
+}
+
+export query list(_: Staff, db: State) -> List<ListedRecorder> { in_order(db) }
+
+export mutation add(_: Staff, edit db: State, edit tx: Tx, names: NameList) {
+  for name in name_list.split(names) { save(edit db, tx.new_id(), Recorder { name }) }
+}
+
+// allow(mass-assignment): a lead may set every field.
+export mutation update(_: Staff, edit db: State, id: Text, change: Edit<Recorder>) -> Recorder {
+  recorder = change.over(access.recorder(db, id))
+  save(edit db, id, recorder)
+  recorder
+}
+
+// allow(mass-assignment): what was seen is only compared.
+export mutation remove(_: Staff, edit db: State, seen: Seen<ListedRecorder>) {
+  id = seen.value.id
+  seen.check_unchanged(ListedRecorder { id, recorder: access.recorder(db, id) })
+  db.recorders.remove(id)
+}
+
+fn save(edit db: State, id: Str, recorder: Recorder) {
+  if db.recorders.has_conflict(id, recorder) {
+    fail calls.invalid("There's already a recorder called {recorder.name}.")
+  }
+
+  db.recorders.put(id, recorder)
+}

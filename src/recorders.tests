@@ -1,0 +1,24 @@
+import test_tabs { css }
+import server/scenarios
+import ./account { signed_in }
+import ./main { play }
+
+with scenarios, test_tabs
+
+test "a lead adds recorders, and can't rename one to another's name" {
+  play(() => {
+    tab = signed_in("admin").open_tab("/?part=recorders")
+    tab.type("Names", "R1, R2, R3")
+    tab.click("Add recorders")
+    tab.click("Edit R2")
+    tab.type("Name", " r1")
+    tab.click("Save")
+    expect tab.has_text(css("dialog"), "There's already a recorder called")
+
+    tab.type("Name", "Spare")
+    tab.click("Save")
+    tab.click("Remove R3")
+    tab.click("Remove")
+    expect tab.texts(css("li strong")) == ["R1", "Spare"]
+  })
+}

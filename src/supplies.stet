@@ -1,0 +1,62 @@
+// The types of battery and card that surveyors fit, and how many nights each lasts.
+import calls { Edit, Seen }
+import extra/text_order
+import server/backend { Staff, Tx }
+import ../share/supply_kind { SupplyKind }
+import ./access
+import ./records { Name, NightCount, Supply }
+import ./state { State }
+
+// A supply's kind is left out, so that a card can't be turned into a battery once it's been fitted.
+pub data SupplyDetails { name: Name, nights: NightCount }
+pub data ListedSupply { key id: Text, kind: SupplyKind, details: SupplyDetails }
+
+fn listed(id: Str, supply: Supply) -> ListedSupply {
+  details = SupplyDetails { name: supply.name, nights: supply.nights }
+  ListedSupply { id, kind: supply.kind, details }
+}
+
+pub fn in_order(db: State) -> List<ListedSupply> {
+  var all = db.supplies.all().map(row => listed(row.key(), row.value()))
+  text_order.sort_by(edit all, supply => supply.details.name)
+  all
+}
+
+export query list(_: Staff, db: State) -> List<ListedSupply> { in_order(db) }
+
+export mutation add(
+  _: Staff,
+  edit db: State,
+  edit tx: Tx,
+  kind: SupplyKind,
+  details: SupplyDetails,
+) {
+  save(edit db, tx.new_id(), kind, details)
+}
+
+export mutation update(
+  _: Staff,
+  edit db: State,
+  id: Text,
+  change: Edit<SupplyDetails>,
+) -> SupplyDetails {
+  saved = listed(id, access.supply(db, id))
+  details = change.over(saved.details)
+  save(edit db, id, saved.kind, details)
+  details
+}
+
+export mutation remove(_: Staff, edit db: State, seen: Seen<ListedSupply>) {
+  id = seen.value.id
+  seen.check_unchanged(listed(id, access.supply(db, id)))
+  db.supplies.remove(id)
+}
+
+fn save(edit db: State, id: Str, kind: SupplyKind, details: SupplyDetails) {
+  supply = Supply { kind, name: details.name, nights: details.nights }
+  if db.supplies.has_conflict(id, supply) {
+    fail calls.invalid("There's already a type of {kind.noun} called {supply.name}.")
+  }
+
+  db.supplies.put(id, supply)
+}
