@@ -29,6 +29,8 @@ fieldset[name=code] { display: contents }
 /* A list beside the form that adds to it */
 
 .setup-part { display: grid; grid-template-columns: minmax(0, 1fr) 22rem; gap: 2rem; align-items: start }
+.farm { max-width: 28rem }
+.pair { display: grid; grid-template-columns: repeat(auto-fit, minmax(8.5rem, 1fr)); gap: 1rem }
 
 @media (max-width: 52rem) {
   .welcome, .setup-part { grid-template-columns: minmax(0, 1fr) }

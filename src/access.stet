@@ -1,8 +1,12 @@
 // Who may do what. Everyone who is signed in may read the whole survey, and the exports that set it
 // up take `Staff`, which only a lead can be. A mutation gets the row that it changes from here.
 import calls
-import ./records { Recorder, Supply, Turbine }
+import ./records { Recorder, Season, Supply, Turbine }
 import ./state { State }
+
+pub fn season(db: State, id: Str) -> Season {
+  db.seasons.get(id) else fail calls.not_found("That season has been removed.")
+}
 
 pub fn turbine(db: State, id: Str) -> Turbine {
   db.turbines.get(id) else fail calls.not_found("That turbine has been removed.")

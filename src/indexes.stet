@@ -1,12 +1,17 @@
 // The other keys that the tables' rows are found by.
 import unicode
 import server/store
-import ./records { Recorder, Supply, Turbine }
+import ./records { Recorder, Season, Supply, Turbine }
 
 // These keep two rows of a table from having names that people would take for the same.
+pub data SeasonIndexes { name: store.Index<Text> }
 pub data TurbineIndexes { name: store.Index<Text> }
 pub data RecorderIndexes { name: store.Index<Text> }
 pub data SupplyIndexes { kind_and_name: store.Index<(Text, Text)> }
+
+pub SeasonIndexes is store.Indexes<Text, Season> {
+  fn add_keys(edit self, _id: Text, row: Season) { @name.add_unique(unicode.name_key(row.name)) }
+}
 
 pub TurbineIndexes is store.Indexes<Text, Turbine> {
   fn add_keys(edit self, _id: Text, row: Turbine) { @name.add_unique(unicode.name_key(row.name)) }

@@ -1,5 +1,6 @@
 // The rows that the server saves. A form shows the message that follows each `where`.
 import json { Json }
+import time
 import ../share/supply_kind { SupplyKind }
 
 pub type UserName = Text
@@ -12,9 +13,25 @@ pub type Notes = Text where it.char_count() <= 1_000, "Keep this to 1,000 charac
 
 pub type NightCount = Int where 1 <= it <= 366, "Enter a number from 1 to 366."
 
+// This catches a year that's typed as 27, or with a digit wrong.
+pub type SurveyDate = time.Date where 2000 <= it.year <= 2199, "Check the year."
+
 // ## The setup
 // A lead sets every field of these rows, and the whole team may read them. So those that are `Json`
 // go to and from the page as they are.
+
+pub data Farm { name: Name = "Wind farm", time_zone: Text = "UTC" }
+
+pub data Season {
+  name: Name,
+  first_night: SurveyDate,
+  last_night: SurveyDate,
+  nights_needed: NightCount,
+}
+  where first_night <= last_night, "The last night can't be before the first.",
+    time.days_between(first_night, last_night) < 366, "A season can't be longer than a year.",
+    nights_needed <= time.days_between(first_night, last_night) + 1,
+    "The season doesn't have that many nights."
 
 pub data Turbine { name: Name, notes: Notes = "" }
 pub data Recorder { name: Name, notes: Notes = "" }
@@ -22,5 +39,7 @@ pub data Recorder { name: Name, notes: Notes = "" }
 // A type of battery or of card.
 pub data Supply { kind: SupplyKind, name: Name, nights: NightCount }
 
+pub Farm is Json
+pub Season is Json
 pub Turbine is Json
 pub Recorder is Json

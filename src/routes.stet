@@ -3,9 +3,11 @@ import server/backend
 import server/http
 import ./account
 import ./account_mail
+import ./farm
 import ./people
 import ./recorders
 import ./reset
+import ./seasons
 import ./state { database }
 import ./supplies
 import ./turbines
@@ -20,9 +22,11 @@ pub fn config() -> http.Config {
 // A file's add_routes serves its queries and mutations.
 pub fn add(edit router: backend.Router) {
   account.add_routes(edit router)
+  farm.add_routes(edit router)
   people.add_routes(edit router)
   recorders.add_routes(edit router)
   reset.add_routes(edit router)
+  seasons.add_routes(edit router)
   supplies.add_routes(edit router)
   turbines.add_routes(edit router)
   backend.add_sign_out(edit router, database)

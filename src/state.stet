@@ -3,14 +3,16 @@
 import server/members
 import server/saved_state
 import server/store
-import ./indexes { RecorderIndexes, SupplyIndexes, TurbineIndexes }
-import ./records { Recorder, Supply, Turbine, UserName }
+import ./indexes { RecorderIndexes, SeasonIndexes, SupplyIndexes, TurbineIndexes }
+import ./records { Farm, Recorder, Season, Supply, Turbine, UserName }
 import ./roles { Role }
 
 // The whole team works on one survey, so everyone who is signed in may see all of these rows.
 pub type State {
   // By user id. Show these to others, and not email addresses.
   pub names: store.Table<Text, UserName> = store.Table(),
+  pub farm: Farm = Farm {},
+  pub seasons: store.Table<Text, Season, store.InMemory, SeasonIndexes> = store.Table(),
   pub turbines: store.Table<Text, Turbine, store.InMemory, TurbineIndexes> = store.Table(),
   pub recorders: store.Table<Text, Recorder, store.InMemory, RecorderIndexes> = store.Table(),
   pub supplies: store.Table<Text, Supply, store.InMemory, SupplyIndexes> = store.Table(),
@@ -38,13 +40,15 @@ pub State is saved_state.Stored {
   // nothing is saved. Each `proved require` has `stet prove` show that no mutation breaks its rule.
   fn rules(before: State, after: State, edit tx: saved_state.Tx) {
     // A new table won't compile until it's listed here.
-    State { names, turbines, recorders, supplies } = after
+    State { names, farm, seasons, turbines, recorders, supplies } = after
     is_lead = tx.role >= Role.lead.rank()
 
     only_own_name = names.all_changes(before.names, (member_id, _, _) => member_id == tx.user_id)
     tx.guard_rule("only a lead can set someone else's name", only_own_name or is_lead)
 
-    is_setup_unchanged = turbines.all_changes(before.turbines, (_, _, _) => false)
+    is_setup_unchanged = farm == before.farm
+      and seasons.all_changes(before.seasons, (_, _, _) => false)
+      and turbines.all_changes(before.turbines, (_, _, _) => false)
       and recorders.all_changes(before.recorders, (_, _, _) => false)
       and supplies.all_changes(before.supplies, (_, _, _) => false)
     kept_setup = tx.keeps_rule("only a lead can change the setup", is_lead or is_setup_unchanged)

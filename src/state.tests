@@ -1,5 +1,6 @@
 // These tests break each rule on purpose. The mutations never do, so nothing else would notice if a
 // rule were weakened or removed.
+import time
 
 fn sample_state() -> State {
   var sample = State {}
@@ -29,6 +30,17 @@ test "only a lead can set someone else's name" {
 test "only a lead can change the setup" {
   expect is_only_for_leads(db => db.turbines.put(each("T2", "T3"), Turbine { name: "North" }))
   expect is_only_for_leads(db => db.turbines.remove("T2"))
+  expect is_only_for_leads(db => db.farm.time_zone = "Asia/Tokyo")
+  expect is_only_for_leads(db => {
+    night = time.Date { year: 2027, month: 3, day: 1 }
+    db.seasons.put("spring", Season {
+      name: "Spring",
+      first_night: night,
+      last_night: night,
+      nights_needed: 1,
+    })
+  })
+
   expect is_only_for_leads(db => db.recorders.put("R9", Recorder { name: "R9" }))
   expect is_only_for_leads(db => {
     db.supplies.put("alkaline", Supply { kind: :battery, name: "Alkaline", nights: 99 })

@@ -1,14 +1,20 @@
 // Where a lead sets up the survey. For anyone else its queries are refused.
 import widgets/tabs
+import ../../../src/farm
 import ../../../src/recorders
+import ../../../src/seasons
 import ../../../src/supplies
 import ../../../src/turbines
 import ../layout { Shell }
+import ./farm_part { FarmPart }
 import ./recorders_part { RecordersPart }
+import ./seasons_part { SeasonsPart }
 import ./supplies_part { SuppliesPart }
 import ./turbines_part { TurbinesPart }
 
 table SetupTab | label: Str {
+  farm         | "Wind farm"
+  seasons      | "Seasons"
   turbines     | "Turbines"
   recorders    | "Recorders"
   batteries    | "Batteries"
@@ -16,6 +22,9 @@ table SetupTab | label: Str {
 }
 
 view SetupScreen(edit part: SetupTab = :turbines) at "/" in Shell {
+  live details = await Server.farm.details()
+  live time_zones = await Server.farm.time_zones()
+  live all_seasons = await Server.seasons.list()
   live all_turbines = await Server.turbines.list()
   live all_recorders = await Server.recorders.list()
   live all_supplies = await Server.supplies.list()
@@ -34,6 +43,8 @@ view SetupScreen(edit part: SetupTab = :turbines) at "/" in Shell {
     </tabs.Tabs>
     <tabs.Panel id="setup">
       match @part {
+        :farm => <FarmPart saved={@details} time_zones={@time_zones}/>
+        :seasons => <SeasonsPart all={@all_seasons}/>
         :turbines => <TurbinesPart all={@all_turbines}/>
         :recorders => <RecordersPart all={@all_recorders}/>
         :batteries => <SuppliesPart kind={:battery} all={@all_supplies}/>

@@ -5,6 +5,7 @@ import widgets/dialog
 import ../../../share/supply_kind { SupplyKind }
 import ../../../src/supplies { ListedSupply, SupplyDetails }
 import ../layout { Field }
+import ../words
 import ./parts { Part, Row, SaveOrCancel }
 
 table example(kind: SupplyKind) -> Str {
@@ -46,7 +47,7 @@ view SupplyRow(supply: ListedSupply) {
 
   <Row
     name={supply.details.name}
-    detail="Lasts {supply.details.nights.with_noun("night", "nights")}"
+    detail="Lasts {words.nights(supply.details.nights)}"
     on.edit={@is_editing = true}
     on.remove={await Server.supplies.remove(@decision.seen)}
   >

@@ -1,0 +1,21 @@
+// The wind farm's name, and the time zone that says which night is tonight.
+import calls { Edit }
+import tzdata
+import server/backend { Staff }
+import ./records { Farm }
+import ./state { State }
+
+export query details(_: Staff, db: State) -> Farm { db.farm }
+
+export query time_zones(_: Staff) -> List<Text> { tzdata.names() }
+
+// allow(mass-assignment): a lead may set every field.
+export mutation update(_: Staff, edit db: State, change: Edit<Farm>) -> Farm {
+  farm = change.over(db.farm)
+  if tzdata.load(farm.time_zone) is none {
+    fail calls.invalid("Choose a time zone from the list.", field: "time_zone")
+  }
+
+  db.farm = farm
+  farm
+}

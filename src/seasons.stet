@@ -1,0 +1,42 @@
+// The lead's list of seasons.
+import calls { Edit, Seen }
+import server/backend { Staff, Tx }
+import ./access
+import ./records { Season }
+import ./state { State }
+
+pub data ListedSeason { key id: Text, season: Season }
+
+pub fn in_order(db: State) -> List<ListedSeason> {
+  all = db.seasons.all().map(row => ListedSeason { id: row.key(), season: row.value() })
+  all.sorted_by(listed => listed.season.first_night)
+}
+
+export query list(_: Staff, db: State) -> List<ListedSeason> { in_order(db) }
+
+// allow(mass-assignment): a lead may set every field.
+export mutation add(_: Staff, edit db: State, edit tx: Tx, season: Season) {
+  save(edit db, tx.new_id(), season)
+}
+
+// allow(mass-assignment): a lead may set every field.
+export mutation update(_: Staff, edit db: State, id: Text, change: Edit<Season>) -> Season {
+  season = change.over(access.season(db, id))
+  save(edit db, id, season)
+  season
+}
+
+// allow(mass-assignment): what was seen is only compared.
+export mutation remove(_: Staff, edit db: State, seen: Seen<ListedSeason>) {
+  id = seen.value.id
+  seen.check_unchanged(ListedSeason { id, season: access.season(db, id) })
+  db.seasons.remove(id)
+}
+
+fn save(edit db: State, id: Str, season: Season) {
+  if db.seasons.has_conflict(id, season) {
+    fail calls.invalid("There's already a season called {season.name}.")
+  }
+
+  db.seasons.put(id, season)
+}
