@@ -1,0 +1,118 @@
+// Works out from one recorder's visits where it stood each night, and whether it was listening.
+//
+// Days and nights are numbered as `time.Date.day_number` does. A night has the number of its
+// evening, so it comes after that day's visits, and before the next day's.
+import time { DayNumber }
+import ../share/mic_test { MicTest }
+import ../share/outcome { Outcome }
+import ../share/supply_kind { SupplyKind }
+
+// What a visit did to the recorder. `battery` and `card` are the nights that a fresh one lasts, if
+// one was fitted, and `left_at` is the turbine where it was left recording.
+pub data Entry {
+  day: DayNumber,
+  left_at: Text?,
+  battery: Size? = none,
+  card: Size? = none,
+  mic_test: MicTest = :not_tested,
+}
+
+fn Entry.fitted(self, kind: SupplyKind) -> Size? {
+  claim if kind is :battery { result == @battery } else { result == @card }
+
+  match kind {
+    :battery => @battery
+    :card => @card
+  }
+}
+
+pub type Log { pub readonly entries: List<Entry> }
+  claim every j in 0..@entries.size {
+    every i in 0..j { @entries[i].day <= @entries[j].day }
+  }
+
+// One day's entries stay in the order that they're given in.
+pub fn Log.new(entries: [Entry]) -> Log { Log { entries: entries.sorted_by(entry => entry.day) } }
+
+// The visits that were made by the evening of `night`.
+fn Log.count_before(self, night: Int) -> Size {
+  claim result <= @entries.size
+  claim every i in 0..@entries.size { (i < result) == (@entries[i].day <= night) }
+
+  @entries.partition_point(entry => entry.day <= night)
+}
+
+// A recorder stands wherever the latest visit left it.
+pub fn Log.turbine_on(self, night: Int) -> read Text? {
+  from self
+
+  count = @count_before(night)
+  if count == 0 { return none }
+  @entries[count - 1].left_at
+}
+
+// The nights that the batteries or the card had left on that evening. It's 0 if none has been
+// fitted, and goes on below 0 for each night that a recorder stands with a spent one.
+pub fn Log.life_left(self, kind: SupplyKind, night: DayNumber) -> Int {
+  count = @count_before(night)
+  fitting = @entries[..count].find_last_where(entry => entry.fitted(kind) is not none) else return 0
+  life = @entries[fitting].fitted(kind) else panic("that entry was found by its fitting")
+  life - @nights_out(fitting, night)
+}
+
+// How many nights it stood at a turbine, from the visit at `since` up to the evening of `night`.
+fn Log.nights_out(self, since: Size, night: DayNumber) -> Int {
+  count = @count_before(night)
+  var total = 0
+  for i in since..count {
+    until = if i + 1 < count { @entries[i + 1].day } else { night }
+    if @entries[i].left_at is not none { total += until - @entries[i].day }
+  }
+
+  total
+}
+
+// The first visit after `night` at which the microphone was tested.
+pub fn Log.next_test(self, night: Int) -> Entry? {
+  @entries[@count_before(night)..].first_where(entry => entry.mic_test != :not_tested)
+}
+
+// Whether its latest test had failed, with the microphone left on.
+pub fn Log.has_dead_mic(self, night: Int) -> Bool {
+  latest = @entries[..@count_before(night)].last_where(entry => entry.mic_test != :not_tested)
+  latest?.mic_test == :failed
+}
+
+pub fn Log.outcome(self, night: DayNumber) -> Outcome {
+  if @turbine_on(night) is none { return :no_recorder }
+
+  judge(
+    has_power: @life_left(:battery, night) > 0,
+    has_room: @life_left(:card, night) > 0,
+    had_failed: @has_dead_mic(night),
+    next_test: @next_test(night)?.mic_test else :not_tested,
+  )
+}
+
+table judge(has_power: Bool, has_room: Bool, had_failed: Bool, next_test: MicTest) -> Outcome {
+  false | false | _     | _                    => :flat_and_full
+  false | true  | _     | _                    => :flat_battery
+  true  | false | _     | _                    => :full_card
+  true  | true  | true  | :passed              => :mic_recovered
+  true  | true  | true  | _                    => :dead_mic
+  true  | true  | false | :passed              => :covered
+  true  | true  | false | :failed or :replaced => :mic_failed
+  true  | true  | false | :not_tested          => :untested
+}
+
+// The best that any of the recorders did at this turbine, so a night never counts twice.
+pub fn outcome_at(logs: [Log], turbine_id: Str, night: DayNumber) -> Outcome {
+  var best = Outcome.no_recorder
+  for log in logs {
+    if log.turbine_on(night) != turbine_id { continue }
+    outcome = log.outcome(night)
+    if Int(outcome) < Int(best) { best = outcome }
+  }
+
+  best
+}

@@ -1,0 +1,160 @@
+// One letter for each outcome, so that a run of nights can be read at a glance.
+pub table letter(outcome: Outcome) -> Str {
+  :covered       => "C"
+  :untested      => "?"
+  :mic_recovered => "r"
+  :mic_failed    => "f"
+  :dead_mic      => "M"
+  :flat_battery  => "B"
+  :full_card     => "S"
+  :flat_and_full => "X"
+  :no_recorder   => "."
+}
+
+// Nights 0 to 9 at a turbine.
+fn nights_at(turbine_id: Str, logs: [Log]) -> Text {
+  var letters = ""
+  for night in 0..10 { letters.add(letter(outcome_at(logs, turbine_id, night))) }
+  letters
+}
+
+fn nights(entries: [Entry]) -> Text { nights_at("T1", [Log(entries)]) }
+
+fn set_out(day: DayNumber, battery: Size = 99, card: Size = 99) -> Entry {
+  Entry { day, left_at: "T1", battery, card }
+}
+
+fn tested(day: DayNumber, mic_test: MicTest) -> Entry { Entry { day, left_at: "T1", mic_test } }
+
+fn collected(day: DayNumber, mic_test: MicTest) -> Entry { Entry { day, left_at: none, mic_test } }
+
+test "nights run from the day of setting out to the eve of collection" {
+  expect nights([]) == ".........."
+  expect nights([set_out(2), collected(6, :passed)]) == "..CCCC...."
+  expect nights([set_out(2), collected(2, :passed)]) == ".........."
+  expect nights([collected(6, :passed), set_out(2)]) == "..CCCC...."
+}
+
+test "nights are lost once the batteries or the card run out, whatever the next test says" {
+  expect nights([set_out(0, battery: 3, card: 5), collected(8, :passed)]) == "CCCBBXXX.."
+  expect nights([set_out(0, battery: 5, card: 3), collected(8, :failed)]) == "fffSSXXX.."
+  expect nights([tested(0, :passed), collected(3, :passed)]) == "XXX......."
+}
+
+test "fresh batteries don't renew the card, or add to what the old ones had left" {
+  fresh = Entry { day: 2, left_at: "T1", battery: 3 }
+  expect nights([set_out(0, battery: 4, card: 7), fresh, collected(9, :passed)]) == "CCCCCBBXX."
+}
+
+test "nothing is used up at base" {
+  back_out = Entry { day: 6, left_at: "T1" }
+  expect nights([set_out(0, battery: 4), collected(2, :passed), back_out]) == "CC....??BB"
+}
+
+test "only the next microphone test speaks for a night" {
+  expect nights([set_out(0), tested(3, :passed)]) == "CCC???????"
+  expect nights([set_out(0), tested(3, :not_tested), tested(6, :passed)]) == "CCCCCC????"
+  expect nights([set_out(0), tested(3, :passed), tested(6, :replaced)]) == "CCCfff????"
+  expect nights([set_out(0), tested(3, :replaced), tested(6, :passed)]) == "fffCCC????"
+  expect nights([set_out(0), tested(3, :replaced), tested(3, :passed)]) == "fff???????"
+  expect nights([set_out(0), collected(3, :not_tested), collected(8, :passed)]) == "CCC......."
+}
+
+test "a microphone that fails and is left on covers nothing" {
+  expect nights([set_out(0), tested(3, :failed)]) == "fffMMMMMMM"
+  expect nights([set_out(0), tested(3, :failed), tested(6, :replaced)]) == "fffMMM????"
+  expect nights([set_out(0), tested(3, :failed), tested(6, :passed)]) == "fffrrr????"
+}
+
+test "a recorder that's moved counts at one turbine each night, and carries its batteries along" {
+  moved = Log([
+    set_out(0, battery: 6),
+    collected(4, :not_tested),
+    Entry { day: 4, left_at: "T2" },
+    collected(8, :passed),
+  ])
+  expect nights_at("T1", [moved]) == "CCCC......"
+  expect nights_at("T2", [moved]) == "....CCBB.."
+}
+
+test "a turbine with two recorders gets the better of them each night" {
+  first = Log([set_out(0, battery: 3), collected(6, :passed)])
+  second = Log([set_out(2, card: 3), collected(8, :replaced)])
+  expect nights_at("T1", [first, second]) == "CCCffBSS.."
+  expect nights_at("T1", [second, first]) == "CCCffBSS.."
+}
+
+// ## A plain model
+
+type Few = Int where 0 <= it <= 4
+type Place = base | north | south
+data Step { days_later: Few, place: Place, battery: Few?, card: Few?, mic_test: MicTest }
+
+// Lives through the visits a day at a time. Each night that's recorded waits for a test.
+type Model {
+  nights: List<(Place, Outcome)> = [],
+  place: Place = :base,
+  battery: Int = 0,
+  card: Int = 0,
+  is_mic_dead: Bool = false,
+  first_waiting: Int = 0,
+}
+
+fn Model.pass_night(edit self) {
+  if @place is :base { return @nights.push((:base, :no_recorder)) }
+
+  outcome: Outcome = match (@battery > 0, @card > 0) {
+    (false, false) => :flat_and_full
+    (false, true) => :flat_battery
+    (true, false) => :full_card
+    (true, true) => if @is_mic_dead { :dead_mic } else { :untested }
+  }
+
+  @nights.push((@place, outcome))
+  @battery -= 1
+  @card -= 1
+}
+
+fn Model.visit(edit self, step: Step) {
+  @place = step.place
+  @battery = step.battery else @battery
+  @card = step.card else @card
+  if step.mic_test is :not_tested { return }
+
+  has_passed = step.mic_test is :passed
+  for i in @first_waiting..@nights.size {
+    edit outcome = @nights[i].1
+    if outcome is :untested {
+      outcome = if has_passed { :covered } else { :mic_failed }
+    }
+
+    if outcome is :dead_mic and has_passed { outcome = :mic_recovered }
+  }
+
+  @first_waiting = @nights.size
+  @is_mic_dead = step.mic_test is :failed
+}
+
+test "every night agrees with the model" (steps: List<Step>) {
+  var model = Model {}, entries = List<Entry>()
+  for step in steps {
+    for _ in 0..step.days_later { model.pass_night() }
+    model.visit(step)
+    entries.push(Entry {
+      day: model.nights.size,
+      left_at: if step.place is :base { none } else { Text(step.place.name) },
+      battery: step.battery.map(life => Size(life)),
+      card: step.card.map(life => Size(life)),
+      mic_test: step.mic_test,
+    })
+  }
+
+  for _ in 0..6 { model.pass_night() }
+  logs = [Log(entries)]
+  for night, (place, outcome) in model.nights {
+    for turbine in [Place.north, Place.south] {
+      expected = if place == turbine { outcome } else { Outcome.no_recorder }
+      expect outcome_at(logs, turbine.name, night) == expected
+    }
+  }
+}
