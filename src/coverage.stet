@@ -2,6 +2,8 @@
 //
 // Days and nights are numbered as `time.Date.day_number` does. A night has the number of its
 // evening, so it comes after that day's visits, and before the next day's.
+part coverage_spec
+
 import time { DayNumber }
 import ../share/mic_test { MicTest }
 import ../share/outcome { Outcome }
@@ -45,6 +47,8 @@ fn Log.count_before(self, night: Int) -> Size {
 // A recorder stands wherever the latest visit left it.
 pub fn Log.turbine_on(self, night: Int) -> read Text? {
   from self
+  claim (result is not none) == was_out(@entries, night)
+  claim every id: Text { (result == id) == stood_at(@entries, id, night) }
 
   count = @count_before(night)
   if count == 0 { return none }
@@ -54,6 +58,8 @@ pub fn Log.turbine_on(self, night: Int) -> read Text? {
 // The nights that the batteries or the card had left on that evening. It's 0 if none has been
 // fitted, and goes on below 0 for each night that a recorder stands with a spent one.
 pub fn Log.life_left(self, kind: SupplyKind, night: DayNumber) -> Int {
+  claim (result > 0) == had_life(@entries, kind, night)
+
   count = @count_before(night)
   fitting = @entries[..count].find_last_where(entry => entry.fitted(kind) is not none) else return 0
   life = @entries[fitting].fitted(kind) else panic("that entry was found by its fitting")
@@ -62,10 +68,20 @@ pub fn Log.life_left(self, kind: SupplyKind, night: DayNumber) -> Int {
 
 // How many nights it stood at a turbine, from the visit at `since` up to the evening of `night`.
 fn Log.nights_out(self, since: Size, night: DayNumber) -> Int {
+  proved require since < @entries.size and @entries[since].day <= night
+  claim result == count_nights_out(@entries, @entries[since].day, night)
+
   count = @count_before(night)
   var total = 0
   for i in since..count {
+    invariant total == count_nights_out(
+      @entries,
+      @entries[since].day,
+      if i < count { @entries[i].day } else { night },
+    )
+
     until = if i + 1 < count { @entries[i + 1].day } else { night }
+    proof count_to_next_visit(self, @entries[since].day, i, until)
     if @entries[i].left_at is not none { total += until - @entries[i].day }
   }
 
@@ -74,16 +90,28 @@ fn Log.nights_out(self, since: Size, night: DayNumber) -> Int {
 
 // The first visit after `night` at which the microphone was tested.
 pub fn Log.next_test(self, night: Int) -> Entry? {
+  claim (result?.mic_test == :passed) == next_test_passed(@entries, night)
+
   @entries[@count_before(night)..].first_where(entry => entry.mic_test != :not_tested)
 }
 
 // Whether its latest test had failed, with the microphone left on.
 pub fn Log.has_dead_mic(self, night: Int) -> Bool {
+  claim result == was_left_with_dead_mic(@entries, night)
+
   latest = @entries[..@count_before(night)].last_where(entry => entry.mic_test != :not_tested)
   latest?.mic_test == :failed
 }
 
 pub fn Log.outcome(self, night: DayNumber) -> Outcome {
+  claim (result == :covered) == listened(@entries, night)
+  claim (result == :no_recorder) == not was_out(@entries, night)
+
+  // No night is vouched for by a visit that was made before it.
+  claim if result == :covered {
+    any entry in @entries { entry.day > night and entry.mic_test == :passed }
+  }
+
   if @turbine_on(night) is none { return :no_recorder }
 
   judge(
@@ -107,6 +135,13 @@ table judge(has_power: Bool, has_room: Bool, had_failed: Bool, next_test: MicTes
 
 // The best that any of the recorders did at this turbine, so a night never counts twice.
 pub fn outcome_at(logs: [Log], turbine_id: Str, night: DayNumber) -> Outcome {
+  claim (result == :covered) == any log in logs {
+    stood_at(log.entries, turbine_id, night) and listened(log.entries, night)
+  }
+
+  claim (result == :no_recorder)
+    == every log in logs { not stood_at(log.entries, turbine_id, night) }
+
   var best = Outcome.no_recorder
   for log in logs {
     if log.turbine_on(night) != turbine_id { continue }

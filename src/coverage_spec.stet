@@ -1,0 +1,89 @@
+// The brief's rule, said slowly and plainly about a list of visits in order. The claims in
+// coverage.stet hold the code to it, so nothing here may call that code.
+part of coverage
+
+// The visit at `i` was the last one before that night.
+spec fn is_latest(entries: [Entry], i: Int, night: Int) -> Bool {
+  0 <= i < entries.size
+    and entries[i].day <= night
+    and (i + 1 == entries.size or entries[i + 1].day > night)
+}
+
+spec fn stood_at(entries: [Entry], turbine_id: Str, night: Int) -> Bool {
+  any i in 0..entries.size {
+    is_latest(entries, i, night) and entries[i].left_at == turbine_id
+  }
+}
+
+spec fn was_out(entries: [Entry], night: Int) -> Bool {
+  any i in 0..entries.size {
+    is_latest(entries, i, night) and entries[i].left_at is not none
+  }
+}
+
+spec fn count_nights_out(entries: [Entry], from: Int, until: Int) -> Int {
+  range_list(from, until).count(night => was_out(entries, night))
+}
+
+// The last one to be fitted had been out for fewer nights than it lasts.
+spec fn had_life(entries: [Entry], kind: SupplyKind, night: Int) -> Bool {
+  any i in 0..entries.size {
+    entries[i].day <= night
+      and entries[i].fitted(kind) is some(life)
+      and (every j in i + 1..entries.size {
+        entries[j].day > night or entries[j].fitted(kind) is none
+      })
+      and count_nights_out(entries, entries[i].day, night) < life
+  }
+}
+
+spec fn next_test_passed(entries: [Entry], night: Int) -> Bool {
+  any i in 0..entries.size {
+    entries[i].day > night
+      and entries[i].mic_test == :passed
+      and (every j in 0..i {
+        entries[j].day <= night or entries[j].mic_test == :not_tested
+      })
+  }
+}
+
+spec fn was_left_with_dead_mic(entries: [Entry], night: Int) -> Bool {
+  any i in 0..entries.size {
+    entries[i].day <= night
+      and entries[i].mic_test == :failed
+      and (every j in i + 1..entries.size {
+        entries[j].day > night or entries[j].mic_test == :not_tested
+      })
+  }
+}
+
+spec fn listened(entries: [Entry], night: Int) -> Bool {
+  was_out(entries, night)
+    and had_life(entries, :battery, night)
+    and had_life(entries, :card, night)
+    and next_test_passed(entries, night)
+    and not was_left_with_dead_mic(entries, night)
+}
+
+// Between two visits, a recorder is out on every night or on none.
+proof fn count_to_next_visit(log: Log, from: Int, i: Int, until: Int) {
+  require 0 <= i < log.entries.size and from <= log.entries[i].day <= until
+  require i + 1 == log.entries.size or until <= log.entries[i + 1].day
+  decreases until - log.entries[i].day
+  claim count_nights_out(log.entries, from, until)
+    == count_nights_out(log.entries, from, log.entries[i].day)
+      + (if log.entries[i].left_at is none { 0 } else { until - log.entries[i].day })
+
+  if until > log.entries[i].day {
+    count_to_next_visit(log, from, i, until - 1)
+    prove is_latest(log.entries, i, until - 1)
+    prove was_out(log.entries, until - 1) == (log.entries[i].left_at is not none)
+  }
+}
+
+// One recorder's night is never credited to two turbines.
+pub proof fn counts_at_one_turbine(log: Log, first: Str, second: Str, night: DayNumber) {
+  claim first == second
+    or outcome_at([log], first, night) == :no_recorder
+    or outcome_at([log], second, night) == :no_recorder
+}
