@@ -19,3 +19,10 @@ pub fn recorder(db: State, id: Str) -> Recorder {
 pub fn supply(db: State, id: Str) -> Supply {
   db.supplies.get(id) else fail calls.not_found("That type of battery or card has been removed.")
 }
+
+// The log is the survey's evidence, so whatever it names has to stay.
+pub fn check_unused(name: Str, visit_count: Int) {
+  if visit_count > 0 {
+    fail calls.invalid("{name} is in the visit log, so it can't be removed.")
+  }
+}

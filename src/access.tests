@@ -1,9 +1,13 @@
 import server/access_test { Customer }
-import server/scenarios { anonymous }
+import server/scenarios { TestClient, anonymous }
 import server/two_worlds
 import ./account { joined, signed_in }
 import ./main { play }
 import ./people { invited }
+import ./survey { Survey, ids_by_name }
+import ./turbines
+import ./recorders
+import ./visits
 
 // This fails if a user can see or change what's another's, or use what's only for staff. It finds
 // each export by itself, so keep it when you replace the example. If the app is meant to share
@@ -13,6 +17,7 @@ test "each route keeps users apart" with scenarios {
   access_test.run(play, set_up_users, [
     :shared("/_calls/account/join"),
     :shared("/_calls/reset/*"),
+    :shared("/_calls/visits/log"),  // The team shares its recorders.
   ])
 }
 
@@ -45,6 +50,7 @@ fn set_up_users(name: Str) -> Customer {
   expect signed_out.post("/_calls/sign_out", "").status() == 204
   ((clerk, _), (leaver, leaver_id)) =
     (invited("clerk-{name}", :lead), invited("left-{name}", :lead))
+  log_a_visit(admin, user, name)
   Customer {
     people: [user],
     staff: [copy admin, copy clerk],  // They may see every user's data.
@@ -55,4 +61,12 @@ fn set_up_users(name: Str) -> Customer {
     refused: [(signed_out, "/_calls/account/my_name"), (clerk, only_for_admins)],
     leavers: [(leaver, admin.new_call(Server.people.set_disabled(leaver_id, true)))],
   }
+}
+
+// The test can't make up a visit that the server would accept, so it copies this one.
+fn log_a_visit(lead: TestClient, surveyor: TestClient, name: Str) {
+  lead.send(Server.turbines.add("turbine-{name}"))
+  lead.send(Server.recorders.add("recorder-{name}"))
+  survey = Survey { lead, ann: surveyor, bo: surveyor, ids: ids_by_name(lead) }
+  _ = surveyor.send(Server.visits.log(survey.leaving("recorder-{name}", "turbine-{name}", "02-20")))
 }

@@ -1,9 +1,14 @@
 // The wind farm's name, and the time zone that says which night is tonight.
 import calls { Edit }
 import tzdata
+import zone { LocalTime }
 import server/backend { Staff }
 import ./records { Farm }
 import ./state { State }
+
+pub fn local_time(farm: Farm, now: Moment) -> LocalTime {
+  (tzdata.load(farm.time_zone) else panic("only a known time zone is saved")).to_local(now)
+}
 
 export query details(_: Staff, db: State) -> Farm { db.farm }
 

@@ -1,7 +1,7 @@
 // The other keys that the tables' rows are found by.
 import unicode
 import server/store
-import ./records { Recorder, Season, Supply, Turbine }
+import ./records { Recorder, Season, Supply, Turbine, Visit }
 
 // These keep two rows of a table from having names that people would take for the same.
 pub data SeasonIndexes { name: store.Index<Text> }
@@ -24,5 +24,20 @@ pub RecorderIndexes is store.Indexes<Text, Recorder> {
 pub SupplyIndexes is store.Indexes<Text, Supply> {
   fn add_keys(edit self, _id: Text, row: Supply) {
     @kind_and_name.add_unique((Text(row.kind.name), unicode.name_key(row.name)))
+  }
+}
+
+pub data VisitIndexes {
+  recorder: store.Index<Text>,
+  turbine: store.Index<Text>,
+  supply: store.Index<Text>,
+}
+
+pub VisitIndexes is store.Indexes<Text, Visit> {
+  fn add_keys(edit self, _id: Text, visit: Visit) {
+    @recorder.add(visit.report.recorder_id)
+    if visit.report.turbine_id is some(id) { @turbine.add(id) }
+    if visit.report.battery_id is some(id) { @supply.add(id) }
+    if visit.report.card_id is some(id) { @supply.add(id) }
   }
 }

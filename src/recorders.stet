@@ -32,6 +32,7 @@ export mutation update(_: Staff, edit db: State, id: Text, change: Edit<Recorder
 export mutation remove(_: Staff, edit db: State, seen: Seen<ListedRecorder>) {
   id = seen.value.id
   seen.check_unchanged(ListedRecorder { id, recorder: access.recorder(db, id) })
+  access.check_unused(seen.value.recorder.name, db.visits.count_by(it => it.recorder, id))
   db.recorders.remove(id)
 }
 

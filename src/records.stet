@@ -1,6 +1,7 @@
 // The rows that the server saves. A form shows the message that follows each `where`.
 import json { Json }
 import time
+import ../share/mic_test { MicTest }
 import ../share/supply_kind { SupplyKind }
 
 pub type UserName = Text
@@ -43,3 +44,21 @@ pub Farm is Json
 pub Season is Json
 pub Turbine is Json
 pub Recorder is Json
+
+// ## The log
+
+// What a surveyor says of a visit. `turbine_id` is none for one at base, and `battery_id` and
+// `card_id` are the types of any fresh ones that were fitted.
+pub data Report {
+  recorder_id: Text,
+  day: SurveyDate,
+  time: time.TimeOfDay,
+  turbine_id: Text?,
+  is_taken_away: Bool,
+  battery_id: Text?,
+  card_id: Text?,
+  mic_test: MicTest,
+  notes: Notes = "",
+}
+
+pub data Visit { surveyor_id: Text, logged_at: Moment, report: Report }

@@ -3,8 +3,10 @@
 import server/members
 import server/saved_state
 import server/store
-import ./indexes { RecorderIndexes, SeasonIndexes, SupplyIndexes, TurbineIndexes }
-import ./records { Farm, Recorder, Season, Supply, Turbine, UserName }
+import ./farm { local_time }
+import ./indexes { RecorderIndexes, SeasonIndexes, SupplyIndexes, TurbineIndexes, VisitIndexes }
+import ./logbook
+import ./records { Farm, Recorder, Season, Supply, Turbine, UserName, Visit }
 import ./roles { Role }
 
 // The whole team works on one survey, so everyone who is signed in may see all of these rows.
@@ -16,6 +18,7 @@ pub type State {
   pub turbines: store.Table<Text, Turbine, store.InMemory, TurbineIndexes> = store.Table(),
   pub recorders: store.Table<Text, Recorder, store.InMemory, RecorderIndexes> = store.Table(),
   pub supplies: store.Table<Text, Supply, store.InMemory, SupplyIndexes> = store.Table(),
+  pub visits: store.Table<Text, Visit, store.InMemory, VisitIndexes> = store.Table(),
 }
 
 pub State is store.Tables
@@ -40,7 +43,7 @@ pub State is saved_state.Stored {
   // nothing is saved. Each `proved require` has `stet prove` show that no mutation breaks its rule.
   fn rules(before: State, after: State, edit tx: saved_state.Tx) {
     // A new table won't compile until it's listed here.
-    State { names, farm, seasons, turbines, recorders, supplies } = after
+    State { names, farm, seasons, turbines, recorders, supplies, visits } = after
     is_lead = tx.role >= Role.lead.rank()
 
     only_own_name = names.all_changes(before.names, (member_id, _, _) => member_id == tx.user_id)
@@ -53,5 +56,65 @@ pub State is saved_state.Stored {
       and supplies.all_changes(before.supplies, (_, _, _) => false)
     kept_setup = tx.keeps_rule("only a lead can change the setup", is_lead or is_setup_unchanged)
     proved require kept_setup
+
+    is_own =
+      visits.all_new_values(before.visits, visit => visit.surveyor_id, id => id == tx.user_id)
+    kept_names = tx.keeps_rule("nobody logs a visit in someone else's name", is_own)
+    proved require kept_names
+
+    has_come = visits.all_new_values(
+      before.visits,
+      visit => visit.report.day,
+      day => day <= local_time(farm, tx.now).date,
+    )
+    kept_days = tx.keeps_rule("nobody logs a visit for a day that hasn't come", has_come)
+    proved require kept_days
   }
+
+  // These also run on all of the rows when a new release starts.
+  fn invariants(before: State, after: State, edit checks: saved_state.Checks) {
+    State { turbines, recorders, supplies, visits, .. } = after
+
+    // A visit that's moved to another recorder could leave a clash in either log.
+    is_in_one_place = visits.all_changes(before.visits, (_, old_visit, new_visit) => {
+      has_no_clash(after, old_visit) and has_no_clash(after, new_visit)
+    })
+
+    kept_one_place = checks.keeps_rule("a recorder is never in two places at once", is_in_one_place)
+    proved require kept_one_place
+
+    names_the_setup = visits.all_new_values(
+      before.visits,
+      visit => visit.report,
+      report => {
+        recorders.has(report.recorder_id)
+          and (report.turbine_id is not some(turbine_id) or turbines.has(turbine_id))
+          and (report.battery_id is not some(battery_id)
+            or supplies.get(battery_id)?.kind == :battery)
+          and (report.card_id is not some(card_id) or supplies.get(card_id)?.kind == :card)
+      },
+    )
+    kept_references = checks.keeps_rule("a visit only names what's in the setup", names_the_setup)
+    proved require kept_references
+
+    keeps_what_is_named = turbines.all_changes(
+      before.turbines,
+      (id, _, _) => turbines.has(id) or visits.count_by(it => it.turbine, id) == 0,
+    )
+      and recorders.all_changes(
+        before.recorders,
+        (id, _, _) => recorders.has(id) or visits.count_by(it => it.recorder, id) == 0,
+      )
+      and supplies.all_changes(
+        before.supplies,
+        (id, _, _) => supplies.has(id) or visits.count_by(it => it.supply, id) == 0,
+      )
+    kept_named = checks.keeps_rule("what a visit names isn't removed", keeps_what_is_named)
+    proved require kept_named
+  }
+}
+
+fn has_no_clash(db: State, visit: Visit?) -> Bool {
+  recorder_id = visit?.report.recorder_id else return true
+  logbook.clash(db, recorder_id) is none
 }

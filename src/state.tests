@@ -1,18 +1,43 @@
 // These tests break each rule on purpose. The mutations never do, so nothing else would notice if a
 // rule were weakened or removed.
 import time
+import ./records { Report }
+import ./survey { at_hour }
 
+// Ann has left R1 at T1. It's now noon on the 10th.
 fn sample_state() -> State {
   var sample = State {}
   for name in ["T1", "T2"] { sample.turbines.insert(name, Turbine { name }) }
+  sample.recorders.insert("R1", Recorder { name: "R1" })
+  sample.supplies.insert("card", Supply { kind: :card, name: "Card", nights: 9 })
+  sample.visits.insert("first", visit_by("ann", report_at("T1", 5)))
   sample
+}
+
+fn march(day: Int) -> time.Date { time.Date.of(2027, 3, day) else panic("that isn't in March") }
+
+fn report_at(turbine_id: Str, day: Int) -> Report {
+  Report {
+    recorder_id: "R1",
+    day: march(day),
+    time: at_hour(12),
+    turbine_id: Text(turbine_id),
+    is_taken_away: false,
+    battery_id: none,
+    card_id: "card",
+    mic_test: :passed,
+  }
+}
+
+fn visit_by(surveyor_id: Str, report: Report) -> Visit {
+  Visit { surveyor_id, logged_at: Moment.epoch(), report }
 }
 
 // Lee is the lead, and everyone else is a surveyor.
 fn is_allowed(user_id: Str, make_edit: fn(edit State)) -> Bool {
   before = sample_state()
   role = if user_id == "lee" { Role.lead } else { Role.surveyor }
-  var after = copy before, tx = saved_state.fake_tx(user_id, Moment.epoch(), role.rank())
+  var after = copy before, tx = saved_state.fake_tx(user_id, march(10).at(at_hour(12)), role.rank())
   make_edit(edit after)
   saved_state.run_rules(before, after, edit tx)
   tx.broken_rule is none
@@ -45,4 +70,39 @@ test "only a lead can change the setup" {
   expect is_only_for_leads(db => {
     db.supplies.put("alkaline", Supply { kind: :battery, name: "Alkaline", nights: 99 })
   })
+}
+
+fn may_log(report: Report) -> Bool {
+  is_allowed("bo", db => db.visits.put("second", visit_by("bo", report)))
+}
+
+test "nobody logs a visit in someone else's name" {
+  expect may_log(report_at("T1", 6))
+  expect not is_allowed(
+    each("bo", "lee"),
+    db => db.visits.put("second", visit_by("ann", report_at("T1", 6))),
+  )
+}
+
+test "nobody logs a visit for a day that hasn't come" {
+  expect may_log(report_at("T1", 10)) and not may_log(report_at("T1", 11))
+}
+
+test "a recorder is never in two places at once" {
+  expect not may_log(report_at("T2", each(4, 5, 6)))
+  expect may_log(Report { ..report_at("T2", 4), is_taken_away: true })
+}
+
+test "a visit only names what's in the setup" {
+  report = report_at("T1", 6)
+  expect not may_log(Report { ..report, recorder_id: "R9" })
+  expect not may_log(Report { ..report_at("T9", 4), is_taken_away: true })
+  expect not may_log(Report { ..report, battery_id: "card" })
+  expect not may_log(Report { ..report, card_id: "missing" })
+}
+
+test "what a visit names isn't removed" {
+  expect not is_allowed("lee", db => db.turbines.remove("T1"))
+  expect not is_allowed("lee", db => db.recorders.remove("R1"))
+  expect not is_allowed("lee", db => db.supplies.remove("card"))
 }

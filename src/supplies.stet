@@ -49,6 +49,7 @@ export mutation update(
 export mutation remove(_: Staff, edit db: State, seen: Seen<ListedSupply>) {
   id = seen.value.id
   seen.check_unchanged(listed(id, access.supply(db, id)))
+  access.check_unused(seen.value.details.name, db.visits.count_by(it => it.supply, id))
   db.supplies.remove(id)
 }
 

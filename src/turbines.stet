@@ -32,6 +32,7 @@ export mutation update(_: Staff, edit db: State, id: Text, change: Edit<Turbine>
 export mutation remove(_: Staff, edit db: State, seen: Seen<ListedTurbine>) {
   id = seen.value.id
   seen.check_unchanged(ListedTurbine { id, turbine: access.turbine(db, id) })
+  access.check_unused(seen.value.turbine.name, db.visits.count_by(it => it.turbine, id))
   db.turbines.remove(id)
 }
 

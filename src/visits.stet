@@ -1,0 +1,50 @@
+// Logging a visit.
+import calls
+import zone
+import server/backend { Tx, User }
+import ../share/supply_kind { SupplyKind }
+import ./access
+import ./farm
+import ./logbook
+import ./records { Report, Visit }
+import ./state { State }
+
+export mutation log(_: User, edit db: State, edit tx: Tx, report: Report) -> Text {
+  check_report(db, tx.now, report)
+  id = tx.new_id()
+  db.visits.insert(id, Visit { surveyor_id: tx.user_id, logged_at: tx.now, report })
+  check_one_place(db, report.recorder_id)
+  id
+}
+
+fn check_report(db: State, now: Moment, report: Report) {
+  if report.day > farm.local_time(db.farm, now).date {
+    fail calls.invalid("That day hasn't come yet. Log a visit once you've made it.", field: "day")
+  }
+
+  _ = access.recorder(db, report.recorder_id)
+  if report.turbine_id is some(id) { _ = access.turbine(db, id) }
+  if report.battery_id is some(id) { check_kind(db, id, :battery) }
+  if report.card_id is some(id) { check_kind(db, id, :card) }
+}
+
+fn check_kind(db: State, supply_id: Str, kind: SupplyKind) {
+  supply = access.supply(db, supply_id)
+  if supply.kind != kind {
+    fail calls.invalid("{supply.name} isn't a type of {kind.noun}.")
+  }
+}
+
+// This looks at the log as the change has left it. A failure takes the change back.
+fn check_one_place(db: State, recorder_id: Str) {
+  clash = logbook.clash(db, recorder_id) else return
+  name = access.recorder(db, recorder_id).name
+  fail calls.invalid(
+    "{name} can't be in two places at once. It was left {where_and_when(db, clash.left)}, and no visit takes it away before it's {where_and_when(db, clash.found)}. Log its collection first, or check the recorder, the date and the time."
+  )
+}
+
+fn where_and_when(db: State, report: Report) -> Text {
+  place = if report.turbine_id is some(id) { access.turbine(db, id).name } else { "base" }
+  "at {place} on {zone.format("%-d %b %Y at %H:%M", report.day.at(report.time))}"
+}
