@@ -32,6 +32,17 @@ fieldset[name=code] { display: contents }
 .farm { max-width: 28rem }
 .pair { display: grid; grid-template-columns: repeat(auto-fit, minmax(8.5rem, 1fr)); gap: 1rem }
 
+/* How a recorder is doing */
+
+.stop, .two-lines { display: grid; justify-items: start }
+.stop small, .two-lines small { color: var(--muted-foreground) }
+.stop .status { font-weight: 600 }
+.gauge { display: inline-grid; gap: .25rem; min-width: 7rem; text-align: start; font-variant-numeric: tabular-nums }
+.bar { display: flex; height: .375rem; overflow: hidden; border-radius: 1rem; background: var(--border) }
+.gauge .bar > * { background: var(--primary) }
+.gauge.low .bar > * { background: var(--warning-mark) }
+.gauge.spent { color: var(--destructive) }
+
 @media (max-width: 52rem) {
   .welcome, .setup-part { grid-template-columns: minmax(0, 1fr) }
 }

@@ -17,7 +17,8 @@ test "each route keeps users apart" with scenarios {
   access_test.run(play, set_up_users, [
     :shared("/_calls/account/join"),
     :shared("/_calls/reset/*"),
-    :shared("/_calls/visits/log"),  // The team shares its recorders.
+    // The whole team works on one survey.
+    :shared("/_calls/visits/log /_calls/forecast/*"),
   ])
 }
 

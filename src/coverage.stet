@@ -19,7 +19,7 @@ pub data Entry {
   mic_test: MicTest = :not_tested,
 }
 
-fn Entry.fitted(self, kind: SupplyKind) -> Size? {
+pub fn Entry.fitted(self, kind: SupplyKind) -> Size? {
   claim if kind is :battery { result == @battery } else { result == @card }
 
   match kind {
@@ -131,6 +131,12 @@ table judge(has_power: Bool, has_room: Bool, had_failed: Bool, next_test: MicTes
   true  | true  | false | :passed              => :covered
   true  | true  | false | :failed or :replaced => :mic_failed
   true  | true  | false | :not_tested          => :untested
+}
+
+// How many more nights a recorder will listen for if nobody visits it, counting tonight.
+pub fn Log.nights_to_go(self, tonight: DayNumber) -> Int {
+  if @has_dead_mic(tonight) { return 0 }
+  max(0, min(@life_left(:battery, tonight), @life_left(:card, tonight)))
 }
 
 // The best that any of the recorders did at this turbine, so a night never counts twice.

@@ -81,6 +81,14 @@ proof fn count_to_next_visit(log: Log, from: Int, i: Int, until: Int) {
   }
 }
 
+// The list of recorders that stop soonest agrees with the calendar. If nobody visits, a night to
+// come is lost just when it's beyond the recorder's nights to go.
+pub proof fn stops_when_forecast(log: Log, tonight: DayNumber, night: DayNumber) {
+  require log.turbine_on(tonight) is not none and tonight <= night
+  require every entry in log.entries { entry.day <= tonight }
+  claim (log.outcome(night).verdict == :lost) == (night >= tonight + log.nights_to_go(tonight))
+}
+
 // One recorder's night is never credited to two turbines.
 pub proof fn counts_at_one_turbine(log: Log, first: Str, second: Str, night: DayNumber) {
   claim first == second

@@ -1,5 +1,6 @@
 // The wind farm's name, and the time zone that says which night is tonight.
 import calls { Edit }
+import time
 import tzdata
 import zone { LocalTime }
 import server/backend { Staff }
@@ -9,6 +10,8 @@ import ./state { State }
 pub fn local_time(farm: Farm, now: Moment) -> LocalTime {
   (tzdata.load(farm.time_zone) else panic("only a known time zone is saved")).to_local(now)
 }
+
+pub fn today(db: State, now: Moment) -> time.Date { local_time(db.farm, now).date }
 
 export query details(_: Staff, db: State) -> Farm { db.farm }
 

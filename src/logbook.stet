@@ -1,4 +1,5 @@
 // Reads the saved visits in the order that they happened.
+import ./coverage { Entry, Log }
 import ./records { Report, Visit }
 import ./state { State }
 import ./whereabouts { Clash }
@@ -15,4 +16,23 @@ pub fn reports_on(db: State, recorder_id: Str) -> List<Report> {
 
 pub fn clash(db: State, recorder_id: Str) -> Clash? {
   whereabouts.first_clash(reports_on(db, recorder_id))
+}
+
+pub fn log_of(db: State, recorder_id: Str) -> Log {
+  Log(reports_on(db, recorder_id).map(report => Entry {
+    day: report.day.day_number(),
+    left_at: whereabouts.left_at(report),
+    battery: report.battery_id.map(id => life_of(db, id)),
+    card: report.card_id.map(id => life_of(db, id)),
+    mic_test: report.mic_test,
+  }))
+}
+
+fn life_of(db: State, supply_id: Str) -> Size {
+  db.supplies.get(supply_id)?.nights else panic("what a visit names isn't removed")
+}
+
+pub fn place_name(db: State, turbine_id: Text?) -> Text {
+  id = turbine_id else return "Base"
+  db.turbines.get(id)?.name else "A turbine that's been removed"
 }

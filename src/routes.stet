@@ -4,6 +4,7 @@ import server/http
 import ./account
 import ./account_mail
 import ./farm
+import ./forecast
 import ./people
 import ./recorders
 import ./reset
@@ -24,6 +25,7 @@ pub fn config() -> http.Config {
 pub fn add(edit router: backend.Router) {
   account.add_routes(edit router)
   farm.add_routes(edit router)
+  forecast.add_routes(edit router)
   people.add_routes(edit router)
   recorders.add_routes(edit router)
   reset.add_routes(edit router)

@@ -18,7 +18,7 @@ export mutation log(_: User, edit db: State, edit tx: Tx, report: Report) -> Tex
 }
 
 fn check_report(db: State, now: Moment, report: Report) {
-  if report.day > farm.local_time(db.farm, now).date {
+  if report.day > farm.today(db, now) {
     fail calls.invalid("That day hasn't come yet. Log a visit once you've made it.", field: "day")
   }
 

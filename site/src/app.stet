@@ -4,8 +4,9 @@ import site
 import ./layout { Layout }
 import ./account_screen
 import ./people_screen
+import ./recorders/recorders_screen
 import ./reset_screens
-import ./setup/screen
+import ./setup/setup_screen
 import ./sign_in { Welcome }
 
 const config = site.Config {}

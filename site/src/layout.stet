@@ -31,10 +31,19 @@ pub view Shell(children: view()) in Layout {
 
   task live { await Server.follow_changes() }
 
+  // A new day changes the figures, though nobody has saved anything.
+  task follow_the_date {
+    loop {
+      await sleep(15m)
+      Server.refresh()
+    }
+  }
+
   <div class="shell">
     <header>
       <a class="brand" href="/"><Bat/>"Nights the Detector Listened"</a>
       <nav>
+        <NavLink href="/recorders" section="recorders" icon={icons.audio_lines} label="Recorders"/>
         if @is_lead {
           <NavLink href="/" section="" icon={icons.settings_2} label="Setup"/>
           <NavLink href="/people" section="people" icon={icons.users} label="People"/>

@@ -1,0 +1,48 @@
+// The pieces that say how a recorder is doing.
+import locale
+import ../../../share/outcome { Outcome }
+import ../../../src/forecast { Gauge, Stop }
+import ../words
+
+// A recorder with this few nights to go needs a visit planned.
+const soon = 3
+
+table cause_words(cause: Outcome) -> Str {
+  :dead_mic     => "microphone"
+  :flat_battery => "batteries"
+  :full_card    => "card"
+  else          => "batteries and card"
+}
+
+pub view StopNotice(stop: Stop) {
+  live day = locale.date(stop.night, :month_and_day)
+  live cause = cause_words(stop.cause)
+
+  <div class="stop">
+    if stop.nights_away < 0 {
+      <span class="status danger">"Silent since {@day}"</span>
+      <small>"{words.nights(-stop.nights_away)} lost · {@cause}"</small>
+    } else if stop.nights_away == 0 {
+      <span class="status danger">"Visit today"</span>
+      <small>"Won't record tonight · {@cause}"</small>
+    } else {
+      <span class="status {if stop.nights_away <= soon { "warning" } else { "success" }}">
+        "Visit by {locale.date(stop.night, :short_weekday)}, {@day}"
+      </span>
+      <small>"{words.nights(stop.nights_away)} left · {@cause}"</small>
+    }
+  </div>
+}
+
+pub view LifeGauge(gauge: Gauge) {
+  if gauge.life == 0 {
+    <span class="muted">"None fitted"</span>
+  } else {
+    <span class="gauge" class.low={gauge.left <= soon} class.spent={gauge.left == 0}>
+      <span class="bar" aria-hidden="true">
+        <span style.width="{100 * gauge.left / gauge.life}%"></span>
+      </span>
+      "{gauge.left} of {words.nights(gauge.life)}"
+    </span>
+  }
+}

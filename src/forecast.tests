@@ -1,0 +1,73 @@
+import test_tabs { css }
+import server/scenarios { move_clock, wait }
+import ./main { play }
+import ./survey { log_all, set_up }
+
+with scenarios, test_tabs
+
+test "recorders are listed by when they stop, with what they have left" {
+  play(() => {
+    survey = set_up()
+    _ = log_all(survey.ann, [
+      survey.leaving("R2", "T1", "02-27", battery: "Alkaline", card: "Large"),
+      survey.leaving("R3", "T2", "02-22", battery: "Lithium", card: "Small"),
+    ])
+
+    tab = survey.bo.open_tab("/recorders")
+    expect tab.texts(css("tbody strong")) == ["R3", "R2", "R1"]
+    expect tab.texts(css(".stop > *")) == [
+      "Silent since Feb 26", "3 nights lost · card",
+      "Visit by Fri, Mar 5", "4 nights left · batteries",
+    ]
+    expect tab.texts(css(".gauge"))
+      == ["13 of 20 nights", "0 of 4 nights", "4 of 6 nights", "10 of 12 nights"]
+    expect tab.is_visible("Not recording")
+      and tab.is_visible("Never")
+      and tab.is_visible("Feb 22, 2027")
+  })
+}
+
+test "a recorder is due today if tonight would be the first night lost" {
+  play(() => {
+    survey = set_up()
+    _ = log_all(survey.ann, [
+      survey.leaving("R1", "T1", "02-23", battery: "Alkaline", card: "Large"),
+      survey.leaving("R2", "T2", "03-01", battery: "Lithium", card: "Large", mic_test: :failed),
+      survey.leaving("R3", "T3", "02-24", battery: "Alkaline", card: "Large"),
+    ])
+
+    expect survey.bo.open_tab("/recorders").texts(css(".stop > *")) == [
+      "Visit today", "Won't record tonight · batteries",
+      "Visit today", "Won't record tonight · microphone",
+      "Visit by Tue, Mar 2", "1 night left · batteries",
+    ]
+  })
+}
+
+test "a silent recorder's lost nights are counted from when it came to this turbine" {
+  play(() => {
+    survey = set_up()
+    _ = log_all(survey.ann, [
+      survey.leaving("R1", "T1", "02-20"),
+      survey.collecting("R1", "T1", "02-27"),
+      survey.leaving("R1", "T2", "02-27"),
+    ])
+
+    status = survey.bo.send(Server.forecast.soonest_first())[0]
+    expect status.place == "T2" and status.stop?.nights_away == -2
+  })
+}
+
+test "a screen that's left open overnight moves on to the next day" {
+  play(() => {
+    survey = set_up()
+    _ = log_all(survey.ann, [
+      survey.leaving("R1", "T1", "03-01", battery: "Alkaline", card: "Large"),
+    ])
+    tab = survey.ann.open_tab("/recorders")
+    expect tab.is_visible("6 nights left · batteries")
+    move_clock(16h)
+    wait(16m)
+    expect tab.is_visible("5 nights left · batteries")
+  })
+}
