@@ -42,6 +42,13 @@ fieldset[name=code] { display: contents }
 .gauge .bar > * { background: var(--primary) }
 .gauge.low .bar > * { background: var(--warning-mark) }
 .gauge.spent { color: var(--destructive) }
+.facts { display: grid; grid-template-columns: repeat(auto-fit, minmax(9.5rem, 1fr)); gap: 1.25rem }
+.facts dt { margin-bottom: .25rem; font-size: .85em; color: var(--muted-foreground) }
+.facts dd { margin: 0; overflow-wrap: anywhere }
+
+/* Visits */
+
+.visit-notes { max-width: 16rem; overflow: hidden; text-overflow: ellipsis; white-space: nowrap }
 
 @media (max-width: 52rem) {
   .welcome, .setup-part { grid-template-columns: minmax(0, 1fr) }

@@ -4,6 +4,7 @@ import time
 import server/backend { Now, User }
 import ../share/outcome { Outcome }
 import ../share/supply_kind { SupplyKind }
+import ./access
 import ./coverage { Log }
 import ./farm
 import ./logbook
@@ -35,6 +36,10 @@ pub Status is fields.Fields
 // Those that stop soonest come first, and those at base last.
 export query soonest_first(_: User, db: State, now: Now) -> List<Status> {
   all_on(db, farm.today(db, now)).sorted_by(it => (it.stop is none, it.stop?.nights_away else 0))
+}
+
+export query one(_: User, db: State, now: Now, id: Text) -> Status {
+  status(db, ListedRecorder { id, recorder: access.recorder(db, id) }, farm.today(db, now))
 }
 
 // In the order of their names.

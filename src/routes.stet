@@ -5,6 +5,7 @@ import ./account
 import ./account_mail
 import ./farm
 import ./forecast
+import ./history
 import ./people
 import ./recorders
 import ./reset
@@ -26,6 +27,7 @@ pub fn add(edit router: backend.Router) {
   account.add_routes(edit router)
   farm.add_routes(edit router)
   forecast.add_routes(edit router)
+  history.add_routes(edit router)
   people.add_routes(edit router)
   recorders.add_routes(edit router)
   reset.add_routes(edit router)

@@ -4,10 +4,12 @@ import site
 import ./layout { Layout }
 import ./account_screen
 import ./people_screen
+import ./recorders/recorder_screen
 import ./recorders/recorders_screen
 import ./reset_screens
 import ./setup/setup_screen
 import ./sign_in { Welcome }
+import ./visits/log_screen
 
 const config = site.Config {}
 

@@ -44,6 +44,7 @@ pub view Shell(children: view()) in Layout {
       <a class="brand" href="/"><Bat/>"Nights the Detector Listened"</a>
       <nav>
         <NavLink href="/recorders" section="recorders" icon={icons.audio_lines} label="Recorders"/>
+        <NavLink href="/visits" section="visits" icon={icons.notebook_pen} label="Visits"/>
         if @is_lead {
           <NavLink href="/" section="" icon={icons.settings_2} label="Setup"/>
           <NavLink href="/people" section="people" icon={icons.users} label="People"/>

@@ -3,7 +3,7 @@ import locale
 import extra/data_table
 import ../../../src/forecast { Status }
 import ../layout { Shell }
-import ./status { LifeGauge, StopNotice }
+import ./status { LifeGauge, Prospect }
 
 view RecordersScreen() at "/recorders" in Shell {
   live all = await Server.forecast.soonest_first()
@@ -15,12 +15,7 @@ view RecordersScreen() at "/recorders" in Shell {
     data_table.column("card.left", "Card left", searchable: false),
     data_table.column("last_visit", "Last visit"),
   ]
-  live table = data_table.table(
-    @all,
-    status => status.id,
-    @columns,
-    default_sort: "stop.night",
-  )
+  live table = data_table.table(@all, status => status.id, @columns, default_sort: "stop.night")
 
   <title>"Recorders"</title>
   <main class="flow">
@@ -44,16 +39,11 @@ view RecordersScreen() at "/recorders" in Shell {
 view Cell(status: Status, field: Str) {
   match field {
     "name" => <div class="two-lines">
-      <strong>{status.name}</strong><small>{status.notes}</small>
+      <a class="row-link" href="/recorders/{status.id}"><strong>{status.name}</strong></a>
+      <small>{status.notes}</small>
     </div>
     "place" => "{status.place}"
-    "stop.night" => if status.stop is some(stop) {
-      <StopNotice stop={stop}/>
-    } else if status.has_dead_mic {
-      <span class="status warning">"Needs a new microphone"</span>
-    } else {
-      <span class="muted">"Not recording"</span>
-    }
+    "stop.night" => <Prospect status={status}/>
     "battery.left" => <LifeGauge gauge={status.battery}/>
     "card.left" => <LifeGauge gauge={status.card}/>
     else => if status.last_visit is some(day) { "{locale.date(day)}" } else { "Never" }

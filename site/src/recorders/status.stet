@@ -1,7 +1,7 @@
 // The pieces that say how a recorder is doing.
 import locale
 import ../../../share/outcome { Outcome }
-import ../../../src/forecast { Gauge, Stop }
+import ../../../src/forecast { Gauge, Status, Stop }
 import ../words
 
 // A recorder with this few nights to go needs a visit planned.
@@ -14,7 +14,26 @@ table cause_words(cause: Outcome) -> Str {
   else          => "batteries and card"
 }
 
-pub view StopNotice(stop: Stop) {
+pub view StatusFacts(status: Status) {
+  <dl class="card facts">
+    <div><dt>"Now at"</dt><dd>{status.place}</dd></div>
+    <div><dt>"Stops"</dt><dd><Prospect status={status}/></dd></div>
+    <div><dt>"Batteries left"</dt><dd><LifeGauge gauge={status.battery}/></dd></div>
+    <div><dt>"Card left"</dt><dd><LifeGauge gauge={status.card}/></dd></div>
+  </dl>
+}
+
+pub view Prospect(status: Status) {
+  if status.stop is some(stop) {
+    <StopNotice stop={stop}/>
+  } else if status.has_dead_mic {
+    <span class="status warning">"Needs a new microphone"</span>
+  } else {
+    <span class="muted">"Not recording"</span>
+  }
+}
+
+view StopNotice(stop: Stop) {
   live day = locale.date(stop.night, :month_and_day)
   live cause = cause_words(stop.cause)
 

@@ -1,0 +1,26 @@
+// One recorder, as it is now and as each visit left it.
+import ../../../src/forecast
+import ../../../src/history
+import ../layout { Shell }
+import ../visits/visit_table { VisitTable }
+import ./status { StatusFacts }
+
+view RecorderScreen(id: Text) at "/recorders/{id}" in Shell {
+  live status = await Server.forecast.one(id)
+  live visits = await Server.history.to_recorder(id)
+
+  <title>{@status.name}</title>
+  <main class="flow">
+    <header>
+      <hgroup>
+        <h1>"Recorder {@status.name}"</h1>
+        if not @status.notes.is_blank() { <p>{@status.notes}</p> }
+      </hgroup>
+    </header>
+    <StatusFacts status={@status}/>
+    <section>
+      <h2>"Visits"</h2>
+      <VisitTable visits={@visits}/>
+    </section>
+  </main>
+}

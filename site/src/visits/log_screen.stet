@@ -1,0 +1,19 @@
+// Everyone's visits, newest first.
+import ../../../src/history
+import ../layout { Shell }
+import ./visit_table { VisitTable }
+
+view LogScreen() at "/visits" in Shell {
+  live visits = await Server.history.all()
+
+  <title>"Visits"</title>
+  <main class="flow">
+    <header>
+      <hgroup>
+        <h1>"Visits"</h1>
+        <p>"Every night on the calendar is worked out from these."</p>
+      </hgroup>
+    </header>
+    <VisitTable visits={@visits} has_toolbar={true}/>
+  </main>
+}

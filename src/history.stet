@@ -1,0 +1,93 @@
+// The visit log, as people read it.
+import fields
+import time
+import server/backend { User }
+import ../share/mic_test { MicTest }
+import ../share/work { Work }
+import ./access
+import ./account
+import ./logbook
+import ./records { Report }
+import ./state { State }
+import ./whereabouts
+
+// A report, with names in place of its ids. `battery` and `card` are blank if none was fitted.
+pub data Wording {
+  day: time.Date,
+  time: time.TimeOfDay,
+  recorder: Text,
+  place: Text,
+  is_taken_away: Bool,
+  battery: Text,
+  card: Text,
+  mic_test: MicTest,
+  notes: Text,
+}
+
+pub data LoggedVisit {
+  key id: Text,
+  recorder_id: Text,
+  turbine_id: Text?,
+  surveyor: Text,
+  work: Work,
+  said: Wording,
+}
+
+pub LoggedVisit is fields.Fields
+
+export query all(_: User, db: State) -> List<LoggedVisit> {
+  newest_first(db.recorders.all().keys().flat_map(id => of_recorder(db, id)))
+}
+
+export query to_recorder(_: User, db: State, id: Text) -> List<LoggedVisit> {
+  _ = access.recorder(db, id)
+  newest_first(of_recorder(db, id))
+}
+
+fn newest_first(visits: [LoggedVisit]) -> List<LoggedVisit> {
+  visits.sorted_by(visit => (visit.said.day, visit.said.time, visit.id[..])).reversed()
+}
+
+fn of_recorder(db: State, recorder_id: Str) -> List<LoggedVisit> {
+  var logged = List<LoggedVisit>(), was_out = false
+  for (id, visit) in logbook.visits_to(db, recorder_id) {
+    logged.push(LoggedVisit {
+      id,
+      recorder_id,
+      turbine_id: visit.report.turbine_id,
+      surveyor: account.name_of(db, visit.surveyor_id),
+      work: work_done(visit.report.turbine_id is not none, visit.report.is_taken_away, was_out),
+      said: wording(db, visit.report),
+    })
+
+    was_out = whereabouts.left_at(visit.report) is not none
+  }
+
+  logged
+}
+
+table work_done(is_at_turbine: Bool, is_taken_away: Bool, was_out: Bool) -> Work {
+  false | _     | _     => :checked
+  true  | true  | _     => :collected
+  true  | false | true  => :serviced
+  true  | false | false => :set_out
+}
+
+fn wording(db: State, report: Report) -> Wording {
+  Wording {
+    day: report.day,
+    time: report.time,
+    recorder: db.recorders.get(report.recorder_id)?.name else "A recorder that's been removed",
+    place: logbook.place_name(db, report.turbine_id),
+    is_taken_away: report.is_taken_away,
+    battery: supply_name(db, report.battery_id),
+    card: supply_name(db, report.card_id),
+    mic_test: report.mic_test,
+    notes: report.notes,
+  }
+}
+
+fn supply_name(db: State, supply_id: Text?) -> Text {
+  id = supply_id else return ""
+  db.supplies.get(id)?.name else "A type that's been removed"
+}

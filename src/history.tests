@@ -1,0 +1,51 @@
+import test_tabs { BrowserTab, css }
+import server/scenarios
+import ./main { play }
+import ./survey { Survey, log_all, set_up }
+
+with scenarios, test_tabs
+
+fn column(tab: BrowserTab, number: Int) -> List<Text> {
+  tab.texts(css("tbody td:nth-child({number})"))
+}
+
+// These are logged out of order, as they are when someone catches up on their notebook.
+fn survey_with_visits() -> Survey {
+  survey = set_up()
+  _ = log_all(survey.ann, [
+    survey.leaving("R1", "T1", "02-20", battery: "Alkaline", card: "Large"),
+    survey.collecting("R1", "T1", "02-27", mic_test: :replaced),
+    Report { ..survey.leaving("R1", "T1", "02-28"), turbine_id: none },
+  ])
+
+  _ = log_all(survey.bo, [
+    survey.leaving("R1", "T1", "02-24", battery: "Lithium", mic_test: :passed),
+    survey.leaving("R2", "T2", "02-21"),
+  ])
+
+  survey
+}
+
+test "the log has everyone's visits, newest first, and says what each one was" {
+  play(() => {
+    tab = survey_with_visits().bo.open_tab("/visits")
+    expect column(tab, 2) == ["R1", "R1", "R1", "R2", "R1"]
+    expect column(tab, 3) == ["Base", "T1", "T1", "T2", "T1"]
+    expect column(tab, 4) == ["Checked", "Collected", "Serviced", "Set out", "Set out"]
+    expect column(tab, 5) == ["", "", "Lithium", "", "Alkaline"]
+    expect column(tab, 6) == ["", "", "", "", "Large"]
+    expect column(tab, 7)
+      == ["Not tested", "Failed, replaced", "Passed", "Not tested", "Not tested"]
+    expect column(tab, 8) == ["Ann", "Ann", "Bo", "Bo", "Ann"]
+  })
+}
+
+test "a recorder's screen has its own visits, and what it has left after them" {
+  play(() => {
+    tab = survey_with_visits().bo.open_tab("/recorders")
+    tab.click("R1")
+    expect column(tab, 4) == ["Checked", "Collected", "Serviced", "Set out"]
+    expect tab.texts(css(".facts dd"))
+      == ["Base", "Not recording", "17 of 20 nights", "5 of 12 nights"]
+  })
+}
