@@ -49,6 +49,12 @@ fieldset[name=code] { display: contents }
 /* Visits */
 
 .visit-notes { max-width: 16rem; overflow: hidden; text-overflow: ellipsis; white-space: nowrap }
+.tiles { display: grid; grid-template-columns: 1fr 1fr; gap: .5rem; padding: 0; border: 0 }
+.tiles label {
+  align-items: center; min-height: 2.75rem; padding: .5rem .75rem; cursor: pointer;
+  border: 1px solid var(--border); border-radius: var(--radius);
+}
+.tiles label:has(:checked) { border-color: var(--primary); background: var(--selected) }
 
 @media (max-width: 52rem) {
   .welcome, .setup-part { grid-template-columns: minmax(0, 1fr) }

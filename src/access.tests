@@ -18,7 +18,7 @@ test "each route keeps users apart" with scenarios {
     :shared("/_calls/account/join"),
     :shared("/_calls/reset/*"),
     // The whole team works on one survey.
-    :shared("/_calls/visits/log /_calls/forecast/* /_calls/history/*"),
+    :shared("/_calls/visits/log /_calls/visits/choices /_calls/forecast/* /_calls/history/*"),
   ])
 }
 

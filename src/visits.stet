@@ -1,13 +1,37 @@
 // Logging a visit.
 import calls
+import time
 import zone
-import server/backend { Tx, User }
+import server/backend { Now, Tx, User }
 import ../share/supply_kind { SupplyKind }
 import ./access
 import ./farm
+import ./forecast { Status }
 import ./logbook
 import ./records { Report, Visit }
 import ./state { State }
+import ./supplies { ListedSupply }
+import ./turbines { ListedTurbine }
+
+// What a visit's form offers. The date and the time are the wind farm's.
+pub data Choices {
+  today: time.Date,
+  time_now: time.TimeOfDay,
+  recorders: List<Status>,
+  turbines: List<ListedTurbine>,
+  supplies: List<ListedSupply>,
+}
+
+export query choices(_: User, db: State, now: Now) -> Choices {
+  local = farm.local_time(db.farm, now)
+  Choices {
+    today: local.date,
+    time_now: time.TimeOfDay { ..local.time, second: 0, ms: 0 },
+    recorders: forecast.all_on(db, local.date),
+    turbines: turbines.in_order(db),
+    supplies: supplies.in_order(db),
+  }
+}
 
 export mutation log(_: User, edit db: State, edit tx: Tx, report: Report) -> Text {
   check_report(db, tx.now, report)

@@ -10,6 +10,7 @@ import ./reset_screens
 import ./setup/setup_screen
 import ./sign_in { Welcome }
 import ./visits/log_screen
+import ./visits/new_visit_screen
 
 const config = site.Config {}
 

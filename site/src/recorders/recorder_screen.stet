@@ -2,6 +2,7 @@
 import ../../../src/forecast
 import ../../../src/history
 import ../layout { Shell }
+import ../visits/new_visit_screen { LogVisitLink }
 import ../visits/visit_table { VisitTable }
 import ./status { StatusFacts }
 
@@ -16,6 +17,7 @@ view RecorderScreen(id: Text) at "/recorders/{id}" in Shell {
         <h1>"Recorder {@status.name}"</h1>
         if not @status.notes.is_blank() { <p>{@status.notes}</p> }
       </hgroup>
+      <LogVisitLink recorder_id={id}/>
     </header>
     <StatusFacts status={@status}/>
     <section>

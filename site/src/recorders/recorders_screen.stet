@@ -3,6 +3,7 @@ import locale
 import extra/data_table
 import ../../../src/forecast { Status }
 import ../layout { Shell }
+import ../visits/new_visit_screen { LogVisitLink }
 import ./status { LifeGauge, Prospect }
 
 view RecordersScreen() at "/recorders" in Shell {
@@ -24,6 +25,7 @@ view RecordersScreen() at "/recorders" in Shell {
         <h1>"Recorders"</h1>
         <p>"Those that will stop soonest come first. Nights left include tonight."</p>
       </hgroup>
+      <LogVisitLink/>
     </header>
     <data_table.Table
       table={@table}

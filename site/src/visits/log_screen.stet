@@ -1,6 +1,7 @@
 // Everyone's visits, newest first.
 import ../../../src/history
 import ../layout { Shell }
+import ./new_visit_screen { LogVisitLink }
 import ./visit_table { VisitTable }
 
 view LogScreen() at "/visits" in Shell {
@@ -13,6 +14,7 @@ view LogScreen() at "/visits" in Shell {
         <h1>"Visits"</h1>
         <p>"Every night on the calendar is worked out from these."</p>
       </hgroup>
+      <LogVisitLink/>
     </header>
     <VisitTable visits={@visits} has_toolbar={true}/>
   </main>

@@ -1,0 +1,93 @@
+// The fields of a visit, for logging one and for correcting it.
+import editing { Draft }
+import ../../../share/mic_test { MicTest }
+import ../../../share/supply_kind { SupplyKind }
+import ../../../src/records { Report }
+import ../../../src/visits { Choices }
+import ../layout { Field }
+import ../words
+
+pub view VisitFields(edit report: Draft<Report>, choices: Choices, on.choose_recorder) {
+  <div class="pair">
+    <div>
+      <label>
+        "Recorder"
+        <select value={edit @report.recorder_id} on.change={on.choose_recorder()} required>
+          <option value="">"Choose…"</option>
+          for recorder in choices.recorders {
+            <option value={recorder.id}>{recorder.name}</option>
+          }
+        </select>
+      </label>
+    </div>
+    <div>
+      <label>
+        "Where"
+        <select value={edit @report.turbine_id}>
+          <option value="">"Base"</option>
+          for listed in choices.turbines {
+            <option value={listed.id}>{listed.turbine.name}</option>
+          }
+        </select>
+      </label>
+    </div>
+  </div>
+  <div class="pair">
+    <Field label="Date" type="date" value={edit @report.day} required/>
+    <Field label="Time" type="time" value={edit @report.time} required/>
+  </div>
+  <fieldset class="tiles">
+    <legend>"Microphone test"</legend>
+    for test in MicTest.all {
+      <label>
+        <input
+          type="radio"
+          name="mic_test"
+          value={test.name}
+          checked={edit @report.mic_test}
+          required
+        />
+        {test.answer}
+      </label>
+    }
+  </fieldset>
+  <div class="pair">
+    <SupplyField kind={:battery} id={edit @report.battery_id} choices={choices}/>
+    <SupplyField kind={:card} id={edit @report.card_id} choices={choices}/>
+  </div>
+  if @report.turbine_id.value() is not none {
+    <fieldset class="tiles">
+      <legend>"Afterwards"</legend>
+      <label>
+        <input
+          type="radio"
+          name="is_taken_away"
+          value="false"
+          checked={edit @report.is_taken_away}
+        />
+        "I left it recording"
+      </label>
+      <label>
+        <input type="radio" name="is_taken_away" value="true" checked={edit @report.is_taken_away}/>
+        "I took it away"
+      </label>
+    </fieldset>
+  }
+  <div><label>"Notes" <textarea rows="2" value={edit @report.notes}></textarea></label></div>
+}
+
+view SupplyField(kind: SupplyKind, edit id: Draft<Text?>, choices: Choices) {
+  <div>
+    <label>
+      {kind.title}
+      <select value={edit @id}>
+        <option value="">"Not changed"</option>
+        for supply in choices.supplies if supply.kind == kind {
+          <option value={supply.id}>
+            "Fresh {supply.details.name} ({words.nights(supply.details.nights)})"
+          </option>
+        }
+      </select>
+    </label>
+  </div>
+}
