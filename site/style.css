@@ -45,9 +45,11 @@ fieldset[name=code] { display: contents }
 .facts { display: grid; grid-template-columns: repeat(auto-fit, minmax(9.5rem, 1fr)); gap: 1.25rem }
 .facts dt { margin-bottom: .25rem; font-size: .85em; color: var(--muted-foreground) }
 .facts dd { margin: 0; overflow-wrap: anywhere }
+.facts .whole-row { grid-column: 1 / -1; white-space: pre-wrap }
 
 /* Visits */
 
+.change { margin-top: .25rem; overflow-wrap: anywhere }
 .visit-notes { max-width: 16rem; overflow: hidden; text-overflow: ellipsis; white-space: nowrap }
 .tiles { display: grid; grid-template-columns: 1fr 1fr; gap: .5rem; padding: 0; border: 0 }
 .tiles label {

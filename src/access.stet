@@ -1,8 +1,36 @@
 // Who may do what. Everyone who is signed in may read the whole survey, and the exports that set it
 // up take `Staff`, which only a lead can be. A mutation gets the row that it changes from here.
 import calls
-import ./records { Recorder, Season, Supply, Turbine }
+import server/backend { User }
+import ./records { Recorder, Season, Supply, Turbine, Visit }
 import ./state { State }
+
+// ## Visits
+
+pub type VisitAction = read | correct
+
+// Returns why `user` may not do `action` to this visit, or none if they may. A visit's screen asks
+// this too, so it offers only what the server would allow.
+pub fn visit_refusal(user: User, saved: Visit, action: VisitAction) -> Str? {
+  claim if action is :correct { (result is none) == (saved.surveyor_id == user.id) }
+
+  visit_rules(action, is_own: saved.surveyor_id == user.id)
+}
+
+// The first row that matches wins.
+table visit_rules(action: VisitAction, is_own: Bool) -> Str? {
+  :read    | _     => none
+  :correct | true  => none
+  :correct | false => "Only the surveyor who logged a visit can correct it."
+}
+
+pub fn visit(db: State, user: User, id: Str, action: VisitAction) -> Visit {
+  saved = db.visits.get(id) else fail calls.not_found("There's no such visit.")
+  if visit_refusal(user, saved, action) is some(reason) { fail calls.forbidden(reason) }
+  saved
+}
+
+// ## The setup
 
 pub fn season(db: State, id: Str) -> Season {
   db.seasons.get(id) else fail calls.not_found("That season has been removed.")

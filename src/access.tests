@@ -1,13 +1,16 @@
+import calls { Edit }
 import server/access_test { Customer }
 import server/scenarios { TestClient, anonymous }
 import server/two_worlds
 import ./account { joined, signed_in }
 import ./main { play }
 import ./people { invited }
+import ./records { Report }
 import ./survey { Survey, ids_by_name }
 import ./turbines
 import ./recorders
 import ./visits
+import ./corrections
 
 // This fails if a user can see or change what's another's, or use what's only for staff. It finds
 // each export by itself, so keep it when you replace the example. If the app is meant to share
@@ -19,6 +22,10 @@ test "each route keeps users apart" with scenarios {
     :shared("/_calls/reset/*"),
     // The whole team works on one survey.
     :shared("/_calls/visits/log /_calls/visits/choices /_calls/forecast/* /_calls/history/*"),
+    // A correction may name any recorder or turbine, but only a visit of one's own.
+    :shared_reply("/_calls/corrections/correct"),
+    :shared_input("/_calls/corrections/correct", "change.now.recorder_id"),
+    :shared_input("/_calls/corrections/correct", "change.now.turbine_id"),
   ])
 }
 
@@ -69,5 +76,10 @@ fn log_a_visit(lead: TestClient, surveyor: TestClient, name: Str) {
   lead.send(Server.turbines.add("turbine-{name}"))
   lead.send(Server.recorders.add("recorder-{name}"))
   survey = Survey { lead, ann: surveyor, bo: surveyor, ids: ids_by_name(lead) }
-  _ = surveyor.send(Server.visits.log(survey.leaving("recorder-{name}", "turbine-{name}", "02-20")))
+  report = survey.leaving("recorder-{name}", "turbine-{name}", "02-20")
+  id = surveyor.send(Server.visits.log(report))
+  _ = surveyor.send(Server.corrections.correct(id, Edit.of(report, Report {
+    ..report,
+    notes: name,
+  })))
 }

@@ -7,7 +7,7 @@ import ../share/work { Work }
 import ./access
 import ./account
 import ./logbook
-import ./records { Report }
+import ./records { Report, Visit }
 import ./state { State }
 import ./whereabouts
 
@@ -17,7 +17,7 @@ pub data Wording {
   time: time.TimeOfDay,
   recorder: Text,
   place: Text,
-  is_taken_away: Bool,
+  is_left_recording: Bool,
   battery: Text,
   card: Text,
   mic_test: MicTest,
@@ -34,6 +34,26 @@ pub data LoggedVisit {
 }
 
 pub LoggedVisit is fields.Fields
+
+pub data PastCorrection { at: Moment, earlier: Wording, later: Wording }
+
+pub data Story {
+  visit: LoggedVisit,
+  logged_at: Moment,
+  corrections: List<PastCorrection>,
+  may_correct: Bool,
+}
+
+export query one(user: User, db: State, id: Text) -> Story {
+  saved = access.visit(db, user, id, :read)
+  Story {
+    visit: of_recorder(db, saved.report.recorder_id).first_where(visit => visit.id == id)
+      else panic("a visit is among its recorder's"),
+    logged_at: saved.logged_at,
+    corrections: past_corrections(db, saved),
+    may_correct: access.visit_refusal(user, saved, :correct) is none,
+  }
+}
 
 export query all(_: User, db: State) -> List<LoggedVisit> {
   newest_first(db.recorders.all().keys().flat_map(id => of_recorder(db, id)))
@@ -73,13 +93,21 @@ table work_done(is_at_turbine: Bool, is_taken_away: Bool, was_out: Bool) -> Work
   true  | false | false => :set_out
 }
 
+fn past_corrections(db: State, visit: Visit) -> List<PastCorrection> {
+  List.filled_by(visit.corrections.size, i => PastCorrection {
+    at: visit.corrections[i].at,
+    earlier: wording(db, visit.corrections[i].earlier),
+    later: wording(db, visit.corrections.get(i + 1)?.earlier else visit.report),
+  })
+}
+
 fn wording(db: State, report: Report) -> Wording {
   Wording {
     day: report.day,
     time: report.time,
     recorder: db.recorders.get(report.recorder_id)?.name else "A recorder that's been removed",
     place: logbook.place_name(db, report.turbine_id),
-    is_taken_away: report.is_taken_away,
+    is_left_recording: whereabouts.left_at(report) is not none,
     battery: supply_name(db, report.battery_id),
     card: supply_name(db, report.card_id),
     mic_test: report.mic_test,

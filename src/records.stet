@@ -61,4 +61,12 @@ pub data Report {
   notes: Notes = "",
 }
 
-pub data Visit { surveyor_id: Text, logged_at: Moment, report: Report }
+// `earlier` is what the visit said until then.
+pub data Correction { at: Moment, earlier: Report }
+
+pub data Visit {
+  surveyor_id: Text,
+  logged_at: Moment,
+  report: Report,
+  corrections: List<Correction> = [],
+}

@@ -62,6 +62,23 @@ pub State is saved_state.Stored {
     kept_names = tx.keeps_rule("nobody logs a visit in someone else's name", is_own)
     proved require kept_names
 
+    only_own_corrections = visits.all_changes(before.visits, (_, old_visit, new_visit) => {
+      earlier = old_visit else return true
+      earlier.surveyor_id == tx.user_id
+        or (new_visit?.report == earlier.report and new_visit?.surveyor_id == earlier.surveyor_id)
+    })
+
+    kept_corrections =
+      tx.keeps_rule("nobody can correct someone else's visit", only_own_corrections)
+    proved require kept_corrections
+
+    is_all_kept = visits.all_changes(before.visits, (_, old_visit, new_visit) => {
+      old_visit is not some(earlier) or (new_visit is some(later) and keeps_history(earlier, later))
+    })
+
+    kept_history = tx.keeps_rule("nothing is erased from the log", is_all_kept)
+    proved require kept_history
+
     has_come = visits.all_new_values(
       before.visits,
       visit => visit.report.day,
@@ -112,6 +129,14 @@ pub State is saved_state.Stored {
     kept_named = checks.keeps_rule("what a visit names isn't removed", keeps_what_is_named)
     proved require kept_named
   }
+}
+
+fn keeps_history(earlier: Visit, later: Visit) -> Bool {
+  count = earlier.corrections.size
+  later.logged_at == earlier.logged_at
+    and later.corrections.size >= count
+    and later.corrections[..count] == earlier.corrections
+    and (later.report == earlier.report or later.corrections.get(count)?.earlier == earlier.report)
 }
 
 fn has_no_clash(db: State, visit: Visit?) -> Bool {

@@ -1,7 +1,7 @@
 // These tests break each rule on purpose. The mutations never do, so nothing else would notice if a
 // rule were weakened or removed.
 import time
-import ./records { Report }
+import ./records { Correction, Report }
 import ./survey { at_hour }
 
 // Ann has left R1 at T1. It's now noon on the 10th.
@@ -105,4 +105,22 @@ test "what a visit names isn't removed" {
   expect not is_allowed("lee", db => db.turbines.remove("T1"))
   expect not is_allowed("lee", db => db.recorders.remove("R1"))
   expect not is_allowed("lee", db => db.supplies.remove("card"))
+}
+
+// Moves Ann's visit to the 4th.
+fn correct(edit db: State) {
+  _ = db.visits.update("first", visit => {
+    visit.corrections.push(Correction { at: Moment.epoch(), earlier: visit.report })
+    visit.report.day = march(4)
+  })
+}
+
+test "nobody can correct someone else's visit" {
+  expect is_allowed("ann", correct) and not is_allowed(each("bo", "lee"), correct)
+  expect not is_allowed("bo", db => db.visits.put("first", visit_by("bo", report_at("T1", 5))))
+}
+
+test "nothing is erased from the log" {
+  expect not is_allowed(each("ann", "lee"), db => db.visits.remove("first"))
+  expect not is_allowed("ann", db => db.visits.put("first", visit_by("ann", report_at("T1", 4))))
 }

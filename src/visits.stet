@@ -41,7 +41,7 @@ export mutation log(_: User, edit db: State, edit tx: Tx, report: Report) -> Tex
   id
 }
 
-fn check_report(db: State, now: Moment, report: Report) {
+pub fn check_report(db: State, now: Moment, report: Report) {
   if report.day > farm.today(db, now) {
     fail calls.invalid("That day hasn't come yet. Log a visit once you've made it.", field: "day")
   }
@@ -60,7 +60,7 @@ fn check_kind(db: State, supply_id: Str, kind: SupplyKind) {
 }
 
 // This looks at the log as the change has left it. A failure takes the change back.
-fn check_one_place(db: State, recorder_id: Str) {
+pub fn check_one_place(db: State, recorder_id: Str) {
   clash = logbook.clash(db, recorder_id) else return
   name = access.recorder(db, recorder_id).name
   fail calls.invalid(

@@ -9,8 +9,10 @@ import ./recorders/recorders_screen
 import ./reset_screens
 import ./setup/setup_screen
 import ./sign_in { Welcome }
+import ./visits/correction_screen
 import ./visits/log_screen
 import ./visits/new_visit_screen
+import ./visits/visit_screen
 
 const config = site.Config {}
 

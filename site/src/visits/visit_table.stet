@@ -38,7 +38,7 @@ pub view VisitTable(visits: List<LoggedVisit>, has_toolbar: Bool = false) {
 
 view When(visit: LoggedVisit) {
   <div class="two-lines">
-    <span>{locale.date(visit.said.day)}</span>
+    <a class="row-link" href="/visits/{visit.id}">{locale.date(visit.said.day)}</a>
     <small>{locale.time(visit.said.time)}</small>
   </div>
 }

@@ -1,0 +1,35 @@
+// Where a surveyor corrects a visit of their own.
+import editing { Draft }
+import router
+import ../../../src/corrections
+import ../../../src/visits
+import ../layout { Shell }
+import ./visit_fields { VisitFields }
+
+view CorrectionScreen(id: Text) at "/visits/{id}/correct" in Shell {
+  live report = await Server.corrections.report_to_correct(id)
+  live choices = await Server.visits.choices()
+  var draft = Draft.of(@report)
+
+  <title>"Correct a visit"</title>
+  <main class="flow narrow">
+    <hgroup>
+      <h1>"Correct a visit"</h1>
+      <p>"What it said before stays in its history."</p>
+    </hgroup>
+    <form
+      edits={edit @draft}
+      key={id}
+      on.submit={
+        await Server.corrections.correct(id, form)
+        router.push("/visits/{id}")
+      }
+    >
+      <VisitFields report={edit @draft} choices={@choices}/>
+      <footer>
+        <button type="button" on.click={router.push("/visits/{id}")}>"Cancel"</button>
+        <button class="primary">"Save correction"</button>
+      </footer>
+    </form>
+  </main>
+}

@@ -1,0 +1,98 @@
+import test_tabs { css }
+import server/scenarios { TestClient }
+import ./history
+import ./main { play }
+import ./survey { date, log_all, set_up }
+
+with scenarios
+
+// What the person is told, which is nothing if the correction is saved.
+fn refusal(person: TestClient, id: Str, was: Report, now: Report) -> Text {
+  _ = person.send(Server.corrections.correct(id, Edit.of(was, now))) catch e { return e.message }
+  ""
+}
+
+test "a surveyor corrects their visit, and its history keeps what it said" with test_tabs {
+  play(() => {
+    survey = set_up()
+    _ = log_all(survey.ann, [
+      survey.leaving("R1", "T1", "02-27", battery: "Alkaline", card: "Large"),
+    ])
+    tab = survey.ann.open_tab("/visits")
+    tab.click("Feb 27, 2027")
+    tab.click("Correct")
+    tab.type("Date", "2027-02-26")
+    tab.type("Batteries", "Fresh Lithium (20 nights)")
+    tab.click("Save correction")
+    tab.click("Correct")
+    tab.type("Date", "2027-02-25")
+    tab.click("Save correction")
+
+    expect tab.texts(css("h1")) == ["R1 set out at T1"]
+    expect tab.texts(css(".facts dd")) == [
+      "R1", "T1", "Feb 25, 2027", "12:00 PM", "Not tested", "Fresh Lithium", "Fresh Large",
+      "Left recording", "None",
+    ]
+    expect tab.texts(css(".change")) == [
+      "Date: Feb 27, 2027 → Feb 26, 2027",
+      "Batteries: Fresh Alkaline → Fresh Lithium",
+      "Date: Feb 26, 2027 → Feb 25, 2027",
+    ]
+    tab.click("All visits to R1")
+    expect tab.texts(css(".gauge")) == ["16 of 20 nights", "8 of 12 nights"]
+  })
+}
+
+test "nobody else can correct a visit, not even a lead" with test_tabs {
+  play(() => {
+    survey = set_up()
+    report = survey.leaving("R1", "T1", "02-27")
+    id = log_all(survey.ann, [report])[0]
+    other = each(survey.bo, survey.lead)
+    reason = "Only the surveyor who logged a visit can correct it."
+    expect refusal(other, id, report, Report { ..report, mic_test: :passed }) == reason
+
+    tab = other.open_tab("/visits/{id}")
+    expect tab.has_text(css("ol"), "Logged by Ann")
+    expect not tab.is_visible("Correct")
+    tab.visit("/visits/{id}/correct")
+    expect tab.texts(css("h1")) == [reason]
+  })
+}
+
+test "a correction can't put a recorder in two places, or a visit in the future" {
+  play(() => {
+    survey = set_up()
+    collected = survey.collecting("R1", "T1", "02-24")
+    id = log_all(survey.ann, [survey.leaving("R1", "T1", "02-20"), collected])[1]
+    _ = log_all(survey.bo, [survey.leaving("R1", "T2", "02-25")])
+    for mistake in [
+      Report { ..collected, day: date("02-26") },
+      Report { ..collected, is_taken_away: false },
+      Report { ..collected, turbine_id: survey.id("T3") },
+      Report { ..collected, recorder_id: survey.id("R2") },
+    ] {
+      expect refusal(survey.ann, id, collected, mistake).starts_with("R1 can't be in two places")
+    }
+
+    expect refusal(survey.ann, id, collected, Report { ..collected, day: date("03-02") })
+      .contains("hasn't come")
+    expect refusal(survey.ann, id, collected, collected) == ""
+    expect survey.ann.send(Server.history.one(id)).corrections.is_empty()
+  })
+}
+
+test "a correction from a phone doesn't undo one from a laptop" with test_tabs {
+  play(() => {
+    survey = set_up()
+    id = log_all(survey.ann, [survey.leaving("R1", "T1", "02-27")])[0]
+    laptop = survey.ann.open_tab("/visits/{id}/correct")
+    phone = survey.ann.open_tab("/visits/{id}/correct", browser: "phone")
+    laptop.type("Notes", "North fence")
+    phone.type("Notes", "South fence")
+    laptop.click("Save correction")
+    phone.click("Save correction")
+    expect phone.has_text(css("form"), "This changed to “North fence” while you were editing")
+    expect survey.bo.send(Server.history.one(id)).visit.said.notes == "North fence"
+  })
+}
