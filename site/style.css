@@ -49,6 +49,7 @@ fieldset[name=code] { display: contents }
 
 /* Visits */
 
+tr:has(.struck-out) td { color: var(--muted-foreground); text-decoration: line-through }
 .change { margin-top: .25rem; overflow-wrap: anywhere }
 .visit-notes { max-width: 16rem; overflow: hidden; text-overflow: ellipsis; white-space: nowrap }
 .tiles { display: grid; grid-template-columns: 1fr 1fr; gap: .5rem; padding: 0; border: 0 }

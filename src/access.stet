@@ -3,25 +3,36 @@
 import calls
 import server/backend { User }
 import ./records { Recorder, Season, Supply, Turbine, Visit }
+import ./roles { Role }
 import ./state { State }
 
 // ## Visits
 
-pub type VisitAction = read | correct
+pub type VisitAction = read | correct | strike_out
 
 // Returns why `user` may not do `action` to this visit, or none if they may. A visit's screen asks
 // this too, so it offers only what the server would allow.
 pub fn visit_refusal(user: User, saved: Visit, action: VisitAction) -> Str? {
-  claim if action is :correct { (result is none) == (saved.surveyor_id == user.id) }
+  claim if action is :correct {
+    (result is none) == (saved.surveyor_id == user.id and saved.strike is none)
+  }
 
-  visit_rules(action, is_own: saved.surveyor_id == user.id)
+  visit_rules(
+    action,
+    is_struck_out: saved.strike is not none,
+    is_own: saved.surveyor_id == user.id,
+    is_lead: user.role >= Role.lead.rank(),
+  )
 }
 
 // The first row that matches wins.
-table visit_rules(action: VisitAction, is_own: Bool) -> Str? {
-  :read    | _     => none
-  :correct | true  => none
-  :correct | false => "Only the surveyor who logged a visit can correct it."
+table visit_rules(action: VisitAction, is_struck_out: Bool, is_own: Bool, is_lead: Bool) -> Str? {
+  :read       | _    | _    | _     => none
+  _           | true | _    | _     => "That visit has been struck out."
+  _           | _    | true | _     => none
+  :correct    | _    | _    | _     => "Only the surveyor who logged a visit can correct it."
+  :strike_out | _    | _    | true  => none
+  :strike_out | _    | _    | false => "Only a lead can strike out someone else's visit."
 }
 
 pub fn visit(db: State, user: User, id: Str, action: VisitAction) -> Visit {

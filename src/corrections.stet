@@ -1,8 +1,8 @@
 // Putting a visit right, without erasing what it said.
-import calls { Edit }
+import calls { Edit, Seen }
 import server/backend { Tx, User }
 import ./access
-import ./records { Correction, Report }
+import ./records { Correction, Reason, Report, Strike }
 import ./state { State }
 import ./visits
 
@@ -30,4 +30,20 @@ export mutation correct(
   visits.check_one_place(db, report.recorder_id)
   visits.check_one_place(db, earlier.recorder_id)
   report
+}
+
+// `seen` is the visit as it was shown, so nobody strikes out a correction that they haven't read.
+export mutation strike_out(
+  user: User,
+  edit db: State,
+  edit tx: Tx,
+  id: Text,
+  seen: Seen<Report>,
+  reason: Reason,
+) {
+  var visit = access.visit(db, user, id, :strike_out)
+  seen.check_unchanged(visit.report)
+  visit.strike = Strike { by_id: tx.user_id, at: tx.now, reason }
+  db.visits.put(id, visit)
+  visits.check_one_place(db, visit.report.recorder_id)
 }

@@ -96,3 +96,63 @@ test "a correction from a phone doesn't undo one from a laptop" with test_tabs {
     expect survey.bo.send(Server.history.one(id)).visit.said.notes == "North fence"
   })
 }
+
+// ## Striking out
+
+fn strike_refusal(person: TestClient, id: Str, seen: Report) -> Text {
+  person.send(Server.corrections.strike_out(id, Seen.of(seen), "Wrong")) catch e {
+    return e.message
+  }
+
+  ""
+}
+
+test "a visit that a lead strikes out stays in the log, but no longer counts" with test_tabs {
+  play(() => {
+    survey = set_up()
+    wrong = survey.leaving("R1", "T1", "02-26", battery: "Lithium", card: "Large")
+    id = log_all(survey.ann, [wrong, survey.leaving("R1", "T1", "02-27")])[0]
+    tab = survey.lead.open_tab("/visits/{id}")
+    tab.click("Strike out")
+    tab.type("Reason", "This was R2")
+    tab.click("Strike it out")
+    expect tab.has_text(css("ol"), "Struck out by Admin") and tab.is_visible("This was R2")
+    expect not tab.is_visible("Strike out")
+
+    tab.click("All visits to R1")
+    expect tab.texts(css("tbody td:nth-child(4)")) == ["Set out", "Set out Struck out"]
+    expect tab.texts(css(".facts dd"))[2..] == ["None fitted", "None fitted"]
+    expect refusal(survey.ann, id, wrong, Report { ..wrong, notes: "It wasn't" })
+      == "That visit has been struck out."
+    expect strike_refusal(survey.ann, id, wrong) == "That visit has been struck out."
+  })
+}
+
+test "a surveyor can strike out their own visit, but not another's" with test_tabs {
+  play(() => {
+    survey = set_up()
+    report = survey.leaving("R1", "T1", "02-26")
+    id = log_all(survey.ann, [report])[0]
+    expect not survey.bo.open_tab("/visits/{id}").is_visible("Strike out")
+    expect strike_refusal(survey.bo, id, report)
+      == "Only a lead can strike out someone else's visit."
+    expect survey.ann.open_tab("/visits/{id}").is_visible("Strike out")
+    expect strike_refusal(survey.ann, id, report) == ""
+  })
+}
+
+test "a visit isn't struck out if it has changed unseen, or if a later move depends on it" {
+  play(() => {
+    survey = set_up()
+    collected = survey.collecting("R1", "T1", "02-24")
+    id = log_all(survey.ann, [
+      survey.leaving("R1", "T1", "02-20"),
+      collected,
+      survey.leaving("R1", "T2", "02-25"),
+    ])[1]
+    expect strike_refusal(survey.lead, id, collected).contains("two places at once")
+
+    expect refusal(survey.ann, id, collected, Report { ..collected, mic_test: :passed }) == ""
+    expect strike_refusal(survey.lead, id, collected).contains("changed since you saw it")
+  })
+}

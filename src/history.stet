@@ -31,17 +31,24 @@ pub data LoggedVisit {
   surveyor: Text,
   work: Work,
   said: Wording,
+  is_corrected: Bool,
+  is_struck_out: Bool,
 }
 
 pub LoggedVisit is fields.Fields
 
 pub data PastCorrection { at: Moment, earlier: Wording, later: Wording }
 
+pub data PastStrike { by: Text, at: Moment, reason: Text }
+
 pub data Story {
   visit: LoggedVisit,
+  report: Report,
   logged_at: Moment,
   corrections: List<PastCorrection>,
+  strike: PastStrike?,
   may_correct: Bool,
+  may_strike_out: Bool,
 }
 
 export query one(user: User, db: State, id: Text) -> Story {
@@ -49,9 +56,16 @@ export query one(user: User, db: State, id: Text) -> Story {
   Story {
     visit: of_recorder(db, saved.report.recorder_id).first_where(visit => visit.id == id)
       else panic("a visit is among its recorder's"),
+    report: saved.report,
     logged_at: saved.logged_at,
     corrections: past_corrections(db, saved),
+    strike: saved.strike.map(it => PastStrike {
+      by: account.name_of(db, it.by_id),
+      at: it.at,
+      reason: it.reason,
+    }),
     may_correct: access.visit_refusal(user, saved, :correct) is none,
+    may_strike_out: access.visit_refusal(user, saved, :strike_out) is none,
   }
 }
 
@@ -78,9 +92,11 @@ fn of_recorder(db: State, recorder_id: Str) -> List<LoggedVisit> {
       surveyor: account.name_of(db, visit.surveyor_id),
       work: work_done(visit.report.turbine_id is not none, visit.report.is_taken_away, was_out),
       said: wording(db, visit.report),
+      is_corrected: not visit.corrections.is_empty(),
+      is_struck_out: visit.strike is not none,
     })
 
-    was_out = whereabouts.left_at(visit.report) is not none
+    if visit.strike is none { was_out = whereabouts.left_at(visit.report) is not none }
   }
 
   logged

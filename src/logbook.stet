@@ -10,8 +10,11 @@ pub fn visits_to(db: State, recorder_id: Str) -> List<(Text, Visit)> {
   as_logged.sorted_by(((_, visit)) => (visit.report.day, visit.report.time))
 }
 
+// Leaves out the visits that have been struck out.
 pub fn reports_on(db: State, recorder_id: Str) -> List<Report> {
-  visits_to(db, recorder_id).map(((_, visit)) => visit.report)
+  visits_to(db, recorder_id)
+    .filter(((_, visit)) => visit.strike is none)
+    .map(((_, visit)) => visit.report)
 }
 
 pub fn clash(db: State, recorder_id: Str) -> Clash? {

@@ -12,6 +12,9 @@ pub type Name = Text
 
 pub type Notes = Text where it.char_count() <= 1_000, "Keep this to 1,000 characters."
 
+pub type Reason = Text
+  where not it.is_blank() and it.char_count() <= 200, "Say why, in up to 200 characters."
+
 pub type NightCount = Int where 1 <= it <= 366, "Enter a number from 1 to 366."
 
 // This catches a year that's typed as 27, or with a digit wrong.
@@ -64,9 +67,13 @@ pub data Report {
 // `earlier` is what the visit said until then.
 pub data Correction { at: Moment, earlier: Report }
 
+// A visit that's struck out stays in the log, but doesn't count.
+pub data Strike { by_id: Text, at: Moment, reason: Reason }
+
 pub data Visit {
   surveyor_id: Text,
   logged_at: Moment,
   report: Report,
   corrections: List<Correction> = [],
+  strike: Strike? = none,
 }

@@ -72,6 +72,17 @@ pub State is saved_state.Stored {
       tx.keeps_rule("nobody can correct someone else's visit", only_own_corrections)
     proved require kept_corrections
 
+    only_own_strikes = visits.all_new_values(
+      before.visits,
+      visit => (visit.strike, visit.surveyor_id),
+      ((strike, surveyor_id)) => {
+        strike is none or (strike?.by_id == tx.user_id and (is_lead or surveyor_id == tx.user_id))
+      },
+    )
+    kept_strikes =
+      tx.keeps_rule("only its surveyor or a lead can strike a visit out", only_own_strikes)
+    proved require kept_strikes
+
     is_all_kept = visits.all_changes(before.visits, (_, old_visit, new_visit) => {
       old_visit is not some(earlier) or (new_visit is some(later) and keeps_history(earlier, later))
     })
@@ -133,7 +144,8 @@ pub State is saved_state.Stored {
 
 fn keeps_history(earlier: Visit, later: Visit) -> Bool {
   count = earlier.corrections.size
-  later.logged_at == earlier.logged_at
+  earlier.strike is none
+    and later.logged_at == earlier.logged_at
     and later.corrections.size >= count
     and later.corrections[..count] == earlier.corrections
     and (later.report == earlier.report or later.corrections.get(count)?.earlier == earlier.report)

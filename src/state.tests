@@ -1,16 +1,18 @@
 // These tests break each rule on purpose. The mutations never do, so nothing else would notice if a
 // rule were weakened or removed.
 import time
-import ./records { Correction, Report }
+import ./records { Correction, Report, Strike }
 import ./survey { at_hour }
 
-// Ann has left R1 at T1. It's now noon on the 10th.
+// Ann has left R1 at T1, and struck out a visit to it at T2. It's now noon on the 10th.
 fn sample_state() -> State {
   var sample = State {}
-  for name in ["T1", "T2"] { sample.turbines.insert(name, Turbine { name }) }
+  for name in ["T1", "T2", "T3"] { sample.turbines.insert(name, Turbine { name }) }
   sample.recorders.insert("R1", Recorder { name: "R1" })
   sample.supplies.insert("card", Supply { kind: :card, name: "Card", nights: 9 })
   sample.visits.insert("first", visit_by("ann", report_at("T1", 5)))
+  sample.visits.insert("wrong", visit_by("ann", report_at("T2", 7)))
+  strike_out(edit sample, "wrong", by_id: "ann")
   sample
 }
 
@@ -53,8 +55,8 @@ test "only a lead can set someone else's name" {
 }
 
 test "only a lead can change the setup" {
-  expect is_only_for_leads(db => db.turbines.put(each("T2", "T3"), Turbine { name: "North" }))
-  expect is_only_for_leads(db => db.turbines.remove("T2"))
+  expect is_only_for_leads(db => db.turbines.put(each("T3", "T4"), Turbine { name: "North" }))
+  expect is_only_for_leads(db => db.turbines.remove("T3"))
   expect is_only_for_leads(db => db.farm.time_zone = "Asia/Tokyo")
   expect is_only_for_leads(db => {
     night = time.Date { year: 2027, month: 3, day: 1 }
@@ -123,4 +125,30 @@ test "nobody can correct someone else's visit" {
 test "nothing is erased from the log" {
   expect not is_allowed(each("ann", "lee"), db => db.visits.remove("first"))
   expect not is_allowed("ann", db => db.visits.put("first", visit_by("ann", report_at("T1", 4))))
+  expect not is_allowed("ann", db => {
+    _ = db.visits.update("wrong", visit => visit.strike = none)
+  })
+
+  expect not is_allowed("ann", db => {
+    _ = db.visits.update("wrong", visit => visit.strike = Strike {
+      by_id: "ann",
+      at: Moment.epoch(),
+      reason: "Another reason",
+    })
+  })
+}
+
+fn strike_out(edit db: State, id: Str, by_id: Str) {
+  _ = db.visits.update(id, visit => visit.strike = Strike {
+    by_id,
+    at: Moment.epoch(),
+    reason: "Wrong",
+  })
+}
+
+test "only its surveyor or a lead can strike a visit out" {
+  expect is_allowed("ann", db => strike_out(edit db, "first", by_id: "ann"))
+  expect is_allowed("lee", db => strike_out(edit db, "first", by_id: "lee"))
+  expect not is_allowed("bo", db => strike_out(edit db, "first", by_id: "bo"))
+  expect not is_allowed("lee", db => strike_out(edit db, "first", by_id: "ann"))
 }

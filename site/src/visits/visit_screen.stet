@@ -3,6 +3,7 @@ import icons { Icon }
 import locale
 import ../../../src/history { PastCorrection, Wording }
 import ../layout { Shell }
+import ./strike_out { StrikeOutButton }
 
 view VisitScreen(id: Text) at "/visits/{id}" in Shell {
   live story = await Server.history.one(id)
@@ -22,7 +23,11 @@ view VisitScreen(id: Text) at "/visits/{id}" in Shell {
       if @story.may_correct {
         <a class="button" href="/visits/{id}/correct"><Icon name={icons.pencil}/>"Correct"</a>
       }
+      if @story.may_strike_out { <StrikeOutButton id={id} report={@story.report}/> }
     </header>
+    if @visit.is_struck_out {
+      <p class="alert danger">"This visit has been struck out, so it doesn't count."</p>
+    }
     <dl class="card facts">
       for (label, answer) in answers(@visit.said) key label {
         <div class.whole-row={label == "Notes"}><dt>{label}</dt><dd>{answer}</dd></div>
@@ -37,6 +42,15 @@ view VisitScreen(id: Text) at "/visits/{id}" in Shell {
           </div>
         </li>
         for i, correction in @story.corrections key i { <CorrectionRow correction={correction}/> }
+        if @story.strike is some(strike) {
+          <li>
+            <div>
+              "Struck out by {strike.by}"
+              <small>{locale.date_time(strike.at)}</small>
+              <p class="change">{strike.reason}</p>
+            </div>
+          </li>
+        }
       </ol>
     </section>
   </main>

@@ -45,7 +45,14 @@ view When(visit: LoggedVisit) {
 
 view WorkDone(visit: LoggedVisit) {
   <div class="two-lines">
-    <span>{visit.work.title}</span>
+    <span>
+      {visit.work.title}
+      if visit.is_struck_out {
+        " " <span class="badge danger struck-out">"Struck out"</span>
+      } else if visit.is_corrected {
+        " " <span class="badge">"Corrected"</span>
+      }
+    </span>
     if not visit.said.notes.is_blank() { <small class="visit-notes">{visit.said.notes}</small> }
   </div>
 }
