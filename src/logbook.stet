@@ -31,6 +31,8 @@ pub fn log_of(db: State, recorder_id: Str) -> Log {
   }))
 }
 
+pub fn all_logs(db: State) -> List<Log> { db.recorders.all().keys().map(id => log_of(db, id)) }
+
 fn life_of(db: State, supply_id: Str) -> Size {
   db.supplies.get(supply_id)?.nights else panic("what a visit names isn't removed")
 }

@@ -7,6 +7,7 @@ import ./corrections
 import ./farm
 import ./forecast
 import ./history
+import ./nights
 import ./people
 import ./recorders
 import ./reset
@@ -30,6 +31,7 @@ pub fn add(edit router: backend.Router) {
   farm.add_routes(edit router)
   forecast.add_routes(edit router)
   history.add_routes(edit router)
+  nights.add_routes(edit router)
   people.add_routes(edit router)
   recorders.add_routes(edit router)
   reset.add_routes(edit router)

@@ -1,0 +1,89 @@
+// Each turbine's nights in a season, for the calendars.
+import time
+import server/backend { Now, User }
+import ../share/outcome { Outcome }
+import ../share/outlook { Outlook }
+import ./coverage { Log }
+import ./farm
+import ./logbook
+import ./seasons { ListedSeason }
+import ./state { State }
+import ./tally { Tally }
+import ./turbines { ListedTurbine }
+
+// The season that's being looked at, of which `past_count` nights are over.
+pub data Period {
+  season_id: Text,
+  name: Text,
+  first_night: time.Date,
+  last_night: time.Date,
+  nights_needed: Int,
+  past_count: Size,
+}
+
+// `outcomes` has one for each night of the period. Those to come are as they'd be with no visits.
+pub data TurbineNights {
+  key id: Text,
+  name: Text,
+  outcomes: List<Outcome>,
+  tally: Tally,
+  outlook: Outlook,
+}
+
+// Until the lead has added a season, there's no period and no turbine is listed.
+pub data Overview {
+  farm_name: Text,
+  today: time.Date,
+  seasons: List<ListedSeason>,
+  period: Period?,
+  turbines: List<TurbineNights>,
+}
+
+export query overview(_: User, db: State, now: Now, season_id: Text?) -> Overview {
+  today = farm.today(db, now)
+  all_seasons = seasons.in_order(db)
+  period = period_to_show(all_seasons, season_id, today)
+  Overview {
+    farm_name: db.farm.name,
+    today,
+    turbines: period.map(it => of_all_turbines(db, it)) else [],
+    seasons: all_seasons,
+    period,
+  }
+}
+
+// Unless one is asked for, that's the season under way, or else the last one, or else the next.
+fn period_to_show(all: [ListedSeason], season_id: Text?, today: time.Date) -> Period? {
+  listed = all.first_where(it => it.id == season_id)
+    else all.last_where(it => it.season.first_night <= today <= it.season.last_night)
+    else all.filter(it => it.season.last_night < today).max_by(it => it.season.last_night)
+    else try all.first()
+  season = listed.season
+  night_count = time.days_between(season.first_night, season.last_night) + 1
+  Period {
+    season_id: listed.id,
+    name: season.name,
+    first_night: season.first_night,
+    last_night: season.last_night,
+    nights_needed: season.nights_needed,
+    past_count: time.days_between(season.first_night, today).clamp(0, night_count),
+  }
+}
+
+fn of_all_turbines(db: State, period: Period) -> List<TurbineNights> {
+  logs = logbook.all_logs(db)
+  turbines.in_order(db).map(listed => of_turbine(logs, listed, period))
+}
+
+fn of_turbine(logs: [Log], listed: ListedTurbine, period: Period) -> TurbineNights {
+  nights = period.first_night.through(period.last_night)
+  outcomes = nights.map(night => coverage.outcome_at(logs, listed.id, night.day_number()))
+  tally = Tally(outcomes, period.past_count)
+  TurbineNights {
+    id: listed.id,
+    name: listed.turbine.name,
+    outcomes,
+    tally,
+    outlook: tally.outlook(period.nights_needed),
+  }
+}
