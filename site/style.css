@@ -11,13 +11,13 @@
 /* Signing in */
 
 .welcome { display: grid; min-height: 100dvh; align-items: center; grid-template-columns: 1fr 1fr }
-.night-sky {
+.dusk {
   display: grid; align-content: center; gap: 1rem; height: 100%; padding: clamp(1.5rem, 6vw, 5rem);
   color: #f1eeff; background: linear-gradient(#14112e, #352b78 70%, #7a4a82);
 }
-.night-sky .bat { width: 6rem; color: #f6d98b }
-.night-sky h1 { font-size: clamp(1.75rem, 4vw, 3rem); line-height: 1.1; color: inherit }
-.night-sky p { max-width: 30rem; font-size: 1.1rem }
+.dusk .bat { width: 6rem; color: #f6d98b }
+.dusk h1 { font-size: clamp(1.75rem, 4vw, 3rem); line-height: 1.1; color: inherit }
+.dusk p { max-width: 30rem; font-size: 1.1rem }
 .sign-in { width: calc(100% - 2rem); max-width: 24rem; margin: 1rem auto }
 .signed-out { visibility: hidden }
 .sign-in-again { width: 26rem; border: 0; background: none; box-shadow: none }
@@ -61,4 +61,62 @@ tr:has(.struck-out) td { color: var(--muted-foreground); text-decoration: line-t
 
 @media (max-width: 52rem) {
   .welcome, .setup-part { grid-template-columns: minmax(0, 1fr) }
+}
+
+/* Nights. Doubt and loss have patterns as well as colors, for those who can't tell the colors apart. */
+
+:root {
+  --covered: light-dark(#1b7f6b, #35b597);
+  --doubtful: light-dark(#f2c14e, #e0b040);
+  --lost: light-dark(#c8372d, #e5675c);
+}
+[class*=night-] { print-color-adjust: exact }
+.night-covered { background: var(--covered); color: var(--card) }
+.night-untested { background: var(--doubtful); color: #2b2000 }
+.night-suspect {
+  background: repeating-linear-gradient(135deg, var(--doubtful) 0 4px, #c9821a 4px 6px);
+  color: #2b2000;
+}
+.night-lost {
+  background: radial-gradient(#0004 1px, transparent 1.5px) 0 0 / 5px 5px, var(--lost);
+  color: var(--card);
+}
+.night-due { background: color-mix(in srgb, var(--covered) 30%, var(--card)) }
+.night-silent { background: color-mix(in srgb, var(--lost) 17%, var(--card)) }
+.night-vacant { background: var(--secondary); color: var(--muted-foreground) }
+
+.legend { display: flex; flex-wrap: wrap; gap: .375rem 1rem; margin: 0; padding: 0; font-size: .85em; color: var(--muted-foreground) }
+.legend li { display: flex; align-items: center; gap: .375rem }
+.swatch { flex: none; width: 1rem; height: 1rem; border-radius: 3px }
+.season-picker { width: auto }
+
+/* The whole farm's calendar */
+
+.overview { display: grid; grid-template-columns: minmax(0, 1fr) 15rem; gap: 1.25rem; align-items: start }
+.soonest li { display: grid; gap: .125rem; justify-items: start }
+.farm-calendar { display: grid; grid-template-columns: fit-content(9rem) minmax(0, 1fr) auto auto; gap: .375rem .75rem }
+.turbine-row { display: grid; grid-column: 1 / -1; grid-template-columns: subgrid; align-items: center }
+.turbine-row > :first-child { overflow-wrap: anywhere; font-weight: 600 }
+.turbine-row .badge { justify-self: start }
+.score { text-align: end; white-space: nowrap; font-variant-numeric: tabular-nums; color: var(--muted-foreground) }
+.score b { color: var(--foreground) }
+.axis { grid-column: 2; position: relative; height: 2.25rem; font-size: .75rem; color: var(--muted-foreground) }
+.axis > *, .strip .tonight { position: absolute; left: calc(100% * var(--at) / var(--nights)) }
+.axis > * { bottom: 0; padding-left: .25rem; border-left: 1px solid var(--input); white-space: nowrap; line-height: 1.3 }
+.axis .tonight { top: 0; bottom: auto; padding: 0; border: 0; translate: -50%; font-weight: 600; color: var(--primary-text) }
+.strip { position: relative; display: flex; height: 1.75rem }
+.strip > span { width: calc(100% * var(--count) / var(--nights)) }
+.with-gaps .strip > span { mask: linear-gradient(to left, transparent min(1.5px, 15%), #000 0) 0 0 / calc(100% / var(--count)) 100% }
+.strip .tonight { inset-block: -.1875rem; margin-left: -2px; border-left: 2px solid var(--primary-text) }
+
+@media (max-width: 68rem) {
+  .overview { grid-template-columns: minmax(0, 1fr) }
+}
+
+@media (max-width: 40rem) {
+  .farm-calendar { grid-template-columns: minmax(0, 1fr) auto auto; row-gap: .75rem }
+  .turbine-row { row-gap: .25rem }
+  .axis, .strip { grid-column: 1 / -1 }
+  .strip { order: 1; height: 1.25rem }
+  .axis > :nth-child(even):not(.tonight) { display: none }
 }

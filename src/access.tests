@@ -21,7 +21,9 @@ test "each route keeps users apart" with scenarios {
     :shared("/_calls/account/join"),
     :shared("/_calls/reset/*"),
     // The whole team works on one survey.
-    :shared("/_calls/visits/log /_calls/visits/choices /_calls/forecast/* /_calls/history/* /_calls/nights/*"),
+    :shared(
+      "/_calls/visits/log /_calls/visits/choices /_calls/forecast/* /_calls/history/* /_calls/nights/*"
+    ),
     // A correction may name any recorder or turbine, but only a visit of one's own.
     :shared_reply("/_calls/corrections/correct"),
     :shared_input("/_calls/corrections/correct", "change.now.recorder_id"),

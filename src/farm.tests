@@ -6,7 +6,7 @@ import ./main { play }
 test "a lead names the wind farm, and picks a time zone that exists" with scenarios, test_tabs {
   play(() => {
     lead = signed_in("admin")
-    tab = lead.open_tab("/?part=farm")
+    tab = lead.open_tab("/setup?part=farm")
     tab.type("Name", "Black Law")
     tab.type(test_tabs.css("select"), "Europe/London")
     tab.click("Save")

@@ -1,5 +1,6 @@
 import calls { Edit }
-import server/scenarios
+import test_tabs { BrowserTab, css }
+import server/scenarios { becomes_true }
 import ./coverage { letter }
 import ./main { play }
 import ./records { Season }
@@ -77,4 +78,83 @@ test "the season that's shown is the one asked for, or else the one that matters
   expect shown("06-05") == ("spring", 61)
   expect shown("06-19") == ("summer", 9) and shown("12-01") == ("summer", 10)
   expect shown("12-01", "spring") == ("spring", 61)
+}
+
+// ## Through the page
+
+// What a screen reader hears of the strip in this row, where the first turbine's is 1.
+fn strip(tab: BrowserTab, row: Int) -> List<Text> {
+  runs = ".turbine-row:nth-child({row + 1}) .strip > span"
+  List.filled_by(tab.count(css(runs)), i => {
+    tab.attribute(css("{runs}:nth-child({i + 1})"), "aria-label") else ""
+  })
+}
+
+test "the first screen draws each turbine's nights, and adds them up" with test_tabs {
+  play(() => {
+    tab = busy_survey().bo.open_tab("/")
+    expect tab.is_visible("Thaw · Feb 20 – Mar 10, 2027 · 8 nights needed at every turbine")
+    expect tab.texts(css(".stats dd")) == ["1 of 3", "8", "9", "2"]
+    expect tab.texts(css(".score")) == ["8 of 8", "0 of 8", "0 of 8"]
+    expect tab.texts(css(".turbine-row .badge")) == ["Enough nights", "Needs a visit", "On course"]
+    expect tab.texts(css(".axis > *")) == ["Feb 22", "Mar 1", "Mar 8", "Tonight"]
+    expect strip(tab, 2) == [
+      "Feb 20 · 1 night with no recorder",
+      "Feb 21 – Feb 24 · 4 nights doubtful: the next microphone test failed",
+      "Feb 25 – Feb 26 · 2 nights lost: the card was full",
+      "Feb 27 – Feb 28 · 2 nights doubtful: the microphone hasn't been tested since",
+      "Mar 1 – Mar 2 · 2 nights to come that should be recorded",
+      "Mar 3 – Mar 10 · 8 nights to come that will be lost without a visit",
+    ]
+    expect tab.texts(css(".soonest li > a")) == ["R1 at T1", "R2 at T2", "R3 at T3"]
+  })
+}
+
+test "each run of nights is drawn in its own color, as wide as its nights" with test_tabs {
+  play(() => {
+    tab = busy_survey().bo.open_tab("/")
+    whole = tab.bounding_box(css(".turbine-row:nth-child(3) .strip"))
+    for (look, first, count) in [
+      ("suspect", 1, 4), ("lost", 5, 2), ("untested", 7, 2), ("due", 9, 2), ("silent", 11, 8),
+    ] {
+      run = tab.bounding_box(css(".turbine-row:nth-child(3) .night-{look}"))
+      expect ((run.x - whole.x) * 19.0 / whole.width).round() == F64(first)
+      expect (run.width * 19.0 / whole.width).round() == F64(count)
+    }
+
+    tonight = tab.bounding_box(css(".turbine-row:nth-child(3) .tonight"))
+    expect ((tonight.x - whole.x) * 19.0 / whole.width).round() == 9.0
+    tab.resize(390, 800)
+    expect not tab.overflows_horizontally(css("html"))
+  })
+}
+
+test "the lead's calendar turns green as a surveyor's microphone passes" with test_tabs {
+  play(() => {
+    survey = busy_survey()
+    tab = survey.lead.open_tab("/")
+    _ = log_all(survey.bo, [survey.collecting("R3", "T3", "03-01", mic_test: :passed)])
+    expect becomes_true(15s, () => tab.texts(css(".score")) == ["8 of 8", "0 of 8", "2 of 8"])
+    expect tab.texts(css(".soonest li > a")) == ["R1 at T1", "R2 at T2"]
+  })
+}
+
+test "another season counts only its own nights, against its own number" with test_tabs {
+  play(() => {
+    survey = busy_survey()
+    trial = Season {
+      name: "Trial",
+      first_night: date("02-10"),
+      last_night: date("02-21"),
+      nights_needed: 5,
+    }
+
+    survey.lead.send(Server.seasons.add(trial))
+    tab = survey.ann.open_tab("/")
+    tab.type("Season", "Trial")
+    tab.reload()
+    expect tab.texts(css(".score")) == ["4 of 5", "0 of 5", "0 of 5"]
+    expect tab.texts(css(".turbine-row .badge"))[0] == "Can't get enough"
+    expect not tab.is_visible("Tonight")
+  })
 }

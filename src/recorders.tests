@@ -7,7 +7,7 @@ with scenarios, test_tabs
 
 test "a lead adds recorders, and can't rename one to another's name" {
   play(() => {
-    tab = signed_in("admin").open_tab("/?part=recorders")
+    tab = signed_in("admin").open_tab("/setup?part=recorders")
     tab.type("Names", "R1, R2, R3")
     tab.click("Add recorders")
     tab.click("Edit R2")

@@ -15,7 +15,7 @@ fn add_by_form(tab: BrowserTab, name: Str, first_night: Str, last_night: Str, ne
 
 test "seasons are listed by their first night, and can be removed" {
   play(() => {
-    tab = signed_in("admin").open_tab("/?part=seasons")
+    tab = signed_in("admin").open_tab("/setup?part=seasons")
     add_by_form(tab, "Winter", "2027-12-01", "2028-02-29", 5)
     add_by_form(tab, "Spring", "2027-04-01", "2027-04-10", 10)
     expect tab.texts(css("li small")) == [
@@ -31,7 +31,7 @@ test "seasons are listed by their first night, and can be removed" {
 
 test "a season that couldn't be surveyed is refused, with the reason" {
   play(() => {
-    tab = signed_in("admin").open_tab("/?part=seasons")
+    tab = signed_in("admin").open_tab("/setup?part=seasons")
     add_by_form(tab, "Spring", "2027-04-10", "2027-04-09", 1)
     expect tab.has_text(css("form"), "The last night can't be before the first.")
     add_by_form(tab, "Spring", "2027-04-01", "2027-04-10", 11)

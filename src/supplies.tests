@@ -7,7 +7,7 @@ with scenarios, test_tabs
 
 test "batteries and cards are listed apart, each with the nights that it lasts" {
   play(() => {
-    tab = signed_in("admin").open_tab("/?part=batteries")
+    tab = signed_in("admin").open_tab("/setup?part=batteries")
     tab.type("Name", "Standard")
     tab.type("Nights it lasts", "0")
     tab.click("Add battery")

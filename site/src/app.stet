@@ -3,6 +3,7 @@ import calls { CallError }
 import site
 import ./layout { Layout }
 import ./account_screen
+import ./calendar/home_screen
 import ./people_screen
 import ./recorders/recorder_screen
 import ./recorders/recorders_screen

@@ -43,10 +43,11 @@ pub view Shell(children: view()) in Layout {
     <header>
       <a class="brand" href="/"><Bat/>"Nights the Detector Listened"</a>
       <nav>
+        <NavLink href="/" section="" icon={icons.moon_star} label="Calendar"/>
         <NavLink href="/recorders" section="recorders" icon={icons.audio_lines} label="Recorders"/>
         <NavLink href="/visits" section="visits" icon={icons.notebook_pen} label="Visits"/>
         if @is_lead {
-          <NavLink href="/" section="" icon={icons.settings_2} label="Setup"/>
+          <NavLink href="/setup" section="setup" icon={icons.settings_2} label="Setup"/>
           <NavLink href="/people" section="people" icon={icons.users} label="People"/>
         }
       </nav>

@@ -6,7 +6,7 @@ import ./layout { Bat, Field }
 
 pub view Welcome() {
   <main class="welcome">
-    <div class="night-sky">
+    <div class="dusk">
       <Bat/>
       <h1>"Nights the Detector Listened"</h1>
       <p>

@@ -15,3 +15,9 @@ pub fn dates(first: time.Date, last: time.Date) -> Text {
 
   "{start} – {locale.date(last)}"
 }
+
+// For where the year goes without saying.
+pub fn short_dates(first: time.Date, last: time.Date) -> Text {
+  start = locale.date(first, :month_and_day)
+  if first == last { start } else { "{start} – {locale.date(last, :month_and_day)}" }
+}

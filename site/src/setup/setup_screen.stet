@@ -21,7 +21,7 @@ table SetupTab | label: Str {
   cards        | "Cards"
 }
 
-view SetupScreen(edit part: SetupTab = :turbines) at "/" in Shell {
+view SetupScreen(edit part: SetupTab = :turbines) at "/setup" in Shell {
   live details = await Server.farm.details()
   live time_zones = await Server.farm.time_zones()
   live all_seasons = await Server.seasons.list()

@@ -1,0 +1,57 @@
+// Turns a turbine's outcomes into the runs of like nights that the calendars draw.
+import time
+import ../../../share/outcome { Outcome }
+import ../../../src/nights { Period }
+import ../words
+
+// How a night is drawn. A case's name is also its class.
+pub table Look | title: Str {
+  covered      | "Covered"
+  untested     | "Doubtful, not tested yet"
+  suspect      | "Doubtful, microphone failed"
+  lost         | "Lost"
+  due          | "Should record"
+  silent       | "Won't record"
+  vacant       | "No recorder"
+}
+
+table look_of(outcome: Outcome, is_over: Bool) -> Look {
+  :no_recorder                  | _     => :vacant
+  :covered                      | true  => :covered
+  :untested                     | true  => :untested
+  :mic_failed or :mic_recovered | true  => :suspect
+  _                             | true  => :lost
+  :untested                     | false => :due
+  _                             | false => :silent
+}
+
+pub data Run { key first: time.Date, last: time.Date, count: Int, outcome: Outcome, look: Look }
+
+pub fn runs_of(outcomes: [Outcome], period: Period) -> List<Run> {
+  var runs = List<Run>()
+  for i, night in period.first_night.through(period.last_night) {
+    outcome = outcomes[i]
+    look = look_of(outcome, is_over: i < period.past_count)
+    if runs.last() is some(run) and run.outcome == outcome and run.look == look {
+      runs[runs.size - 1].last = night
+      runs[runs.size - 1].count += 1
+    } else {
+      runs.push(Run { first: night, last: night, count: 1, outcome, look })
+    }
+  }
+
+  runs
+}
+
+pub fn Run.dates(self) -> Text { words.short_dates(@first, @last) }
+
+// As in "3 nights lost: the card was full".
+pub fn Run.story(self) -> Text {
+  nights = words.nights(@count)
+  match @look {
+    :vacant => "{nights} with no recorder"
+    :due => "{nights} to come that should be recorded"
+    :silent => "{nights} to come that will be lost without a visit"
+    else => "{nights} {@outcome.verdict.name}: {@outcome.reason}"
+  }
+}
