@@ -2,7 +2,6 @@
 import fields
 import time
 import server/backend { Now, User }
-import ../share/outcome { Outcome }
 import ../share/supply_kind { SupplyKind }
 import ./access
 import ./coverage { Log }
@@ -14,8 +13,9 @@ import ./state { State }
 // `left` counts tonight. Both are 0 if none has been fitted.
 pub data Gauge { left: Int, life: Int }
 
-// `night` is the first that's lost unless someone visits by that day, and may have passed.
-pub data Stop { night: time.Date, nights_away: Int, cause: Outcome }
+// `night` is the first that's lost unless someone visits by that day, and may have passed. `spent`
+// is what will have run out by then, or by tonight if that's later.
+pub data Stop { night: time.Date, nights_away: Int, spent: List<SupplyKind> }
 
 // A recorder that's at base has no `turbine_id` and no `stop`.
 pub data Status {
@@ -71,11 +71,9 @@ fn gauge(log: Log, kind: SupplyKind, tonight: time.DayNumber) -> Gauge {
 
 fn stop(log: Log, tonight: time.DayNumber) -> Stop {
   var night = tonight + log.nights_to_go(tonight)
-
-  // If it has stopped already, the cause that matters is tonight's, and not the first.
-  cause = log.outcome(night)
+  spent = SupplyKind.all.filter(kind => log.life_left(kind, night) <= 0)
   while is_lost_at(log, log.turbine_on(tonight), night - 1) { night -= 1 }
-  Stop { night: time.Date.from_day_number(night), nights_away: night - tonight, cause }
+  Stop { night: time.Date.from_day_number(night), nights_away: night - tonight, spent }
 }
 
 fn is_lost_at(log: Log, turbine_id: Text?, night: time.DayNumber) -> Bool {

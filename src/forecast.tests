@@ -44,6 +44,17 @@ test "a recorder is due today if tonight would be the first night lost" {
   })
 }
 
+test "a recorder with several things wrong lists them all, so that one visit is enough" {
+  play(() => {
+    survey = set_up()
+    _ = log_all(survey.ann, [
+      survey.leaving("R1", "T1", "02-20", battery: "Alkaline", card: "Large", mic_test: :failed),
+    ])
+    expect survey.bo.open_tab("/recorders").texts(css(".stop > *"))
+      == ["Silent since Feb 20", "9 nights lost · batteries and microphone"]
+  })
+}
+
 test "a silent recorder's lost nights are counted from when it came to this turbine" {
   play(() => {
     survey = set_up()

@@ -1,17 +1,18 @@
 // The pieces that say how a recorder is doing.
 import locale
-import ../../../share/outcome { Outcome }
 import ../../../src/forecast { Gauge, Status, Stop }
 import ../words
 
 // A recorder with this few nights to go needs a visit planned.
 const soon = 3
 
-table cause_words(cause: Outcome) -> Str {
-  :dead_mic     => "microphone"
-  :flat_battery => "batteries"
-  :full_card    => "card"
-  else          => "batteries and card"
+// All that a surveyor has to bring, as in "batteries and card".
+fn causes(stop: Stop, has_dead_mic: Bool) -> Text {
+  var parts = List<Text>()
+  if stop.spent.has(:battery) { parts.push("batteries") }
+  if stop.spent.has(:card) { parts.push("card") }
+  if has_dead_mic { parts.push("microphone") }
+  locale.list(parts)
 }
 
 pub view StatusFacts(status: Status) {
@@ -25,7 +26,7 @@ pub view StatusFacts(status: Status) {
 
 pub view Prospect(status: Status) {
   if status.stop is some(stop) {
-    <StopNotice stop={stop}/>
+    <StopNotice stop={stop} cause={causes(stop, status.has_dead_mic)}/>
   } else if status.has_dead_mic {
     <span class="status warning">"Needs a new microphone"</span>
   } else {
@@ -33,22 +34,21 @@ pub view Prospect(status: Status) {
   }
 }
 
-view StopNotice(stop: Stop) {
+view StopNotice(stop: Stop, cause: Str) {
   live day = locale.date(stop.night, :month_and_day)
-  live cause = cause_words(stop.cause)
 
   <div class="stop">
     if stop.nights_away < 0 {
       <span class="status danger">"Silent since {@day}"</span>
-      <small>"{words.nights(-stop.nights_away)} lost · {@cause}"</small>
+      <small>"{words.nights(-stop.nights_away)} lost · {cause}"</small>
     } else if stop.nights_away == 0 {
       <span class="status danger">"Visit today"</span>
-      <small>"Won't record tonight · {@cause}"</small>
+      <small>"Won't record tonight · {cause}"</small>
     } else {
       <span class="status {if stop.nights_away <= soon { "warning" } else { "success" }}">
         "Visit by {locale.date(stop.night, :short_weekday)}, {@day}"
       </span>
-      <small>"{words.nights(stop.nights_away)} left · {@cause}"</small>
+      <small>"{words.nights(stop.nights_away)} left · {cause}"</small>
     }
   </div>
 }
