@@ -109,6 +109,22 @@ tr:has(.struck-out) td { color: var(--muted-foreground); text-decoration: line-t
 .with-gaps .strip > span { mask: linear-gradient(to left, transparent min(1.5px, 15%), #000 0) 0 0 / calc(100% / var(--count)) 100% }
 .strip .tonight { inset-block: -.1875rem; margin-left: -2px; border-left: 2px solid var(--primary-text) }
 
+/* One turbine's calendar */
+
+h1 .badge { vertical-align: middle; font-family: var(--font-sans); font-size: .875rem; letter-spacing: 0 }
+.months { display: grid; grid-template-columns: repeat(auto-fill, minmax(min(100%, 15rem), 1fr)); gap: 1.5rem; align-items: start }
+.months:not(:has(> :nth-child(3))) { grid-template-columns: repeat(auto-fill, minmax(min(100%, 19rem), 1fr)) }
+.month { display: grid; grid-template-columns: repeat(7, minmax(0, 1fr)); gap: 3px; text-align: center; break-inside: avoid }
+.month h3 { grid-column: 1 / -1; margin: 0 0 .25rem; text-align: start }
+.month small { font-size: .75rem; color: var(--muted-foreground) }
+.day { position: relative; display: grid; place-items: center; aspect-ratio: 1.15; border-radius: 5px; font-weight: 600 }
+.day svg { position: absolute; top: 2px; right: 2px; width: 30%; height: auto }
+.day[aria-current] { z-index: 1; outline: 2px solid var(--primary-text); outline-offset: 1px }
+.out-of-season, .day.night-vacant { font-weight: 400; color: var(--muted-foreground) }
+.runs { display: grid; grid-template-columns: auto auto 1fr; gap: .5rem .75rem; padding: 0 }
+.runs li { display: grid; grid-column: 1 / -1; grid-template-columns: subgrid; align-items: center }
+.runs b { font-weight: 600; white-space: nowrap }
+
 @media (max-width: 68rem) {
   .overview { grid-template-columns: minmax(0, 1fr) }
 }

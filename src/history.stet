@@ -69,13 +69,19 @@ export query one(user: User, db: State, id: Text) -> Story {
   }
 }
 
-export query all(_: User, db: State) -> List<LoggedVisit> {
-  newest_first(db.recorders.all().keys().flat_map(id => of_recorder(db, id)))
+export query all(_: User, db: State) -> List<LoggedVisit> { whole_log(db) }
+
+export query to_turbine(_: User, db: State, id: Text) -> List<LoggedVisit> {
+  whole_log(db).filter(visit => visit.turbine_id == id)
 }
 
 export query to_recorder(_: User, db: State, id: Text) -> List<LoggedVisit> {
   _ = access.recorder(db, id)
   newest_first(of_recorder(db, id))
+}
+
+fn whole_log(db: State) -> List<LoggedVisit> {
+  newest_first(db.recorders.all().keys().flat_map(id => of_recorder(db, id)))
 }
 
 fn newest_first(visits: [LoggedVisit]) -> List<LoggedVisit> {

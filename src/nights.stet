@@ -1,8 +1,10 @@
 // Each turbine's nights in a season, for the calendars.
+import calls
 import time
 import server/backend { Now, User }
 import ../share/outcome { Outcome }
 import ../share/outlook { Outlook }
+import ./access
 import ./coverage { Log }
 import ./farm
 import ./logbook
@@ -50,6 +52,24 @@ export query overview(_: User, db: State, now: Now, season_id: Text?) -> Overvie
     seasons: all_seasons,
     period,
   }
+}
+
+pub data TurbineSeason {
+  notes: Text,
+  today: time.Date,
+  seasons: List<ListedSeason>,
+  period: Period,
+  nights: TurbineNights,
+}
+
+export query at_turbine(_: User, db: State, now: Now, id: Text, season_id: Text?) -> TurbineSeason {
+  turbine = access.turbine(db, id)
+  today = farm.today(db, now)
+  all_seasons = seasons.in_order(db)
+  period = period_to_show(all_seasons, season_id, today)
+    else fail calls.not_found("The lead hasn't added a season yet.")
+  nights = of_turbine(logbook.all_logs(db), ListedTurbine { id, turbine }, period)
+  TurbineSeason { notes: turbine.notes, today, seasons: all_seasons, period, nights }
 }
 
 // Unless one is asked for, that's the season under way, or else the last one, or else the next.

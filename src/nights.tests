@@ -129,6 +129,37 @@ test "each run of nights is drawn in its own color, as wide as its nights" with 
   })
 }
 
+test "a turbine's screen has each night on its own date, with the reasons and the visits"
+    with test_tabs {
+  play(() => {
+    tab = busy_survey().ann.open_tab("/")
+    tab.click("T2")
+    expect tab.texts(css("h1")) == ["T2 Needs a visit"]
+    expect tab.texts(css(".stats dd")) == ["0 of 8", "6", "A test could cover 2", "2", "10"]
+    expect tab.texts(css(".month h3")) == ["February 2027", "March 2027"]
+    expect tab.texts(css(".day.night-suspect")) == ["21", "22", "23", "24"]
+    expect tab.texts(css(".day.night-lost")) == ["25", "26"]
+    expect tab.texts(css(".day.night-untested")) == ["27", "28"]
+    expect tab.texts(css(".day.night-due")) == ["1", "2"]
+    expect tab.texts(css(".day[aria-current]")) == ["1"]
+    expect tab.texts(css(".day[aria-label$='after a visit']")) == ["21", "27"]
+    expect tab.texts(css(".runs li > :last-child"))[2] == "2 nights lost: the card was full"
+    expect tab.texts(css(".soonest a")) == ["R2"]
+    expect tab.texts(css("tbody td:nth-child(4)")) == ["Serviced", "Set out"]
+  })
+}
+
+test "a visit that's begun from a turbine's screen is at that turbine" with test_tabs {
+  play(() => {
+    survey = set_up()
+    tab = survey.ann.open_tab("/turbines/{survey.id("T3")}")
+    expect tab.is_visible("No recorder is at this turbine.")
+    tab.click("Log a visit")
+    tab.type("Recorder", "R1")
+    expect tab.value("Where") == survey.id("T3")
+  })
+}
+
 test "the lead's calendar turns green as a surveyor's microphone passes" with test_tabs {
   play(() => {
     survey = busy_survey()

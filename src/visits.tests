@@ -134,7 +134,7 @@ test "a surveyor sets a recorder out, and sees when it will stop" with test_tabs
 
     // The test has no default, so that nobody passes a microphone by accident.
     tab.click("Log visit")
-    expect tab.address() == "/visits/new"
+    expect tab.texts(css("h1")) == ["Log a visit"]
     tab.click("Passed")
     tab.click("Log visit")
     expect tab.texts(css("h1")) == ["Recorder R2"] and tab.texts(css(".facts dd"))[0] == "T3"

@@ -4,6 +4,7 @@ import site
 import ./layout { Layout }
 import ./account_screen
 import ./calendar/home_screen
+import ./calendar/turbine_screen
 import ./people_screen
 import ./recorders/recorder_screen
 import ./recorders/recorders_screen

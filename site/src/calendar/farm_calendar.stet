@@ -43,7 +43,7 @@ fn has_label(night: time.Date, nights_left: Int, night_count: Int) -> Bool {
 
 view Strip(turbine: TurbineNights, period: Period, today: time.Date) {
   <div class="turbine-row">
-    <strong>{turbine.name}</strong>
+    <a href="/turbines/{turbine.id}?season={period.season_id}">{turbine.name}</a>
     <div class="strip">
       for run in runs_of(turbine.outcomes, period) {
         words = "{run.dates()} · {run.story()}"

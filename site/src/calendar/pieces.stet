@@ -5,11 +5,12 @@ import ../../../src/seasons { ListedSeason }
 import ../words
 import ./runs { Look }
 
-pub view Legend() {
+pub view Legend(children: view()) {
   <ul class="legend" aria-label="Key">
     for look in Look.all {
       <li><span class="swatch night-{look.name}"></span>{look.title}</li>
     }
+    children()
   </ul>
 }
 

@@ -10,17 +10,15 @@ import ../layout { Shell }
 import ../recorders/status { StatusFacts }
 import ./visit_fields { VisitFields }
 
-pub view LogVisitLink(recorder_id: Str = "") {
-  <a
-    class="button primary"
-    href={if recorder_id.is_empty() { "/visits/new" } else { "/visits/new?recorder={recorder_id}" }}
-  >
+// The ids are of the recorder and the turbine that the form begins with, if any.
+pub view LogVisitLink(recorder_id: Str = "", turbine_id: Str = "") {
+  <a class="button primary" href="/visits/new?recorder={recorder_id}&turbine={turbine_id}">
     <Icon name={icons.plus}/>
     "Log a visit"
   </a>
 }
 
-view NewVisitScreen(recorder: Text = "") at "/visits/new" in Shell {
+view NewVisitScreen(recorder: Text = "", turbine: Text = "") at "/visits/new" in Shell {
   live choices = await Server.visits.choices()
 
   <title>"Log a visit"</title>
@@ -29,44 +27,50 @@ view NewVisitScreen(recorder: Text = "") at "/visits/new" in Shell {
     if @choices.recorders.is_empty() {
       <p class="empty">"The lead hasn't added any recorders yet."</p>
     } else {
-      <NewVisitForm choices={@choices} first_choice={recorder}/>
+      <NewVisitForm choices={@choices} recorder_id={recorder} turbine_id={turbine}/>
     }
   </main>
 }
 
-// `first_choice` is the id of the recorder that the form begins with, if there's one.
-view NewVisitForm(choices: Choices, first_choice: Str) {
+view NewVisitForm(choices: Choices, recorder_id: Str, turbine_id: Str) {
   var draft = Draft<Report>.blank().preset((edit new) => {
     new.day.set(choices.today)
     new.time.set(choices.time_now)
-    if status_of(choices, first_choice) is some(status) {
-      new.recorder_id.set(status.id)
-      new.turbine_id.set(status.turbine_id)
-    }
+    if status_of(choices, recorder_id) is some(status) { new.recorder_id.set(status.id) }
+    new.turbine_id.set(likely_turbine(choices, recorder_id, turbine_id))
   })
 
   live chosen = status_of(choices, @draft.recorder_id.text())
 
   <form
     edits={edit @draft}
-    key={first_choice}
+    key="{recorder_id} {turbine_id}"
     on.submit={
-      recorder_id = Text(@draft.recorder_id.text())
+      visited_id = Text(@draft.recorder_id.text())
       _ = await Server.visits.log(form)
       toasts.show("Your visit has been logged.", kind: :success)
-      router.push("/recorders/{recorder_id}")
+      router.push("/recorders/{visited_id}")
     }
   >
-    if @chosen is some(status) { <StatusFacts status={status}/> }
     <VisitFields
       report={edit @draft}
       choices={choices}
-      on.choose_recorder={@draft.turbine_id.set(@chosen?.turbine_id)}
-    />
+      on.choose_recorder={@draft.turbine_id.set(
+        likely_turbine(choices, @draft.recorder_id.text(), turbine_id)
+      )}
+    >
+      if @chosen is some(status) { <StatusFacts status={status}/> }
+    </VisitFields>
     <footer><button class="primary">"Log visit"</button></footer>
   </form>
 }
 
 fn status_of(choices: Choices, recorder_id: Str) -> Status? {
   choices.recorders.first_where(status => status.id == recorder_id)
+}
+
+// That's where the recorder stands, or else the turbine whose screen the surveyor came from.
+fn likely_turbine(choices: Choices, recorder_id: Str, turbine_id: Str) -> Text? {
+  if status_of(choices, recorder_id)?.turbine_id is some(id) { return id }
+  choices.turbines.first_where(listed => listed.id == turbine_id)?.id
 }

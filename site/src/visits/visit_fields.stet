@@ -7,7 +7,13 @@ import ../../../src/visits { Choices }
 import ../layout { Field }
 import ../words
 
-pub view VisitFields(edit report: Draft<Report>, choices: Choices, on.choose_recorder) {
+// `children` is drawn under the choice of recorder.
+pub view VisitFields(
+  edit report: Draft<Report>,
+  choices: Choices,
+  on.choose_recorder,
+  children: view(),
+) {
   <div class="pair">
     <div>
       <label>
@@ -32,6 +38,7 @@ pub view VisitFields(edit report: Draft<Report>, choices: Choices, on.choose_rec
       </label>
     </div>
   </div>
+  children()
   <div class="pair">
     <Field label="Date" type="date" value={edit @report.day} required/>
     <Field label="Time" type="time" value={edit @report.time} required/>
