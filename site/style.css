@@ -29,6 +29,9 @@ fieldset[name=code] { display: contents }
 /* A list beside the form that adds to it */
 
 .setup-part { display: grid; grid-template-columns: minmax(0, 1fr) 22rem; gap: 2rem; align-items: start }
+.steps { display: grid; gap: .75rem; padding: 0 }
+.steps li { display: flex; align-items: center; gap: .625rem }
+.steps .done { color: var(--success) }
 .farm { max-width: 28rem }
 .pair { display: grid; grid-template-columns: repeat(auto-fit, minmax(8.5rem, 1fr)); gap: 1rem }
 

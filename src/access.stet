@@ -6,6 +6,8 @@ import ./records { Recorder, Season, Supply, Turbine, Visit }
 import ./roles { Role }
 import ./state { State }
 
+pub fn is_lead(user: User) -> Bool { user.role >= Role.lead.rank() }
+
 // ## Visits
 
 pub type VisitAction = read | correct | strike_out
@@ -21,12 +23,12 @@ pub fn visit_refusal(user: User, saved: Visit, action: VisitAction) -> Str? {
     action,
     is_struck_out: saved.strike is not none,
     is_own: saved.surveyor_id == user.id,
-    is_lead: user.role >= Role.lead.rank(),
+    by_lead: is_lead(user),
   )
 }
 
 // The first row that matches wins.
-table visit_rules(action: VisitAction, is_struck_out: Bool, is_own: Bool, is_lead: Bool) -> Str? {
+table visit_rules(action: VisitAction, is_struck_out: Bool, is_own: Bool, by_lead: Bool) -> Str? {
   :read       | _    | _    | _     => none
   _           | true | _    | _     => "That visit has been struck out."
   _           | _    | true | _     => none

@@ -65,8 +65,12 @@ fn set_up_users(name: Str) -> Customer {
     people: [user],
     staff: [copy admin, copy clerk],  // They may see every user's data.
     staff_only: [
-      "/_calls/people/*", "/_calls/farm/*", "/_calls/seasons/*", "/_calls/turbines/*",
-      "/_calls/recorders/*", "/_calls/supplies/*",
+      "/_calls/people/*",
+      "/_calls/farm/* except /_calls/farm/steps_left",
+      "/_calls/seasons/*",
+      "/_calls/turbines/*",
+      "/_calls/recorders/*",
+      "/_calls/supplies/*",
     ],
     refused: [(signed_out, "/_calls/account/my_name"), (clerk, only_for_admins)],
     leavers: [(leaver, admin.new_call(Server.people.set_disabled(leaver_id, true)))],

@@ -1,9 +1,11 @@
-// The wind farm's name, and the time zone that says which night is tonight.
+// The wind farm's name, the time zone that says which night is tonight, and what's left to set up.
 import calls { Edit }
 import time
 import tzdata
 import zone { LocalTime }
-import server/backend { Staff }
+import server/backend { Staff, User }
+import ../share/setup_step { SetupStep }
+import ./access
 import ./records { Farm }
 import ./state { State }
 
@@ -26,4 +28,21 @@ export mutation update(_: Staff, edit db: State, change: Edit<Farm>) -> Farm {
 
   db.farm = farm
   farm
+}
+
+// A surveyor has none to do.
+export query steps_left(user: User, db: State) -> List<SetupStep> {
+  if not access.is_lead(user) { return [] }
+  SetupStep.all.filter(step => not is_done(db, step))
+}
+
+fn is_done(db: State, step: SetupStep) -> Bool {
+  match step {
+    :farm => db.farm != Farm {}
+    :seasons => db.seasons.size() > 0
+    :turbines => db.turbines.size() > 0
+    :recorders => db.recorders.size() > 0
+    :batteries => db.supplies.all().any(row => row.value().kind == :battery)
+    :cards => db.supplies.all().any(row => row.value().kind == :card)
+  }
 }

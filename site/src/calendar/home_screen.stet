@@ -1,15 +1,18 @@
 // The first screen: every turbine's nights, and the recorders that will stop soonest.
+import ../../../src/farm
 import ../../../src/forecast { Status }
 import ../../../src/nights { TurbineNights }
 import ../layout { Shell }
 import ../recorders/status { Prospect }
 import ../visits/new_visit_screen { LogVisitLink }
 import ./farm_calendar { FarmCalendar }
+import ./getting_started { GettingStarted }
 import ./pieces { SeasonLine, SeasonPicker }
 
 view HomeScreen(edit season: Text? = none) at "/" in Shell {
   live overview = await Server.nights.overview(@season)
   live recorders = await Server.forecast.soonest_first()
+  live steps_left = await Server.farm.steps_left()
 
   <title>{@overview.farm_name}</title>
   <main class="flow">
@@ -27,6 +30,7 @@ view HomeScreen(edit season: Text? = none) at "/" in Shell {
         <LogVisitLink/>
       }
     </header>
+    if not @steps_left.is_empty() { <GettingStarted steps_left={@steps_left}/> }
     if @overview.period is some(period) and not @overview.turbines.is_empty() {
       <Totals turbines={@overview.turbines}/>
       <div class="overview">
@@ -36,7 +40,7 @@ view HomeScreen(edit season: Text? = none) at "/" in Shell {
         </section>
         <StoppingSoonest recorders={@recorders}/>
       </div>
-    } else {
+    } else if @steps_left.is_empty() {
       <p class="empty">
         "The calendar will be here once the lead has added a season and its turbines."
       </p>

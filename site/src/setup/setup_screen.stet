@@ -1,5 +1,6 @@
 // Where a lead sets up the survey. For anyone else its queries are refused.
 import widgets/tabs
+import ../../../share/setup_step { SetupStep }
 import ../../../src/farm
 import ../../../src/recorders
 import ../../../src/seasons
@@ -12,16 +13,7 @@ import ./seasons_part { SeasonsPart }
 import ./supplies_part { SuppliesPart }
 import ./turbines_part { TurbinesPart }
 
-table SetupTab | label: Str {
-  farm         | "Wind farm"
-  seasons      | "Seasons"
-  turbines     | "Turbines"
-  recorders    | "Recorders"
-  batteries    | "Batteries"
-  cards        | "Cards"
-}
-
-view SetupScreen(edit part: SetupTab = :turbines) at "/setup" in Shell {
+view SetupScreen(edit part: SetupStep = :turbines) at "/setup" in Shell {
   live details = await Server.farm.details()
   live time_zones = await Server.farm.time_zones()
   live all_seasons = await Server.seasons.list()
@@ -35,7 +27,7 @@ view SetupScreen(edit part: SetupTab = :turbines) at "/setup" in Shell {
     <tabs.Tabs
       id="setup"
       aria-label="Parts of the setup"
-      items={SetupTab.all}
+      items={SetupStep.all}
       selected={@part}
       on.select={@part = value}
     >
