@@ -96,6 +96,8 @@ tr:has(.struck-out) td { color: var(--muted-foreground); text-decoration: line-t
 /* The whole farm's calendar */
 
 .overview { display: grid; grid-template-columns: minmax(0, 1fr) 15rem; gap: 1.25rem; align-items: start }
+.card-heading { justify-content: space-between }
+.card-heading h2 { margin: 0 }
 .soonest li { display: grid; gap: .125rem; justify-items: start }
 .farm-calendar { display: grid; grid-template-columns: fit-content(9rem) minmax(0, 1fr) auto auto; gap: .375rem .75rem }
 .turbine-row { display: grid; grid-column: 1 / -1; grid-template-columns: subgrid; align-items: center }

@@ -189,3 +189,16 @@ test "another season counts only its own nights, against its own number" with te
     expect not tab.is_visible("Tonight")
   })
 }
+
+test "the spreadsheet has a row for each turbine and each night that's over" with test_tabs {
+  play(() => {
+    tab = busy_survey().bo.open_tab("/")
+    tab.click("Download CSV")
+    [file] = tab.downloads() else never
+    rows = file.text().replace("\"", "").lines()
+    expect file.name == "Thaw nights.csv" and rows.size == 1 + 3 * 9
+    expect rows[1] == "T1,2027-02-20,Covered,the next microphone test passed"
+    expect rows[15] == "T2,2027-02-25,Lost,the card was full"
+    expect rows[27] == "T3,2027-02-28,Doubtful,the microphone hasn't been tested since"
+  })
+}

@@ -5,6 +5,7 @@ import ../../../src/nights { TurbineNights }
 import ../layout { Shell }
 import ../recorders/status { Prospect }
 import ../visits/new_visit_screen { LogVisitLink }
+import ./download { DownloadButton }
 import ./farm_calendar { FarmCalendar }
 import ./getting_started { GettingStarted }
 import ./pieces { SeasonLine, SeasonPicker }
@@ -35,7 +36,10 @@ view HomeScreen(edit season: Text? = none) at "/" in Shell {
       <Totals turbines={@overview.turbines}/>
       <div class="overview">
         <section class="card stack">
-          <h2>"Nights at each turbine"</h2>
+          <div class="row card-heading">
+            <h2>"Nights at each turbine"</h2>
+            <DownloadButton turbines={@overview.turbines} period={period}/>
+          </div>
           <FarmCalendar turbines={@overview.turbines} period={period} today={@overview.today}/>
         </section>
         <StoppingSoonest recorders={@recorders}/>
