@@ -33,9 +33,11 @@ test "an admin invites someone as a lead, demotes them, and disables them"
 
     ann = signed_in("ann")
     expect ann.send(Server.people.list()).size == 2
-    office.click("Make ann@example.com surveyor")
+    office.click("Change ann@example.com")
+    office.click("Make surveyor")
     expect ann.send(Server.people.list()) fails e and e.kind is :forbidden
-    office.click("Disable ann@example.com")
+    office.click("Change ann@example.com")
+    office.click("Disable")
     expect ann.send(Server.people.list()) fails e and e.kind is :signed_out
   })
 }
@@ -57,5 +59,20 @@ test "an admin can disable another, even the first, but not themselves" with sce
     ann.send(Server.people.set_disabled(id_of(ann, "admin"), true))
     expect first.send(Server.people.list()) fails e and e.kind is :signed_out
     expect ann.send(Server.people.set_disabled(ann_id, true)) fails e and e.kind is :forbidden
+  })
+}
+
+test "a lead can put a name right, and a surveyor can't" with scenarios, test_tabs {
+  play(() => {
+    (ann, ann_id) = invited("ann")
+    expect ann.send(Server.people.rename(ann_id, Edit.of("ann", "Bo"))) fails e
+      and e.kind is :forbidden
+
+    office = signed_in("admin").open_tab("/people")
+    office.click("Change ann@example.com")
+    office.click("Rename")
+    office.type("Name on their visits", "Ann Reid")
+    office.click("Save")
+    expect ann.send(Server.account.my_name()) == "Ann Reid"
   })
 }
