@@ -5,7 +5,8 @@
 
 :root { --font-heading: "Iowan Old Style", Charter, Georgia, "Liberation Serif", serif }
 
-.bat { width: 2.25rem; height: auto; flex: none; color: var(--primary-text) }
+.shell > header { --background: #1d1942; --accent: #37307a; --secondary: #37307a; background: var(--background) }
+.bat { width: 2.25rem; height: auto; flex: none; color: #f6d98b }
 .brand { font-family: var(--font-heading) }
 
 /* Signing in */
@@ -15,8 +16,8 @@
   display: grid; align-content: center; gap: 1rem; height: 100%; padding: clamp(1.5rem, 6vw, 5rem);
   color: #f1eeff; background: linear-gradient(#14112e, #352b78 70%, #7a4a82);
 }
-.dusk .bat { width: 6rem; color: #f6d98b }
-.dusk h1 { font-size: clamp(1.75rem, 4vw, 3rem); line-height: 1.1; color: inherit }
+.dusk .bat { width: 6rem }
+.dusk h1 { margin: 0; font-size: clamp(1.75rem, 4vw, 3rem); line-height: 1.1; color: inherit }
 .dusk p { max-width: 30rem; font-size: 1.1rem }
 .sign-in { width: calc(100% - 2rem); max-width: 24rem; margin: 1rem auto }
 .signed-out { visibility: hidden }
@@ -37,10 +38,10 @@ fieldset[name=code] { display: contents }
 
 /* How a recorder is doing */
 
-.stop, .two-lines { display: grid; justify-items: start }
+.stop, .two-lines { display: grid; grid-template-columns: minmax(0, 1fr); justify-items: start }
 .stop small, .two-lines small { color: var(--muted-foreground) }
 .stop .status { font-weight: 600 }
-.gauge { display: inline-grid; gap: .25rem; min-width: 7rem; text-align: start; font-variant-numeric: tabular-nums }
+.gauge { display: inline-grid; gap: .25rem; min-width: 7rem; font-variant-numeric: tabular-nums }
 .bar { display: flex; height: .375rem; overflow: hidden; border-radius: 1rem; background: var(--border) }
 .gauge .bar > * { background: var(--primary) }
 .gauge.low .bar > * { background: var(--warning-mark) }
@@ -54,12 +55,15 @@ fieldset[name=code] { display: contents }
 
 tr:has(.struck-out) td { color: var(--muted-foreground); text-decoration: line-through }
 .change { margin-top: .25rem; overflow-wrap: anywhere }
-.visit-notes { max-width: 16rem; overflow: hidden; text-overflow: ellipsis; white-space: nowrap }
-.tiles { display: grid; grid-template-columns: 1fr 1fr; gap: .5rem; padding: 0; border: 0 }
+.visit-notes { max-width: min(16rem, 100%); overflow: hidden; text-overflow: ellipsis; white-space: nowrap }
+.visit-form { max-width: none }
+.visit-form .facts { margin: 0; background: var(--muted) }
+.tiles { display: grid; grid-template-columns: repeat(auto-fit, minmax(max(14rem, 40%), 1fr)); gap: .5rem 1rem; padding: 0; border: 0 }
 .tiles label {
-  align-items: center; min-height: 2.75rem; padding: .5rem .75rem; cursor: pointer;
+  display: flex; align-items: center; min-height: 2.75rem; padding: .5rem .75rem; cursor: pointer;
   border: 1px solid var(--border); border-radius: var(--radius);
 }
+.tiles input { margin-block: 0 }
 .tiles label:has(:checked) { border-color: var(--primary); background: var(--selected) }
 
 @media (max-width: 52rem) {
@@ -95,13 +99,15 @@ tr:has(.struck-out) td { color: var(--muted-foreground); text-decoration: line-t
 
 /* The whole farm's calendar */
 
-.overview { display: grid; grid-template-columns: minmax(0, 1fr) 15rem; gap: 1.25rem; align-items: start }
+.overview { margin-top: 1.5rem; display: grid; grid-template-columns: minmax(0, 1fr) 15rem; gap: 1.25rem; align-items: start }
 .card-heading { justify-content: space-between }
 .card-heading h2 { margin: 0 }
-.soonest li { display: grid; gap: .125rem; justify-items: start }
+.soonest h2, .soonest .list { margin: 0 }
+.soonest li { display: block }
+.soonest small { white-space: normal }
 .farm-calendar { display: grid; grid-template-columns: fit-content(9rem) minmax(0, 1fr) auto auto; gap: .375rem .75rem }
 .turbine-row { display: grid; grid-column: 1 / -1; grid-template-columns: subgrid; align-items: center }
-.turbine-row > :first-child { overflow-wrap: anywhere; font-weight: 600 }
+.turbine-row > a { overflow-wrap: anywhere; font-weight: 600 }
 .turbine-row .badge { justify-self: start }
 .score { text-align: end; white-space: nowrap; font-variant-numeric: tabular-nums; color: var(--muted-foreground) }
 .score b { color: var(--foreground) }

@@ -185,7 +185,7 @@ test "another season counts only its own nights, against its own number" with te
     tab.type("Season", "Trial")
     tab.reload()
     expect tab.texts(css(".score")) == ["4 of 5", "0 of 5", "0 of 5"]
-    expect tab.texts(css(".turbine-row .badge"))[0] == "Can't get enough"
+    expect tab.texts(css(".turbine-row .badge"))[0] == "Falls short"
     expect not tab.is_visible("Tonight")
   })
 }

@@ -7,7 +7,7 @@ with scenarios, test_tabs
 
 test "a lead adds turbines all at once, and then edits one and removes another" {
   play(() => {
-    tab = signed_in("admin").open_tab("/setup")
+    tab = signed_in("admin").open_tab("/setup?part=turbines")
     tab.type("Names", "T10, T2,, T1 ")
     tab.click("Add turbines")
     expect tab.texts(css("li strong")) == ["T1", "T2", "T10"]
@@ -25,7 +25,7 @@ test "if one of the names is taken, none of them is added" {
   play(() => {
     lead = signed_in("admin")
     lead.send(Server.turbines.add("T1"))
-    tab = lead.open_tab("/setup")
+    tab = lead.open_tab("/setup?part=turbines")
     tab.type("Names", "T2, t1")
     tab.click("Add turbines")
     expect tab.is_visible("There's already a turbine called t1.")

@@ -40,15 +40,15 @@ pub view Shell(children: view()) in Layout {
   }
 
   <div class="shell">
-    <header>
+    <header class="dark">
       <a class="brand" href="/"><Bat/>"Nights the Detector Listened"</a>
       <nav>
-        <NavLink href="/" section="" icon={icons.moon_star} label="Calendar"/>
-        <NavLink href="/recorders" section="recorders" icon={icons.audio_lines} label="Recorders"/>
-        <NavLink href="/visits" section="visits" icon={icons.notebook_pen} label="Visits"/>
+        <NavLink href="/" sections={["", "turbines"]} icon={icons.moon_star} label="Calendar"/>
+        <NavLink href="/recorders" sections={["recorders"]} icon={icons.audio_lines} label="Recorders"/>
+        <NavLink href="/visits" sections={["visits"]} icon={icons.notebook_pen} label="Visits"/>
         if @is_lead {
-          <NavLink href="/setup" section="setup" icon={icons.settings_2} label="Setup"/>
-          <NavLink href="/people" section="people" icon={icons.users} label="People"/>
+          <NavLink href="/setup" sections={["setup"]} icon={icons.settings_2} label="Setup"/>
+          <NavLink href="/people" sections={["people"]} icon={icons.users} label="People"/>
         }
       </nav>
       <div class="row">
@@ -66,9 +66,9 @@ pub view Shell(children: view()) in Layout {
   </div>
 }
 
-// `section` is the first part of the addresses that the link stands for.
-view NavLink(href: Href, section: Str, icon: icons.Drawing, label: Str) {
-  live is_current = (router.segments().first() else "") == section
+// `sections` are the first parts of the addresses that the link stands for.
+view NavLink(href: Href, sections: List<Text>, icon: icons.Drawing, label: Str) {
+  live is_current = sections.has(router.segments().first() else "")
 
   <a href={href} aria-current={if @is_current { "page" }}>
     <Icon name={icon}/>{label}

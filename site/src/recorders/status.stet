@@ -58,10 +58,10 @@ pub view LifeGauge(gauge: Gauge) {
     <span class="muted">"None fitted"</span>
   } else {
     <span class="gauge" class.low={gauge.left <= soon} class.spent={gauge.left == 0}>
+      "{gauge.left} of {words.nights(gauge.life)}"
       <span class="bar" aria-hidden="true">
         <span style.width="{100 * gauge.left / gauge.life}%"></span>
       </span>
-      "{gauge.left} of {words.nights(gauge.life)}"
     </span>
   }
 }

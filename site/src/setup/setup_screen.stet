@@ -13,7 +13,7 @@ import ./seasons_part { SeasonsPart }
 import ./supplies_part { SuppliesPart }
 import ./turbines_part { TurbinesPart }
 
-view SetupScreen(edit part: SetupStep = :turbines) at "/setup" in Shell {
+view SetupScreen(edit part: SetupStep = :farm) at "/setup" in Shell {
   live details = await Server.farm.details()
   live time_zones = await Server.farm.time_zones()
   live all_seasons = await Server.seasons.list()

@@ -72,7 +72,7 @@ view SupplyEditor(supply: ListedSupply, on.close) {
       <h2>"Edit {supply.kind.noun}"</h2>
       <SupplyFields kind={supply.kind} details={edit @draft}/>
       <p class="alert warning">
-        "This changes past nights too. If new stock lasts longer or less long, add it as a new type."
+        "This changes past nights too. For new stock with a different life, add a new type instead."
       </p>
       <SaveOrCancel on.cancel={on.close()}/>
     </form>

@@ -18,6 +18,7 @@ view CorrectionScreen(id: Text) at "/visits/{id}/correct" in Shell {
       <p>"What it said before stays in its history."</p>
     </hgroup>
     <form
+      class="visit-form"
       edits={edit @draft}
       key={id}
       on.submit={

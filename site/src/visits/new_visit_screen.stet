@@ -43,6 +43,7 @@ view NewVisitForm(choices: Choices, recorder_id: Str, turbine_id: Str) {
   live chosen = status_of(choices, @draft.recorder_id.text())
 
   <form
+    class="visit-form"
     edits={edit @draft}
     key="{recorder_id} {turbine_id}"
     on.submit={
