@@ -5,5 +5,5 @@ pub table Outlook | title: Str         | tone: Literal {
   needs_test      | "Needs a mic test" | "primary"
   on_course       | "On course"        | "primary"
   needs_visit     | "Needs a visit"    | "warning"
-  short           | "Falls short" | "danger"
+  short           | "Falls short"      | "danger"
 }

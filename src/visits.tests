@@ -126,8 +126,8 @@ test "a surveyor sets a recorder out, and sees when it will stop" with test_tabs
     tab = set_up().ann.open_tab("/recorders")
     tab.click("Log a visit")
     expect tab.value("Date") == "2027-03-01" and tab.value("Time") == "09:00"
-    tab.type("Recorder", "R2")
     tab.type("Where", "T3")
+    tab.type("Recorder", "R2")
     tab.type("Date", "2027-02-28")
     tab.type("Batteries", "Fresh Alkaline (6 nights)")
     tab.type("Memory card", "Fresh Small (4 nights)")

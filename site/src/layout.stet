@@ -44,7 +44,12 @@ pub view Shell(children: view()) in Layout {
       <a class="brand" href="/"><Bat/>"Nights the Detector Listened"</a>
       <nav>
         <NavLink href="/" sections={["", "turbines"]} icon={icons.moon_star} label="Calendar"/>
-        <NavLink href="/recorders" sections={["recorders"]} icon={icons.audio_lines} label="Recorders"/>
+        <NavLink
+          href="/recorders"
+          sections={["recorders"]}
+          icon={icons.audio_lines}
+          label="Recorders"
+        />
         <NavLink href="/visits" sections={["visits"]} icon={icons.notebook_pen} label="Visits"/>
         if @is_lead {
           <NavLink href="/setup" sections={["setup"]} icon={icons.settings_2} label="Setup"/>

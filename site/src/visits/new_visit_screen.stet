@@ -37,7 +37,10 @@ view NewVisitForm(choices: Choices, recorder_id: Str, turbine_id: Str) {
     new.day.set(choices.today)
     new.time.set(choices.time_now)
     if status_of(choices, recorder_id) is some(status) { new.recorder_id.set(status.id) }
-    new.turbine_id.set(likely_turbine(choices, recorder_id, turbine_id))
+    new.turbine_id.set(
+      status_of(choices, recorder_id)?.turbine_id
+        else choices.turbines.first_where(it => it.id == turbine_id)?.id
+    )
   })
 
   live chosen = status_of(choices, @draft.recorder_id.text())
@@ -56,9 +59,7 @@ view NewVisitForm(choices: Choices, recorder_id: Str, turbine_id: Str) {
     <VisitFields
       report={edit @draft}
       choices={choices}
-      on.choose_recorder={@draft.turbine_id.set(
-        likely_turbine(choices, @draft.recorder_id.text(), turbine_id)
-      )}
+      on.choose_recorder={if @chosen?.turbine_id is some(id) { @draft.turbine_id.set(id) }}
     >
       if @chosen is some(status) { <StatusFacts status={status}/> }
     </VisitFields>
@@ -68,10 +69,4 @@ view NewVisitForm(choices: Choices, recorder_id: Str, turbine_id: Str) {
 
 fn status_of(choices: Choices, recorder_id: Str) -> Status? {
   choices.recorders.first_where(status => status.id == recorder_id)
-}
-
-// That's where the recorder stands, or else the turbine whose screen the surveyor came from.
-fn likely_turbine(choices: Choices, recorder_id: Str, turbine_id: Str) -> Text? {
-  if status_of(choices, recorder_id)?.turbine_id is some(id) { return id }
-  choices.turbines.first_where(listed => listed.id == turbine_id)?.id
 }
