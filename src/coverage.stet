@@ -34,7 +34,11 @@ pub type Log { pub readonly entries: List<Entry> }
   }
 
 // One day's entries stay in the order that they're given in.
-pub fn Log.new(entries: [Entry]) -> Log { Log { entries: entries.sorted_by(entry => entry.day) } }
+pub fn Log.new(entries: [Entry]) -> Log {
+  claim is_permutation(result.entries, entries)
+
+  Log { entries: entries.sorted_by(entry => entry.day) }
+}
 
 // The visits that were made by the evening of `night`.
 fn Log.count_before(self, night: Int) -> Size {

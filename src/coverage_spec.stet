@@ -87,6 +87,27 @@ pub proof fn stops_when_forecast(log: Log, tonight: DayNumber, night: DayNumber)
   require log.turbine_on(tonight) is not none and tonight <= night
   require every entry in log.entries { entry.day <= tonight }
   claim (log.outcome(night).verdict == :lost) == (night >= tonight + log.nights_to_go(tonight))
+
+  runs_down(log, :battery, tonight, night)
+  runs_down(log, :card, tonight, night)
+  prove log.count_before(night) == log.entries.size
+    and log.count_before(tonight) == log.entries.size
+  prove log.has_dead_mic(night) == log.has_dead_mic(tonight)
+  prove log.turbine_on(night) is not none and log.next_test(night) is none
+}
+
+// After its last visit, a recorder uses up one night's life each night.
+proof fn runs_down(log: Log, kind: SupplyKind, tonight: DayNumber, night: DayNumber) {
+  require log.turbine_on(tonight) is not none and tonight <= night
+  require every entry in log.entries { entry.day <= tonight }
+  claim (log.life_left(kind, night) > 0) == (log.life_left(kind, tonight) > night - tonight)
+
+  last = log.entries.size - 1
+  prove log.count_before(night) == last + 1 and log.count_before(tonight) == last + 1
+  if log.entries.find_last_where(entry => entry.fitted(kind) is not none) is some(fitting) {
+    count_to_next_visit(log, log.entries[fitting].day, last, tonight)
+    count_to_next_visit(log, log.entries[fitting].day, last, night)
+  }
 }
 
 // One recorder's night is never credited to two turbines.

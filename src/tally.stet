@@ -9,6 +9,10 @@ pub data Tally { covered: Int, doubtful: Int, untested: Int, lost: Int, due: Int
 // `outcomes` has each night of the season, and the first `past_count` of them are over.
 pub fn Tally.new(outcomes: [Outcome], past_count: Size) -> Tally {
   require past_count <= outcomes.size
+  claim result.covered == outcomes[..past_count].count(outcome => outcome is :covered)
+
+  // No night is counted twice.
+  claim result.covered + result.doubtful + result.lost + result.to_come <= outcomes.size
 
   (past, coming) = (outcomes[..past_count], outcomes[past_count..])
   Tally {
