@@ -1,7 +1,7 @@
 // These tests break each rule on purpose. The mutations never do, so nothing else would notice if a
 // rule were weakened or removed.
 import time
-import ./records { Correction, Report, Strike }
+import ./records { Correction, Strike }
 import ./survey { at_hour }
 
 // Ann has left R1 at T1, and struck out a visit to it at T2. It's now noon on the 10th.

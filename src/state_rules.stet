@@ -1,0 +1,100 @@
+// The test behind each of the rules in state.stet. Each looks only at the rows that have changed.
+part of state
+
+fn is_setup_unchanged(before: State, after: State) -> Bool {
+  after.farm == before.farm
+    and after.seasons.all_changes(before.seasons, (_, _, _) => false)
+    and after.turbines.all_changes(before.turbines, (_, _, _) => false)
+    and after.recorders.all_changes(before.recorders, (_, _, _) => false)
+    and after.supplies.all_changes(before.supplies, (_, _, _) => false)
+}
+
+fn are_logged_by(before: State, after: State, user_id: Str) -> Bool {
+  after.visits.all_new_values(before.visits, visit => visit.surveyor_id, id => id == user_id)
+}
+
+fn corrects_only_own(before: State, after: State, user_id: Str) -> Bool {
+  after.visits.all_changes(before.visits, (_, old_visit, new_visit) => {
+    earlier = old_visit else return true
+    earlier.surveyor_id == user_id
+      or (new_visit?.report == earlier.report and new_visit?.surveyor_id == earlier.surveyor_id)
+  })
+}
+
+fn may_strike_out(before: State, after: State, user_id: Str, is_lead: Bool) -> Bool {
+  after.visits.all_new_values(
+    before.visits,
+    visit => (visit.strike, visit.surveyor_id),
+    ((strike, surveyor_id)) => {
+      strike is none or (strike?.by_id == user_id and (is_lead or surveyor_id == user_id))
+    },
+  )
+}
+
+fn erases_nothing(before: State, after: State) -> Bool {
+  after.visits.all_changes(before.visits, (_, old_visit, new_visit) => {
+    old_visit is not some(earlier) or (new_visit is some(later) and keeps_history(earlier, later))
+  })
+}
+
+fn keeps_history(earlier: Visit, later: Visit) -> Bool {
+  count = earlier.corrections.size
+  earlier.strike is none
+    and later.logged_at == earlier.logged_at
+    and later.corrections.size >= count
+    and later.corrections[..count] == earlier.corrections
+    and (later.report == earlier.report or later.corrections.get(count)?.earlier == earlier.report)
+}
+
+fn have_days_come(before: State, after: State, now: Moment) -> Bool {
+  after.visits.all_new_values(
+    before.visits,
+    visit => visit.report.day,
+    day => day <= local_time(after.farm, now).date,
+  )
+}
+
+// A visit that's moved to another recorder could leave a clash in either one's log.
+fn are_in_one_place(before: State, after: State) -> Bool {
+  after.visits.all_changes(before.visits, (_, old_visit, new_visit) => {
+    has_no_clash(after, old_visit) and has_no_clash(after, new_visit)
+  })
+}
+
+fn has_no_clash(db: State, visit: Visit?) -> Bool {
+  recorder_id = visit?.report.recorder_id else return true
+  logbook.clash(db, recorder_id) is none
+}
+
+fn name_only_the_setup(before: State, after: State) -> Bool {
+  after.visits.all_new_values(
+    before.visits,
+    visit => visit.report,
+    report => is_in_setup(after, report),
+  )
+}
+
+fn is_in_setup(db: State, report: Report) -> Bool {
+  db.recorders.has(report.recorder_id)
+    and (report.turbine_id is not some(turbine) or db.turbines.has(turbine))
+    and (report.battery_id is not some(battery) or db.supplies.get(battery)?.kind == :battery)
+    and (report.card_id is not some(card) or db.supplies.get(card)?.kind == :card)
+}
+
+// This is inline so that the proof can follow it through a loop that adds several turbines.
+inline fn keeps_what_is_named(before: State, after: State) -> Bool {
+  State { turbines, recorders, supplies, visits, .. } = after
+  keeps_turbines = turbines.all_changes(before.turbines, (id, _, _) => {
+    turbines.has(id) or visits.count_by(it => it.turbine, id) == 0
+  })
+
+  keeps_recorders = recorders.all_changes(before.recorders, (id, _, _) => {
+    recorders.has(id) or visits.count_by(it => it.recorder, id) == 0
+  })
+
+  keeps_supplies = supplies.all_changes(before.supplies, (id, _, _) => {
+    supplies.has(id) or visits.count_by(it => it.supply, id) == 0
+  })
+
+  keeps_turbines and keeps_recorders and keeps_supplies
+}
