@@ -1,40 +1,42 @@
-import calls { Edit }
+import calls { Edit, Seen }
 import server/access_test { Customer }
 import server/scenarios { TestClient, anonymous }
 import server/two_worlds
+import ../share/mic_test { MicTest }
 import ./account { joined, signed_in }
+import ./corrections
 import ./main { play }
 import ./people { invited }
-import ./records { Report }
-import ./survey { Survey, ids_by_name }
-import ./turbines
 import ./recorders
+import ./records { Report, Season }
+import ./seasons
+import ./supplies { SupplyDetails }
+import ./survey { Survey, date, ids_by_name }
+import ./turbines
 import ./visits
-import ./corrections
 
-// This fails if a user can see or change what's another's, or use what's only for staff. It finds
-// each export by itself, so keep it when you replace the example. If the app is meant to share
-// something, list that here.
+// This fails if a surveyor can change what's another's, or use what's only for leads. It finds each
+// export by itself.
 test "each route keeps users apart" with scenarios {
   set_time_limit(5m)
   access_test.run(play, set_up_users, [
     :shared("/_calls/account/join"),
     :shared("/_calls/reset/*"),
     // The whole team works on one survey.
-    :shared(
-      "/_calls/visits/log /_calls/visits/choices /_calls/forecast/* /_calls/history/* /_calls/nights/*"
-    ),
-    // A correction may name any recorder or turbine, but only a visit of one's own.
+    :shared("/_calls/forecast/* /_calls/history/* /_calls/nights/* /_calls/farm/steps_left"),
+    :shared("/_calls/visits/log /_calls/visits/choices"),
+    // A correction may name anything in the setup, but only a visit of one's own.
     :shared_reply("/_calls/corrections/correct"),
-    :shared_input("/_calls/corrections/correct", "change.now.recorder_id"),
-    :shared_input("/_calls/corrections/correct", "change.now.turbine_id"),
+    :shared_input("/_calls/corrections/correct", "recorder_id"),
+    :shared_input("/_calls/corrections/correct", "turbine_id"),
+    :shared_input("/_calls/corrections/correct", "battery_id"),
+    :shared_input("/_calls/corrections/correct", "card_id"),
   ])
 }
 
 // The test above lets a `:shared` route send anything. This one plays a scene twice, changing only
-// a secret, and fails if any route then sends an outsider something different. Copy it for each
-// thing that your app hides, such as a private title or a bid.
-test "only staff can tell what a member's email address is" with scenarios {
+// a secret, and fails if any route then sends an outsider something different.
+test "only a lead can tell what a surveyor's email address is" with scenarios {
   set_time_limit(5m)
   two_worlds.run(play, worlds => {
     (admin, (bo, _)) = (signed_in("admin"), invited("bo"))
@@ -44,6 +46,10 @@ test "only staff can tell what a member's email address is" with scenarios {
       () => admin.post_call(Server.people.invite("Ann", "ann@example.com", :surveyor)),
       () => admin.post_call(Server.people.invite("Ann", "amy@example.com", :surveyor)),
     )
+
+    // It can't make up these calls by itself.
+    log_a_visit(admin, bo, "bo")
+    try_the_setup(admin, bo)
   })
 }
 
@@ -77,15 +83,40 @@ fn set_up_users(name: Str) -> Customer {
   }
 }
 
-// The test can't make up a visit that the server would accept, so it copies this one.
+// The tests can't make up a visit or a correction that the server would accept, so they copy these.
 fn log_a_visit(lead: TestClient, surveyor: TestClient, name: Str) {
-  lead.send(Server.turbines.add("turbine-{name}"))
-  lead.send(Server.recorders.add("recorder-{name}"))
+  (turbine, recorder, battery, card) =
+    ("turbine-{name}", "recorder-{name}", "battery-{name}", "card-{name}")
+  lead.send(Server.turbines.add(turbine))
+  lead.send(Server.recorders.add(recorder))
+  lead.send(Server.supplies.add(:battery, SupplyDetails { name: battery, nights: 9 }))
+  lead.send(Server.supplies.add(:card, SupplyDetails { name: card, nights: 9 }))
   survey = Survey { lead, ann: surveyor, bo: surveyor, ids: ids_by_name(lead) }
-  report = survey.leaving("recorder-{name}", "turbine-{name}", "02-20")
+  var report = survey.leaving(recorder, turbine, "02-20", battery: battery, card: card)
   id = surveyor.send(Server.visits.log(report))
-  _ = surveyor.send(Server.corrections.correct(id, Edit.of(report, Report {
-    ..report,
-    notes: name,
-  })))
+  for mic_test in MicTest.all {
+    corrected = Report { ..report, mic_test, notes: name }
+    report = surveyor.send(Server.corrections.correct(id, Edit.of(report, corrected)))
+  }
+}
+
+fn try_the_setup(lead: TestClient, surveyor: TestClient) {
+  season = Season {
+    name: "Thaw",
+    first_night: date("02-20"),
+    last_night: date("03-10"),
+    nights_needed: 8,
+  }
+
+  lead.send(Server.seasons.add(season))
+  listed = copy lead.send(Server.seasons.list())[0]
+  supply = copy lead.send(Server.supplies.list())[0]
+  replies = [
+    surveyor.post_call(Server.seasons.add(season)),
+    surveyor.post_call(Server.seasons.update(listed.id, Edit.of(season, season))),
+    surveyor.post_call(Server.seasons.remove(Seen.of(listed))),
+    surveyor.post_call(Server.supplies.remove(Seen.of(supply))),
+  ]
+
+  expect replies.all(reply => reply.status() == 403)
 }
