@@ -19,7 +19,8 @@
 - Nobody sees anything until they've been invited and have signed in.
 - A **surveyor** sees the whole survey, logs visits, and corrects or strikes out their own.
 - A **lead** does that too, and sets up the wind farm, its seasons, turbines, recorders, batteries
-  and cards. They can strike out anyone's visit, and invite or disable surveyors.
+  and cards. They can strike out anyone's visit, change anyone's name, and invite or disable
+  surveyors.
 - An **admin** is a lead who also gives out roles.
 - Only leads and admins see email addresses.
 
@@ -37,6 +38,7 @@
 - Nothing is erased from the log. A correction keeps what the visit said before, and a visit that's
   struck out stays there and never changes again.
 - Nobody logs a visit for a day that hasn't come.
+- Only its own surveyor or a lead can strike a visit out, and they have to say why.
 - A turbine, recorder, battery or card that a visit names can't be removed.
 
 ## Other rules that a user would notice
@@ -57,5 +59,16 @@
 - If several recorders stand at a turbine, the night gets the best of their results.
 - A season is a run of up to 366 nights, with the number that every turbine needs. Seasons may
   overlap, and changing or removing one changes no visit.
+- The calendar opens on the season that's under way, or else the last one, or else the next. Every
+  turbine is in every season.
+- Tonight and later nights are drawn as they'll be if nobody visits.
+- A turbine's badge is the first of these that would give it its nights: those covered ("Enough
+  nights"), those awaiting a test ("Needs a mic test"), those that its recorders should still get
+  ("On course"), and all that are left in the season ("Needs a visit"). Otherwise it "Falls short".
+- "Visit by" gives the last day on which a visit loses no night. A recorder with a dead microphone
+  counts as stopped, and those that have been silent longest come first.
+- A correction or a striking out is refused if it would leave a recorder in two places. To replace
+  a wrong collection, log the right one and then strike the wrong one out.
+- A date has to be in the years 2000 to 2199.
 - Two turbines can't share a name, whatever its case, and nor can two recorders, two seasons, two
   types of battery or two types of card.
