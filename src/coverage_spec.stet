@@ -74,11 +74,7 @@ proof fn count_to_next_visit(log: Log, from: Int, i: Int, until: Int) {
     == count_nights_out(log.entries, from, log.entries[i].day)
       + (if log.entries[i].left_at is none { 0 } else { until - log.entries[i].day })
 
-  if until > log.entries[i].day {
-    count_to_next_visit(log, from, i, until - 1)
-    prove is_latest(log.entries, i, until - 1)
-    prove was_out(log.entries, until - 1) == (log.entries[i].left_at is not none)
-  }
+  if until > log.entries[i].day { count_to_next_visit(log, from, i, until - 1) }
 }
 
 // The list of recorders that stop soonest agrees with the calendar. If nobody visits, a night to
@@ -90,10 +86,6 @@ pub proof fn stops_when_forecast(log: Log, tonight: DayNumber, night: DayNumber)
 
   runs_down(log, :battery, tonight, night)
   runs_down(log, :card, tonight, night)
-  prove log.count_before(night) == log.entries.size
-    and log.count_before(tonight) == log.entries.size
-  prove log.has_dead_mic(night) == log.has_dead_mic(tonight)
-  prove log.turbine_on(night) is not none and log.next_test(night) is none
 }
 
 // After its last visit, a recorder uses up one night's life each night.
@@ -103,7 +95,6 @@ proof fn runs_down(log: Log, kind: SupplyKind, tonight: DayNumber, night: DayNum
   claim (log.life_left(kind, night) > 0) == (log.life_left(kind, tonight) > night - tonight)
 
   last = log.entries.size - 1
-  prove log.count_before(night) == last + 1 and log.count_before(tonight) == last + 1
   if log.entries.find_last_where(entry => entry.fitted(kind) is not none) is some(fitting) {
     count_to_next_visit(log, log.entries[fitting].day, last, tonight)
     count_to_next_visit(log, log.entries[fitting].day, last, night)
