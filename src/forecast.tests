@@ -82,3 +82,13 @@ test "a screen that's left open overnight moves on to the next day" {
     expect tab.is_visible("5 nights left · batteries")
   })
 }
+
+test "a gauge's bar is as long as the life that's left" {
+  play(() => {
+    survey = set_up()
+    _ = log_all(survey.ann, [survey.leaving("R1", "T1", "02-24", battery: "Lithium")])
+    tab = survey.ann.open_tab("/recorders/{survey.id("R1")}")
+    share = tab.bounding_box(css(".bar > *")).width / tab.bounding_box(css(".bar")).width
+    expect tab.texts(css(".gauge")) == ["15 of 20 nights"] and (share * 20.0).round() == 15.0
+  })
+}

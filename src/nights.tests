@@ -1,10 +1,12 @@
-import calls { Edit }
+import calls { Edit, Seen }
 import test_tabs { BrowserTab, css }
 import server/scenarios { becomes_true }
+import ./corrections
 import ./coverage { letter }
 import ./main { play }
+import ./recorders
 import ./records { Season }
-import ./survey { Survey, date, log_all, set_up }
+import ./survey { Survey, date, ids_by_name, log_all, set_up }
 import ./supplies { SupplyDetails }
 
 with scenarios
@@ -200,5 +202,40 @@ test "the spreadsheet has a row for each turbine and each night that's over" wit
     expect rows[1] == "T1,2027-02-20,Covered,the next microphone test passed"
     expect rows[15] == "T2,2027-02-25,Lost,the card was full"
     expect rows[27] == "T3,2027-02-28,Doubtful,the microphone hasn't been tested since"
+  })
+}
+
+test "a month has each day under its weekday, and no mark for a visit that's struck out"
+    with test_tabs {
+  play(() => {
+    survey = busy_survey()
+    wrong = survey.leaving("R2", "T2", "02-23")
+    survey.bo.send(
+      Server.corrections.strike_out(log_all(survey.bo, [wrong])[0], Seen.of(wrong), "Wrong day")
+    )
+    tab = survey.ann.open_tab("/turbines/{survey.id("T2")}")
+    expect tab.texts(css(".day[aria-label$='after a visit']")) == ["21", "27"]
+    for (day, weekday) in [("19", "Fri"), ("21", "Sun"), ("22", "Mon")] {
+      expect tab.bounding_box(css(".month:first-child .day", text: day)).x
+        == tab.bounding_box(css(".month:first-child small", text: weekday)).x
+    }
+  })
+}
+
+test "the first screen lists the six recorders that stop soonest, and counts the rest"
+    with test_tabs {
+  play(() => {
+    var survey = set_up()
+    survey.lead.send(Server.recorders.add("R4, R5, R6, R7, R8"))
+    survey.ids = ids_by_name(survey.lead)
+    for number in 1..=7 {
+      _ = log_all(survey.ann, [
+        survey.leaving("R{number}", "T1", "02-{28 - number}", battery: "Lithium", card: "Large"),
+      ])
+    }
+
+    tab = survey.ann.open_tab("/")
+    expect tab.texts(css(".soonest li > a")) == [7, 6, 5, 4, 3, 2].map(number => "R{number} at T1")
+    expect tab.is_visible("See all 7 that are out")
   })
 }
