@@ -34,9 +34,12 @@
 
 ### Visits
 
-- Nobody can correct someone else's visit, or log one in someone else's name.
+- Nobody can correct someone else's visit, or log one in someone else's name. So a surveyor can't
+  change their own name either.
 - Nothing is erased from the log. A correction keeps what the visit said before, and a visit that's
   struck out stays there and never changes again.
+- Nothing in a visit's history is made up. It has one correction for each time that the visit
+  changed, and gives the true time of each, and of its logging and any striking out.
 - Nobody logs a visit for a day that hasn't come.
 - Only its own surveyor or a lead can strike a visit out, and they have to say why.
 - A turbine, recorder, battery or card that a visit names can't be removed.

@@ -48,8 +48,12 @@ pub State is saved_state.Stored {
     State { names, farm: _, seasons: _, turbines: _, recorders: _, supplies: _, visits: _ } = after
     is_lead = tx.role >= Role.lead.rank()
 
-    only_own_name = names.all_changes(before.names, (member_id, _, _) => member_id == tx.user_id)
-    tx.guard_rule("only a lead can set someone else's name", only_own_name or is_lead)
+    // Visits are signed with these names, so all that a surveyor may do is give theirs on joining.
+    only_own_name = names.all_changes(before.names, (member_id, old_name, _) => {
+      member_id == tx.user_id and old_name is none
+    })
+
+    tx.guard_rule("only a lead can change a name, or give someone else's", only_own_name or is_lead)
 
     may_set_up = is_lead or is_setup_unchanged(before, after)
     kept_setup = tx.keeps_rule("only a lead can change the setup", may_set_up)
@@ -69,6 +73,10 @@ pub State is saved_state.Stored {
 
     kept_history = tx.keeps_rule("nothing is erased from the log", erases_nothing(before, after))
     proved require kept_history
+
+    is_true = makes_nothing_up(before, after, tx.now)
+    kept_truth = tx.keeps_rule("nothing in a visit's history is made up", is_true)
+    proved require kept_truth
 
     has_come = have_days_come(before, after, tx.now)
     kept_days = tx.keeps_rule("nobody logs a visit for a day that hasn't come", has_come)

@@ -7,6 +7,7 @@ import ./survey { at_hour }
 // Ann has left R1 at T1, and struck out a visit to it at T2. It's now noon on the 10th.
 fn sample_state() -> State {
   var sample = State {}
+  sample.names.insert("cy", "Cy")
   for name in ["T1", "T2", "T3"] { sample.turbines.insert(name, Turbine { name }) }
   sample.recorders.insert("R1", Recorder { name: "R1" })
   sample.supplies.insert("card", Supply { kind: :card, name: "Card", nights: 9 })
@@ -17,6 +18,8 @@ fn sample_state() -> State {
 }
 
 fn march(day: Int) -> time.Date { time.Date.of(2027, 3, day) else panic("that isn't in March") }
+
+fn now() -> Moment { march(10).at(at_hour(12)) }
 
 fn report_at(turbine_id: Str, day: Int) -> Report {
   Report {
@@ -32,26 +35,31 @@ fn report_at(turbine_id: Str, day: Int) -> Report {
 }
 
 fn visit_by(surveyor_id: Str, report: Report) -> Visit {
-  Visit { surveyor_id, logged_at: Moment.epoch(), report }
+  Visit { surveyor_id, logged_at: now(), report }
 }
 
-// Lee is the lead, and everyone else is a surveyor.
-fn is_allowed(user_id: Str, make_edit: fn(edit State)) -> Bool {
+// The first rule that the edit breaks. Lee is the lead, and everyone else is a surveyor.
+fn broken_rule(user_id: Str, make_edit: fn(edit State)) -> Text? {
   before = sample_state()
   role = if user_id == "lee" { Role.lead } else { Role.surveyor }
-  var after = copy before, tx = saved_state.fake_tx(user_id, march(10).at(at_hour(12)), role.rank())
+  var after = copy before, tx = saved_state.fake_tx(user_id, now(), role.rank())
   make_edit(edit after)
   saved_state.run_rules(before, after, edit tx)
-  tx.broken_rule is none
+  tx.broken_rule.map(rule => Text(rule.text()))
+}
+
+fn is_allowed(user_id: Str, make_edit: fn(edit State)) -> Bool {
+  broken_rule(user_id, make_edit) is none
 }
 
 fn is_only_for_leads(make_edit: fn(edit State)) -> Bool {
   is_allowed("lee", make_edit) and not is_allowed("ann", make_edit)
 }
 
-test "only a lead can set someone else's name" {
+test "only a lead can change a name, or give someone else's" {
   expect is_allowed("ann", db => db.names.put("ann", "Ann"))
   expect is_only_for_leads(db => db.names.put("bo", "Bo"))
+  expect not is_allowed("cy", db => db.names.put("cy", "Bo"))
 }
 
 test "only a lead can change the setup" {
@@ -112,38 +120,82 @@ test "what a visit names isn't removed" {
 // Moves Ann's visit to the 4th.
 fn correct(edit db: State) {
   _ = db.visits.update("first", visit => {
-    visit.corrections.push(Correction { at: Moment.epoch(), earlier: visit.report })
+    visit.corrections.push(Correction { at: now(), earlier: visit.report })
     visit.report.day = march(4)
   })
 }
 
+// The first rule that's broken by editing one of Ann's visits.
+fn broken_by_edit(user_id: Str, id: Str, make_edit: fn(edit Visit)) -> Text? {
+  broken_rule(user_id, db => { _ = db.visits.update(id, make_edit) })
+}
+
+fn make_up_a_correction(edit visit: Visit) {
+  visit.corrections.push(Correction { at: now(), earlier: report_at("T2", 3) })
+}
+
 test "nobody can correct someone else's visit" {
-  expect is_allowed("ann", correct) and not is_allowed(each("bo", "lee"), correct)
-  expect not is_allowed("bo", db => db.visits.put("first", visit_by("bo", report_at("T1", 5))))
+  (other, rule) = (each("bo", "lee"), "nobody can correct someone else's visit")
+  expect is_allowed("ann", correct) and broken_rule(other, correct) == rule
+  expect broken_by_edit(other, "first", visit => visit.surveyor_id = other) == rule
+  expect broken_by_edit(other, "first", make_up_a_correction) == rule
 }
 
 test "nothing is erased from the log" {
-  expect not is_allowed(each("ann", "lee"), db => db.visits.remove("first"))
-  expect not is_allowed("ann", db => db.visits.put("first", visit_by("ann", report_at("T1", 4))))
-  expect not is_allowed("ann", db => {
-    _ = db.visits.update("wrong", visit => visit.strike = none)
-  })
+  rule = "nothing is erased from the log"
+  expect not is_allowed("lee", db => db.visits.remove("first"))
+  expect broken_rule("ann", db => db.visits.remove("first")) == rule
+  expect broken_by_edit("ann", "first", visit => visit.report.day = march(4)) == rule
+  expect broken_by_edit("ann", "first", visit => visit.logged_at = now() - 1h) == rule
+  expect broken_by_edit("ann", "wrong", visit => visit.strike = none) == rule
 
-  expect not is_allowed("ann", db => {
-    _ = db.visits.update("wrong", visit => visit.strike = Strike {
-      by_id: "ann",
-      at: Moment.epoch(),
-      reason: "Another reason",
-    })
+  another = Strike { by_id: "ann", at: now(), reason: "Another reason" }
+  expect broken_by_edit("ann", "wrong", visit => visit.strike = another) == rule
+
+  // The correction is there, but it isn't what the visit said.
+  expect rule == broken_by_edit("ann", "first", visit => {
+    make_up_a_correction(edit visit)
+    visit.report.day = march(4)
   })
 }
 
-fn strike_out(edit db: State, id: Str, by_id: Str) {
-  _ = db.visits.update(id, visit => visit.strike = Strike {
-    by_id,
-    at: Moment.epoch(),
-    reason: "Wrong",
+test "a correction that's in a visit's history stays as it is" {
+  var earlier = visit_by("ann", report_at("T1", 5))
+  make_up_a_correction(edit earlier)
+  rewritten = Correction { at: now(), earlier: report_at("T1", 3) }
+  expect keeps_history(earlier, earlier)
+  expect not keeps_history(earlier, Visit { ..earlier, corrections: [] })
+  expect not keeps_history(earlier, Visit { ..earlier, corrections: [rewritten] })
+}
+
+test "nothing in a visit's history is made up, even by its own surveyor" {
+  rule = "nothing in a visit's history is made up"
+  expect broken_by_edit("ann", "first", make_up_a_correction) == rule
+  expect rule == broken_rule("ann", db => {
+    correct(edit db)
+    _ = db.visits.update("first", make_up_a_correction)
   })
+
+  expect rule == broken_rule("ann", db => {
+    correct(edit db)
+    _ = db.visits.update("first", visit => visit.corrections[0].at = now() - 1h)
+  })
+
+  backdated = Strike { by_id: "ann", at: now() - 1h, reason: "Wrong" }
+  expect broken_by_edit("ann", "first", visit => visit.strike = backdated) == rule
+
+  fresh = visit_by("ann", report_at("T1", 6))
+  for made_up in [
+    Visit { ..fresh, logged_at: now() - 1h },
+    Visit { ..fresh, strike: backdated },
+    Visit { ..fresh, corrections: [Correction { at: now(), earlier: report_at("T1", 7) }] },
+  ] {
+    expect broken_rule("ann", db => db.visits.put("second", made_up)) == rule
+  }
+}
+
+fn strike_out(edit db: State, id: Str, by_id: Str) {
+  _ = db.visits.update(id, visit => visit.strike = Strike { by_id, at: now(), reason: "Wrong" })
 }
 
 test "only its surveyor or a lead can strike a visit out" {

@@ -13,11 +13,11 @@ fn are_logged_by(before: State, after: State, user_id: Str) -> Bool {
   after.visits.all_new_values(before.visits, visit => visit.surveyor_id, id => id == user_id)
 }
 
+// All that anyone else may change is whether it's struck out.
 fn corrects_only_own(before: State, after: State, user_id: Str) -> Bool {
   after.visits.all_changes(before.visits, (_, old_visit, new_visit) => {
     earlier = old_visit else return true
-    earlier.surveyor_id == user_id
-      or (new_visit?.report == earlier.report and new_visit?.surveyor_id == earlier.surveyor_id)
+    earlier.surveyor_id == user_id or new_visit == Visit { ..earlier, strike: new_visit?.strike }
   })
 }
 
@@ -44,6 +44,27 @@ fn keeps_history(earlier: Visit, later: Visit) -> Bool {
     and later.corrections.size >= count
     and later.corrections[..count] == earlier.corrections
     and (later.report == earlier.report or later.corrections.get(count)?.earlier == earlier.report)
+}
+
+fn makes_nothing_up(before: State, after: State, now: Moment) -> Bool {
+  after.visits.all_changes(before.visits, (_, old_visit, new_visit) => {
+    later = new_visit else return true
+    earlier = old_visit
+      else return later.logged_at == now and later.corrections.is_empty() and later.strike is none
+    adds_only_what_happened(earlier, later, now)
+  })
+}
+
+// A history gains one correction if the report has changed, and none if it hasn't.
+fn adds_only_what_happened(earlier: Visit, later: Visit, now: Moment) -> Bool {
+  count = earlier.corrections.size
+  has_true_corrections = if later.report == earlier.report {
+    later.corrections.size == count
+  } else {
+    later.corrections.size == count + 1 and later.corrections[count].at == now
+  }
+
+  has_true_corrections and (later.strike == earlier.strike or later.strike?.at == now)
 }
 
 fn have_days_come(before: State, after: State, now: Moment) -> Bool {
