@@ -42,7 +42,9 @@
   changed, and gives the true time of each, and of its logging and any striking out.
 - Nobody logs a visit for a day that hasn't come.
 - Only its own surveyor or a lead can strike a visit out, and they have to say why.
-- A turbine, recorder, battery or card that a visit names can't be removed.
+- A turbine, recorder, battery or card that a visit names can't be removed, and a type of card never
+  becomes a type of battery, or the other way round.
+- The wind farm's time zone is one that exists.
 
 ## Other rules that a user would notice
 

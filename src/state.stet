@@ -2,6 +2,7 @@
 // memory, and each change is synced to a log on disk before the reply is sent.
 part state_rules
 
+import tzdata
 import server/members
 import server/saved_state
 import server/store
@@ -59,6 +60,10 @@ pub State is saved_state.Stored {
     kept_setup = tx.keeps_rule("only a lead can change the setup", may_set_up)
     proved require kept_setup
 
+    // Otherwise a visit that fitted a card could be left naming a battery.
+    kept_kinds = tx.keeps_rule("a battery or a card keeps its kind", keeps_kinds(before, after))
+    proved require kept_kinds
+
     is_own_log = are_logged_by(before, after, tx.user_id)
     kept_names = tx.keeps_rule("nobody logs a visit in someone else's name", is_own_log)
     proved require kept_names
@@ -96,5 +101,8 @@ pub State is saved_state.Stored {
     is_still_there = keeps_what_is_named(before, after)
     kept_named = checks.keeps_rule("what a visit names isn't removed", is_still_there)
     proved require kept_named
+
+    kept_zone = checks.keeps_rule("the time zone exists", has_known_time_zone(before, after))
+    proved require kept_zone
   }
 }

@@ -82,6 +82,18 @@ test "only a lead can change the setup" {
   })
 }
 
+test "a battery or a card keeps its kind" {
+  card = Supply { kind: :card, name: "Renamed", nights: 3 }
+  expect is_allowed("lee", db => db.supplies.put("card", card))
+  expect broken_rule("lee", db => db.supplies.put("card", Supply { ..card, kind: :battery }))
+    == "a battery or a card keeps its kind"
+}
+
+test "the time zone exists" {
+  unknown = each("Mars/Olympus", "utc", "")
+  expect broken_rule("lee", db => db.farm.time_zone = unknown) == "the time zone exists"
+}
+
 fn may_log(report: Report) -> Bool {
   is_allowed("bo", db => db.visits.put("second", visit_by("bo", report)))
 }

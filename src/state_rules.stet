@@ -119,3 +119,14 @@ inline fn keeps_what_is_named(before: State, after: State) -> Bool {
 
   keeps_turbines and keeps_recorders and keeps_supplies
 }
+
+fn keeps_kinds(before: State, after: State) -> Bool {
+  after.supplies.all_changes(before.supplies, (_, old_supply, new_supply) => {
+    old_supply is none or new_supply is none or new_supply?.kind == old_supply?.kind
+  })
+}
+
+// A start compares the saved zone with UTC, so any other is looked up then too.
+fn has_known_time_zone(before: State, after: State) -> Bool {
+  after.farm.time_zone == before.farm.time_zone or tzdata.load(after.farm.time_zone) is not none
+}

@@ -31,7 +31,8 @@ export mutation add(
   kind: SupplyKind,
   details: SupplyDetails,
 ) {
-  save(edit db, tx.new_id(), kind, details)
+  id = tx.new_id()
+  db.supplies.insert(id, checked(db, id, kind, details))
 }
 
 export mutation update(
@@ -42,7 +43,8 @@ export mutation update(
 ) -> SupplyDetails {
   saved = listed(id, access.supply(db, id))
   details = change.over(saved.details)
-  save(edit db, id, saved.kind, details)
+  supply = checked(db, id, saved.kind, details)
+  db.supplies.put(id, supply)
   details
 }
 
@@ -53,11 +55,11 @@ export mutation remove(_: Staff, edit db: State, seen: Seen<ListedSupply>) {
   db.supplies.remove(id)
 }
 
-fn save(edit db: State, id: Str, kind: SupplyKind, details: SupplyDetails) {
+fn checked(db: State, id: Str, kind: SupplyKind, details: SupplyDetails) -> Supply {
   supply = Supply { kind, name: details.name, nights: details.nights }
   if db.supplies.has_conflict(id, supply) {
     fail calls.invalid("There's already a type of {kind.noun} called {supply.name}.")
   }
 
-  db.supplies.put(id, supply)
+  supply
 }
