@@ -40,7 +40,8 @@
   struck out stays there and never changes again.
 - Nothing in a visit's history is made up. It has one correction for each time that the visit
   changed, and gives the true time of each, and of its logging and any striking out.
-- Nobody logs a visit for a day that hasn't come.
+- Nobody logs a visit for a day or a time that hasn't come at the wind farm, or moves one to such a
+  time.
 - Only its own surveyor or a lead can strike a visit out, and they have to say why.
 - A turbine, recorder, battery or card that a visit names can't be removed, and a type of card never
   becomes a type of battery, or the other way round.

@@ -23,7 +23,12 @@ export mutation correct(
   report = change.over(earlier)
   if report == earlier { return report }
 
-  visits.check_report(db, tx.now, report)
+  // A change of time zone may have left the visit ahead of the clock.
+  if report.day != earlier.day or report.time != earlier.time {
+    visits.check_has_come(db, tx.now, report)
+  }
+
+  visits.check_in_setup(db, report)
   visit.corrections.push(Correction { at: tx.now, earlier })
   visit.report = report
   db.visits.put(id, visit)

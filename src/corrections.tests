@@ -2,7 +2,7 @@ import test_tabs { css }
 import server/scenarios { TestClient }
 import ./history
 import ./main { play }
-import ./survey { date, log_all, set_up }
+import ./survey { at_hour, date, log_all, set_up }
 
 with scenarios
 
@@ -79,6 +79,18 @@ test "a correction can't put a recorder in two places, or a visit in the future"
       .contains("hasn't come")
     expect refusal(survey.ann, id, collected, collected) == ""
     expect survey.ann.send(Server.history.one(id)).corrections.is_empty()
+  })
+}
+
+test "a visit that a new time zone leaves ahead of the clock can be corrected, but not put later" {
+  play(() => {
+    survey = set_up()
+    report = survey.leaving("R1", "T1", "03-01")
+    id = log_all(survey.ann, [report])[0]
+    survey.set_time_zone(each("America/New_York", "Pacific/Honolulu"))
+    expect refusal(survey.ann, id, report, Report { ..report, time: at_hour(9) })
+      .contains("hasn't come")
+    expect refusal(survey.ann, id, report, Report { ..report, mic_test: :passed }) == ""
   })
 }
 

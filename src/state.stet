@@ -83,9 +83,9 @@ pub State is saved_state.Stored {
     kept_truth = tx.keeps_rule("nothing in a visit's history is made up", is_true)
     proved require kept_truth
 
-    has_come = have_days_come(before, after, tx.now)
-    kept_days = tx.keeps_rule("nobody logs a visit for a day that hasn't come", has_come)
-    proved require kept_days
+    has_come = have_times_come(before, after, tx.now)
+    kept_times = tx.keeps_rule("nobody logs a visit for a time that hasn't come", has_come)
+    proved require kept_times
   }
 
   // These also run on all of the rows when a new release starts.

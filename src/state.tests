@@ -106,8 +106,11 @@ test "nobody logs a visit in someone else's name" {
   )
 }
 
-test "nobody logs a visit for a day that hasn't come" {
+test "nobody logs a visit for a time that hasn't come" {
   expect may_log(report_at("T1", 10)) and not may_log(report_at("T1", 11))
+  expect may_log(Report { ..report_at("T1", 9), time: at_hour(23) })
+  expect not may_log(Report { ..report_at("T1", 10), time: at_hour(12).plus(1m) })
+  expect not may_log(Report { ..report_at("T1", 11), time: at_hour(0) })
 }
 
 test "a recorder is never in two places at once" {

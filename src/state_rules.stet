@@ -67,11 +67,15 @@ fn adds_only_what_happened(earlier: Visit, later: Visit, now: Moment) -> Bool {
   has_true_corrections and (later.strike == earlier.strike or later.strike?.at == now)
 }
 
-fn have_days_come(before: State, after: State, now: Moment) -> Bool {
+// A change of time zone can leave a saved visit ahead of the clock, so this only tests a new time.
+fn have_times_come(before: State, after: State, now: Moment) -> Bool {
   after.visits.all_new_values(
     before.visits,
-    visit => visit.report.day,
-    day => day <= local_time(after.farm, now).date,
+    visit => (visit.report.day, visit.report.time),
+    ((day, time)) => {
+      local = local_time(after.farm, now)
+      day < local.date or (day == local.date and time <= local.time)
+    },
   )
 }
 

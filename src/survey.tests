@@ -1,10 +1,12 @@
 // A small survey for the scenes to share. A scene begins on Monday 2027-03-01, at 09:00 UTC.
+import calls { Edit }
 import time
 import server/scenarios { TestClient }
 import ../share/mic_test { MicTest }
 import ./account { signed_in }
+import ./farm
 import ./people { invited }
-import ./records { Report, Season }
+import ./records { Farm, Report, Season }
 import ./recorders
 import ./seasons
 import ./supplies { SupplyDetails }
@@ -50,7 +52,8 @@ pub fn ids_by_name(lead: TestClient) -> Map<Text, Text> {
 
 pub fn Survey.id(self, name: Str) -> Text { @ids.get(name) else panic("that isn't in the setup") }
 
-// A visit at noon that leaves the recorder at the turbine.
+// A visit that leaves the recorder at the turbine. It's at noon, except on the scene's first day,
+// when noon hasn't come.
 pub fn Survey.leaving(
   self,
   recorder: Str,
@@ -63,7 +66,7 @@ pub fn Survey.leaving(
   Report {
     recorder_id: @id(recorder),
     day: date(day),
-    time: at_hour(12),
+    time: at_hour(if day == "03-01" { 8 } else { 12 }),
     turbine_id: @id(turbine),
     is_taken_away: false,
     battery_id: battery.map(name => @id(name)),
@@ -84,6 +87,11 @@ pub fn Survey.collecting(
 
 pub fn at_hour(hour: Int) -> time.TimeOfDay {
   time.TimeOfDay.of(hour, 0, 0) else panic("that isn't an hour")
+}
+
+pub fn Survey.set_time_zone(self, time_zone: Str) {
+  saved = @lead.send(Server.farm.details())
+  _ = @lead.send(Server.farm.update(Edit.of(saved, Farm { ..saved, time_zone })))
 }
 
 // Logs the visits in turn, and returns their ids.

@@ -34,18 +34,31 @@ export query choices(_: User, db: State, now: Now) -> Choices {
 }
 
 export mutation log(_: User, edit db: State, edit tx: Tx, report: Report) -> Text {
-  check_report(db, tx.now, report)
+  check_has_come(db, tx.now, report)
+  check_in_setup(db, report)
   id = tx.new_id()
   db.visits.insert(id, Visit { surveyor_id: tx.user_id, logged_at: tx.now, report })
   check_one_place(db, report.recorder_id)
   id
 }
 
-pub fn check_report(db: State, now: Moment, report: Report) {
-  if report.day > farm.today(db, now) {
+// Otherwise a microphone test that's only planned could cover the nights before it.
+pub fn check_has_come(db: State, now: Moment, report: Report) {
+  local = farm.local_time(db.farm, now)
+  if report.day > local.date {
     fail calls.invalid("That day hasn't come yet. Log a visit once you've made it.", field: "day")
   }
 
+  if report.day == local.date and report.time > local.time {
+    clock = zone.format("%H:%M", local.date.at(local.time))
+    fail calls.invalid(
+      "That time hasn't come yet. It's {clock} at the wind farm ({db.farm.time_zone}).",
+      field: "time",
+    )
+  }
+}
+
+pub fn check_in_setup(db: State, report: Report) {
   _ = access.recorder(db, report.recorder_id)
   if report.turbine_id is some(id) { _ = access.turbine(db, id) }
   if report.battery_id is some(id) { check_kind(db, id, :battery) }

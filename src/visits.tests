@@ -1,10 +1,9 @@
-import calls { Edit, Seen }
+import calls { Seen }
 import tasks
 import test_tabs { BrowserTab, css }
 import server/scenarios { TestClient, anonymous, becomes_true, kill, start, wait }
 import ./history
 import ./main { play }
-import ./records { Farm }
 import ./survey { Survey, at_hour, log_all, set_up }
 import ./turbines
 import ./recorders
@@ -73,11 +72,20 @@ test "a visit can't be logged before its day has come at the wind farm" {
     expect refusal(survey.ann, survey.leaving("R1", "T1", "03-01")) == ""
 
     // It's still Sunday evening in Hawaii.
-    _ = survey.lead.send(
-      Server.farm.update(Edit.of(Farm {}, Farm { time_zone: "Pacific/Honolulu" }))
-    )
+    survey.set_time_zone("Pacific/Honolulu")
     expect refusal(survey.ann, survey.leaving("R2", "T1", "03-01")).contains("hasn't come yet")
     expect refusal(survey.ann, survey.leaving("R2", "T1", "02-28")) == ""
+  })
+}
+
+test "a visit can't be logged for later today" {
+  play(() => {
+    survey = set_up()
+    survey.set_time_zone("Asia/Dhaka")
+    made = Report { ..survey.leaving("R1", "T1", "03-01"), time: at_hour(15) }
+    expect refusal(survey.ann, Report { ..made, time: made.time.plus(1m) })
+      == "That time hasn't come yet. It's 15:00 at the wind farm (Asia/Dhaka)."
+    expect refusal(survey.ann, made) == ""
   })
 }
 
