@@ -11,6 +11,10 @@
    do, which can only count too few nights. Neither is used up while the recorder is at base.
 4. **May a lead correct someone else's visit?** Not here. So that a mistake doesn't outlive its
    author's account, a lead can strike a visit out, and their name and reason stay on it.
+5. **When is a night over?** Here it's at 09:00 the next morning, by the wind farm's clock. That's
+   after sunrise whenever bats fly, and early enough for a morning's visit to show at once.
+6. **What about a visit that's made in the dark?** Here it's taken to be by day, like any other. So
+   a recorder that's collected at 02:00 gets the whole of that night, once the night is over.
 
 ## Rules that must always hold
 
@@ -30,7 +34,7 @@
   microphone test passed.
 - A recorder never stands at two turbines on the same night.
 - A night counts once for a turbine, however many recorders stood there.
-- A night doesn't count before it's over.
+- A night doesn't count before it's over, which is at 09:00 the next morning at the wind farm.
 
 ### Visits
 
@@ -67,7 +71,8 @@
   overlap, and changing or removing one changes no visit.
 - The calendar opens on the season that's under way, or else the last one, or else the next. Every
   turbine is in every season.
-- Tonight and later nights are drawn as they'll be if nobody visits.
+- Nights that aren't over are drawn as they'll be if nobody visits. "Tonight" is the night of today's
+  evening, even in the small hours.
 - A turbine's badge is the first of these that would give it its nights: those covered ("Enough
   nights"), those awaiting a test ("Needs a mic test"), those that its recorders should still get
   ("On course"), and all that are left in the season ("Needs a visit"). Otherwise it "Falls short".

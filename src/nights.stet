@@ -1,6 +1,7 @@
 // Each turbine's nights in a season, for the calendars.
 import calls
 import time
+import zone { LocalTime }
 import server/backend { Now, User }
 import ../share/outcome { Outcome }
 import ../share/outlook { Outlook }
@@ -8,6 +9,7 @@ import ./access
 import ./coverage { Log }
 import ./farm
 import ./logbook
+import ./records { Season }
 import ./seasons { ListedSeason }
 import ./state { State }
 import ./tally { Tally }
@@ -42,12 +44,12 @@ pub data Overview {
 }
 
 export query overview(_: User, db: State, now: Now, season_id: Text?) -> Overview {
-  today = farm.today(db, now)
+  local = farm.local_time(db.farm, now)
   all_seasons = seasons.in_order(db)
-  period = period_to_show(all_seasons, season_id, today)
+  period = period_to_show(all_seasons, season_id, local)
   Overview {
     farm_name: db.farm.name,
-    today,
+    today: local.date,
     turbines: period.map(it => of_all_turbines(db, it)) else [],
     seasons: all_seasons,
     period,
@@ -64,30 +66,54 @@ pub data TurbineSeason {
 
 export query at_turbine(_: User, db: State, now: Now, id: Text, season_id: Text?) -> TurbineSeason {
   turbine = access.turbine(db, id)
-  today = farm.today(db, now)
+  local = farm.local_time(db.farm, now)
   all_seasons = seasons.in_order(db)
-  period = period_to_show(all_seasons, season_id, today)
+  period = period_to_show(all_seasons, season_id, local)
     else fail calls.not_found("The lead hasn't added a season yet.")
   nights = of_turbine(logbook.all_logs(db), ListedTurbine { id, turbine }, period)
-  TurbineSeason { notes: turbine.notes, today, seasons: all_seasons, period, nights }
+  TurbineSeason { notes: turbine.notes, today: local.date, seasons: all_seasons, period, nights }
 }
 
 // Unless one is asked for, that's the season under way, or else the last one, or else the next.
-fn period_to_show(all: [ListedSeason], season_id: Text?, today: time.Date) -> Period? {
+fn period_to_show(all: [ListedSeason], season_id: Text?, now: LocalTime) -> Period? {
+  today = now.date
   listed = all.first_where(it => it.id == season_id)
     else all.last_where(it => it.season.first_night <= today <= it.season.last_night)
     else all.filter(it => it.season.last_night < today).max_by(it => it.season.last_night)
     else try all.first()
   season = listed.season
-  night_count = time.days_between(season.first_night, season.last_night) + 1
   Period {
     season_id: listed.id,
     name: season.name,
     first_night: season.first_night,
     last_night: season.last_night,
     nights_needed: season.nights_needed,
-    past_count: time.days_between(season.first_night, today).clamp(0, night_count),
+    past_count: count_nights_over(season, now),
   }
+}
+
+// The sun is up by this hour in any season that bats fly in.
+const hour_that_ends_a_night = 9
+
+fn count_nights_over(season: Season, now: LocalTime) -> Size {
+  spec first = season.first_night.day_number()
+  spec last = season.last_night.day_number()
+  claim result <= last - first + 1
+  claim every night in first..=last { (night < first + result) == is_over(night, now) }
+
+  // Tonight never counts, and nor does last night while it's still dark.
+  claim result == 0 or first + result <= now.date.day_number()
+  claim if now.time.hour < 6 { result == 0 or first + result < now.date.day_number() }
+
+  night_count = time.days_between(season.first_night, season.last_night) + 1
+  mornings = time.days_between(season.first_night, now.date)
+  over = if now.time.hour < hour_that_ends_a_night { mornings - 1 } else { mornings }
+  over.clamp(0, night_count)
+}
+
+// A night is over at 09:00 on the day after its evening.
+spec fn is_over(night: Int, now: LocalTime) -> Bool {
+  now.date.day_number() * 24 + now.time.hour >= (night + 1) * 24 + 9
 }
 
 fn of_all_turbines(db: State, period: Period) -> List<TurbineNights> {

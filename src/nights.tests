@@ -1,12 +1,12 @@
 import calls { Edit, Seen }
 import test_tabs { BrowserTab, css }
-import server/scenarios { becomes_true }
+import server/scenarios { becomes_true, move_clock, wait }
 import ./corrections
 import ./coverage { letter }
 import ./main { play }
 import ./recorders
-import ./records { Season }
-import ./survey { Survey, date, ids_by_name, log_all, set_up }
+import ./records { Report, Season }
+import ./survey { Survey, at_hour, date, ids_by_name, log_all, set_up }
 import ./supplies { SupplyDetails }
 
 with scenarios
@@ -64,22 +64,30 @@ fn listed(name: Str, first_night: Str, last_night: Str) -> ListedSeason {
   ListedSeason { id: name, season }
 }
 
-fn shown(today: Str, asked_for: Text? = none) -> (Text, Int) {
+fn local(day: Str, hour: Int) -> LocalTime { LocalTime { date: date(day), time: at_hour(hour) } }
+
+fn shown(today: Str, asked_for: Text? = none, hour: Int = 12) -> (Text, Int) {
   all = [
     listed("spring", "04-01", "05-31"), listed("trial", "04-10", "04-11"),
     listed("summer", "06-10", "06-19"),
   ]
-  period = period_to_show(all, asked_for, date(today)) else panic("there are seasons")
+  period = period_to_show(all, asked_for, local(today, hour)) else panic("there are seasons")
   (period.name, period.past_count)
 }
 
 test "the season that's shown is the one asked for, or else the one that matters today" {
-  expect period_to_show([], none, date("04-01")) is none
+  expect period_to_show([], none, local("04-01", 12)) is none
   expect shown("03-01") == ("spring", 0) and shown("04-01") == ("spring", 0)
   expect shown("04-20") == ("spring", 19) and shown("04-20", "removed") == ("spring", 19)
   expect shown("06-05") == ("spring", 61)
   expect shown("06-19") == ("summer", 9) and shown("12-01") == ("summer", 10)
   expect shown("12-01", "spring") == ("spring", 61)
+}
+
+test "a night is over at nine the next morning" {
+  expect [0, 8, 9, 23].map(hour => shown("04-02", hour: hour).1) == [0, 0, 1, 1]
+  expect shown("04-01", hour: 2) == ("spring", 0)
+  expect shown("06-20", hour: 8) == ("summer", 9) and shown("06-20", hour: 9) == ("summer", 10)
 }
 
 // ## Through the page
@@ -169,6 +177,29 @@ test "the lead's calendar turns green as a surveyor's microphone passes" with te
     _ = log_all(survey.bo, [survey.collecting("R3", "T3", "03-01", mic_test: :passed)])
     expect becomes_true(15s, () => tab.texts(css(".score")) == ["8 of 8", "0 of 8", "2 of 8"])
     expect tab.texts(css(".soonest li > a")) == ["R1 at T1", "R2 at T2"]
+  })
+}
+
+test "a test that's passed in the small hours doesn't cover the night until it's over"
+    with test_tabs {
+  play(() => {
+    survey = set_up()
+    survey.set_time_zone("America/Denver")  // It's 02:00 there.
+    _ = log_all(survey.ann, [
+      survey.leaving("R1", "T1", "02-21", battery: "Lithium", card: "Large"),
+      Report { ..survey.collecting("R1", "T1", "03-01", mic_test: :passed), time: at_hour(1) },
+    ])
+
+    tab = survey.ann.open_tab("/")
+    expect tab.texts(css(".score"))[0] == "7 of 8"
+    expect tab.texts(css(".turbine-row .badge"))[0] == "On course"
+    expect strip(tab, 1)[2] == "Feb 28 · 1 night to come that should be recorded"
+    expect tab.attribute(css(".axis .tonight"), "style")?.contains("--at: 9") == true
+
+    move_clock(7h)
+    wait(5s)  // An open screen's queries are run every 2 seconds.
+    expect tab.texts(css(".score"))[0] == "8 of 8"
+    expect tab.texts(css(".turbine-row .badge"))[0] == "Enough nights"
   })
 }
 

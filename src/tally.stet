@@ -3,7 +3,8 @@ import ../share/outcome { Outcome }
 import ../share/outlook { Outlook }
 
 // `untested` are the doubtful nights that a test could still cover. `due` are the nights to come
-// that should be recorded if nobody visits.
+// that should be recorded if nobody visits. An early visit can pass a test before a night is over,
+// and that night is due until it is.
 pub data Tally { covered: Int, doubtful: Int, untested: Int, lost: Int, due: Int, to_come: Int }
 
 // `outcomes` has each night of the season, and the first `past_count` of them are over.
@@ -20,7 +21,7 @@ pub fn Tally.new(outcomes: [Outcome], past_count: Size) -> Tally {
     doubtful: past.count(outcome => outcome.verdict == :doubtful),
     untested: past.count(outcome => outcome == :untested),
     lost: past.count(outcome => outcome.verdict == :lost),
-    due: coming.count(outcome => outcome == :untested),
+    due: coming.count(outcome => outcome is :untested | :covered),
     to_come: coming.size,
   }
 }

@@ -23,7 +23,7 @@ pub view FarmCalendar(turbines: List<TurbineNights>, period: Period, today: time
         }
       }
       if period.first_night <= today <= period.last_night {
-        <span class="tonight" style.--at={period.past_count}>"Tonight"</span>
+        <span class="tonight" style.--at={time.days_between(period.first_night, today)}>"Tonight"</span>
       }
     </div>
     for turbine in turbines {
@@ -56,7 +56,7 @@ view Strip(turbine: TurbineNights, period: Period, today: time.Date) {
         ></span>
       }
       if period.first_night <= today <= period.last_night {
-        <i class="tonight" style.--at={period.past_count}></i>
+        <i class="tonight" style.--at={time.days_between(period.first_night, today)}></i>
       }
     </div>
     <span class="score"><b>"{turbine.tally.covered}"</b>" of {period.nights_needed}"</span>

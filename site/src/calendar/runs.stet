@@ -19,9 +19,9 @@ table look_of(outcome: Outcome, is_over: Bool) -> Look {
   :no_recorder                  | _     => :vacant
   :covered                      | true  => :covered
   :untested                     | true  => :untested
-  :mic_failed or :mic_recovered | true  => :suspect
+  :mic_failed or :mic_recovered | _     => :suspect
   _                             | true  => :lost
-  :untested                     | false => :due
+  :untested or :covered         | false => :due
   _                             | false => :silent
 }
 
