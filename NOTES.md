@@ -78,6 +78,8 @@
   ("On course"), and all that are left in the season ("Needs a visit"). Otherwise it "Falls short".
 - "Visit by" gives the last day on which a visit loses no night. A recorder with a dead microphone
   counts as stopped, and those that have been silent longest come first.
+- A change of time zone leaves each visit's day and time as they are. If that puts a visit on a day
+  that hasn't come, it still stands, and its recorder is listed as that visit left it.
 - A correction or a striking out is refused if it would leave a recorder in two places. To replace
   a wrong collection, log the right one and then strike the wrong one out.
 - A date has to be in the years 2000 to 2199.

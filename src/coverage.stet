@@ -137,10 +137,21 @@ table judge(has_power: Bool, has_room: Bool, had_failed: Bool, next_test: MicTes
   true  | true  | false | :not_tested          => :untested
 }
 
-// How many more nights a recorder will listen for if nobody visits it, counting tonight.
-pub fn Log.nights_to_go(self, tonight: DayNumber) -> Int {
-  if @has_dead_mic(tonight) { return 0 }
-  max(0, min(@life_left(:battery, tonight), @life_left(:card, tonight)))
+// Tonight, unless a change of time zone or of the clock has left a visit on a later day. That visit
+// has still been made, so a forecast has to begin after it.
+pub fn Log.forecast_start(self, tonight: DayNumber) -> DayNumber {
+  claim result >= tonight and every entry in @entries { entry.day <= result }
+  claim result == tonight or any entry in @entries { entry.day == result }
+
+  max(tonight, @entries.last()?.day else tonight)
+}
+
+// How many more nights a recorder will listen for if nobody visits it, counting `start`.
+pub fn Log.nights_to_go(self, start: DayNumber) -> Int {
+  proved require every entry in @entries { entry.day <= start }
+
+  if @has_dead_mic(start) { return 0 }
+  max(0, min(@life_left(:battery, start), @life_left(:card, start)))
 }
 
 // The best that any of the recorders did at this turbine, so a night never counts twice.

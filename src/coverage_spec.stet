@@ -80,12 +80,12 @@ proof fn count_to_next_visit(log: Log, from: Int, i: Int, until: Int) {
 // The list of recorders that stop soonest agrees with the calendar. If nobody visits, a night to
 // come is lost just when it's beyond the recorder's nights to go.
 pub proof fn stops_when_forecast(log: Log, tonight: DayNumber, night: DayNumber) {
-  require log.turbine_on(tonight) is not none and tonight <= night
-  require every entry in log.entries { entry.day <= tonight }
-  claim (log.outcome(night).verdict == :lost) == (night >= tonight + log.nights_to_go(tonight))
+  spec start = log.forecast_start(tonight)
+  require log.turbine_on(start) is not none and start <= night
+  claim (log.outcome(night).verdict == :lost) == (night >= start + log.nights_to_go(start))
 
-  runs_down(log, :battery, tonight, night)
-  runs_down(log, :card, tonight, night)
+  runs_down(log, :battery, start, night)
+  runs_down(log, :card, start, night)
 }
 
 // After its last visit, a recorder uses up one night's life each night.

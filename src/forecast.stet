@@ -1,6 +1,6 @@
 // Where each recorder is now, and when it will stop.
 import fields
-import time
+import time { DayNumber }
 import server/backend { Now, User }
 import ../share/supply_kind { SupplyKind }
 import ./access
@@ -49,33 +49,78 @@ pub fn all_on(db: State, today: time.Date) -> List<Status> {
 
 fn status(db: State, listed: ListedRecorder, today: time.Date) -> Status {
   (log, tonight) = (logbook.log_of(db, listed.id), today.day_number())
-  turbine_id: Text? = log.turbine_on(tonight)
+  start = log.forecast_start(tonight)
+  turbine_id: Text? = log.turbine_on(start)
   Status {
     id: listed.id,
     name: listed.recorder.name,
     notes: listed.recorder.notes,
     turbine_id,
     place: logbook.place_name(db, turbine_id),
-    battery: gauge(log, :battery, tonight),
-    card: gauge(log, :card, tonight),
-    has_dead_mic: log.has_dead_mic(tonight),
+    battery: gauge(log, :battery, start),
+    card: gauge(log, :card, start),
+    has_dead_mic: log.has_dead_mic(start),
     last_visit: log.entries.last().map(entry => time.Date.from_day_number(entry.day)),
-    stop: if turbine_id is none { none } else { stop(log, tonight) },
+    stop: stop(log, tonight),
   }
 }
 
-fn gauge(log: Log, kind: SupplyKind, tonight: time.DayNumber) -> Gauge {
+fn gauge(log: Log, kind: SupplyKind, night: DayNumber) -> Gauge {
   life = log.entries.filter_map(entry => entry.fitted(kind)).last() else 0
-  Gauge { left: max(0, log.life_left(kind, tonight)), life }
+  Gauge { left: max(0, log.life_left(kind, night)), life }
 }
 
-fn stop(log: Log, tonight: time.DayNumber) -> Stop {
-  var night = tonight + log.nights_to_go(tonight)
+fn stop(log: Log, tonight: DayNumber) -> Stop? {
+  claim (result is none) == (log.entries.last()?.left_at is none)
+  claim if result is some(it) { is_true_stop(log, tonight, it) }
+
+  // Someone who waits until that day has lost no night by waiting.
+  claim every night: DayNumber {
+    if result is some(it) and log.forecast_start(tonight) <= night < it.night.day_number() {
+      log.outcome(night) == :untested
+    }
+  }
+
+  // Nobody is sent to a recorder without being told what it needs.
+  claim if result is some(it) {
+    not it.spent.is_empty() or log.has_dead_mic(log.forecast_start(tonight))
+  }
+
+  start = log.forecast_start(tonight)
+  turbine_id: Text = try log.turbine_on(start)
+  var night: DayNumber = start + log.nights_to_go(start)
   spent = SupplyKind.all.filter(kind => log.life_left(kind, night) <= 0)
-  while is_lost_at(log, log.turbine_on(tonight), night - 1) { night -= 1 }
+  proof coverage.stops_when_forecast(log, tonight, night)
+  prove every later: DayNumber {
+    if later >= start { (log.outcome(later).verdict == :lost) == (later >= night) }
+  } by {
+    coverage.stops_when_forecast(log, tonight, later)
+  }
+
+  while is_lost_at(log, turbine_id, night - 1) {
+    invariant night <= start + log.nights_to_go(start)
+    invariant every later: DayNumber {
+      if later >= night { is_lost_at(log, turbine_id, later) }
+    }
+
+    night -= 1
+  }
+
   Stop { night: time.Date.from_day_number(night), nights_away: night - tonight, spent }
 }
 
-fn is_lost_at(log: Log, turbine_id: Text?, night: time.DayNumber) -> Bool {
+fn is_lost_at(log: Log, turbine_id: Text?, night: DayNumber) -> Bool {
   log.turbine_on(night) == turbine_id and log.outcome(night).verdict == :lost
+}
+
+// If nobody visits, the calendar loses every night from the stop on, and not the night before it.
+spec fn is_true_stop(log: Log, tonight: DayNumber, stop: Stop) -> Bool {
+  (first, place) = (stop.night.day_number(), log.entries.last()?.left_at)
+  needed_on = if first < log.forecast_start(tonight) { log.forecast_start(tonight) } else { first }
+  stop.nights_away == first - tonight
+    and (every night: DayNumber { night < first or is_lost_at(log, place, night) })
+    and (every night: DayNumber { night != first - 1 or not is_lost_at(log, place, night) })
+    and every kind: SupplyKind {
+      stop.spent.has(kind) == (log.life_left(kind, needed_on) <= 0)
+    }
 }

@@ -1,7 +1,7 @@
 import test_tabs { css }
 import server/scenarios { move_clock, wait }
 import ./main { play }
-import ./survey { log_all, set_up }
+import ./survey { date, log_all, set_up }
 
 with scenarios, test_tabs
 
@@ -66,6 +66,23 @@ test "a silent recorder's lost nights are counted from when it came to this turb
 
     status = survey.bo.send(Server.forecast.soonest_first())[0]
     expect status.place == "T2" and status.stop?.nights_away == -2
+  })
+}
+
+test "a visit that a new time zone leaves on tomorrow still says when the recorder stops" {
+  play(() => {
+    survey = set_up()
+    _ = log_all(survey.ann, [
+      survey.leaving("R1", "T1", "02-28", battery: "Lithium", card: "Large"),
+      survey.leaving("R1", "T1", "03-01", battery: "Lithium", card: "Large"),
+      survey.leaving("R2", "T2", "03-01", battery: "Alkaline", card: "Large"),
+    ])
+
+    survey.set_time_zone("Pacific/Honolulu")  // It's still February 28 there.
+    [r2, r1, _] = survey.bo.send(Server.forecast.soonest_first()) else never
+    expect r1.stop == Stop { night: date("03-13"), nights_away: 13, spent: [:card] }
+    expect r2.stop == Stop { night: date("03-07"), nights_away: 7, spent: [:battery] }
+    expect r2.place == "T2" and r2.battery == Gauge { left: 6, life: 6 }
   })
 }
 
