@@ -86,12 +86,12 @@ test "a turbine with two recorders gets the better of them each night" {
 
 // ## A plain model
 
-type Few = Int where 0 <= it <= 4
-type Place = base | north | south
-data Step { days_later: Few, place: Place, battery: Few?, card: Few?, mic_test: MicTest }
+pub type Few = Int where 0 <= it <= 4
+pub type Place = base | north | south
+pub data Step { days_later: Few, place: Place, battery: Few?, card: Few?, mic_test: MicTest }
 
 // Lives through the visits a day at a time. Each night that's recorded waits for a test.
-type Model {
+pub data Model {
   nights: List<(Place, Outcome)> = [],
   place: Place = :base,
   battery: Int = 0,
@@ -100,7 +100,7 @@ type Model {
   first_waiting: Int = 0,
 }
 
-fn Model.pass_night(edit self) {
+pub fn Model.pass_night(edit self) {
   if @place is :base { return @nights.push((:base, :no_recorder)) }
 
   outcome: Outcome = match (@battery > 0, @card > 0) {
@@ -115,7 +115,7 @@ fn Model.pass_night(edit self) {
   @card -= 1
 }
 
-fn Model.visit(edit self, step: Step) {
+pub fn Model.visit(edit self, step: Step) {
   @place = step.place
   @battery = step.battery else @battery
   @card = step.card else @card

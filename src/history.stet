@@ -85,7 +85,9 @@ fn whole_log(db: State) -> List<LoggedVisit> {
 }
 
 fn newest_first(visits: [LoggedVisit]) -> List<LoggedVisit> {
-  visits.sorted_by(visit => (visit.said.day, visit.said.time, visit.id[..])).reversed()
+  visits
+    .sorted_by(visit => (logbook.minute_number(visit.said.day, visit.said.time), visit.id[..]))
+    .reversed()
 }
 
 fn of_recorder(db: State, recorder_id: Str) -> List<LoggedVisit> {

@@ -1,13 +1,19 @@
 // Reads the saved visits in the order that they happened.
+import time
 import ./coverage { Entry, Log }
 import ./records { Report, Visit }
 import ./state { State }
 import ./whereabouts { Clash }
 
+// Puts visits in order. The form gives no seconds, so any that a caller adds are ignored.
+pub fn minute_number(day: time.Date, at: time.TimeOfDay) -> Int {
+  (day.day_number() * 24 + at.hour) * 60 + at.minute
+}
+
 // One recorder's visits, with their ids. Those at the same minute come as they were logged.
 pub fn visits_to(db: State, recorder_id: Str) -> List<(Text, Visit)> {
   as_logged = db.visits.all_with_key(it => it.recorder, recorder_id).to_list()
-  as_logged.sorted_by(((_, visit)) => (visit.report.day, visit.report.time))
+  as_logged.sorted_by(((_, visit)) => minute_number(visit.report.day, visit.report.time))
 }
 
 // Leaves out the visits that have been struck out.

@@ -1,0 +1,225 @@
+// Draws a survey's worth of visits, corrections and strikings out, in any order, and compares what
+// the server then gives with the model in notebook.tests.
+import calls { Edit, Seen }
+import time
+import server/scenarios { TestClient, kill, move_clock, start }
+import ../share/supply_kind { SupplyKind }
+import ./corrections
+import ./coverage { Place }
+import ./forecast
+import ./history
+import ./main { play }
+import ./nights
+import ./notebook { Line, Listing, Notebook, Person, Sketch, date_of, name_of }
+import ./records { Season }
+import ./seasons
+import ./supplies { SupplyDetails }
+import ./survey { Survey, ids_by_name, log_all, set_up }
+import ./visits
+
+with scenarios
+
+test "visits in the same minute come as they were logged, whatever their seconds" {
+  play(() => {
+    survey = set_up()
+    collected = survey.collecting("R1", "T1", "02-25")
+    ids = log_all(survey.ann, [
+      survey.leaving("R1", "T1", "02-20"),
+      Report { ..collected, time: collected.time.plus(30s) },
+      survey.leaving("R1", "T2", "02-25"),
+    ])
+
+    expect survey.bo.send(Server.history.all()).map(visit => visit.id) == ids.reversed()
+    expect survey.bo.send(Server.forecast.one(survey.id("R1"))).place == "T2"
+  })
+}
+
+// ## Against the model
+
+table Zone | label: Str         | offset: Int {
+  utc      | "UTC"              | 0
+  dhaka    | "Asia/Dhaka"       | 6
+  phoenix  | "America/Phoenix"  | -7
+  honolulu | "Pacific/Honolulu" | -10
+}
+
+type Life = Int where 1 <= it <= 4
+type Hours = Int where 1 <= it <= 24
+
+// A `u8` picks one of the visits so far.
+type Action =
+  | log(Person, Sketch)
+  | correct(u8, Sketch)
+  | meddle(u8, Person, Sketch)
+  | strike_out(u8, Person)
+  | set_life(SupplyKind, Life)
+  | set_zone(Zone)
+  | pass(Hours)
+  | restart
+
+data World { survey: Survey, notebook: Notebook, zone: Zone = :utc }
+
+fn World.new() -> World {
+  var world = World { survey: set_up(), notebook: Notebook { hour: 6 * 24 + 9 } }
+  season = Season {
+    name: "Model",
+    first_night: date_of(notebook.first_night),
+    last_night: date_of(notebook.last_night),
+    nights_needed: notebook.nights_needed,
+  }
+
+  world.survey.lead.send(Server.seasons.add(season))
+  world.survey.ids = ids_by_name(world.survey.lead)
+  for (name, life) in [("Alkaline", 2), ("Lithium", 4), ("Small", 3), ("Large", 4)] {
+    world.set_life(name, life)
+  }
+
+  world
+}
+
+fn World.set_life(edit self, name: Text, nights: Life) {
+  listed = @survey.lead.send(Server.supplies.list()).first_where(it => it.details.name == name)
+    else panic("that isn't in the setup")
+  change = Edit.of(listed.details, SupplyDetails { name, nights })
+  _ = @survey.lead.send(Server.supplies.update(listed.id, change))
+  @notebook.lives[name] = nights
+}
+
+fn World.client(self, person: Person) -> TestClient {
+  match person {
+    :ann => @survey.ann
+    :bo => @survey.bo
+    :lead => @survey.lead
+  }
+}
+
+fn World.report(self, sketch: Sketch) -> Report {
+  Report {
+    recorder_id: @survey.id(sketch.device.label),
+    day: date_of(sketch.day),
+    time: time.TimeOfDay.of(sketch.slot.hour, 30, sketch.slot.second) else panic("that's a time"),
+    turbine_id: if sketch.place is :base { none } else { @survey.id(name_of(sketch.place)) },
+    is_taken_away: sketch.is_taken_away,
+    battery_id: sketch.battery.map(it => @survey.id(it.label)),
+    card_id: sketch.card.map(it => @survey.id(it.label)),
+    mic_test: sketch.mic_test,
+  }
+}
+
+fn World.log(edit self, person: Person, sketch: Sketch) {
+  var after = copy @notebook
+  after.lines.push(Line { id: "", author: person, sketch })
+  is_sound = @notebook.has_come(sketch) and not after.has_clash()
+  id = @client(person).send(Server.visits.log(@report(sketch))) catch e {
+    expect not is_sound and e.kind is :invalid
+    return
+  }
+
+  expect is_sound
+  @notebook.lines.push(Line { id, author: person, sketch })
+}
+
+fn World.correct(edit self, at: Int, person: Person, sketch: Sketch) {
+  line = copy @notebook.lines[at]
+  var after = copy @notebook
+  after.lines[at].sketch = sketch
+  is_allowed = line.author == person and not line.is_struck_out
+  keeps_time = sketch.day == line.sketch.day and sketch.slot == line.sketch.slot
+  is_sound = (keeps_time or @notebook.has_come(sketch)) and not after.has_clash()
+  change = Edit.of(@report(line.sketch), @report(sketch))
+  _ = @client(person).send(Server.corrections.correct(line.id, change)) catch e {
+    expect if is_allowed { not is_sound and e.kind is :invalid } else { e.kind is :forbidden }
+    return
+  }
+
+  expect is_allowed and is_sound
+  @notebook = after
+}
+
+fn World.strike_out(edit self, at: Int, person: Person) {
+  line = copy @notebook.lines[at]
+  var after = copy @notebook
+  after.lines[at].is_struck_out = true
+  is_allowed = (line.author == person or person is :lead) and not line.is_struck_out
+  seen = Seen.of(@report(line.sketch))
+  @client(person).send(Server.corrections.strike_out(line.id, seen, "Wrong")) catch e {
+    expect if is_allowed { after.has_clash() and e.kind is :invalid } else { e.kind is :forbidden }
+    return
+  }
+
+  expect is_allowed and not after.has_clash()
+  @notebook = after
+}
+
+fn World.act(edit self, action: Action) {
+  count = @notebook.lines.size
+  match action {
+    :log(person, sketch) => @log(person, sketch)
+    :correct(_, _) | :meddle(_, _, _) | :strike_out(_, _) if count == 0 => {}
+    :correct(pick, sketch) => @correct(pick % count, @notebook.lines[pick % count].author, sketch)
+    :meddle(pick, person, sketch) => @correct(pick % count, person, sketch)
+    :strike_out(pick, person) => @strike_out(pick % count, person)
+    :set_life(kind, life) => @set_life(if kind is :battery { "Alkaline" } else { "Small" }, life)
+    :set_zone(zone) => {
+      @survey.set_time_zone(zone.label)
+      @notebook.hour += zone.offset - @zone.offset
+      @zone = zone
+    }
+    :pass(hours) => {
+      move_clock(1h * hours)
+      @notebook.hour += hours
+    }
+    :restart => {
+      kill()
+      start([])
+    }
+  }
+}
+
+fn World.check(self) {
+  (reader, season_id) = (@survey.bo, @survey.id("Model"))
+  turbines = reader.send(Server.nights.overview(season_id)).turbines
+  for i, place in [Place.north, Place.south] {
+    expect turbines[i].name == name_of(place)
+    expect turbines[i].outcomes == @notebook.outcomes(place)
+    expect turbines[i].tally == @notebook.tally(place)
+    expect turbines[i].outlook == @notebook.outlook(place)
+  }
+
+  expect reader.send(Server.nights.at_turbine(turbines[1].id, season_id)).nights == turbines[1]
+
+  // R3 is never visited, so it comes last.
+  listings = reader.send(Server.forecast.soonest_first())[..2].map(it => Listing {
+    name: it.name,
+    place: it.place,
+    battery: it.battery,
+    card: it.card,
+    has_dead_mic: it.has_dead_mic,
+    last_visit: it.last_visit,
+    stop: it.stop,
+  })
+
+  expect listings == @notebook.soonest_first()
+  expect reader.send(Server.history.all()).map(it => (it.id, it.is_struck_out))
+    == @notebook.as_made().reversed().map(it => (it.id, it.is_struck_out))
+}
+
+type Logged = List<(Person, Sketch)> where 8 <= it.size <= 16
+type Actions = List<Action> where it.size <= 20
+
+// The visits come first so that the actions have a busy log to work on.
+test "the calendar, the recorders and the log agree with the model" (
+  logged: Logged,
+  actions: Actions,
+) {
+  set_time_limit(5m)
+  play(() => {
+    var world = World()
+    for (person, sketch) in logged { world.log(person, sketch) }
+    world.check()
+    for action in actions {
+      world.act(action)
+      world.check()
+    }
+  })
+}

@@ -1,0 +1,215 @@
+// A plain model of the whole survey, written from NOTES.md. It keeps the visits as they were logged,
+// and lives through them a day at a time. It calls none of the server's code.
+import time
+import ../share/mic_test { MicTest }
+import ../share/outcome { Outcome }
+import ../share/outlook { Outlook }
+import ../share/supply_kind { SupplyKind }
+import ./coverage { Few, Model, Place, Step }
+import ./forecast { Gauge, Stop }
+import ./survey { date }
+import ./tally { Tally }
+
+// There are few of everything, so that visits often meet. Day 0 is February 23.
+pub type Day = Int where 0 <= it <= 7
+
+pub table Device | label: Str { r1 | "R1"; r2 | "R2" }
+
+// Two of these are in the same minute.
+pub table Slot | hour: Int | second: Int {
+  morning      | 8         | 0
+  same_minute  | 8         | 30
+  small_hours  | 1         | 0
+  afternoon    | 14        | 0
+}
+
+pub table Battery | label: Str { alkaline | "Alkaline"; lithium | "Lithium" }
+pub table Card | label: Str { small | "Small"; large | "Large" }
+
+// A visit is at half past its slot's hour.
+pub data Sketch {
+  device: Device,
+  day: Day,
+  slot: Slot,
+  place: Place,
+  is_taken_away: Bool,
+  battery: Battery?,
+  card: Card?,
+  mic_test: MicTest,
+}
+
+pub type Person = ann | bo | lead
+pub data Line { id: Text, author: Person, sketch: Sketch, is_struck_out: Bool = false }
+
+// `hour` is the wind farm's clock, counted from the start of day 0.
+pub data Notebook { lines: List<Line> = [], lives: Map<Text, Few> = Map(), hour: Int }
+
+pub const first_night = 1
+pub const last_night = 9
+pub const nights_needed = 4
+
+pub fn date_of(day: Int) -> time.Date { date("02-23").plus_days(day) else panic("that's far off") }
+
+pub fn Notebook.has_come(self, sketch: Sketch) -> Bool { sketch.day * 24 + sketch.slot.hour < @hour }
+
+// Every line, in the order that the visits were made.
+pub fn Notebook.as_made(self) -> List<Line> {
+  var made = List<Line>()
+  for day in 0..=7 {
+    for hour in 0..24 {
+      made.extend(@lines.filter(line => line.sketch.day == day and line.sketch.slot.hour == hour))
+    }
+  }
+
+  made
+}
+
+fn Notebook.visits_to(self, device: Device) -> List<Sketch> {
+  @as_made().filter(it => it.sketch.device == device and not it.is_struck_out).map(it => it.sketch)
+}
+
+pub fn Notebook.has_clash(self) -> Bool {
+  for device in Device.all {
+    var standing = Place.base
+    for visit in @visits_to(device) {
+      if standing != :base and visit.place != standing { return true }
+      standing = if visit.is_taken_away { :base } else { visit.place }
+    }
+  }
+
+  false
+}
+
+fn Notebook.life(self, label: Str) -> Few { @lives.get(label) else panic("that has no life") }
+
+fn Notebook.step(self, visit: Sketch) -> Step {
+  Step {
+    days_later: 0,
+    place: if visit.is_taken_away { :base } else { visit.place },
+    battery: visit.battery.map(it => @life(it.label)),
+    card: visit.card.map(it => @life(it.label)),
+    mic_test: visit.mic_test,
+  }
+}
+
+// The recorder on the evening of `last_day`.
+fn Notebook.live_until(self, device: Device, last_day: Int) -> Model {
+  var model = Model {}
+  visits = @visits_to(device)
+  for day in 0..=last_day {
+    if day > 0 { model.pass_night() }
+    for visit in visits {
+      if visit.day == day { model.visit(@step(visit)) }
+    }
+  }
+
+  model
+}
+
+// ## The calendar
+
+const best_first: List<Outcome> = [
+  :covered, :untested, :mic_recovered, :mic_failed, :dead_mic, :flat_battery, :full_card,
+  :flat_and_full,
+]
+
+pub fn Notebook.outcomes(self, turbine: Place) -> List<Outcome> {
+  models = Device.all.map(device => @live_until(device, last_night + 1))
+  List.filled_by(last_night - first_night + 1, i => {
+    best_first.first_where(outcome => models.any(it => it.nights[first_night + i] == (turbine, outcome)))
+      else Outcome.no_recorder
+  })
+}
+
+pub fn Notebook.tally(self, turbine: Place) -> Tally {
+  var tally = Tally { covered: 0, doubtful: 0, untested: 0, lost: 0, due: 0, to_come: 0 }
+  for i, outcome in @outcomes(turbine) {
+    if @hour < (first_night + i + 1) * 24 + 9 {
+      tally.to_come += 1
+      if outcome is :untested | :covered { tally.due += 1 }
+      continue
+    }
+
+    if outcome is :covered { tally.covered += 1 }
+    if outcome is :untested { tally.untested += 1 }
+    if outcome is :untested | :mic_recovered | :mic_failed { tally.doubtful += 1 }
+    if is_lost(outcome) { tally.lost += 1 }
+  }
+
+  tally
+}
+
+fn is_lost(outcome: Outcome) -> Bool {
+  outcome is :dead_mic | :flat_battery | :full_card | :flat_and_full
+}
+
+pub fn Notebook.outlook(self, turbine: Place) -> Outlook {
+  tally = @tally(turbine)
+  var nights = 0
+  for (more, outlook) in [
+    (tally.covered, Outlook.enough),
+    (tally.untested, Outlook.needs_test),
+    (tally.due, Outlook.on_course),
+    (tally.to_come - tally.due, Outlook.needs_visit),
+  ] {
+    nights += more
+    if nights >= nights_needed { return outlook }
+  }
+
+  :short
+}
+
+// ## The recorders
+
+pub data Listing {
+  name: Text,
+  place: Text,
+  battery: Gauge,
+  card: Gauge,
+  has_dead_mic: Bool,
+  last_visit: time.Date?,
+  stop: Stop?,
+}
+
+pub table name_of(place: Place) -> Str {
+  :base  => "Base"
+  :north => "T1"
+  :south => "T2"
+}
+
+fn Notebook.listing(self, device: Device) -> Listing {
+  visits = @visits_to(device)
+  model = @live_until(device, max(@hour / 24, visits.last()?.day else 0))
+  steps = visits.map(visit => @step(visit))
+  Listing {
+    name: device.label,
+    place: name_of(model.place),
+    battery: Gauge {
+      left: max(0, model.battery),
+      life: steps.filter_map(it => it.battery).last() else 0,
+    },
+    card: Gauge { left: max(0, model.card), life: steps.filter_map(it => it.card).last() else 0 },
+    has_dead_mic: model.is_mic_dead,
+    last_visit: visits.last().map(visit => date_of(visit.day)),
+    stop: stop_of(model, today: @hour / 24),
+  }
+}
+
+fn stop_of(take model: Model, today: Int) -> Stop? {
+  if model.place is :base { return none }
+  while model.battery > 0 and model.card > 0 and not model.is_mic_dead { model.pass_night() }
+
+  var spent = List<SupplyKind>()
+  if model.battery <= 0 { spent.push(:battery) }
+  if model.card <= 0 { spent.push(:card) }
+  last_other = model.nights.find_last_where(it => it.0 != model.place or not is_lost(it.1))
+  night = (last_other else -1) + 1
+  Stop { night: date_of(night), nights_away: night - today, spent }
+}
+
+pub fn Notebook.soonest_first(self) -> List<Listing> {
+  (first, second) = (@listing(:r1), @listing(:r2))
+  is_second_sooner = second.stop is some(stop)
+    and (first.stop is not some(other) or stop.night < other.night)
+  if is_second_sooner { [second, first] } else { [first, second] }
+}
