@@ -95,6 +95,7 @@ fn Log.nights_out(self, since: Size, night: DayNumber) -> Int {
 // The first visit after `night` at which the microphone was tested.
 pub fn Log.next_test(self, night: Int) -> Entry? {
   claim (result?.mic_test == :passed) == next_test_passed(@entries, night)
+  claim (result is not none) == is_tested_after(@entries, night)
 
   @entries[@count_before(night)..].first_where(entry => entry.mic_test != :not_tested)
 }
@@ -110,6 +111,9 @@ pub fn Log.has_dead_mic(self, night: Int) -> Bool {
 pub fn Log.outcome(self, night: DayNumber) -> Outcome {
   claim (result == :covered) == listened(@entries, night)
   claim (result == :no_recorder) == not was_out(@entries, night)
+  claim (result.verdict == :lost) == was_silent(@entries, night)
+  claim (result.verdict == :doubtful) == is_in_doubt(@entries, night)
+  claim has_true_reason(@entries, night, result)
 
   // No night is vouched for by a visit that was made before it.
   claim if result == :covered {
@@ -162,6 +166,22 @@ pub fn outcome_at(logs: [Log], turbine_id: Str, night: DayNumber) -> Outcome {
 
   claim (result == :no_recorder)
     == every log in logs { not stood_at(log.entries, turbine_id, night) }
+
+  // Otherwise it's what one of the recorders there did, and none of the others did better.
+  claim result == :no_recorder or any log in logs {
+    stood_at(log.entries, turbine_id, night) and log.outcome(night) == result
+  }
+
+  claim every log in logs {
+    if stood_at(log.entries, turbine_id, night) { promise(log.outcome(night)) <= promise(result) }
+  }
+
+  // A night isn't written off while any recorder there may have heard it.
+  claim every log in logs {
+    if result.verdict == :lost and stood_at(log.entries, turbine_id, night) {
+      was_silent(log.entries, night)
+    }
+  }
 
   var best = Outcome.no_recorder
   for log in logs {

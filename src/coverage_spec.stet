@@ -65,6 +65,49 @@ spec fn listened(entries: [Entry], night: Int) -> Bool {
     and not was_left_with_dead_mic(entries, night)
 }
 
+spec fn is_tested_after(entries: [Entry], night: Int) -> Bool {
+  any entry in entries { entry.day > night and entry.mic_test != :not_tested }
+}
+
+// It's known to have heard nothing.
+spec fn was_silent(entries: [Entry], night: Int) -> Bool {
+  was_out(entries, night)
+    and (not had_life(entries, :battery, night)
+      or not had_life(entries, :card, night)
+      or (was_left_with_dead_mic(entries, night) and not next_test_passed(entries, night)))
+}
+
+spec fn is_in_doubt(entries: [Entry], night: Int) -> Bool {
+  was_out(entries, night) and not listened(entries, night) and not was_silent(entries, night)
+}
+
+// Whether the reason that a reader is given for a night is so.
+spec fn has_true_reason(entries: [Entry], night: Int, outcome: Outcome) -> Bool {
+  (has_power, has_room) = (had_life(entries, :battery, night), had_life(entries, :card, night))
+  (had_failed, passed) = (was_left_with_dead_mic(entries, night), next_test_passed(entries, night))
+  match outcome {
+    :covered => passed
+    :untested => not had_failed and not is_tested_after(entries, night)
+    :mic_recovered => had_failed and passed
+    :mic_failed => is_tested_after(entries, night) and not passed
+    :dead_mic => had_failed and has_power and has_room
+    :flat_battery => not has_power and has_room
+    :full_card => has_power and not has_room
+    :flat_and_full => not has_power and not has_room
+    :no_recorder => not was_out(entries, night)
+  }
+}
+
+// How much a night is worth to a turbine. One that a test could still cover beats any other doubt.
+spec fn promise(outcome: Outcome) -> Int {
+  match outcome.verdict {
+    :covered => 4
+    :doubtful => if outcome == :untested { 3 } else { 2 }
+    :lost => 1
+    :empty => 0
+  }
+}
+
 // Between two visits, a recorder is out on every night or on none.
 proof fn count_to_next_visit(log: Log, from: Int, i: Int, until: Int) {
   require 0 <= i < log.entries.size and from <= log.entries[i].day <= until
@@ -81,7 +124,9 @@ proof fn count_to_next_visit(log: Log, from: Int, i: Int, until: Int) {
 // come is lost just when it's beyond the recorder's nights to go.
 pub proof fn stops_when_forecast(log: Log, tonight: DayNumber, night: DayNumber) {
   spec start = log.forecast_start(tonight)
+
   require log.turbine_on(start) is not none and start <= night
+
   claim (log.outcome(night).verdict == :lost) == (night >= start + log.nights_to_go(start))
 
   runs_down(log, :battery, start, night)

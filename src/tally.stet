@@ -10,10 +10,12 @@ pub data Tally { covered: Int, doubtful: Int, untested: Int, lost: Int, due: Int
 // `outcomes` has each night of the season, and the first `past_count` of them are over.
 pub fn Tally.new(outcomes: [Outcome], past_count: Size) -> Tally {
   require past_count <= outcomes.size
-  claim result.covered == outcomes[..past_count].count(outcome => outcome is :covered)
+  claim result.adds_up(outcomes, past_count)
 
-  // No night is counted twice.
-  claim result.covered + result.doubtful + result.lost + result.to_come <= outcomes.size
+  // No night is counted twice, and only those with no recorder are left out.
+  claim result.covered + result.doubtful + result.lost + result.to_come
+    == outcomes.size - outcomes[..past_count].count(outcome => outcome is :no_recorder)
+  claim 0 <= result.untested <= result.doubtful and 0 <= result.due <= result.to_come
 
   (past, coming) = (outcomes[..past_count], outcomes[past_count..])
   Tally {
@@ -26,7 +28,24 @@ pub fn Tally.new(outcomes: [Outcome], past_count: Size) -> Tally {
   }
 }
 
+pub spec fn Tally.adds_up(self, outcomes: [Outcome], past_count: Int) -> Bool {
+  (past, coming) = (outcomes[..past_count], outcomes[past_count..])
+  @covered == past.count(it => it is :covered)
+    and @doubtful == past.count(it => it is :untested | :mic_recovered | :mic_failed)
+    and @untested == past.count(it => it is :untested)
+    and @lost == past.count(it => it is :dead_mic | :flat_battery | :full_card | :flat_and_full)
+    and @due == coming.count(it => it is :covered | :untested)
+    and @to_come == coming.size
+}
+
 pub fn Tally.outlook(self, needed: Int) -> Outlook {
+  proved require 0 <= @untested and 0 <= @due <= @to_come
+  spec missing = needed - @covered
+  claim (result == :needs_test) == (0 < missing <= @untested)
+  claim (result == :on_course) == (0 < missing - @untested <= @due)
+  claim (result == :needs_visit) == (@due < missing - @untested <= @to_come)
+  claim (result == :short) == (@to_come < missing - @untested)
+
   // Neither a doubtful night nor one to come ever makes up the number.
   claim (result == :enough) == (@covered >= needed)
 
@@ -36,6 +55,30 @@ pub fn Tally.outlook(self, needed: Int) -> Outlook {
   if hoped_for >= needed { return :needs_test }
   if hoped_for + @due >= needed { return :on_course }
   if hoped_for + @to_come >= needed { :needs_visit } else { :short }
+}
+
+// A lead is never told to give up on a turbine that could still get its nights. `later` is any way
+// that the season could end, where of the nights that are over, only an untested one gets covered.
+pub proof fn short_is_beyond_saving(
+  outcomes: [Outcome],
+  past_count: Size,
+  needed: Int,
+  later: [Outcome],
+) {
+  require past_count <= outcomes.size and later.size == outcomes.size
+  require every i in 0..past_count { later[i] != :covered or outcomes[i] is :covered | :untested }
+  claim if Tally(outcomes, past_count).outlook(needed) == :short {
+    later.count(outcome => outcome is :covered) < needed
+  }
+
+  // Without these, the search is long.
+  prove later.count(it => it is :covered)
+    <= later[..past_count].count(it => it is :covered) + later.size - past_count
+  prove outcomes[..past_count].count(it => it is :covered | :untested)
+    == outcomes[..past_count].count(it => it is :covered)
+      + outcomes[..past_count].count(it => it is :untested)
+  prove later[..past_count].count(it => it is :covered)
+    <= outcomes[..past_count].count(it => it is :covered | :untested)
 }
 
 test "the outlook is the first thing that would get a turbine its nights" {
