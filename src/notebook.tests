@@ -1,5 +1,5 @@
-// A plain model of the whole survey, written from NOTES.md. It keeps the visits as they were logged,
-// and lives through them a day at a time. It calls none of the server's code.
+// A plain model of the whole survey, written from NOTES.md. It keeps the visits as they were
+// logged, and lives through them a day at a time. It calls none of the server's code.
 import time
 import ../share/mic_test { MicTest }
 import ../share/outcome { Outcome }
@@ -13,7 +13,10 @@ import ./tally { Tally }
 // There are few of everything, so that visits often meet. Day 0 is February 23.
 pub type Day = Int where 0 <= it <= 7
 
-pub table Device | label: Str { r1 | "R1"; r2 | "R2" }
+pub table Device | label: Str {
+  r1             | "R1"
+  r2             | "R2"
+}
 
 // Two of these are in the same minute.
 pub table Slot | hour: Int | second: Int {
@@ -23,8 +26,15 @@ pub table Slot | hour: Int | second: Int {
   afternoon    | 14        | 0
 }
 
-pub table Battery | label: Str { alkaline | "Alkaline"; lithium | "Lithium" }
-pub table Card | label: Str { small | "Small"; large | "Large" }
+pub table Battery | label: Str {
+  alkaline        | "Alkaline"
+  lithium         | "Lithium"
+}
+
+pub table Card | label: Str {
+  small        | "Small"
+  large        | "Large"
+}
 
 // A visit is at half past its slot's hour.
 pub data Sketch {
@@ -50,7 +60,9 @@ pub const nights_needed = 4
 
 pub fn date_of(day: Int) -> time.Date { date("02-23").plus_days(day) else panic("that's far off") }
 
-pub fn Notebook.has_come(self, sketch: Sketch) -> Bool { sketch.day * 24 + sketch.slot.hour < @hour }
+pub fn Notebook.has_come(self, sketch: Sketch) -> Bool {
+  sketch.day * 24 + sketch.slot.hour < @hour
+}
 
 // Every line, in the order that the visits were made.
 pub fn Notebook.as_made(self) -> List<Line> {
@@ -116,8 +128,9 @@ const best_first: List<Outcome> = [
 pub fn Notebook.outcomes(self, turbine: Place) -> List<Outcome> {
   models = Device.all.map(device => @live_until(device, last_night + 1))
   List.filled_by(last_night - first_night + 1, i => {
-    best_first.first_where(outcome => models.any(it => it.nights[first_night + i] == (turbine, outcome)))
-      else Outcome.no_recorder
+    best_first.first_where(
+      outcome => models.any(it => it.nights[first_night + i] == (turbine, outcome))
+    ) else Outcome.no_recorder
   })
 }
 
@@ -209,7 +222,7 @@ fn stop_of(take model: Model, today: Int) -> Stop? {
 
 pub fn Notebook.soonest_first(self) -> List<Listing> {
   (first, second) = (@listing(:r1), @listing(:r2))
-  is_second_sooner = second.stop is some(stop)
-    and (first.stop is not some(other) or stop.night < other.night)
+  is_second_sooner =
+    second.stop is some(stop) and (first.stop is not some(other) or stop.night < other.night)
   if is_second_sooner { [second, first] } else { [first, second] }
 }

@@ -23,7 +23,9 @@ pub view FarmCalendar(turbines: List<TurbineNights>, period: Period, today: time
         }
       }
       if period.first_night <= today <= period.last_night {
-        <span class="tonight" style.--at={time.days_between(period.first_night, today)}>"Tonight"</span>
+        <span class="tonight" style.--at={time.days_between(period.first_night, today)}>
+          "Tonight"
+        </span>
       }
     </div>
     for turbine in turbines {
