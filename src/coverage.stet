@@ -36,6 +36,7 @@ pub type Log { pub readonly entries: List<Entry> }
 // One day's entries stay in the order that they're given in.
 pub fn Log.new(entries: [Entry]) -> Log {
   claim is_permutation(result.entries, entries)
+  claim if entries.sorted((a, b) => a.day < b.day) { identical(result.entries[..], entries) }
 
   Log { entries: entries.sorted_by(entry => entry.day) }
 }

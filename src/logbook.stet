@@ -1,4 +1,6 @@
 // Reads the saved visits in the order that they happened.
+part logbook_spec
+
 import time
 import ./coverage { Entry, Log }
 import ./records { Report, Visit }
@@ -12,15 +14,32 @@ pub fn minute_number(day: time.Date, at: time.TimeOfDay) -> Int {
 
 // One recorder's visits, with their ids. Those at the same minute come as they were logged.
 pub fn visits_to(db: State, recorder_id: Str) -> List<(Text, Visit)> {
+  claim are_saved(db, recorder_id, result) and are_in_order(result)
+  claim every id: Text {
+    if db.visits.row(id) is some(visit) and visit.report.recorder_id == recorder_id {
+      result.has((id, visit))
+    }
+  }
+
   as_logged = db.visits.all_with_key(it => it.recorder, recorder_id).to_list()
   as_logged.sorted_by(((_, visit)) => minute_number(visit.report.day, visit.report.time))
 }
 
 // Leaves out the visits that have been struck out.
-pub fn reports_on(db: State, recorder_id: Str) -> List<Report> {
-  visits_to(db, recorder_id)
-    .filter(((_, visit)) => visit.strike is none)
-    .map(((_, visit)) => visit.report)
+fn visits_that_count(db: State, recorder_id: Str) -> List<(Text, Visit)> {
+  claim are_saved(db, recorder_id, result) and are_in_order(result)
+  claim every (_, visit) in result { visit.strike is none }
+  claim every id: Text {
+    if db.visits.row(id) is some(visit) and counts_for(visit, recorder_id) {
+      result.has((id, visit))
+    }
+  }
+
+  visits_to(db, recorder_id).filter(((_, visit)) => visit.strike is none)
+}
+
+fn reports_on(db: State, recorder_id: Str) -> List<Report> {
+  visits_that_count(db, recorder_id).map(((_, visit)) => visit.report)
 }
 
 pub fn clash(db: State, recorder_id: Str) -> Clash? {
@@ -28,6 +47,10 @@ pub fn clash(db: State, recorder_id: Str) -> Clash? {
 }
 
 pub fn log_of(db: State, recorder_id: Str) -> Log {
+  spec visits = visits_that_count(db, recorder_id)
+  claim result.entries.size == visits.size
+  claim every i in 0..visits.size { says_the_same(db, result.entries[i], visits[i].1.report) }
+
   Log(reports_on(db, recorder_id).map(report => Entry {
     day: report.day.day_number(),
     left_at: whereabouts.left_at(report),
@@ -37,7 +60,13 @@ pub fn log_of(db: State, recorder_id: Str) -> Log {
   }))
 }
 
-pub fn all_logs(db: State) -> List<Log> { db.recorders.all().keys().map(id => log_of(db, id)) }
+pub fn all_logs(db: State) -> List<Log> {
+  spec recorders = db.recorders.entries()
+  claim result.size == recorders.size
+  claim every i in 0..recorders.size { result[i] == log_of(db, recorders[i].0) }
+
+  db.recorders.all().keys().map(id => log_of(db, id))
+}
 
 fn life_of(db: State, supply_id: Str) -> Size {
   db.supplies.get(supply_id)?.nights else panic("what a visit names isn't removed")

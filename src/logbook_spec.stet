@@ -1,0 +1,63 @@
+// How the saved visits are to be read. The claims in logbook.stet hold the code to this.
+part of logbook
+
+spec fn counts_for(visit: Visit, recorder_id: Str) -> Bool {
+  visit.report.recorder_id == recorder_id and visit.strike is none
+}
+
+spec fn are_saved(db: State, recorder_id: Str, visits: [(Text, Visit)]) -> Bool {
+  every (id, visit) in visits {
+    db.visits.row(id) == visit and visit.report.recorder_id == recorder_id
+  }
+}
+
+// Ids go up as visits are logged, so they settle a tie. No visit can come twice.
+spec fn comes_before(first: (Text, Visit), second: (Text, Visit)) -> Bool {
+  (a, b) = (first.1.report, second.1.report)
+  if a.day != b.day { return a.day < b.day }
+  if a.time.hour != b.time.hour { return a.time.hour < b.time.hour }
+  if a.time.minute != b.time.minute { return a.time.minute < b.time.minute }
+  first.0 < second.0
+}
+
+spec fn are_in_order(visits: [(Text, Visit)]) -> Bool {
+  every j in 0..visits.size {
+    every i in 0..j { comes_before(visits[i], visits[j]) }
+  }
+}
+
+spec fn says_the_same(db: State, entry: Entry, report: Report) -> Bool {
+  entry.day == report.day.day_number()
+    and entry.left_at == (if report.is_taken_away { none } else { report.turbine_id })
+    and is_life_of(db, report.battery_id, entry.battery)
+    and is_life_of(db, report.card_id, entry.card)
+    and entry.mic_test == report.mic_test
+}
+
+spec fn is_life_of(db: State, supply_id: Text?, life: Size?) -> Bool {
+  id = supply_id else return life is none
+  life is some(nights) and db.supplies.row(id) is some(supply) and supply.nights == nights
+}
+
+// The store's rule is that there's no clash. This is what that means for any two saved visits: a
+// recorder was taken away from a turbine before it was seen anywhere else.
+pub proof fn is_collected_between(db: State, left: (Text, Visit), found: (Text, Visit)) {
+  spec recorder_id = left.1.report.recorder_id
+  spec turbine_id = left.1.report.turbine_id
+
+  require clash(db, recorder_id) is none and are_saved(db, recorder_id, [left, found])
+  require left.1.strike is none and found.1.strike is none and comes_before(left, found)
+  require turbine_id is not none and found.1.report.turbine_id != turbine_id
+
+  claim any between in visits_that_count(db, recorder_id) {
+    between.1.report.is_taken_away
+      and between.1.report.turbine_id == turbine_id
+      and not comes_before(between, left)
+      and comes_before(between, found)
+  }
+
+  visits = visits_that_count(db, recorder_id)
+  if visits.find(left) is some(i) and visits.find(found) is some(j) {
+    whereabouts.is_never_in_two_places(reports_on(db, recorder_id), i, j)
+  }
+}
