@@ -1,4 +1,6 @@
 // Where each recorder is now, and when it will stop.
+part forecast_spec
+
 import fields
 import time { DayNumber }
 import server/backend { Now, User }
@@ -35,19 +37,37 @@ pub Status is fields.Fields
 
 // Those that stop soonest come first, and those at base last.
 export query soonest_first(_: User, db: State, now: Now) -> List<Status> {
+  claim succeeds and is_permutation(result, all_on(db, farm.today(db, now)))
+  claim succeeds and every it in result { is_true_status(db, farm.today(db, now), it) }
+  claim succeeds and every j in 0..result.size {
+    every i in 0..j { not stops_sooner(result[j], result[i]) }
+  }
+
   all_on(db, farm.today(db, now)).sorted_by(it => (it.stop is none, it.stop?.nights_away else 0))
 }
 
 export query one(_: User, db: State, now: Now, id: Text) -> Status {
+  claim if succeeds {
+    result.id == id and is_true_status(db, farm.today(db, now), result)
+  }
+
   status(db, ListedRecorder { id, recorder: access.recorder(db, id) }, farm.today(db, now))
 }
 
 // In the order of their names.
 pub fn all_on(db: State, today: time.Date) -> List<Status> {
+  claim every it in result { is_true_status(db, today, it) }
+  claim result.size == db.recorders.size()
+  claim every (id, _) in db.recorders.entries() {
+    any it in result { it.id == id }
+  }
+
   recorders.in_order(db).map(listed => status(db, listed, today))
 }
 
 fn status(db: State, listed: ListedRecorder, today: time.Date) -> Status {
+  claim result.id == listed.id and is_true_status(db, today, result)
+
   (log, tonight) = (logbook.log_of(db, listed.id), today.day_number())
   start = log.forecast_start(tonight)
   turbine_id: Text? = log.turbine_on(start)
@@ -111,16 +131,4 @@ fn stop(log: Log, tonight: DayNumber) -> Stop? {
 
 fn is_lost_at(log: Log, turbine_id: Text?, night: DayNumber) -> Bool {
   log.turbine_on(night) == turbine_id and log.outcome(night).verdict == :lost
-}
-
-// If nobody visits, the calendar loses every night from the stop on, and not the night before it.
-spec fn is_true_stop(log: Log, tonight: DayNumber, stop: Stop) -> Bool {
-  (first, place) = (stop.night.day_number(), log.entries.last()?.left_at)
-  needed_on = if first < log.forecast_start(tonight) { log.forecast_start(tonight) } else { first }
-  stop.nights_away == first - tonight
-    and (every night: DayNumber { night < first or is_lost_at(log, place, night) })
-    and (every night: DayNumber { night != first - 1 or not is_lost_at(log, place, night) })
-    and every kind: SupplyKind {
-      stop.spent.has(kind) == (log.life_left(kind, needed_on) <= 0)
-    }
 }

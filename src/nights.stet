@@ -1,4 +1,6 @@
 // Each turbine's nights in a season, for the calendars.
+part nights_spec
+
 import calls
 import time
 import zone { LocalTime }
@@ -44,6 +46,13 @@ pub data Overview {
 }
 
 export query overview(_: User, db: State, now: Now, season_id: Text?) -> Overview {
+  claim succeeds and (result.period is none) == (db.seasons.size() == 0)
+  claim if succeeds and result.period is some(period) {
+    is_saved_season(db, period, farm.local_time(db.farm, now))
+      and has_every_turbine(db, result.turbines)
+      and every turbine in result.turbines { are_its_nights(logbook.all_logs(db), period, turbine) }
+  }
+
   local = farm.local_time(db.farm, now)
   all_seasons = seasons.in_order(db)
   period = period_to_show(all_seasons, season_id, local)
@@ -65,6 +74,12 @@ pub data TurbineSeason {
 }
 
 export query at_turbine(_: User, db: State, now: Now, id: Text, season_id: Text?) -> TurbineSeason {
+  claim if succeeds {
+    is_saved_season(db, result.period, farm.local_time(db.farm, now))
+      and result.nights.id == id
+      and are_its_nights(logbook.all_logs(db), result.period, result.nights)
+  }
+
   turbine = access.turbine(db, id)
   local = farm.local_time(db.farm, now)
   all_seasons = seasons.in_order(db)
@@ -76,6 +91,13 @@ export query at_turbine(_: User, db: State, now: Now, id: Text, season_id: Text?
 
 // Unless one is asked for, that's the season under way, or else the last one, or else the next.
 fn period_to_show(all: [ListedSeason], season_id: Text?, now: LocalTime) -> Period? {
+  claim (result is none) == all.is_empty()
+  claim if result is some(period) {
+    any listed in all {
+      listed.id == period.season_id and is_period_of(listed.season, period, now)
+    }
+  }
+
   today = now.date
   listed = all.first_where(it => it.id == season_id)
     else all.last_where(it => it.season.first_night <= today <= it.season.last_night)
@@ -111,17 +133,17 @@ fn count_nights_over(season: Season, now: LocalTime) -> Size {
   over.clamp(0, night_count)
 }
 
-// A night is over at 09:00 on the day after its evening.
-spec fn is_over(night: Int, now: LocalTime) -> Bool {
-  now.date.day_number() * 24 + now.time.hour >= (night + 1) * 24 + 9
-}
-
 fn of_all_turbines(db: State, period: Period) -> List<TurbineNights> {
+  claim has_every_turbine(db, result)
+  claim every turbine in result { are_its_nights(logbook.all_logs(db), period, turbine) }
+
   logs = logbook.all_logs(db)
   turbines.in_order(db).map(listed => of_turbine(logs, listed, period))
 }
 
 fn of_turbine(logs: [Log], listed: ListedTurbine, period: Period) -> TurbineNights {
+  claim result.id == listed.id and are_its_nights(logs, period, result)
+
   nights = period.first_night.through(period.last_night)
   outcomes = nights.map(night => coverage.outcome_at(logs, listed.id, night.day_number()))
   tally = Tally(outcomes, period.past_count)

@@ -10,7 +10,12 @@ import ./state { State }
 pub data ListedRecorder { key id: Text, recorder: Recorder }
 
 pub fn in_order(db: State) -> List<ListedRecorder> {
-  var all = db.recorders.all().map(row => ListedRecorder { id: row.key(), recorder: row.value() })
+  claim result.size == db.recorders.size()
+  claim every (id, recorder) in db.recorders.entries() {
+    result.has(ListedRecorder { id, recorder })
+  }
+
+  var all = db.recorders.all().to_list().map(((id, recorder)) => ListedRecorder { id, recorder })
   text_order.sort_by(edit all, listed => listed.recorder.name)
   all
 }

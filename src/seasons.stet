@@ -8,7 +8,10 @@ import ./state { State }
 pub data ListedSeason { key id: Text, season: Season }
 
 pub fn in_order(db: State) -> List<ListedSeason> {
-  all = db.seasons.all().map(row => ListedSeason { id: row.key(), season: row.value() })
+  claim result.size == db.seasons.size()
+  claim every listed in result { db.seasons.row(listed.id) == listed.season }
+
+  all = db.seasons.all().to_list().map(((id, season)) => ListedSeason { id, season })
   all.sorted_by(listed => listed.season.first_night)
 }
 

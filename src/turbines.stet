@@ -10,7 +10,10 @@ import ./state { State }
 pub data ListedTurbine { key id: Text, turbine: Turbine }
 
 pub fn in_order(db: State) -> List<ListedTurbine> {
-  var all = db.turbines.all().map(row => ListedTurbine { id: row.key(), turbine: row.value() })
+  claim result.size == db.turbines.size()
+  claim every (id, turbine) in db.turbines.entries() { result.has(ListedTurbine { id, turbine }) }
+
+  var all = db.turbines.all().to_list().map(((id, turbine)) => ListedTurbine { id, turbine })
   text_order.sort_by(edit all, listed => listed.turbine.name)
   all
 }
