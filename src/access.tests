@@ -1,6 +1,6 @@
 import calls { Edit, Seen }
 import server/access_test { Customer }
-import server/scenarios { TestClient, anonymous }
+import server/scenarios { TestClient, anonymous, served_routes }
 import server/two_worlds
 import ../share/mic_test { MicTest }
 import ./account { joined, signed_in }
@@ -34,7 +34,28 @@ test "each route keeps users apart" with scenarios {
   ])
 }
 
-// The test above lets a `:shared` route send anything. This one plays a scene twice, changing only
+// `live` is Stet's own, and runs each query that a page follows as that page's user.
+const open_to_visitors: List<Text> = [
+  "/_calls/account/join", "/_calls/account/sign_in", "/_calls/live", "/_calls/reset/send_link",
+  "/_calls/reset/set_password",
+]
+
+// The survey's exports are all `:shared` above, so this is what notices one that's opened to
+// anyone.
+test "a visitor can do nothing but sign in or choose a password" with scenarios {
+  play(() => {
+    exports = served_routes().map(route => route.1).filter(path => path.starts_with("/_calls/"))
+    expect exports.has("/_calls/history/all")
+    expect exports.filter(path => anonymous().post(path, "\{}").status() != 401).sorted()
+      == open_to_visitors
+
+    // The accounts' tests follow share/joining.stet, so they'd pass if it let anyone in.
+    joining = Server.account.join("Eve", "eve@example.com", "a-password", none)
+    expect anonymous().send(joining) fails e and e.message == "You need an invitation to join."
+  })
+}
+
+// The first test lets a `:shared` route send anything. This one plays a scene twice, changing only
 // a secret, and fails if any route then sends an outsider something different.
 test "only a lead can tell what a surveyor's email address is" with scenarios {
   set_time_limit(5m)

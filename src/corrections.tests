@@ -168,3 +168,7 @@ test "a visit isn't struck out if it has changed unseen, or if a later move depe
     expect strike_refusal(survey.lead, id, collected).contains("changed since you saw it")
   })
 }
+
+test "striking out needs a reason" {
+  expect Reason.of(each("", "  ")) is none and Reason.of("Wrong day") is not none
+}

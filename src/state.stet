@@ -54,7 +54,9 @@ pub State is saved_state.Stored {
       member_id == tx.user_id and old_name is none
     })
 
-    tx.guard_rule("only a lead can change a name, or give someone else's", only_own_name or is_lead)
+    may_name = only_own_name or is_lead
+    kept_signing = tx.keeps_rule("only a lead can change a name, or give someone else's", may_name)
+    proved require kept_signing
 
     may_set_up = is_lead or is_setup_unchanged(before, after)
     kept_setup = tx.keeps_rule("only a lead can change the setup", may_set_up)

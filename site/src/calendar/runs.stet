@@ -25,6 +25,13 @@ table look_of(outcome: Outcome, is_over: Bool) -> Look {
   _                             | false => :silent
 }
 
+// A night is only drawn as covered or as lost once it's over, and then just when it was.
+claim every outcome: Outcome {
+  (look_of(outcome, true) == :covered) == (outcome.verdict == :covered)
+    and (look_of(outcome, true) == :lost) == (outcome.verdict == :lost)
+    and look_of(outcome, false) is not :covered | :lost
+}
+
 pub data Run { key first: time.Date, last: time.Date, count: Int, outcome: Outcome, look: Look }
 
 pub fn runs_of(outcomes: [Outcome], period: Period) -> List<Run> {
