@@ -120,7 +120,7 @@ fn stop(log: Log, tonight: DayNumber) -> Stop? {
   while is_lost_at(log, turbine_id, night - 1) {
     invariant night <= start + log.nights_to_go(start)
     invariant every later: DayNumber {
-      if later >= night { is_lost_at(log, turbine_id, later) }
+      if later >= night { loses_night(log, turbine_id, later) }
     }
 
     night -= 1

@@ -1,13 +1,18 @@
 // What the list of recorders has to say. The claims in forecast.stet hold the queries to this.
 part of forecast
 
+spec fn loses_night(log: Log, place: Text?, night: DayNumber) -> Bool {
+  log.turbine_on(night) == place
+    and log.outcome(night) is :dead_mic | :flat_battery | :full_card | :flat_and_full
+}
+
 // If nobody visits, the calendar loses every night from the stop on, and not the night before it.
 spec fn is_true_stop(log: Log, tonight: DayNumber, stop: Stop) -> Bool {
   (first, place) = (stop.night.day_number(), log.entries.last()?.left_at)
   needed_on = if first < log.forecast_start(tonight) { log.forecast_start(tonight) } else { first }
   stop.nights_away == first - tonight
-    and (every night: DayNumber { night < first or is_lost_at(log, place, night) })
-    and (every night: DayNumber { night != first - 1 or not is_lost_at(log, place, night) })
+    and (every night: DayNumber { night < first or loses_night(log, place, night) })
+    and (every night: DayNumber { night != first - 1 or not loses_night(log, place, night) })
     and every kind: SupplyKind {
       stop.spent.has(kind) == (log.life_left(kind, needed_on) <= 0)
     }
