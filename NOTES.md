@@ -15,6 +15,9 @@
    after sunrise whenever bats fly, and early enough for a morning's visit to show at once.
 6. **What about a visit that's made in the dark?** Here it's taken to be by day, like any other. So
    a recorder that's collected at 02:00 gets the whole of that night, once the night is over.
+7. **May a lead remove something that only a visit's earlier wording names?** Here they may, so that
+   a turbine or a recorder that was added by mistake can go. The history then says that it's been
+   removed, and no longer has its name.
 
 ## Rules that must always hold
 

@@ -22,30 +22,51 @@ The server is in src/. Start with coverage.stet, which judges a night, then reco
 
 ## What's proved
 
-Given each recorder's visits, in order:
+The proofs begin with the saved rows and the wind farm's date and time, and end with what the server's queries return. They take Stet's store and libraries at their word, and say nothing of a call that panics.
+
+**Reading the log.** A recorder's nights are worked out from just its saved visits that aren't struck out, each once, with the lives that the setup gives their batteries and cards. They're taken by day and minute, and then by id.
+
+**The calendar** has every turbine, and every night of a saved season.
 
 - A night at a turbine is covered exactly when a recorder stood there with life in its batteries and its card, its next microphone test passed, and it hadn't been left with a failed microphone.
-- One recorder's night never counts at two turbines.
-- If nobody visits a recorder that's out, its nights are lost from just the point at which its nights to go run out.
-- A turbine has "Enough nights" exactly when its covered nights reach the number needed, leaving out those that it's told aren't over yet.
+- A recorder's night is lost exactly when its batteries were flat, its card was full, or it had been left with a failed microphone that didn't pass its next test. Any other night that it was out and didn't cover is doubtful. The reason that's picked is a true one.
+- A turbine gets the best of its recorders' nights, and one recorder's night never counts at two turbines.
+- A night counts as covered, doubtful or lost just when it's over, which is from 09:00 the next morning. Every number in a turbine's tally is exact.
+- Each of the five badges is given exactly when NOTES.md says. A turbine doesn't "Fall short" if its untested nights and those to come could still make up the number.
 
-For every change that the server can make:
+**The list of recorders** has every recorder, where its last visit left it. Those that stop soonest come first, and those at base last.
 
-- Nobody corrects someone else's visit, or logs one from another's account. Only its surveyor or a lead strikes one out.
-- No visit is erased, a correction keeps what was said before, and a visit that's struck out never changes.
-- Only a lead changes the setup. A visit names only what's in the setup, and what it names isn't removed.
+- If nobody visits, the recorder's nights are lost from the stop that's listed, and the night before that wasn't lost at that turbine. That holds even if a new time zone has left a visit on tomorrow.
+- The batteries and the card are listed as spent just when they will be, and a stop always has a cause.
 
-Two rules are checked on every call, and it's proved that no change gets past the check: a visit's day has come, and a recorder is taken away from one turbine before it's seen anywhere else.
+**For every change that the server can make:**
+
+- Nobody corrects someone else's visit or adds to its corrections, or logs one from another's account. Only its surveyor or a lead strikes one out.
+- No visit is erased, a correction keeps what was said before, and a visit that's struck out never changes. A history gains a correction only when the visit changes, and nothing in it is backdated.
+- Only a lead changes the setup or anyone's name. A visit names only what's in the setup, what it names isn't removed, and a card never becomes a battery or the other way round.
+
+## What's checked on every call
+
+The code tests these itself, and refuses the call. It's proved that no change gets past the test.
+
+- A visit's day and time have come, when it's logged or moved.
+- A recorder's visits have no clash. It's proved that this means that it was taken away from one turbine before it was seen anywhere else.
+- The time zone exists.
+
+A new release also tests the saved rows for clashes, for what they name and for their time zone. The other rules are only about changes.
 
 ## What's only tested
 
-- Reading a recorder's visits from the store, putting one day's in order, leaving out those that are struck out, and looking up how long their batteries and cards last. The proofs about nights, and the check on where a recorder is, depend on that.
-- Today's date at the wind farm, and so which nights are over.
-- Whether a night that isn't covered is doubtful or lost, and why. That's compared with a day-by-day model.
-- The other badges, the date that a silent recorder stopped, and the order of the recorders.
-- That a sound visit or correction is accepted, and is saved once through lost replies, races and crashes.
-- That visitors see nothing, and that surveyors don't see email addresses. No table is private, since the whole team reads the whole survey.
-- All that the page shows. A wind farm with 60 turbines and 5,000 visits is tested on the server alone.
+src/logbook.tests draws visits out of order and in the same minute, with corrections, strikings out, new time zones and restarts. It compares the running server with a plain model, which covers the first three of these.
+
+- The wind farm's date and time, from its time zone, and that ids go up as visits are logged.
+- That a sound visit, correction or striking out is accepted.
+- A recorder's gauges and last visit, the names of turbines and recorders, the order of the visit log, and which reason is given when two recorders at a turbine both lost a night or both leave it in doubt.
+- Which season is shown, and that two names can't be the same.
+- That a visit is saved once through lost replies, races and crashes.
+- That nobody joins uninvited, that visitors see nothing, that surveyors don't see email addresses, and who may invite, disable or give roles. No table is private, since the whole team reads the whole survey.
+- All that the page shows, and the CSV. The one proof there is that the look for a covered or a lost night goes only to such a night that's over.
+- A wind farm with 60 turbines and 5,000 visits, on the server alone.
 
 ## Stet's parts
 
