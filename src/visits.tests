@@ -166,6 +166,21 @@ test "the form starts where the recorder stands, and can take it away" with test
   })
 }
 
+test "a visit that's begun at one turbine isn't logged at another, where the recorder was left"
+    with test_tabs {
+  play(() => {
+    survey = set_up()
+    _ = log_all(survey.ann, [survey.leaving("R1", "T1", "02-20")])
+    tab = survey.bo.open_tab("/turbines/{survey.id("T3")}")
+    tab.click("Log a visit")
+    tab.type("Recorder", "R1")
+    tab.click("Passed")
+    tab.click("Log visit")
+    expect survey.bo.send(Server.history.all()).size == 1
+    expect tab.has_text(css(".form-error"), "It was left at T1 on 20 Feb 2027")
+  })
+}
+
 test "a surveyor whose form is out of date is told where the recorder is, and keeps their notes"
     with test_tabs {
   play(() => {
