@@ -64,6 +64,8 @@
   first comes first.
 - A recorder stays at a turbine until a visit there takes it away. Until then, a visit to it
   anywhere else is refused. To fill in a forgotten stay, log its collection first.
+- A new visit's "Where" follows the recorder that's chosen, until the surveyor gives a place. Coming
+  from a turbine's screen gives that turbine.
 - The lead lists each type of battery and card with the nights that it lasts, and a surveyor says
   which they fitted. Changing that number works out past nights again, so new stock that lasts
   longer should be a new type.

@@ -27,7 +27,12 @@ view NewVisitScreen(recorder: Text = "", turbine: Text = "") at "/visits/new" in
     if @choices.recorders.is_empty() {
       <p class="empty">"The lead hasn't added any recorders yet."</p>
     } else {
-      <NewVisitForm choices={@choices} recorder_id={recorder} turbine_id={turbine}/>
+      <NewVisitForm
+        key="{recorder} {turbine}"
+        choices={@choices}
+        recorder_id={recorder}
+        turbine_id={turbine}
+      />
     }
   </main>
 }
@@ -38,12 +43,25 @@ view NewVisitForm(choices: Choices, recorder_id: Str, turbine_id: Str) {
     new.time.set(choices.time_now)
     if status_of(choices, recorder_id) is some(status) { new.recorder_id.set(status.id) }
     new.turbine_id.set(
-      status_of(choices, recorder_id)?.turbine_id
-        else choices.turbines.first_where(it => it.id == turbine_id)?.id
+      choices.turbines.first_where(it => it.id == turbine_id)?.id
+        else status_of(choices, recorder_id)?.turbine_id
     )
   })
 
+  // What the form itself has put in "Where", which is "" for base. It's none once the surveyor has
+  // given a place, in that field or by coming from a turbine's screen.
+  var suggested: Text? =
+    if turbine_id.is_empty() { status_of(choices, recorder_id)?.turbine_id else "" } else { none }
+
   live chosen = status_of(choices, @draft.recorder_id.text())
+
+  // A place that the surveyor gave has to reach the server, which refuses it if the recorder is
+  // still standing somewhere else.
+  fn suggest_place() {
+    if @suggested != @draft.turbine_id.text() { return }
+    @draft.turbine_id.set(@chosen?.turbine_id)
+    @suggested = @chosen?.turbine_id else ""
+  }
 
   <form
     class="visit-form"
@@ -59,7 +77,8 @@ view NewVisitForm(choices: Choices, recorder_id: Str, turbine_id: Str) {
     <VisitFields
       report={edit @draft}
       choices={choices}
-      on.choose_recorder={if @chosen?.turbine_id is some(id) { @draft.turbine_id.set(id) }}
+      on.choose_recorder={suggest_place()}
+      on.choose_place={@suggested = none}
     >
       if @chosen is some(status) { <StatusFacts status={status}/> }
     </VisitFields>

@@ -12,6 +12,7 @@ pub view VisitFields(
   edit report: Draft<Report>,
   choices: Choices,
   on.choose_recorder,
+  on.choose_place,
   children: view(),
 ) {
   <div class="pair">
@@ -29,7 +30,7 @@ pub view VisitFields(
     <div>
       <label>
         "Where"
-        <select value={edit @report.turbine_id}>
+        <select value={edit @report.turbine_id} on.change={on.choose_place()}>
           <option value="">"Base"</option>
           for listed in choices.turbines {
             <option value={listed.id}>{listed.turbine.name}</option>
