@@ -1,9 +1,10 @@
 // The server can only judge the report that it's sent, so these check that the form sends what the
 // surveyor meant.
 import test_tabs
-import server/scenarios
+import server/scenarios { move_clock, wait }
+import ./history
 import ./main { play }
-import ./survey { log_all, set_up }
+import ./survey { at_hour, date, log_all, set_up }
 
 with scenarios, test_tabs
 
@@ -68,5 +69,30 @@ test "Where is the place that the surveyor gave, or if they gave none, where the
 
       expect tab.value("Where") == (if expected == "Base" { "" } else { survey.id(expected) })
     }
+  })
+}
+
+test "a visit that couldn't be sent from the hill keeps its day when it's sent the next morning" {
+  play(() => {
+    survey = set_up()
+    _ = log_all(survey.ann, [
+      survey.leaving("R1", "T1", "02-20", battery: "Lithium", card: "Large"),
+    ])
+    tab = survey.bo.open_tab("/recorders/{survey.id("R1")}")
+    tab.click("Log a visit")
+    tab.click("Passed")
+    tab.type("Batteries", "Fresh Alkaline (6 nights)")
+    tab.set_network(:offline)
+    if each(true, false) { tab.click("Log visit") }
+    wait(1m)
+
+    move_clock(23h)
+    tab.set_network(:ok)
+    tab.reload()
+    if tab.is_visible("Continue here") { tab.click("Continue here") }
+    tab.click("Log visit")
+    [visit, _] = survey.ann.send(Server.history.all()) else never
+    expect visit.said.day == date("03-01") and visit.said.time == at_hour(9)
+    expect visit.said.place == "T1" and visit.said.battery == "Alkaline"
   })
 }
