@@ -66,6 +66,8 @@
   anywhere else is refused. To fill in a forgotten stay, log its collection first.
 - A new visit's "Where" follows the recorder that's chosen, until the surveyor gives a place. Coming
   from a turbine's screen gives that turbine.
+- A visit that's been begun and not sent stays on the device for that account, with its recorder,
+  day and time, even after they sign out. The form offers to continue it or discard it.
 - The lead lists each type of battery and card with the nights that it lasts, and a surveyor says
   which they fitted. Changing that number works out past nights again, so new stock that lasts
   longer should be a new type.

@@ -70,7 +70,7 @@ src/logbook.tests draws visits out of order and in the same minute, with correct
 
 ## Stet's parts
 
-The page uses the starter's look, data_table, dialog, menus, tabs, toasts, tooltips, avatar and icons. The calendars are drawn by hand, since they're charts, with nothing to sort or filter. The setup's short lists use the look's `list`, as they have no columns. A visit's choices are the browser's own selects and not comboboxes, since they're short, and need no typing on a phone in the field.
+The page uses the starter's look, data_table, dialog, drafts, menus, tabs, toasts, tooltips, avatar and icons. The calendars are drawn by hand, since they're charts, with nothing to sort or filter. The setup's short lists use the look's `list`, as they have no columns. A visit's choices are the browser's own selects and not comboboxes, since they're short, and need no typing on a phone in the field.
 
 ## Putting it online
 Stet's pages are experimental.

@@ -57,6 +57,7 @@ tr:has(.struck-out) td { color: var(--muted-foreground); text-decoration: line-t
 .change { margin-top: .25rem; overflow-wrap: anywhere }
 .visit-notes { max-width: min(16rem, 100%); overflow: hidden; text-overflow: ellipsis; white-space: nowrap }
 .visit-form { max-width: none }
+.visit-form :not(footer) > button + button { margin-inline-start: .5rem }
 .visit-form .facts { margin: 0; background: var(--muted) }
 .tiles { display: grid; grid-template-columns: repeat(auto-fit, minmax(max(14rem, 40%), 1fr)); gap: .5rem 1rem; padding: 0; border: 0 }
 .tiles label {

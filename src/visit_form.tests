@@ -78,7 +78,7 @@ test "a visit that couldn't be sent from the hill keeps its day when it's sent t
     _ = log_all(survey.ann, [
       survey.leaving("R1", "T1", "02-20", battery: "Lithium", card: "Large"),
     ])
-    tab = survey.bo.open_tab("/recorders/{survey.id("R1")}")
+    var tab = survey.bo.open_tab("/recorders/{survey.id("R1")}")
     tab.click("Log a visit")
     tab.click("Passed")
     tab.type("Batteries", "Fresh Alkaline (6 nights)")
@@ -88,11 +88,38 @@ test "a visit that couldn't be sent from the hill keeps its day when it's sent t
 
     move_clock(23h)
     tab.set_network(:ok)
-    tab.reload()
-    if tab.is_visible("Continue here") { tab.click("Continue here") }
+    if each(true, false) {
+      tab.reload()
+    } else {
+      tab.close()
+      tab = survey.bo.open_tab("/visits/new")
+    }
+
+    tab.click("Continue here")
     tab.click("Log visit")
     [visit, _] = survey.ann.send(Server.history.all()) else never
     expect visit.said.day == date("03-01") and visit.said.time == at_hour(9)
     expect visit.said.place == "T1" and visit.said.battery == "Alkaline"
+
+    // Nothing of it is left for the next visit.
+    tab.click("Log a visit")
+    expect tab.value("Date") == "2027-03-02" and not tab.is_checked("Passed")
+    expect not tab.is_visible("Continue here")
+  })
+}
+
+test "a visit whose reply was lost isn't offered again after a reload" {
+  play(() => {
+    survey = set_up()
+    tab = survey.bo.open_tab("/visits/new?recorder={survey.id("R1")}")
+    tab.click("Passed")
+    tab.set_network(:lost_reply(99))
+    tab.click("Log visit")
+    wait(1m)
+    tab.set_network(:ok)
+    tab.reload()
+    wait(1m)
+    expect survey.ann.send(Server.history.all()).size == 1
+    expect not tab.is_visible("Continue here") and not tab.is_checked("Passed")
   })
 }

@@ -1,5 +1,6 @@
 // What goes around the screens.
 import avatar { Avatar }
+import drafts
 import icons { Icon }
 import router
 import widgets/dialog
@@ -67,6 +68,7 @@ pub view Shell(children: view()) in Layout {
         </menus.Menu>
       </div>
     </header>
+    <drafts.UnsavedDrafts/>
     children()
   </div>
 }

@@ -1,4 +1,5 @@
 // The form that a surveyor fills in at a turbine.
+import drafts
 import editing { Draft }
 import icons { Icon }
 import router
@@ -66,7 +67,7 @@ view NewVisitForm(choices: Choices, recorder_id: Str, turbine_id: Str) {
   <form
     class="visit-form"
     edits={edit @draft}
-    key="{recorder_id} {turbine_id}"
+    key="new"
     on.submit={
       visited_id = Text(@draft.recorder_id.text())
       _ = await Server.visits.log(form)
@@ -74,6 +75,8 @@ view NewVisitForm(choices: Choices, recorder_id: Str, turbine_id: Str) {
       router.push("/recorders/{visited_id}")
     }
   >
+    // A visit may have to wait for a signal. This keeps its day and time along with its answers.
+    <drafts.Autosave name="visit"/>
     <VisitFields
       report={edit @draft}
       choices={choices}
