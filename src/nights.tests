@@ -203,6 +203,29 @@ test "a test that's passed in the small hours doesn't cover the night until it's
   })
 }
 
+test "in the early morning, nobody is sent to save a night that's already past saving"
+    with test_tabs {
+  play(() => {
+    survey = set_up()
+    survey.set_time_zone("Atlantic/Azores")  // It's 08:00 there.
+
+    // T1 needs 8 nights. Last night's card was full, so it can get only 4 and the 3 that are left.
+    season = survey.lead.send(Server.seasons.list())[0].season
+    shorter = Edit.of(season, Season { ..season, last_night: date("03-03") })
+    _ = survey.lead.send(Server.seasons.update(survey.id("Thaw"), shorter))
+    _ = log_all(survey.ann, [
+      survey.leaving("R1", "T1", "02-24", battery: "Lithium", card: "Small"),
+    ])
+
+    tab = survey.ann.open_tab("/")
+    expect tab.texts(css(".turbine-row .badge"))[0] == "Falls short"
+    expect strip(tab, 1)[2..] == [
+      "Feb 28 · 1 night that it's too late to save: the card was full",
+      "Mar 1 – Mar 3 · 3 nights to come that will be lost without a visit",
+    ]
+  })
+}
+
 test "another season counts only its own nights, against its own number" with test_tabs {
   play(() => {
     survey = busy_survey()
