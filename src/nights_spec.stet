@@ -36,3 +36,15 @@ spec fn are_its_nights(logs: [Log], period: Period, turbine: TurbineNights) -> B
     and turbine.tally.adds_up(turbine.outcomes, period.past_count)
     and turbine.outlook == turbine.tally.outlook(period.nights_needed)
 }
+
+// The most nights that visits from today on could bring a turbine to. They can get it every night
+// from tonight, but all that they can do for an earlier one is to test the microphone.
+spec fn best_case(period: Period, outcomes: [Outcome], today: time.Date) -> Int {
+  gone = (today.day_number() - period.first_night.day_number()).clamp(0, outcomes.size)
+  outcomes[..gone].count(it => it is :covered | :untested) + outcomes.size - gone
+}
+
+// Nobody is sent to a turbine that can't get its nights, and none that can is given up on.
+spec fn is_honest(period: Period, turbine: TurbineNights, today: time.Date) -> Bool {
+  (turbine.outlook == :short) == (best_case(period, turbine.outcomes, today) < period.nights_needed)
+}

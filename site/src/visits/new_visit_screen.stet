@@ -51,8 +51,11 @@ view NewVisitForm(choices: Choices, recorder_id: Str, turbine_id: Str) {
 
   // What the form itself has put in "Where", which is "" for base. It's none once the surveyor has
   // given a place, in that field or by coming from a turbine's screen.
-  var suggested: Text? =
-    if turbine_id.is_empty() { status_of(choices, recorder_id)?.turbine_id else "" } else { none }
+  var suggested: Text? = if turbine_id.is_empty() {
+    status_of(choices, recorder_id)?.turbine_id else ""
+  } else {
+    none
+  }
 
   live chosen = status_of(choices, @draft.recorder_id.text())
 
