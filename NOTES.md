@@ -82,7 +82,9 @@
   evening, even in the small hours.
 - A turbine's badge is the first of these that would give it its nights: those covered ("Enough
   nights"), those awaiting a test ("Needs a mic test"), those that its recorders should still get
-  ("On course"), and all that are left in the season ("Needs a visit"). Otherwise it "Falls short".
+  ("On course"), and all the rest from tonight on ("Needs a visit"). Otherwise it "Falls short".
+- No visit saves last night, even before it's over. So the list of recorders already has it among a
+  silent recorder's lost nights, though a turbine's tally waits until 09:00.
 - "Visit by" gives the last day on which a visit loses no night. A recorder with a dead microphone
   counts as stopped, and those that have been silent longest come first.
 - A change of time zone leaves each visit's day and time as they are. If that puts a visit on a day

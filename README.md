@@ -32,7 +32,7 @@ The proofs begin with the saved rows and the wind farm's date and time, and end 
 - A recorder's night is lost exactly when its batteries were flat, its card was full, or it had been left with a failed microphone that didn't pass its next test. Any other night that it was out and didn't cover is doubtful. The reason that's picked is a true one.
 - A turbine gets the best of its recorders' nights, and one recorder's night never counts at two turbines.
 - A night counts as covered, doubtful or lost just when it's over, which is from 09:00 the next morning. Every number in a turbine's tally is exact.
-- Each of the five badges is given exactly when NOTES.md says. A turbine doesn't "Fall short" if its untested nights and those to come could still make up the number.
+- Each of the five badges is given exactly when NOTES.md says. A turbine "Falls short" exactly when its covered and untested nights, with every night from tonight on, wouldn't make up the number.
 
 **The list of recorders** has every recorder, where its last visit left it. Those that stop soonest come first, and those at base last.
 

@@ -17,7 +17,8 @@ import ./state { State }
 import ./tally { Tally }
 import ./turbines { ListedTurbine }
 
-// The season that's being looked at, of which `past_count` nights are over.
+// The season that's being looked at, of which `past_count` nights are over. `begun_count` come
+// before tonight, so until 09:00 it also counts last night, which no visit can now save.
 pub data Period {
   season_id: Text,
   name: Text,
@@ -25,6 +26,7 @@ pub data Period {
   last_night: time.Date,
   nights_needed: Int,
   past_count: Size,
+  begun_count: Size,
 }
 
 // `outcomes` has one for each night of the period. Those to come are as they'd be with no visits.
@@ -117,7 +119,13 @@ fn period_to_show(all: [ListedSeason], season_id: Text?, now: LocalTime) -> Peri
     last_night: season.last_night,
     nights_needed: season.nights_needed,
     past_count: count_nights_over(season, now),
+    begun_count: count_nights_before(season, today),
   }
+}
+
+fn count_nights_before(season: Season, day: time.Date) -> Size {
+  night_count = time.days_between(season.first_night, season.last_night) + 1
+  time.days_between(season.first_night, day).clamp(0, night_count)
 }
 
 // The sun is up by this hour in any season that bats fly in.
@@ -152,7 +160,7 @@ fn of_turbine(logs: [Log], listed: ListedTurbine, period: Period) -> TurbineNigh
 
   nights = period.first_night.through(period.last_night)
   outcomes = nights.map(night => coverage.outcome_at(logs, listed.id, night.day_number()))
-  tally = Tally(outcomes, period.past_count)
+  tally = Tally(outcomes, period.past_count, period.begun_count)
   TurbineNights {
     id: listed.id,
     name: listed.turbine.name,

@@ -36,8 +36,10 @@ test "each turbine's nights are worked out from everyone's visits, even those be
     expect letters(t1) == "CCCCCCCC??SSSSSSSSX"
     expect letters(t2) == ".ffffSS????SSSSSSSS"
     expect letters(t3) == ".......????????????"
-    expect t1.tally == Tally { covered: 8, doubtful: 1, untested: 1, lost: 0, due: 1, to_come: 10 }
-    expect t2.tally == Tally { covered: 0, doubtful: 6, untested: 2, lost: 2, due: 2, to_come: 10 }
+    expect t1.tally
+      == Tally { covered: 8, doubtful: 1, untested: 1, lost: 0, due: 1, savable: 9, to_come: 10 }
+    expect t2.tally
+      == Tally { covered: 0, doubtful: 6, untested: 2, lost: 2, due: 2, savable: 8, to_come: 10 }
     expect [t1.outlook, t2.outlook, t3.outlook] == [:enough, :needs_visit, :on_course]
   })
 }

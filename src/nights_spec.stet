@@ -11,7 +11,8 @@ spec fn is_period_of(season: Season, period: Period, now: LocalTime) -> Bool {
   period.first_night == season.first_night
     and period.last_night == season.last_night
     and period.nights_needed == season.nights_needed
-    and period.past_count <= last - first + 1
+    and period.past_count <= period.begun_count
+    and period.begun_count == (now.date.day_number() - first).clamp(0, last - first + 1)
     and every night in first..=last { (night < first + period.past_count) == is_over(night, now) }
 }
 
@@ -33,7 +34,7 @@ spec fn are_its_nights(logs: [Log], period: Period, turbine: TurbineNights) -> B
         turbine.outcomes[night - first] == coverage.outcome_at(logs, turbine.id, night)
       }
     })
-    and turbine.tally.adds_up(turbine.outcomes, period.past_count)
+    and turbine.tally.adds_up(turbine.outcomes, period.past_count, period.begun_count)
     and turbine.outlook == turbine.tally.outlook(period.nights_needed)
 }
 

@@ -135,11 +135,16 @@ pub fn Notebook.outcomes(self, turbine: Place) -> List<Outcome> {
 }
 
 pub fn Notebook.tally(self, turbine: Place) -> Tally {
-  var tally = Tally { covered: 0, doubtful: 0, untested: 0, lost: 0, due: 0, to_come: 0 }
+  var tally = Tally { covered: 0, doubtful: 0, untested: 0, lost: 0, due: 0, savable: 0, to_come: 0 }
   for i, outcome in @outcomes(turbine) {
     if @hour < (first_night + i + 1) * 24 + 9 {
       tally.to_come += 1
-      if outcome is :untested | :covered { tally.due += 1 }
+      if outcome is :untested | :covered {
+        tally.due += 1
+      } else if first_night + i >= @hour / 24 {
+        tally.savable += 1
+      }
+
       continue
     }
 
@@ -163,7 +168,7 @@ pub fn Notebook.outlook(self, turbine: Place) -> Outlook {
     (tally.covered, Outlook.enough),
     (tally.untested, Outlook.needs_test),
     (tally.due, Outlook.on_course),
-    (tally.to_come - tally.due, Outlook.needs_visit),
+    (tally.savable, Outlook.needs_visit),
   ] {
     nights += more
     if nights >= nights_needed { return outlook }

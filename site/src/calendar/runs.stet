@@ -32,18 +32,28 @@ claim every outcome: Outcome {
     and look_of(outcome, false) is not :covered | :lost
 }
 
-pub data Run { key first: time.Date, last: time.Date, count: Int, outcome: Outcome, look: Look }
+// `is_too_late` is for last night, if it isn't over yet and the recorder is silent.
+pub data Run {
+  key first: time.Date,
+  last: time.Date,
+  count: Int,
+  outcome: Outcome,
+  look: Look,
+  is_too_late: Bool,
+}
 
 pub fn runs_of(outcomes: [Outcome], period: Period) -> List<Run> {
   var runs = List<Run>()
   for i, night in period.first_night.through(period.last_night) {
     outcome = outcomes[i]
     look = look_of(outcome, is_over: i < period.past_count)
-    if runs.last() is some(run) and run.outcome == outcome and run.look == look {
+    is_too_late = look is :silent and i < period.begun_count
+    if runs.last() is some(run)
+        and (run.outcome, run.look, run.is_too_late) == (outcome, look, is_too_late) {
       runs[runs.size - 1].last = night
       runs[runs.size - 1].count += 1
     } else {
-      runs.push(Run { first: night, last: night, count: 1, outcome, look })
+      runs.push(Run { first: night, last: night, count: 1, outcome, look, is_too_late })
     }
   }
 
@@ -58,6 +68,7 @@ pub fn Run.story(self) -> Text {
   match @look {
     :vacant => "{nights} with no recorder"
     :due => "{nights} to come that should be recorded"
+    :silent if @is_too_late => "{nights} that it's too late to save: {@outcome.reason}"
     :silent => "{nights} to come that will be lost without a visit"
     else => "{nights} {@outcome.verdict.name}: {@outcome.reason}"
   }
