@@ -2,6 +2,9 @@ import test_tabs { css }
 import server/scenarios { TestClient }
 import ./history
 import ./main { play }
+import ./recorders
+import ./supplies
+import ./turbines
 import ./survey { at_hour, date, log_all, set_up }
 
 with scenarios
@@ -40,6 +43,32 @@ test "a surveyor corrects their visit, and its history keeps what it said" with 
     ]
     tab.click("All visits to R1")
     expect tab.texts(css(".gauge")) == ["16 of 20 nights", "8 of 12 nights"]
+  })
+}
+
+test "a history still says what a visit said, after the lead removes what it named" with test_tabs {
+  play(() => {
+    survey = set_up()
+    var report = survey.leaving("R1", "T1", "02-27", battery: "Alkaline")
+    id = log_all(survey.ann, [report])[0]
+    for turbine in ["T2", "T3"] {
+      corrected = survey.leaving("R2", turbine, "02-27")
+      report = survey.ann.send(Server.corrections.correct(id, Edit.of(report, corrected)))
+    }
+
+    lead = survey.lead
+    for listed in lead.send(Server.turbines.list())[..2] {
+      lead.send(Server.turbines.remove(Seen.of(listed)))
+    }
+
+    lead.send(Server.recorders.remove(Seen.of(lead.send(Server.recorders.list())[0])))
+    lead.send(Server.supplies.remove(Seen.of(lead.send(Server.supplies.list())[0])))
+    expect survey.bo.open_tab("/visits/{id}").texts(css(".change")) == [
+      "Recorder: R1 (removed) → R2",
+      "Where: T1 (removed) → T2 (removed)",
+      "Batteries: Fresh Alkaline (removed) → Not changed",
+      "Where: T2 (removed) → T3",
+    ]
   })
 }
 
