@@ -9,7 +9,7 @@ import server/store
 import ./farm { local_time }
 import ./indexes { RecorderIndexes, SeasonIndexes, SupplyIndexes, TurbineIndexes, VisitIndexes }
 import ./logbook
-import ./records { Farm, Recorder, Report, Season, Supply, Turbine, UserName, Visit }
+import ./records { Farm, Name, Recorder, Report, Season, Supply, Turbine, UserName, Visit }
 import ./roles { Role }
 
 // The whole team works on one survey, so everyone who is signed in may see all of these rows.
@@ -22,6 +22,9 @@ pub type State {
   pub recorders: store.Table<Text, Recorder, store.InMemory, RecorderIndexes> = store.Table(),
   pub supplies: store.Table<Text, Supply, store.InMemory, SupplyIndexes> = store.Table(),
   pub visits: store.Table<Text, Visit, store.InMemory, VisitIndexes> = store.Table(),
+
+  // The names of removed turbines, recorders and supplies, by id. A visit's history may have them.
+  pub removed: store.Table<Text, Name> = store.Table(),
 }
 
 pub State is store.Tables
@@ -46,7 +49,17 @@ pub State is saved_state.Stored {
   // nothing is saved. Each `proved require` has `stet prove` show that no mutation breaks its rule.
   fn rules(before: State, after: State, edit tx: saved_state.Tx) {
     // A new table won't compile until it's listed here, as a reminder to give it a rule.
-    State { names, farm: _, seasons: _, turbines: _, recorders: _, supplies: _, visits: _ } = after
+    State {
+      names,
+      farm: _,
+      seasons: _,
+      turbines: _,
+      recorders: _,
+      supplies: _,
+      visits: _,
+      removed: _,
+    } = after
+
     is_lead = tx.role >= Role.lead.rank()
 
     // Visits are signed with these names, so all that a surveyor may do is give theirs on joining.
@@ -80,6 +93,9 @@ pub State is saved_state.Stored {
 
     kept_history = tx.keeps_rule("nothing is erased from the log", erases_nothing(before, after))
     proved require kept_history
+
+    kept_removed = tx.keeps_rule("what's removed leaves its name", leaves_names(before, after))
+    proved require kept_removed
 
     is_true = makes_nothing_up(before, after, tx.now)
     kept_truth = tx.keeps_rule("nothing in a visit's history is made up", is_true)

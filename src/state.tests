@@ -11,6 +11,9 @@ fn sample_state() -> State {
   for name in ["T1", "T2", "T3"] { sample.turbines.insert(name, Turbine { name }) }
   sample.recorders.insert("R1", Recorder { name: "R1" })
   sample.supplies.insert("card", Supply { kind: :card, name: "Card", nights: 9 })
+  sample.recorders.insert("R2", Recorder { name: "R2" })
+  sample.supplies.insert("spare", Supply { kind: :card, name: "Spare", nights: 9 })
+  sample.removed.insert("T0", "T0")
   sample.visits.insert("first", visit_by("ann", report_at("T1", 5)))
   sample.visits.insert("wrong", visit_by("ann", report_at("T2", 7)))
   strike_out(edit sample, "wrong", by_id: "ann")
@@ -56,6 +59,14 @@ fn is_only_for_leads(make_edit: fn(edit State)) -> Bool {
   is_allowed("lee", make_edit) and not is_allowed("ann", make_edit)
 }
 
+// Removes the turbine, recorder or supply that has this id.
+fn remove(edit db: State, id: Str, leaving: Name?) {
+  db.turbines.remove(id)
+  db.recorders.remove(id)
+  db.supplies.remove(id)
+  if leaving is some(name) { db.removed.insert(id, name) }
+}
+
 test "only a lead can change a name, or give someone else's" {
   expect is_allowed("ann", db => db.names.put("ann", "Ann"))
   expect is_only_for_leads(db => db.names.put("bo", "Bo"))
@@ -64,7 +75,8 @@ test "only a lead can change a name, or give someone else's" {
 
 test "only a lead can change the setup" {
   expect is_only_for_leads(db => db.turbines.put(each("T3", "T4"), Turbine { name: "North" }))
-  expect is_only_for_leads(db => db.turbines.remove("T3"))
+  expect is_only_for_leads(db => remove(edit db, "T3", leaving: "T3"))
+  expect is_only_for_leads(db => db.removed.put("T9", "T9"))
   expect is_only_for_leads(db => db.farm.time_zone = "Asia/Tokyo")
   expect is_only_for_leads(db => {
     night = time.Date { year: 2027, month: 3, day: 1 }
@@ -127,9 +139,19 @@ test "a visit only names what's in the setup" {
 }
 
 test "what a visit names isn't removed" {
-  expect not is_allowed("lee", db => db.turbines.remove("T1"))
-  expect not is_allowed("lee", db => db.recorders.remove("R1"))
-  expect not is_allowed("lee", db => db.supplies.remove("card"))
+  (id, name) = each(("T1", "T1"), ("R1", "R1"), ("card", "Card"))
+  expect broken_rule("lee", db => remove(edit db, id, leaving: name))
+    == "what a visit names isn't removed"
+}
+
+test "what's removed leaves its name" {
+  rule = "what's removed leaves its name"
+  (id, name) = each(("T3", "T3"), ("R2", "R2"), ("spare", "Spare"))
+  expect is_allowed("lee", db => remove(edit db, id, leaving: name))
+  expect broken_rule("lee", db => remove(edit db, id, leaving: none)) == rule
+  expect broken_rule("lee", db => remove(edit db, id, leaving: "Another")) == rule
+  expect broken_rule("lee", db => db.removed.put("T0", "Another")) == rule
+  expect broken_rule("lee", db => db.removed.remove("T0")) == rule
 }
 
 // Moves Ann's visit to the 4th.

@@ -7,6 +7,7 @@ fn is_setup_unchanged(before: State, after: State) -> Bool {
     and after.turbines.all_changes(before.turbines, (_, _, _) => false)
     and after.recorders.all_changes(before.recorders, (_, _, _) => false)
     and after.supplies.all_changes(before.supplies, (_, _, _) => false)
+    and after.removed.all_changes(before.removed, (_, _, _) => false)
 }
 
 fn are_logged_by(before: State, after: State, user_id: Str) -> Bool {
@@ -44,6 +45,26 @@ fn keeps_history(earlier: Visit, later: Visit) -> Bool {
     and later.corrections.size >= count
     and later.corrections[..count] == earlier.corrections
     and (later.report == earlier.report or later.corrections.get(count)?.earlier == earlier.report)
+}
+
+// A history has only ids, so without their names it would no longer say what the visit had said.
+// This is inline for the same reason as `keeps_what_is_named`.
+inline fn leaves_names(before: State, after: State) -> Bool {
+  State { turbines, recorders, supplies, removed, .. } = after
+  names_turbines = turbines.all_changes(before.turbines, (id, old_row, new_row) => {
+    new_row is not none or removed.get(id) == old_row?.name
+  })
+
+  names_recorders = recorders.all_changes(before.recorders, (id, old_row, new_row) => {
+    new_row is not none or removed.get(id) == old_row?.name
+  })
+
+  names_supplies = supplies.all_changes(before.supplies, (id, old_row, new_row) => {
+    new_row is not none or removed.get(id) == old_row?.name
+  })
+
+  keeps_names = removed.all_old_rows(before.removed, _ => false)
+  names_turbines and names_recorders and names_supplies and keeps_names
 }
 
 fn makes_nothing_up(before: State, after: State, now: Moment) -> Bool {
