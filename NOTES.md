@@ -15,9 +15,6 @@
    after sunrise whenever bats fly, and early enough for a morning's visit to show at once.
 6. **What about a visit that's made in the dark?** Here it's taken to be by day, like any other. So
    a recorder that's collected at 02:00 gets the whole of that night, once the night is over.
-7. **May a lead remove something that only a visit's earlier wording names?** Here they may, so that
-   a turbine or a recorder that was added by mistake can go. The history then says that it's been
-   removed, and no longer has its name.
 
 ## Rules that must always hold
 
@@ -50,8 +47,9 @@
 - Nobody logs a visit for a day or a time that hasn't come at the wind farm, or moves one to such a
   time.
 - Only its own surveyor or a lead can strike a visit out, and they have to say why.
-- A turbine, recorder, battery or card that a visit names can't be removed, and a type of card never
-  becomes a type of battery, or the other way round.
+- A turbine, recorder, battery or card that a visit names can't be removed. One that only its
+  earlier wording names can be, and its name then stays in the history, marked "(removed)".
+- A type of card never becomes a type of battery, or the other way round.
 - The wind farm's time zone is one that exists.
 
 ## Other rules that a user would notice

@@ -43,7 +43,8 @@ The proofs begin with the saved rows and the wind farm's date and time, and end 
 
 - Nobody corrects someone else's visit or adds to its corrections, or logs one from another's account. Only its surveyor or a lead strikes one out.
 - No visit is erased, a correction keeps what was said before, and a visit that's struck out never changes. A history gains a correction only when the visit changes, and nothing in it is backdated.
-- Only a lead changes the setup or anyone's name. A visit names only what's in the setup, what it names isn't removed, and a card never becomes a battery or the other way round.
+- Only a lead changes the setup or anyone's name. A visit names only what's in the setup, what it now names isn't removed, and a card never becomes a battery or the other way round.
+- A turbine, recorder, battery or card that's removed leaves its name, which is kept for good. That a visit's history shows it is only tested.
 
 ## What's checked on every call
 

@@ -129,7 +129,7 @@ fn wording(db: State, report: Report) -> Wording {
   Wording {
     day: report.day,
     time: report.time,
-    recorder: db.recorders.get(report.recorder_id)?.name else "A recorder that's been removed",
+    recorder: db.recorders.get(report.recorder_id)?.name else logbook.removed_name(db, report.recorder_id, "A recorder"),
     place: logbook.place_name(db, report.turbine_id),
     is_left_recording: whereabouts.left_at(report) is not none,
     battery: supply_name(db, report.battery_id),
@@ -141,5 +141,5 @@ fn wording(db: State, report: Report) -> Wording {
 
 fn supply_name(db: State, supply_id: Text?) -> Text {
   id = supply_id else return ""
-  db.supplies.get(id)?.name else "A type that's been removed"
+  db.supplies.get(id)?.name else logbook.removed_name(db, id, "supply")
 }

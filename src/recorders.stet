@@ -39,6 +39,7 @@ export mutation remove(_: Staff, edit db: State, seen: Seen<ListedRecorder>) {
   seen.check_unchanged(ListedRecorder { id, recorder: access.recorder(db, id) })
   access.check_unused(seen.value.recorder.name, db.visits.count_by(it => it.recorder, id))
   db.recorders.remove(id)
+  db.removed.insert(id, seen.value.recorder.name)
 }
 
 fn save(edit db: State, id: Str, recorder: Recorder) {

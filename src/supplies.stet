@@ -53,6 +53,7 @@ export mutation remove(_: Staff, edit db: State, seen: Seen<ListedSupply>) {
   seen.check_unchanged(listed(id, access.supply(db, id)))
   access.check_unused(seen.value.details.name, db.visits.count_by(it => it.supply, id))
   db.supplies.remove(id)
+  db.removed.insert(id, seen.value.details.name)
 }
 
 fn checked(db: State, id: Str, kind: SupplyKind, details: SupplyDetails) -> Supply {

@@ -37,6 +37,7 @@ export mutation remove(_: Staff, edit db: State, seen: Seen<ListedTurbine>) {
   seen.check_unchanged(ListedTurbine { id, turbine: access.turbine(db, id) })
   access.check_unused(seen.value.turbine.name, db.visits.count_by(it => it.turbine, id))
   db.turbines.remove(id)
+  db.removed.insert(id, seen.value.turbine.name)
 }
 
 fn save(edit db: State, id: Str, turbine: Turbine) {
