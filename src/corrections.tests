@@ -198,6 +198,24 @@ test "a visit isn't struck out if it has changed unseen, or if a later move depe
   })
 }
 
+test "a whole stay at the wrong turbine is put right by striking it out and logging it again" {
+  play(() => {
+    survey = set_up()
+    wrong = [survey.leaving("R1", "T1", "02-20"), survey.collecting("R1", "T1", "02-24")]
+    ids = log_all(survey.ann, wrong)
+    _ = log_all(survey.bo, [survey.leaving("R1", "T3", "02-25")])
+    right = wrong.map(report => Report { ..report, turbine_id: survey.id("T2") })
+    for i in 0..2 {
+      expect refusal(survey.ann, ids[i], wrong[i], right[i]).contains("two places at once")
+    }
+
+    for i in 0..2 { expect strike_refusal(survey.ann, ids[i], wrong[i]) == "" }
+    _ = log_all(survey.ann, right.reversed())
+    standing = survey.bo.send(Server.history.all()).filter(visit => not visit.is_struck_out)
+    expect standing.map(visit => visit.said.place) == ["T3", "T2", "T2"]
+  })
+}
+
 test "striking out needs a reason" {
   expect Reason.of(each("", "  ")) is none and Reason.of("Wrong day") is not none
 }

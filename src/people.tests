@@ -76,3 +76,16 @@ test "a lead can put a name right, and a surveyor can't" with scenarios, test_ta
     expect ann.send(Server.account.my_name()) == "Ann Reid"
   })
 }
+
+// The store's rules let a lead remove any name, so this is what keeps a visit from losing its own.
+test "an invitation can be withdrawn only until it's accepted" with scenarios {
+  play(() => {
+    ((ann, ann_id), admin) = (invited("ann"), signed_in("admin"))
+    admin.send(Server.people.invite("bo", "bo@example.com", :surveyor))
+    admin.send(Server.people.withdraw(id_of(admin, "bo")))
+    expect admin.send(Server.people.withdraw(ann_id)) fails _
+    expect admin.send(Server.people.invite("Eve", "ann@example.com", :surveyor)) fails _
+    expect admin.send(Server.people.list()).map(person => person.name) == ["Admin", "ann"]
+    expect ann.send(Server.account.my_name()) == "ann"
+  })
+}
