@@ -13,8 +13,21 @@
    author's account, a lead can strike a visit out, and their name and reason stay on it.
 5. **When is a night over?** Here it's at 09:00 the next morning, by the wind farm's clock. That's
    after sunrise whenever bats fly, and early enough for a morning's visit to show at once.
-6. **What about a visit that's made in the dark?** Here it's taken to be by day, like any other. So
-   a recorder that's collected at 02:00 gets the whole of that night, once the night is over.
+6. **What about a visit that's made in the dark?** Here it's taken to be by day, like any other,
+   which can count too many nights. A recorder that's set out at 23:55 and collected at 00:05 gets a
+   covered night. One that's moved at 01:00 really stood at two turbines that night, and the first
+   gets all of it. The alternative is for the lead to give the hours of dusk and dawn, and for such
+   nights to be doubtful. The times would then have to be right, and the form offers the time that
+   it's filled in.
+7. **May two people have the same name?** Here they may, and a visit shows only its surveyor's
+   present name. So a lead can take a surveyor's name, and their visits then look alike. The
+   alternative is to refuse a name that's taken.
+8. **Which test counts if one passes and a later one fails on the same day?** Here it's the first,
+   as the brief says. So logging a pass for an hour before someone else's failure covers the nights
+   before it, though both visits stay in the log. The alternative is to leave those nights doubtful.
+9. **Should there be a limit on visits or corrections?** Here there's none, as everyone is invited.
+   Each correction saves the visit's whole history again, so a script that makes thousands slows
+   everyone's saves.
 
 ## Rules that must always hold
 
@@ -38,8 +51,8 @@
 
 ### Visits
 
-- Nobody can correct someone else's visit, or log one in someone else's name. So a surveyor can't
-  change their own name either.
+- Nobody can correct someone else's visit, or log one from someone else's account. Visits are
+  signed with names, so a surveyor can't change their own.
 - Nothing is erased from the log. A correction keeps what the visit said before, and a visit that's
   struck out stays there and never changes again.
 - Nothing in a visit's history is made up. It has one correction for each time that the visit
@@ -88,7 +101,8 @@
 - A change of time zone leaves each visit's day and time as they are. If that puts a visit on a day
   that hasn't come, it still stands, and its recorder is listed as that visit left it.
 - A correction or a striking out is refused if it would leave a recorder in two places. To replace
-  a wrong collection, log the right one and then strike the wrong one out.
+  a wrong collection, log the right one and then strike the wrong one out. To move a whole stay to
+  another turbine, strike out its visits from the first on, and log them again from the last back.
 - A date has to be in the years 2000 to 2199.
 - Two turbines can't share a name, whatever its case, and nor can two recorders, two seasons, two
   types of battery or two types of card.

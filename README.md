@@ -66,6 +66,7 @@ src/logbook.tests draws visits out of order and in the same minute, with correct
 - Which season is shown, and that two names can't be the same.
 - That a visit is saved once through lost replies, races and crashes.
 - That nobody joins uninvited, that visitors see nothing, that surveyors don't see email addresses, and who may invite, disable or give roles. No table is private, since the whole team reads the whole survey.
+- That the form sends the place that a surveyor gave, and that an unsent visit keeps its day and time.
 - All that the page shows, and the CSV. The one proof there is that the look for a covered or a lost night goes only to such a night that's over.
 - A wind farm with 60 turbines and 5,000 visits, on the server alone.
 
