@@ -129,7 +129,8 @@ fn wording(db: State, report: Report) -> Wording {
   Wording {
     day: report.day,
     time: report.time,
-    recorder: db.recorders.get(report.recorder_id)?.name else logbook.removed_name(db, report.recorder_id, "A recorder"),
+    recorder: db.recorders.get(report.recorder_id)?.name
+      else logbook.removed_name(db, report.recorder_id, "A recorder"),
     place: logbook.place_name(db, report.turbine_id),
     is_left_recording: whereabouts.left_at(report) is not none,
     battery: supply_name(db, report.battery_id),

@@ -77,7 +77,8 @@ pub fn place_name(db: State, turbine_id: Text?) -> Text {
   db.turbines.get(id)?.name else removed_name(db, id, "A turbine")
 }
 
-// Earlier releases didn't keep the names of what was removed, so those are only known by their kind.
+// Earlier releases didn't keep the names of what was removed, so those are only known by their
+// kind.
 pub fn removed_name(db: State, id: Str, kind: Str) -> Text {
   "{db.removed.get(id) else kind} (removed)"
 }

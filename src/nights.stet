@@ -55,10 +55,6 @@ export query overview(_: User, db: State, now: Now, season_id: Text?) -> Overvie
       and every turbine in result.turbines { are_its_nights(logbook.all_logs(db), period, turbine) }
   }
 
-  claim if succeeds and result.period is some(period) {
-    every turbine in result.turbines { is_honest(period, turbine, farm.today(db, now)) }
-  }
-
   local = farm.local_time(db.farm, now)
   all_seasons = seasons.in_order(db)
   period = period_to_show(all_seasons, season_id, local)
@@ -85,8 +81,6 @@ export query at_turbine(_: User, db: State, now: Now, id: Text, season_id: Text?
       and result.nights.id == id
       and are_its_nights(logbook.all_logs(db), result.period, result.nights)
   }
-
-  claim if succeeds { is_honest(result.period, result.nights, farm.today(db, now)) }
 
   turbine = access.turbine(db, id)
   local = farm.local_time(db.farm, now)

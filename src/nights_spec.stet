@@ -36,16 +36,13 @@ spec fn are_its_nights(logs: [Log], period: Period, turbine: TurbineNights) -> B
     })
     and turbine.tally.adds_up(turbine.outcomes, period.past_count, period.begun_count)
     and turbine.outlook == turbine.tally.outlook(period.nights_needed)
+    and has_honest_badge(period, turbine)
 }
 
-// The most nights that visits from today on could bring a turbine to. They can get it every night
-// from tonight, but all that they can do for an earlier one is to test the microphone.
-spec fn best_case(period: Period, outcomes: [Outcome], today: time.Date) -> Int {
-  gone = (today.day_number() - period.first_night.day_number()).clamp(0, outcomes.size)
-  outcomes[..gone].count(it => it is :covered | :untested) + outcomes.size - gone
-}
-
-// Nobody is sent to a turbine that can't get its nights, and none that can is given up on.
-spec fn is_honest(period: Period, turbine: TurbineNights, today: time.Date) -> Bool {
-  (turbine.outlook == :short) == (best_case(period, turbine.outcomes, today) < period.nights_needed)
+// Nobody is sent to a turbine that can't get its nights, and none that can is given up on. Visits
+// can get it every night from tonight, but for an earlier one they can only test the microphone.
+spec fn has_honest_badge(period: Period, turbine: TurbineNights) -> Bool {
+  earlier = turbine.outcomes[..period.begun_count].count(it => it is :covered | :untested)
+  best_case = earlier + turbine.outcomes.size - period.begun_count
+  (turbine.outlook == :short) == (best_case < period.nights_needed)
 }

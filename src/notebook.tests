@@ -135,7 +135,16 @@ pub fn Notebook.outcomes(self, turbine: Place) -> List<Outcome> {
 }
 
 pub fn Notebook.tally(self, turbine: Place) -> Tally {
-  var tally = Tally { covered: 0, doubtful: 0, untested: 0, lost: 0, due: 0, savable: 0, to_come: 0 }
+  var tally = Tally {
+    covered: 0,
+    doubtful: 0,
+    untested: 0,
+    lost: 0,
+    due: 0,
+    savable: 0,
+    to_come: 0,
+  }
+
   for i, outcome in @outcomes(turbine) {
     if @hour < (first_night + i + 1) * 24 + 9 {
       tally.to_come += 1
