@@ -89,6 +89,9 @@ pub fn at_hour(hour: Int) -> time.TimeOfDay {
   time.TimeOfDay.of(hour, 0, 0) else panic("that isn't an hour")
 }
 
+// Reads a time such as "23:55".
+pub fn clock(text: Str) -> time.TimeOfDay { time.TimeOfDay.parse(text) else panic("that isn't a time") }
+
 pub fn Survey.set_time_zone(self, time_zone: Str) {
   saved = @lead.send(Server.farm.details())
   _ = @lead.send(Server.farm.update(Edit.of(saved, Farm { ..saved, time_zone })))
