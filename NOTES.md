@@ -69,6 +69,8 @@
 
 - One server keeps one wind farm. "Today" is the date in its time zone, which is UTC until a lead
   sets it.
+- The wind farm has a dusk and a dawn, by its own clock. They're 20:00 and 06:00 until a lead changes
+  them. Dusk can be from 14:00 to 23:59, and dawn from 00:01 to 09:00.
 - A night has the date of its evening. Visits are taken to be by day, so a visit on the 5th tests
   the nights up to the 4th, and its fresh batteries start with the night of the 5th.
 - A visit's time only puts one day's visits in order. At the same minute, the one that was logged

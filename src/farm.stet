@@ -1,4 +1,4 @@
-// The wind farm's name, the time zone that says which night is tonight, and what's left to set up.
+// The wind farm's name, its time zone, its dusk and dawn, and what's left to set up.
 import calls { Edit }
 import time
 import tzdata
@@ -38,7 +38,8 @@ export query steps_left(user: User, db: State) -> List<SetupStep> {
 
 fn is_done(db: State, step: SetupStep) -> Bool {
   match step {
-    :farm => db.farm != Farm {}
+    // It doesn't ask for those.
+    :farm => db.farm != Farm { dusk: db.farm.dusk, dawn: db.farm.dawn }
     :seasons => db.seasons.size() > 0
     :turbines => db.turbines.size() > 0
     :recorders => db.recorders.size() > 0

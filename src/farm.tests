@@ -1,8 +1,9 @@
+import json
 import test_tabs { css }
 import server/scenarios
 import ./account { joined, signed_in }
 import ./main { play }
-import ./survey { set_up }
+import ./survey { clock, set_up }
 
 test "a lead names the wind farm, and picks a time zone that exists" with scenarios, test_tabs {
   play(() => {
@@ -17,6 +18,49 @@ test "a lead names the wind farm, and picks a time zone that exists" with scenar
     moving = Edit.of(saved, Farm { ..saved, time_zone: "Mars/Olympus" })
     expect lead.send(Server.farm.update(moving)) fails e
       and e.message == "Choose a time zone from the list."
+  })
+}
+
+test "a lead sets dusk and dawn, within their limits" with scenarios, test_tabs {
+  play(() => {
+    lead = signed_in("admin")
+    tab = lead.open_tab("/setup?part=farm")
+    expect tab.value("Dusk") == "20:00" and tab.value("Dawn") == "06:00"
+    for (dusk, dawn, refusal) in [
+      ("11:00", "06:00", "Dusk has to be from 14:00 to 23:59."),
+      ("13:59", "06:00", "Dusk has to be from 14:00 to 23:59."),
+      ("20:00", "09:30", "Dawn has to be from 00:01 to 09:00."),
+      ("20:00", "09:01", "Dawn has to be from 00:01 to 09:00."),
+      ("20:00", "00:00", "Dawn has to be from 00:01 to 09:00."),
+    ] {
+      tab.type("Dusk", dusk)
+      tab.type("Dawn", dawn)
+      tab.click("Save")
+      expect tab.is_visible(refusal) and lead.send(Server.farm.details()) == Farm {}
+    }
+
+    for (dusk, dawn) in [("14:00", "09:00"), ("23:59", "00:01")] {
+      tab.type("Dusk", dusk)
+      tab.type("Dawn", dawn)
+      tab.click("Save")
+      expect lead.send(Server.farm.details()) == Farm { dusk: clock(dusk), dawn: clock(dawn) }
+    }
+  })
+}
+
+test "a surveyor can't change dusk, and no caller can get past the limits" with scenarios {
+  play(() => {
+    (lead, ann) = (signed_in("admin"), joined("ann"))
+    change = Edit.of(Farm {}, Farm { dusk: clock("21:00"), dawn: clock("05:00") })
+    expect ann.send(Server.farm.update(change)) fails e and e.kind is :forbidden
+
+    body = "\{\"change\":{json.encode(change)}}"
+    expect lead.post("/_calls/farm/update", body.replace("21:00", "11:00"))
+      .contains("Dusk has to be")
+    expect lead.post("/_calls/farm/update", body.replace("05:00", "09:30"))
+      .contains("Dawn has to be")
+    expect lead.send(Server.farm.details()) == Farm {}
+    expect lead.post("/_calls/farm/update", body).status() == 200
   })
 }
 
@@ -42,7 +86,9 @@ test "the steps go once they're all done" with scenarios, test_tabs {
   play(() => {
     lead = set_up().lead
     expect lead.open_tab("/").count(css(".steps a")) == 1
-    _ = lead.send(Server.farm.update(Edit.of(Farm {}, Farm { name: "Black Law" })))
+    later_dusk = lead.send(Server.farm.update(Edit.of(Farm {}, Farm { dusk: clock("21:00") })))
+    expect lead.open_tab("/").count(css(".steps a")) == 1
+    _ = lead.send(Server.farm.update(Edit.of(later_dusk, Farm { name: "Black Law" })))
     expect lead.open_tab("/").count(css(".steps")) == 0
   })
 }

@@ -1,6 +1,7 @@
 // The rows that the server saves. A form shows the message that follows each `where`.
 import json { Json }
 import time
+import ../share/daylight { Dawn, Dusk, time_of }
 import ../share/mic_test { MicTest }
 import ../share/supply_kind { SupplyKind }
 
@@ -24,7 +25,7 @@ pub type SurveyDate = time.Date where 2000 <= it.year <= 2199, "Check the year."
 // A lead sets every field of these rows, and the whole team may read them. So those that are `Json`
 // go to and from the page as they are.
 
-pub data Farm { name: Name = "Wind farm", time_zone: Text = "UTC" }
+pub data Farm { name: Name = "Wind farm", time_zone: Text = "UTC", dusk: Dusk = time_of(20, 0), dawn: Dawn = time_of(6, 0) }
 
 pub data Season {
   name: Name,

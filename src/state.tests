@@ -78,6 +78,8 @@ test "only a lead can change the setup" {
   expect is_only_for_leads(db => remove(edit db, "T3", leaving: "T3"))
   expect is_only_for_leads(db => db.removed.put("T9", "T9"))
   expect is_only_for_leads(db => db.farm.time_zone = "Asia/Tokyo")
+  expect is_only_for_leads(db => db.farm.dusk = at_hour(21))
+  expect is_only_for_leads(db => db.farm.dawn = at_hour(5))
   expect is_only_for_leads(db => {
     night = time.Date { year: 2027, month: 3, day: 1 }
     db.seasons.put("spring", Season {

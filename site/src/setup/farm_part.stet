@@ -24,6 +24,13 @@ pub view FarmPart(saved: Farm, time_zones: List<Text>) {
       </select>
       <small>"This decides which night is tonight, wherever the reader is."</small>
     </label>
+    <div class="pair">
+      <Field label="Dusk" type="time" value={edit @draft.dusk} required/>
+      <Field label="Dawn" type="time" value={edit @draft.dawn} required/>
+    </div>
+    <small class="muted">
+      "A recorder that's visited between these can't cover that night. They serve the whole year, and changing them works out past nights again."
+    </small>
     <footer><button class="primary">"Save"</button></footer>
   </form>
 }
