@@ -3,7 +3,7 @@ part logbook_spec
 
 import time
 import ./coverage { Entry, Log }
-import ./records { Report, Visit }
+import ./records { Farm, Report, Visit }
 import ./state { State }
 import ./whereabouts { Clash }
 

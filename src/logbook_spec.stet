@@ -61,3 +61,21 @@ pub proof fn is_collected_between(db: State, left: (Text, Visit), found: (Text, 
     whereabouts.is_never_in_two_places(reports_on(db, recorder_id), i, j)
   }
 }
+
+// The visit was made after that night's dusk, and before its dawn.
+spec fn is_during(farm: Farm, report: Report, night: Int) -> Bool {
+  minutes = ((report.day.day_number() - night) * 24 + report.time.hour) * 60 + report.time.minute
+  farm.dusk.hour * 60 + farm.dusk.minute < minutes < (24 + farm.dawn.hour) * 60 + farm.dawn.minute
+}
+
+// A recorder never covers a night during which it was visited, and no test is awaited for it.
+pub proof fn never_covers_a_visited_night(
+  db: State,
+  id: Text,
+  visit: Visit,
+  night: time.DayNumber,
+) {
+  require db.visits.row(id) == visit and visit.strike is none
+  require is_during(db.farm, visit.report, night)
+  claim log_of(db, visit.report.recorder_id).outcome(night) is not :covered | :untested
+}

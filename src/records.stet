@@ -25,7 +25,12 @@ pub type SurveyDate = time.Date where 2000 <= it.year <= 2199, "Check the year."
 // A lead sets every field of these rows, and the whole team may read them. So those that are `Json`
 // go to and from the page as they are.
 
-pub data Farm { name: Name = "Wind farm", time_zone: Text = "UTC", dusk: Dusk = time_of(20, 0), dawn: Dawn = time_of(6, 0) }
+pub data Farm {
+  name: Name = "Wind farm",
+  time_zone: Text = "UTC",
+  dusk: Dusk = time_of(20, 0),
+  dawn: Dawn = time_of(6, 0),
+}
 
 pub data Season {
   name: Name,

@@ -90,7 +90,9 @@ pub fn at_hour(hour: Int) -> time.TimeOfDay {
 }
 
 // Reads a time such as "23:55".
-pub fn clock(text: Str) -> time.TimeOfDay { time.TimeOfDay.parse(text) else panic("that isn't a time") }
+pub fn clock(text: Str) -> time.TimeOfDay {
+  time.TimeOfDay.parse(text) else panic("that isn't a time")
+}
 
 pub fn Survey.set_time_zone(self, time_zone: Str) {
   saved = @lead.send(Server.farm.details())
