@@ -13,12 +13,6 @@
    author's account, a lead can strike a visit out, and their name and reason stay on it.
 5. **When is a night over?** Here it's at 09:00 the next morning, by the wind farm's clock. That's
    after sunrise whenever bats fly, and early enough for a morning's visit to show at once.
-6. **What about a visit that's made in the dark?** Here it's taken to be by day, like any other,
-   which can count too many nights. A recorder that's set out at 23:55 and collected at 00:05 gets a
-   covered night. One that's moved at 01:00 really stood at two turbines that night, and the first
-   gets all of it. The alternative is for the lead to give the hours of dusk and dawn, and for such
-   nights to be doubtful. The times would then have to be right, and the form offers the time that
-   it's filled in.
 7. **May two people have the same name?** Here they may, and a visit shows only its surveyor's
    present name. So a lead can take a surveyor's name, and their visits then look alike. The
    alternative is to refuse a name that's taken.
@@ -45,6 +39,8 @@
 
 - A night is covered only if both the batteries and the card had life left, and the next
   microphone test passed.
+- A recorder never covers a night during which it was visited.
+- Dusk and dawn make no difference to a recorder's night that has no visit between them.
 - A recorder never stands at two turbines on the same night.
 - A night counts once for a turbine, however many recorders stood there.
 - A night doesn't count before it's over, which is at 09:00 the next morning at the wind farm.
@@ -71,10 +67,16 @@
   sets it.
 - The wind farm has a dusk and a dawn, by its own clock. They're 20:00 and 06:00 until a lead changes
   them. Dusk can be from 14:00 to 23:59, and dawn from 00:01 to 09:00.
-- A night has the date of its evening. Visits are taken to be by day, so a visit on the 5th tests
-  the nights up to the 4th, and its fresh batteries start with the night of the 5th.
-- A visit's time only puts one day's visits in order. At the same minute, the one that was logged
-  first comes first.
+- A night has the date of its evening. A visit on the 5th, at any hour, tests the nights up to the
+  4th. Its fresh batteries, and a recorder that it sets out, start with the night of the 5th.
+- A visit's time puts one day's visits in order. At the same minute, the one that was logged first
+  comes first.
+- A visit later than dusk disturbs its recorder's night of that day, and one earlier than dawn the
+  night before, whatever was done at it. Seconds are ignored, so the whole minute of dusk or of dawn
+  is by day. Changing dusk or dawn works out past nights again.
+- A disturbed night that would have been covered, or awaiting a test, is doubtful because "the
+  recorder was visited in the dark", and no test can cover it. Any other keeps its result and its
+  reason.
 - A recorder stays at a turbine until a visit there takes it away. Until then, a visit to it
   anywhere else is refused. To fill in a forgotten stay, log its collection first.
 - A new visit's "Where" follows the recorder that's chosen, until the surveyor gives a place. Coming
@@ -86,7 +88,8 @@
   longer should be a new type.
 - A recorder has no life in it until a visit says that batteries and a card were fitted.
 - A night with no recorder is empty, and not lost.
-- If several recorders stand at a turbine, the night gets the best of their results.
+- If several recorders stand at a turbine, the night gets the best of their results. Of the
+  doubtful ones, awaiting a test is best, then a visit in the dark, and then a failed microphone.
 - A season is a run of up to 366 nights, with the number that every turbine needs. Seasons may
   overlap, and changing or removing one changes no visit.
 - The calendar opens on the season that's under way, or else the last one, or else the next. Every

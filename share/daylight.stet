@@ -10,3 +10,22 @@ pub type Dusk = TimeOfDay
 
 pub type Dawn = TimeOfDay
   where time_of(0, 1) <= it <= time_of(9, 0), "Dawn has to be from 00:01 to 09:00."
+
+pub type Daylight = before_dawn | by_day | after_dusk
+
+// The minutes of dusk and of dawn are by day. No form gives seconds, so any are ignored.
+pub fn at(clock: TimeOfDay, dusk: Dusk, dawn: Dawn) -> Daylight {
+  if minute_of_day(clock) < minute_of_day(dawn) { return :before_dawn }
+  if minute_of_day(clock) > minute_of_day(dusk) { :after_dusk } else { :by_day }
+}
+
+fn minute_of_day(clock: TimeOfDay) -> Int { clock.hour * 60 + clock.minute }
+
+// The night that's under way at this part of `day`. A night has the number of its evening.
+pub fn Daylight.night(self, day: time.DayNumber) -> Int? {
+  match self {
+    :before_dawn => day - 1
+    :by_day => none
+    :after_dusk => day
+  }
+}

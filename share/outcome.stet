@@ -11,6 +11,7 @@ pub table Verdict | title: Str {
 pub table Outcome | verdict: Verdict | reason: Str {
   covered         | :covered         | "the next microphone test passed"
   untested        | :doubtful        | "the microphone hasn't been tested since"
+  disturbed       | :doubtful        | "the recorder was visited in the dark"
   mic_recovered   | :doubtful        | "the microphone had failed, though it passed later"
   mic_failed      | :doubtful        | "the next microphone test failed"
   dead_mic        | :lost            | "the microphone had failed, and wasn't replaced"

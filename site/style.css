@@ -81,6 +81,10 @@ tr:has(.struck-out) td { color: var(--muted-foreground); text-decoration: line-t
 [class*=night-] { print-color-adjust: exact }
 .night-covered { background: var(--covered); color: var(--card) }
 .night-untested { background: var(--doubtful); color: #2b2000 }
+.night-disturbed {
+  background: linear-gradient(to top, light-dark(#4b3fa7, #6f62d6) 25%, var(--doubtful) 0);
+  color: #2b2000;
+}
 .night-suspect {
   background: repeating-linear-gradient(135deg, var(--doubtful) 0 4px, #c9821a 4px 6px);
   color: #2b2000;

@@ -1,10 +1,12 @@
 // Works out from one recorder's visits where it stood each night, and whether it was listening.
 //
 // Days and nights are numbered as `time.Date.day_number` does. A night has the number of its
-// evening, so it comes after that day's visits, and before the next day's.
+// evening, so it comes after that day's visits, and before the next day's. That goes for a visit in
+// the dark too, which also disturbs the night that it's made in.
 part coverage_spec
 
 import time { DayNumber }
+import ../share/daylight { Daylight }
 import ../share/mic_test { MicTest }
 import ../share/outcome { Outcome }
 import ../share/supply_kind { SupplyKind }
@@ -13,6 +15,7 @@ import ../share/supply_kind { SupplyKind }
 // one was fitted, and `left_at` is the turbine where it was left recording.
 pub data Entry {
   day: DayNumber,
+  daylight: Daylight = :by_day,
   left_at: Text?,
   battery: Size? = none,
   card: Size? = none,
@@ -109,6 +112,14 @@ pub fn Log.has_dead_mic(self, night: Int) -> Bool {
   latest?.mic_test == :failed
 }
 
+// Whether it was visited between that night's dusk and dawn.
+pub fn Log.is_disturbed(self, night: DayNumber) -> Bool {
+  claim result == was_visited_in_the_dark(@entries, night)
+
+  on_its_two_days = @entries[@count_before(night - 1)..@count_before(night + 1)]
+  on_its_two_days.any(entry => entry.daylight.night(entry.day) == night)
+}
+
 pub fn Log.outcome(self, night: DayNumber) -> Outcome {
   claim (result == :covered) == listened(@entries, night)
   claim (result == :no_recorder) == not was_out(@entries, night)
@@ -123,12 +134,14 @@ pub fn Log.outcome(self, night: DayNumber) -> Outcome {
 
   if @turbine_on(night) is none { return :no_recorder }
 
-  judge(
+  outcome = judge(
     has_power: @life_left(:battery, night) > 0,
     has_room: @life_left(:card, night) > 0,
     had_failed: @has_dead_mic(night),
     next_test: @next_test(night)?.mic_test else :not_tested,
   )
+
+  if outcome is :covered | :untested and @is_disturbed(night) { :disturbed } else { outcome }
 }
 
 table judge(has_power: Bool, has_room: Bool, had_failed: Bool, next_test: MicTest) -> Outcome {

@@ -2,6 +2,7 @@
 pub table letter(outcome: Outcome) -> Str {
   :covered       => "C"
   :untested      => "?"
+  :disturbed     => "d"
   :mic_recovered => "r"
   :mic_failed    => "f"
   :dead_mic      => "M"
@@ -84,11 +85,30 @@ test "a turbine with two recorders gets the better of them each night" {
   expect nights_at("T1", [second, first]) == "CCCffBSS.."
 }
 
+test "a visit in the dark changes only a night that was covered, or awaited a test" {
+  late = Entry { day: 2, daylight: :after_dusk, left_at: "T1" }
+  visit = each(late, Entry { ..late, day: 3, daylight: :before_dawn })
+  expect nights([set_out(0), visit]) == "??d???????"
+  expect nights([set_out(0), visit, collected(5, :passed)]) == "CCdCC....."
+  expect nights([set_out(0), visit, collected(5, :failed)]) == "fffff....."
+  expect nights([set_out(0, battery: 2), visit, collected(5, :passed)]) == "CCBBB....."
+  expect nights([set_out(0), tested(1, :failed), visit]) == "fMMMMMMMMM"
+  expect nights([set_out(0), tested(1, :failed), visit, collected(5, :passed)]) == "frrrr....."
+}
+
 // ## A plain model
 
 pub type Few = Int where 0 <= it <= 4
 pub type Place = base | north | south
-pub data Step { days_later: Few, place: Place, battery: Few?, card: Few?, mic_test: MicTest }
+
+pub data Step {
+  days_later: Few,
+  daylight: Daylight,
+  place: Place,
+  battery: Few?,
+  card: Few?,
+  mic_test: MicTest,
+}
 
 // Lives through the visits a day at a time. Each night that's recorded waits for a test.
 pub data Model {
@@ -97,17 +117,25 @@ pub data Model {
   battery: Int = 0,
   card: Int = 0,
   is_mic_dead: Bool = false,
+  is_disturbed_tonight: Bool = false,
   first_waiting: Int = 0,
 }
 
 pub fn Model.pass_night(edit self) {
+  is_disturbed = replace(edit @is_disturbed_tonight, false)
   if @place is :base { return @nights.push((:base, :no_recorder)) }
 
   outcome: Outcome = match (@battery > 0, @card > 0) {
     (false, false) => :flat_and_full
     (false, true) => :flat_battery
     (true, false) => :full_card
-    (true, true) => if @is_mic_dead { :dead_mic } else { :untested }
+    (true, true) => if @is_mic_dead {
+      :dead_mic
+    } else if is_disturbed {
+      :disturbed
+    } else {
+      :untested
+    }
   }
 
   @nights.push((@place, outcome))
@@ -116,6 +144,11 @@ pub fn Model.pass_night(edit self) {
 }
 
 pub fn Model.visit(edit self, step: Step) {
+  if step.daylight is :after_dusk { @is_disturbed_tonight = true }
+  if step.daylight is :before_dawn and @nights.last() is some((_, :untested | :covered)) {
+    @nights[@nights.size - 1].1 = :disturbed
+  }
+
   @place = step.place
   @battery = step.battery else @battery
   @card = step.card else @card
@@ -128,6 +161,7 @@ pub fn Model.visit(edit self, step: Step) {
       outcome = if has_passed { :covered } else { :mic_failed }
     }
 
+    if outcome is :disturbed and not has_passed { outcome = :mic_failed }
     if outcome is :dead_mic and has_passed { outcome = :mic_recovered }
   }
 
@@ -142,6 +176,7 @@ test "every night agrees with the model" (steps: List<Step>) {
     model.visit(step)
     entries.push(Entry {
       day: model.nights.size,
+      daylight: step.daylight,
       left_at: if step.place is :base { none } else { Text(step.place.name) },
       battery: step.battery.map(life => Size(life)),
       card: step.card.map(life => Size(life)),

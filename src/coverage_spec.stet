@@ -57,12 +57,20 @@ spec fn was_left_with_dead_mic(entries: [Entry], night: Int) -> Bool {
   }
 }
 
+spec fn was_visited_in_the_dark(entries: [Entry], night: Int) -> Bool {
+  any entry in entries {
+    (entry.day == night and entry.daylight == :after_dusk)
+      or (entry.day == night + 1 and entry.daylight == :before_dawn)
+  }
+}
+
 spec fn listened(entries: [Entry], night: Int) -> Bool {
   was_out(entries, night)
     and had_life(entries, :battery, night)
     and had_life(entries, :card, night)
     and next_test_passed(entries, night)
     and not was_left_with_dead_mic(entries, night)
+    and not was_visited_in_the_dark(entries, night)
 }
 
 spec fn is_tested_after(entries: [Entry], night: Int) -> Bool {
@@ -85,11 +93,14 @@ spec fn is_in_doubt(entries: [Entry], night: Int) -> Bool {
 spec fn has_true_reason(entries: [Entry], night: Int, outcome: Outcome) -> Bool {
   (has_power, has_room) = (had_life(entries, :battery, night), had_life(entries, :card, night))
   (had_failed, passed) = (was_left_with_dead_mic(entries, night), next_test_passed(entries, night))
+  (is_tested, was_visited) =
+    (is_tested_after(entries, night), was_visited_in_the_dark(entries, night))
   match outcome {
     :covered => passed
-    :untested => not had_failed and not is_tested_after(entries, night)
+    :untested => not had_failed and not is_tested and not was_visited
+    :disturbed => was_visited and not had_failed and (passed or not is_tested)
     :mic_recovered => had_failed and passed
-    :mic_failed => is_tested_after(entries, night) and not passed
+    :mic_failed => is_tested and not passed
     :dead_mic => had_failed and has_power and has_room
     :flat_battery => not has_power and has_room
     :full_card => has_power and not has_room

@@ -1,7 +1,9 @@
 // Visits between dusk and dawn. The season is 1 to 10 August 2026, and needs 4 nights.
+import calls { Edit, Seen }
 import test_tabs { BrowserTab, css }
 import time
-import server/scenarios
+import server/scenarios { kill, start }
+import ./corrections
 import ./coverage { letter }
 import ./main { play }
 import ./nights { TurbineNights }
@@ -9,6 +11,7 @@ import ./records { Report, Season }
 import ./seasons
 import ./supplies { SupplyDetails }
 import ./survey { Survey, clock, ids_by_name, log_all, set_up }
+import ./visits
 
 with scenarios, test_tabs
 
@@ -75,6 +78,13 @@ test "ten minutes around midnight don't cover a night" {
     tab.click("Download CSV")
     expect tab.downloads()[0].text().replace("\"", "").lines()[3]
       == "T1,2026-08-03,Doubtful,the recorder was visited in the dark"
+
+    expect tab.texts(css(".legend li")).has("Doubtful, visited in the dark")
+    tab.click("T1")
+    expect tab.texts(css(".stats dd")) == ["0 of 4", "1", "0", "0"]
+    expect tab.texts(css(".day.night-disturbed")) == ["3"]
+    expect tab.texts(css(".legend li")).has("Doubtful, visited in the dark")
+    expect tab.is_visible("1 night doubtful: the recorder was visited in the dark")
   })
 }
 
@@ -91,5 +101,60 @@ test "a recorder that's moved in the small hours covers that night at neither tu
     expect nights_at(survey, "T2").outlook == :short
     expect letters(survey, "T2") == "CCCd......"
     expect letters(survey, "T3") == "....CC...."
+  })
+}
+
+test "dusk and dawn themselves are by day, and changing them works out past nights again" {
+  play(() => {
+    survey = august_survey()
+    reports = [set_out(survey, "R1", "T1", 1, "20:00"), collect(survey, "R1", "T1", 3, "06:00")]
+    ids = log_all(survey.ann, reports)
+    expect letters(survey, "T1") == "CC........"
+
+    for i, at in ["20:01", "05:59"] {
+      change = Edit.of(reports[i], Report { ..reports[i], time: clock(at) })
+      _ = survey.ann.send(Server.corrections.correct(ids[i], change))
+    }
+
+    expect letters(survey, "T1") == "dd........"
+    survey.set_dark(clock("21:00"), clock("05:00"))
+    expect letters(survey, "T1") == "CC........"
+    kill()
+    start([])
+    expect letters(survey, "T1") == "CC........"
+  })
+}
+
+test "a card that's changed in the small hours doesn't save that night" {
+  play(() => {
+    survey = august_survey()
+    _ = log_all(survey.ann, [
+      Report { ..set_out(survey, "R1", "T1", 1, "12:00"), card_id: survey.id("Tiny") },
+      Report { ..visit(survey, "R1", "T1", 4, "02:00"), card_id: survey.id("Huge") },
+      collect(survey, "R1", "T1", 6, "12:00"),
+    ])
+
+    expect letters(survey, "T1") == "CCSCC....."
+  })
+}
+
+test "another recorder at the turbine covers the night, unless it's disturbed too" {
+  play(() => {
+    survey = august_survey()
+    for recorder in ["R1", "R2"] {
+      _ = log_all(survey.ann, [
+        set_out(survey, recorder, "T1", 1, "12:00"),
+        collect(survey, recorder, "T1", 4, "12:00"),
+      ])
+    }
+
+    _ = log_all(survey.ann, [visit(survey, "R1", "T1", 2, "22:00")])
+    expect letters(survey, "T1") == "CCC......."
+
+    second = visit(survey, "R2", "T1", 3, "03:00")
+    id = survey.ann.send(Server.visits.log(second))
+    expect letters(survey, "T1") == "CdC......."
+    survey.ann.send(Server.corrections.strike_out(id, Seen.of(second), "Wrong recorder"))
+    expect letters(survey, "T1") == "CCC......."
   })
 }

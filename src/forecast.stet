@@ -97,7 +97,7 @@ fn stop(log: Log, tonight: DayNumber) -> Stop? {
   // Someone who waits until that day has lost no night by waiting.
   claim every night: DayNumber {
     if result is some(it) and log.forecast_start(tonight) <= night < it.night.day_number() {
-      log.outcome(night) == :untested
+      log.outcome(night) == (if log.is_disturbed(night) { :disturbed } else { :untested })
     }
   }
 

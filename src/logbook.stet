@@ -2,6 +2,7 @@
 part logbook_spec
 
 import time
+import ../share/daylight
 import ./coverage { Entry, Log }
 import ./records { Farm, Report, Visit }
 import ./state { State }
@@ -53,6 +54,7 @@ pub fn log_of(db: State, recorder_id: Str) -> Log {
 
   Log(reports_on(db, recorder_id).map(report => Entry {
     day: report.day.day_number(),
+    daylight: daylight.at(report.time, db.farm.dusk, db.farm.dawn),
     left_at: whereabouts.left_at(report),
     battery: report.battery_id.map(id => life_of(db, id)),
     card: report.card_id.map(id => life_of(db, id)),

@@ -3,6 +3,7 @@
 import calls { Edit, Seen }
 import time
 import server/scenarios { TestClient, kill, move_clock, start }
+import ../share/daylight { time_of }
 import ../share/supply_kind { SupplyKind }
 import ./corrections
 import ./coverage { Place }
@@ -45,6 +46,8 @@ table Zone | label: Str         | offset: Int {
 
 type Life = Int where 1 <= it <= 4
 type Hours = Int where 1 <= it <= 24
+type DuskHour = Int where 14 <= it <= 23
+type DawnHour = Int where 0 <= it <= 8
 
 // A `u8` picks one of the visits so far.
 type Action =
@@ -54,6 +57,7 @@ type Action =
   | strike_out(u8, Person)
   | set_life(SupplyKind, Life)
   | set_zone(Zone)
+  | set_dark(DuskHour, DawnHour)
   | pass(Hours)
   | restart
 
@@ -74,7 +78,14 @@ fn World.new() -> World {
     world.set_life(name, life)
   }
 
+  world.set_dark(20, 6)
   world
+}
+
+fn World.set_dark(edit self, dusk: DuskHour, dawn: DawnHour) {
+  @survey.set_dark(time_of(dusk, 30), time_of(dawn, 30))
+  @notebook.dusk = dusk
+  @notebook.dawn = dawn
 }
 
 fn World.set_life(edit self, name: Text, nights: Life) {
@@ -165,6 +176,7 @@ fn World.act(edit self, action: Action) {
       @notebook.hour += zone.offset - @zone.offset
       @zone = zone
     }
+    :set_dark(dusk, dawn) => @set_dark(dusk, dawn)
     :pass(hours) => {
       move_clock(1h * hours)
       @notebook.hour += hours

@@ -28,6 +28,8 @@ spec fn are_in_order(visits: [(Text, Visit)]) -> Bool {
 
 spec fn says_the_same(db: State, entry: Entry, report: Report) -> Bool {
   entry.day == report.day.day_number()
+    and (entry.daylight == :after_dusk) == is_during(db.farm, report, entry.day)
+    and (entry.daylight == :before_dawn) == is_during(db.farm, report, entry.day - 1)
     and entry.left_at == (if report.is_taken_away { none } else { report.turbine_id })
     and is_life_of(db, report.battery_id, entry.battery)
     and is_life_of(db, report.card_id, entry.card)
@@ -78,4 +80,14 @@ pub proof fn never_covers_a_visited_night(
   require db.visits.row(id) == visit and visit.strike is none
   require is_during(db.farm, visit.report, night)
   claim log_of(db, visit.report.recorder_id).outcome(night) is not :covered | :untested
+}
+
+// Nothing else disturbs a night: not a visit by day, to another recorder, or that's struck out.
+pub proof fn is_only_disturbed_by_a_visit(db: State, recorder_id: Text, night: time.DayNumber) {
+  require log_of(db, recorder_id).is_disturbed(night)
+  claim any id: Text {
+    db.visits.row(id) is some(visit)
+      and counts_for(visit, recorder_id)
+      and is_during(db.farm, visit.report, night)
+  }
 }

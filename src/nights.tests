@@ -182,14 +182,13 @@ test "the lead's calendar turns green as a surveyor's microphone passes" with te
   })
 }
 
-test "a test that's passed in the small hours doesn't cover the night until it's over"
-    with test_tabs {
+test "a test that's passed at dawn doesn't cover the night until it's over" with test_tabs {
   play(() => {
     survey = set_up()
-    survey.set_time_zone("America/Denver")  // It's 02:00 there.
+    survey.set_time_zone("America/Noronha")  // It's 07:00 there.
     _ = log_all(survey.ann, [
       survey.leaving("R1", "T1", "02-21", battery: "Lithium", card: "Large"),
-      Report { ..survey.collecting("R1", "T1", "03-01", mic_test: :passed), time: at_hour(1) },
+      Report { ..survey.collecting("R1", "T1", "03-01", mic_test: :passed), time: at_hour(6) },
     ])
 
     tab = survey.ann.open_tab("/")
@@ -198,7 +197,7 @@ test "a test that's passed in the small hours doesn't cover the night until it's
     expect strip(tab, 1)[2] == "Feb 28 · 1 night to come that should be recorded"
     expect tab.attribute(css(".axis .tonight"), "style")?.contains("--at: 9") == true
 
-    move_clock(7h)
+    move_clock(2h)
     wait(5s)  // An open screen's queries are run every 2 seconds.
     expect tab.texts(css(".score"))[0] == "8 of 8"
     expect tab.texts(css(".turbine-row .badge"))[0] == "Enough nights"

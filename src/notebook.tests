@@ -24,6 +24,7 @@ pub table Slot | hour: Int | second: Int {
   same_minute  | 8         | 30
   small_hours  | 1         | 0
   afternoon    | 14        | 0
+  evening      | 21        | 30
 }
 
 pub table Battery | label: Str {
@@ -51,8 +52,15 @@ pub data Sketch {
 pub type Person = ann | bo | lead
 pub data Line { id: Text, author: Person, sketch: Sketch, is_struck_out: Bool = false }
 
-// `hour` is the wind farm's clock, counted from the start of day 0.
-pub data Notebook { lines: List<Line> = [], lives: Map<Text, Few> = Map(), hour: Int }
+// `hour` is the wind farm's clock, counted from the start of day 0. Dusk and dawn are at half past
+// their hours, so a visit can fall right on them.
+pub data Notebook {
+  lines: List<Line> = [],
+  lives: Map<Text, Few> = Map(),
+  hour: Int,
+  dusk: Int = 20,
+  dawn: Int = 6,
+}
 
 pub const first_night = 1
 pub const last_night = 9
@@ -97,6 +105,13 @@ fn Notebook.life(self, label: Str) -> Few { @lives.get(label) else panic("that h
 fn Notebook.step(self, visit: Sketch) -> Step {
   Step {
     days_later: 0,
+    daylight: if visit.slot.hour > @dusk {
+      :after_dusk
+    } else if visit.slot.hour < @dawn {
+      :before_dawn
+    } else {
+      :by_day
+    },
     place: if visit.is_taken_away { :base } else { visit.place },
     battery: visit.battery.map(it => @life(it.label)),
     card: visit.card.map(it => @life(it.label)),
@@ -121,8 +136,8 @@ fn Notebook.live_until(self, device: Device, last_day: Int) -> Model {
 // ## The calendar
 
 const best_first: List<Outcome> = [
-  :covered, :untested, :mic_recovered, :mic_failed, :dead_mic, :flat_battery, :full_card,
-  :flat_and_full,
+  :covered, :untested, :disturbed, :mic_recovered, :mic_failed, :dead_mic, :flat_battery,
+  :full_card, :flat_and_full,
 ]
 
 pub fn Notebook.outcomes(self, turbine: Place) -> List<Outcome> {
@@ -159,7 +174,7 @@ pub fn Notebook.tally(self, turbine: Place) -> Tally {
 
     if outcome is :covered { tally.covered += 1 }
     if outcome is :untested { tally.untested += 1 }
-    if outcome is :untested | :mic_recovered | :mic_failed { tally.doubtful += 1 }
+    if outcome is :untested | :disturbed | :mic_recovered | :mic_failed { tally.doubtful += 1 }
     if is_lost(outcome) { tally.lost += 1 }
   }
 

@@ -2,6 +2,7 @@
 import calls { Edit }
 import time
 import server/scenarios { TestClient }
+import ../share/daylight { Dawn, Dusk }
 import ../share/mic_test { MicTest }
 import ./account { signed_in }
 import ./farm
@@ -97,6 +98,11 @@ pub fn clock(text: Str) -> time.TimeOfDay {
 pub fn Survey.set_time_zone(self, time_zone: Str) {
   saved = @lead.send(Server.farm.details())
   _ = @lead.send(Server.farm.update(Edit.of(saved, Farm { ..saved, time_zone })))
+}
+
+pub fn Survey.set_dark(self, dusk: Dusk, dawn: Dawn) {
+  saved = @lead.send(Server.farm.details())
+  _ = @lead.send(Server.farm.update(Edit.of(saved, Farm { ..saved, dusk, dawn })))
 }
 
 // Logs the visits in turn, and returns their ids.

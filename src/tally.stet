@@ -46,7 +46,7 @@ pub fn Tally.new(outcomes: [Outcome], past_count: Size, begun_count: Size) -> Ta
 pub spec fn Tally.adds_up(self, outcomes: [Outcome], past_count: Int, begun_count: Int) -> Bool {
   (past, coming) = (outcomes[..past_count], outcomes[past_count..])
   @covered == past.count(it => it is :covered)
-    and @doubtful == past.count(it => it is :untested | :mic_recovered | :mic_failed)
+    and @doubtful == past.count(it => it is :untested | :disturbed | :mic_recovered | :mic_failed)
     and @untested == past.count(it => it is :untested)
     and @lost == past.count(it => it is :dead_mic | :flat_battery | :full_card | :flat_and_full)
     and @due == coming.count(it => it is :covered | :untested)

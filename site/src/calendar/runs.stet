@@ -8,6 +8,7 @@ import ../words
 pub table Look | title: Str {
   covered      | "Covered"
   untested     | "Doubtful, not tested yet"
+  disturbed    | "Doubtful, visited in the dark"
   suspect      | "Doubtful, microphone failed"
   lost         | "Lost"
   due          | "Should record"
@@ -19,6 +20,7 @@ table look_of(outcome: Outcome, is_over: Bool) -> Look {
   :no_recorder                  | _     => :vacant
   :covered                      | true  => :covered
   :untested                     | true  => :untested
+  :disturbed                    | _     => :disturbed
   :mic_failed or :mic_recovered | _     => :suspect
   _                             | true  => :lost
   :untested or :covered         | false => :due
