@@ -2,7 +2,7 @@
 import calls { Edit, Seen }
 import test_tabs { BrowserTab, css }
 import time
-import server/scenarios { kill, start }
+import server/scenarios { kill, move_clock, start }
 import ./corrections
 import ./coverage { letter }
 import ./main { play }
@@ -10,7 +10,7 @@ import ./nights { TurbineNights }
 import ./records { Report, Season }
 import ./seasons
 import ./supplies { SupplyDetails }
-import ./survey { Survey, clock, ids_by_name, log_all, set_up }
+import ./survey { Survey, clock, date, ids_by_name, log_all, set_up }
 import ./visits
 
 with scenarios, test_tabs
@@ -156,5 +156,61 @@ test "another recorder at the turbine covers the night, unless it's disturbed to
     expect letters(survey, "T1") == "CdC......."
     survey.ann.send(Server.corrections.strike_out(id, Seen.of(second), "Wrong recorder"))
     expect letters(survey, "T1") == "CCC......."
+  })
+}
+
+// ## Tonight
+
+// The season is just tonight, which is 1 March 2027.
+fn last_chance() -> Survey {
+  survey = set_up()
+  saved = survey.lead.send(Server.seasons.list())[0].season
+  season = Season {
+    ..saved,
+    first_night: date("03-01"),
+    last_night: date("03-01"),
+    nights_needed: 1,
+  }
+
+  _ = survey.lead.send(Server.seasons.update(survey.id("Thaw"), Edit.of(saved, season)))
+  survey
+}
+
+fn badges(survey: Survey) -> List<Text> {
+  survey.bo.open_tab("/").texts(css(".turbine-row .badge"))
+}
+
+test "once dusk has passed, nobody is sent to get tonight" {
+  play(() => {
+    survey = last_chance()
+    _ = log_all(survey.ann, [
+      survey.leaving("R2", "T2", "03-01", battery: "Lithium", card: "Large"),
+      survey.leaving("R3", "T3", "02-20", battery: "Lithium", card: "Small"),
+    ])
+
+    move_clock(10h)  // It's 19:00.
+    expect badges(survey) == ["Needs a visit", "On course", "Needs a visit"]
+    move_clock(1h)
+    expect badges(survey) == ["Needs a visit", "On course", "Needs a visit"]
+    move_clock(1m)
+    expect badges(survey) == ["Falls short", "On course", "Falls short"]
+    expect survey.bo.open_tab("/turbines/{survey.id("T3")}")
+      .is_visible("1 night that it's too late to save: the card was full")
+
+    _ = log_all(survey.ann, [
+      Report { ..survey.leaving("R2", "T2", "03-01"), time: clock("20:01") },
+    ])
+    expect badges(survey)[1] == "Falls short"
+  })
+}
+
+test "no badge hopes for a disturbed night, even if a new time zone has put dusk ahead again" {
+  play(() => {
+    survey = last_chance()
+    move_clock(13h)
+    report = survey.leaving("R1", "T1", "03-01", battery: "Lithium", card: "Large")
+    _ = log_all(survey.ann, [Report { ..report, time: clock("21:00") }])
+    survey.set_time_zone("America/Denver")  // It's 15:00 there.
+    expect badges(survey) == ["Falls short", "Needs a visit", "Needs a visit"]
   })
 }
