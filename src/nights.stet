@@ -5,6 +5,7 @@ import calls
 import time
 import zone { LocalTime }
 import server/backend { Now, User }
+import ../share/daylight { Dusk }
 import ../share/outcome { Outcome }
 import ../share/outlook { Outlook }
 import ./access
@@ -57,7 +58,7 @@ export query overview(_: User, db: State, now: Now, season_id: Text?) -> Overvie
 
   local = farm.local_time(db.farm, now)
   all_seasons = seasons.in_order(db)
-  period = period_to_show(all_seasons, season_id, local)
+  period = period_to_show(all_seasons, season_id, local, db.farm.dusk)
   Overview {
     farm_name: db.farm.name,
     today: local.date,
@@ -85,18 +86,18 @@ export query at_turbine(_: User, db: State, now: Now, id: Text, season_id: Text?
   turbine = access.turbine(db, id)
   local = farm.local_time(db.farm, now)
   all_seasons = seasons.in_order(db)
-  period = period_to_show(all_seasons, season_id, local)
+  period = period_to_show(all_seasons, season_id, local, db.farm.dusk)
     else fail calls.not_found("The lead hasn't added a season yet.")
   nights = of_turbine(logbook.all_logs(db), ListedTurbine { id, turbine }, period)
   TurbineSeason { notes: turbine.notes, today: local.date, seasons: all_seasons, period, nights }
 }
 
 // Unless one is asked for, that's the season under way, or else the last one, or else the next.
-fn period_to_show(all: [ListedSeason], season_id: Text?, now: LocalTime) -> Period? {
+fn period_to_show(all: [ListedSeason], season_id: Text?, now: LocalTime, dusk: Dusk) -> Period? {
   claim (result is none) == all.is_empty()
   claim if result is some(period) {
     any listed in all {
-      listed.id == period.season_id and is_period_of(listed.season, period, now)
+      listed.id == period.season_id and is_period_of(listed.season, period, now, dusk)
     }
   }
 

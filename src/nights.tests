@@ -73,12 +73,13 @@ fn shown(today: Str, asked_for: Text? = none, hour: Int = 12) -> (Text, Int) {
     listed("spring", "04-01", "05-31"), listed("trial", "04-10", "04-11"),
     listed("summer", "06-10", "06-19"),
   ]
-  period = period_to_show(all, asked_for, local(today, hour)) else panic("there are seasons")
+  period =
+    period_to_show(all, asked_for, local(today, hour), at_hour(20)) else panic("there are seasons")
   (period.name, period.past_count)
 }
 
 test "the season that's shown is the one asked for, or else the one that matters today" {
-  expect period_to_show([], none, local("04-01", 12)) is none
+  expect period_to_show([], none, local("04-01", 12), at_hour(20)) is none
   expect shown("03-01") == ("spring", 0) and shown("04-01") == ("spring", 0)
   expect shown("04-20") == ("spring", 19) and shown("04-20", "removed") == ("spring", 19)
   expect shown("06-05") == ("spring", 61)
