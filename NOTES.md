@@ -98,11 +98,14 @@
   evening, even in the small hours.
 - A turbine's badge is the first of these that would give it its nights: those covered ("Enough
   nights"), those awaiting a test ("Needs a mic test"), those that its recorders should still get
-  ("On course"), and all the rest from tonight on ("Needs a visit"). Otherwise it "Falls short".
-- No visit saves last night, even before it's over. So the list of recorders already has it among a
-  silent recorder's lost nights, though a turbine's tally waits until 09:00.
-- "Visit by" gives the last day on which a visit loses no night. A recorder with a dead microphone
-  counts as stopped, and those that have been silent longest come first.
+  ("On course"), and all the rest whose dusk hasn't passed ("Needs a visit"). Otherwise it "Falls
+  short". No badge hopes for a night that's doubtful for a visit in the dark, even if a new time zone
+  has put its dusk ahead again.
+- No visit saves a night once its dusk has passed. The list of recorders has it among a silent
+  recorder's lost nights from midnight, and a turbine's tally from 09:00.
+- "Visit by" gives the last day on which a visit in daylight loses no night. "Visit today" stays until
+  midnight. A recorder with a dead microphone counts as stopped, and those that have been silent
+  longest come first.
 - A change of time zone leaves each visit's day and time as they are. If that puts a visit on a day
   that hasn't come, it still stands, and its recorder is listed as that visit left it.
 - A correction or a striking out is refused if it would leave a recorder in two places. To replace

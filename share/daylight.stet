@@ -16,7 +16,11 @@ pub type Daylight = before_dawn | by_day | after_dusk
 // The minutes of dusk and of dawn are by day. No form gives seconds, so any are ignored.
 pub fn at(clock: TimeOfDay, dusk: Dusk, dawn: Dawn) -> Daylight {
   if minute_of_day(clock) < minute_of_day(dawn) { return :before_dawn }
-  if minute_of_day(clock) > minute_of_day(dusk) { :after_dusk } else { :by_day }
+  if is_after_dusk(clock, dusk) { :after_dusk } else { :by_day }
+}
+
+pub fn is_after_dusk(clock: TimeOfDay, dusk: Dusk) -> Bool {
+  minute_of_day(clock) > minute_of_day(dusk)
 }
 
 fn minute_of_day(clock: TimeOfDay) -> Int { clock.hour * 60 + clock.minute }

@@ -2,7 +2,7 @@
 import calls { Edit, Seen }
 import test_tabs { BrowserTab, css }
 import time
-import server/scenarios { kill, move_clock, start }
+import server/scenarios { kill, move_clock, start, wait }
 import ./corrections
 import ./coverage { letter }
 import ./main { play }
@@ -176,8 +176,9 @@ fn last_chance() -> Survey {
   survey
 }
 
-fn badges(survey: Survey) -> List<Text> {
-  survey.bo.open_tab("/").texts(css(".turbine-row .badge"))
+fn badges(tab: BrowserTab) -> List<Text> {
+  wait(5s)  // An open screen's queries are run every 2 seconds.
+  tab.texts(css(".turbine-row .badge"))
 }
 
 test "once dusk has passed, nobody is sent to get tonight" {
@@ -188,19 +189,20 @@ test "once dusk has passed, nobody is sent to get tonight" {
       survey.leaving("R3", "T3", "02-20", battery: "Lithium", card: "Small"),
     ])
 
+    tab = survey.bo.open_tab("/")
     move_clock(10h)  // It's 19:00.
-    expect badges(survey) == ["Needs a visit", "On course", "Needs a visit"]
+    expect badges(tab) == ["Needs a visit", "On course", "Needs a visit"]
     move_clock(1h)
-    expect badges(survey) == ["Needs a visit", "On course", "Needs a visit"]
+    expect badges(tab) == ["Needs a visit", "On course", "Needs a visit"]
     move_clock(1m)
-    expect badges(survey) == ["Falls short", "On course", "Falls short"]
+    expect badges(tab) == ["Falls short", "On course", "Falls short"]
     expect survey.bo.open_tab("/turbines/{survey.id("T3")}")
       .is_visible("1 night that it's too late to save: the card was full")
 
     _ = log_all(survey.ann, [
       Report { ..survey.leaving("R2", "T2", "03-01"), time: clock("20:01") },
     ])
-    expect badges(survey)[1] == "Falls short"
+    expect badges(tab)[1] == "Falls short"
   })
 }
 
@@ -211,6 +213,7 @@ test "no badge hopes for a disturbed night, even if a new time zone has put dusk
     report = survey.leaving("R1", "T1", "03-01", battery: "Lithium", card: "Large")
     _ = log_all(survey.ann, [Report { ..report, time: clock("21:00") }])
     survey.set_time_zone("America/Denver")  // It's 15:00 there.
-    expect badges(survey) == ["Falls short", "Needs a visit", "Needs a visit"]
+    tab = survey.bo.open_tab("/")
+    expect badges(tab) == ["Falls short", "Needs a visit", "Needs a visit"]
   })
 }

@@ -18,8 +18,8 @@ import ./state { State }
 import ./tally { Tally }
 import ./turbines { ListedTurbine }
 
-// The season that's being looked at, of which `past_count` nights are over. `begun_count` come
-// before tonight, so until 09:00 it also counts last night, which no visit can now save.
+// The season that's being looked at, of which `past_count` nights are over. `begun_count` are past
+// their dusk, so it also counts a night that's under way, which no visit can now save.
 pub data Period {
   season_id: Text,
   name: Text,
@@ -114,13 +114,20 @@ fn period_to_show(all: [ListedSeason], season_id: Text?, now: LocalTime, dusk: D
     last_night: season.last_night,
     nights_needed: season.nights_needed,
     past_count: count_nights_over(season, now),
-    begun_count: count_nights_before(season, today),
+    begun_count: count_nights_begun(season, now, dusk),
   }
 }
 
-fn count_nights_before(season: Season, day: time.Date) -> Size {
+fn count_nights_begun(season: Season, now: LocalTime, dusk: Dusk) -> Size {
+  spec first = season.first_night.day_number()
+  spec last = season.last_night.day_number()
+  claim result <= last - first + 1
+  claim every night in first..=last { (night < first + result) == has_begun(night, now, dusk) }
+
   night_count = time.days_between(season.first_night, season.last_night) + 1
-  time.days_between(season.first_night, day).clamp(0, night_count)
+  before_tonight = time.days_between(season.first_night, now.date)
+  begun = if daylight.is_after_dusk(now.time, dusk) { before_tonight + 1 } else { before_tonight }
+  begun.clamp(0, night_count)
 }
 
 // The sun is up by this hour in any season that bats fly in.

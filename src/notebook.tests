@@ -165,7 +165,7 @@ pub fn Notebook.tally(self, turbine: Place) -> Tally {
       tally.to_come += 1
       if outcome is :untested | :covered {
         tally.due += 1
-      } else if first_night + i >= @hour / 24 {
+      } else if @hour <= (first_night + i) * 24 + @dusk and outcome is not :disturbed {
         tally.savable += 1
       }
 

@@ -4,7 +4,8 @@ import ../share/outlook { Outlook }
 
 // `untested` are the doubtful nights that a test could still cover. `due` are the nights to come
 // that should be recorded if nobody visits. An early visit can pass a test before a night is over,
-// and that night is due until it is. `savable` are the others that a visit could still get.
+// and that night is due until it is. `savable` are the others that a visit could still get. One
+// of those can only be disturbed already if the time zone has changed, and it isn't hoped for.
 pub data Tally {
   covered: Int,
   doubtful: Int,
@@ -16,7 +17,7 @@ pub data Tally {
 }
 
 // `outcomes` has each night of the season. The first `past_count` of them are over, and the first
-// `begun_count` come before tonight.
+// `begun_count` are past their dusk.
 pub fn Tally.new(outcomes: [Outcome], past_count: Size, begun_count: Size) -> Tally {
   require past_count <= begun_count <= outcomes.size
   claim result.adds_up(outcomes, past_count, begun_count)
@@ -29,7 +30,8 @@ pub fn Tally.new(outcomes: [Outcome], past_count: Size, begun_count: Size) -> Ta
 
   // With all that a test or a visit could add, a turbine has every night but those past saving.
   claim result.covered + result.untested + result.due + result.savable
-    == outcomes[..begun_count].count(it => it is :covered | :untested) + outcomes.size - begun_count
+    == outcomes[..begun_count].count(it => it is :covered | :untested)
+      + outcomes[begun_count..].count(it => it is not :disturbed)
 
   (past, coming) = (outcomes[..past_count], outcomes[past_count..])
   Tally {
@@ -38,7 +40,9 @@ pub fn Tally.new(outcomes: [Outcome], past_count: Size, begun_count: Size) -> Ta
     untested: past.count(outcome => outcome == :untested),
     lost: past.count(outcome => outcome.verdict == :lost),
     due: coming.count(outcome => outcome is :untested | :covered),
-    savable: outcomes[begun_count..].count(outcome => outcome is not :untested | :covered),
+    savable: outcomes[begun_count..].count(
+      outcome => outcome is not :untested | :covered | :disturbed
+    ),
     to_come: coming.size,
   }
 }
@@ -50,7 +54,7 @@ pub spec fn Tally.adds_up(self, outcomes: [Outcome], past_count: Int, begun_coun
     and @untested == past.count(it => it is :untested)
     and @lost == past.count(it => it is :dead_mic | :flat_battery | :full_card | :flat_and_full)
     and @due == coming.count(it => it is :covered | :untested)
-    and @savable == outcomes[begun_count..].count(it => it is not :covered | :untested)
+    and @savable == outcomes[begun_count..].count(it => it is not :covered | :untested | :disturbed)
     and @to_come == coming.size
 }
 
@@ -74,7 +78,8 @@ pub fn Tally.outlook(self, needed: Int) -> Outlook {
 }
 
 // A lead is never told to give up on a turbine that could still get its nights. `later` is any way
-// that the season could end, where of the nights before tonight, only an untested one gets covered.
+// that the season could end, where no disturbed night gets covered, and of those that have begun,
+// only an untested one does.
 pub proof fn short_is_beyond_saving(
   outcomes: [Outcome],
   past_count: Size,
@@ -84,13 +89,14 @@ pub proof fn short_is_beyond_saving(
 ) {
   require past_count <= begun_count <= outcomes.size and later.size == outcomes.size
   require every i in 0..begun_count { later[i] != :covered or outcomes[i] is :covered | :untested }
+  require every i in begun_count..later.size { later[i] != :covered or outcomes[i] != :disturbed }
   claim if Tally(outcomes, past_count, begun_count).outlook(needed) == :short {
     later.count(outcome => outcome is :covered) < needed
   }
 
   // Without these, the search is long.
-  prove later.count(it => it is :covered)
-    <= later[..begun_count].count(it => it is :covered) + later.size - begun_count
+  prove later[begun_count..].count(it => it is :covered)
+    <= outcomes[begun_count..].count(it => it is not :disturbed)
   prove later[..begun_count].count(it => it is :covered)
     <= outcomes[..begun_count].count(it => it is :covered | :untested)
 }
