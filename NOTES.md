@@ -81,6 +81,8 @@
   anywhere else is refused. To fill in a forgotten stay, log its collection first.
 - A new visit's "Where" follows the recorder that's chosen, until the surveyor gives a place. Coming
   from a turbine's screen gives that turbine.
+- When a new or corrected visit's time is in the dark, the form says so and names the night, wherever
+  the visit is. It can still be sent.
 - A visit that's been begun and not sent stays on the device for that account, with its recorder,
   day and time, even after they sign out. The form offers to continue it or discard it.
 - The lead lists each type of battery and card with the nights that it lasts, and a surveyor says

@@ -3,6 +3,7 @@ import calls
 import time
 import zone
 import server/backend { Now, Tx, User }
+import ../share/daylight { Dawn, Dusk }
 import ../share/supply_kind { SupplyKind }
 import ./access
 import ./farm
@@ -13,10 +14,12 @@ import ./state { State }
 import ./supplies { ListedSupply }
 import ./turbines { ListedTurbine }
 
-// What a visit's form offers. The date and the time are the wind farm's.
+// What a visit's form offers. The date and the times are the wind farm's.
 pub data Choices {
   today: time.Date,
   time_now: time.TimeOfDay,
+  dusk: Dusk,
+  dawn: Dawn,
   recorders: List<Status>,
   turbines: List<ListedTurbine>,
   supplies: List<ListedSupply>,
@@ -27,6 +30,8 @@ export query choices(_: User, db: State, now: Now) -> Choices {
   Choices {
     today: local.date,
     time_now: time.TimeOfDay { ..local.time, second: 0, ms: 0 },
+    dusk: db.farm.dusk,
+    dawn: db.farm.dawn,
     recorders: forecast.all_on(db, local.date),
     turbines: turbines.in_order(db),
     supplies: supplies.in_order(db),

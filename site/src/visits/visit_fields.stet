@@ -1,5 +1,8 @@
 // The fields of a visit, for logging one and for correcting it.
 import editing { Draft }
+import locale
+import time
+import ../../../share/daylight
 import ../../../share/mic_test { MicTest }
 import ../../../share/supply_kind { SupplyKind }
 import ../../../src/records { Report }
@@ -44,6 +47,9 @@ pub view VisitFields(
     <Field label="Date" type="date" value={edit @report.day} required/>
     <Field label="Time" type="time" value={edit @report.time} required/>
   </div>
+  if @report.day.value() is some(day) and @report.time.value() is some(clock) {
+    <DarkNotice day={day} clock={clock} choices={choices}/>
+  }
   <fieldset class="tiles">
     <legend>"Microphone test"</legend>
     for test in MicTest.all {
@@ -82,6 +88,16 @@ pub view VisitFields(
     </fieldset>
   }
   <div><label>"Notes" <textarea rows="2" value={edit @report.notes}></textarea></label></div>
+}
+
+// A day's round is often logged in the evening, when the time that the form offers would cost a night.
+view DarkNotice(day: time.Date, clock: time.TimeOfDay, choices: Choices) {
+  if daylight.at(clock, choices.dusk, choices.dawn).night(day.day_number()) is some(night) {
+    date = locale.date(time.Date.from_day_number(night), :month_and_day)
+    <p class="alert warning" role="status">
+      "That time is in the dark, so this recorder won't cover the night of {date}. If you made the visit by day, give that time."
+    </p>
+  }
 }
 
 view SupplyField(kind: SupplyKind, edit id: Draft<Text?>, choices: Choices) {
