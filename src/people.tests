@@ -1,5 +1,5 @@
 import test_tabs { open_tab }
-import server/scenarios { TestClient, anonymous, checkpoint }
+import server/scenarios { TestClient, anonymous, checkpoint, wait }
 import ./account { mailed_code, signed_in }
 import ./main { play }
 import ./people
@@ -87,5 +87,47 @@ test "an invitation can be withdrawn only until it's accepted" with scenarios {
     expect admin.send(Server.people.invite("Eve", "ann@example.com", :surveyor)) fails _
     expect admin.send(Server.people.list()).map(person => person.name) == ["Admin", "ann"]
     expect ann.send(Server.account.my_name()) == "ann"
+  })
+}
+
+// ## Names
+
+// These return why the call was refused, or "" if it wasn't.
+fn try_renaming(staff: TestClient, login: Str, name: UserName) -> Text {
+  id = id_of(staff, login)
+  saved =
+    staff.send(Server.people.list()).first_where(it => it.id == id)?.name else panic("not listed")
+  _ = staff.send(Server.people.rename(id, Edit.of(saved, name))) catch e { return e.message }
+  ""
+}
+
+fn try_inviting(staff: TestClient, login: Str, name: UserName) -> Text {
+  staff.send(Server.people.invite(name, "{login}@example.com", :surveyor)) catch e {
+    return e.message
+  }
+
+  ""
+}
+
+const taken = "That name is taken. Add a surname or an initial."
+
+test "a name is taken for as long as another account has it" with scenarios {
+  play(() => {
+    ((_, ann_id), (lead, _)) = (invited("Ann"), invited("Lee", :lead))
+    since = checkpoint()
+    for is_disabled in [false, true] {
+      lead.send(Server.people.set_disabled(ann_id, is_disabled))
+      expect try_renaming(lead, "lee", "ANN") == taken
+      expect try_inviting(lead, "other", " ann ") == taken
+    }
+
+    wait(1m)
+    expect since.outgoing_calls("MAIL other@example.com").is_empty()
+    expect lead.send(Server.people.list()).map(it => it.name) == ["Admin", "Ann", "Lee"]
+
+    expect try_renaming(lead, "ann", "ANN") == ""
+    expect try_renaming(lead, "ann", "Ann Lee") == ""
+    expect try_inviting(lead, "other", "Ann") == ""
+    expect not mailed_code("other", since).is_empty()
   })
 }
