@@ -1,7 +1,7 @@
 // The other keys that the tables' rows are found by.
 import unicode
 import server/store
-import ./records { Recorder, Season, Supply, Turbine, Visit }
+import ./records { Recorder, Season, Supply, Turbine, UserName, Visit }
 
 // These keep two rows of a table from having names that people would take for the same.
 pub data SeasonIndexes { name: store.Index<Text> }
@@ -25,6 +25,13 @@ pub SupplyIndexes is store.Indexes<Text, Supply> {
   fn add_keys(edit self, _id: Text, row: Supply) {
     @kind_and_name.add_unique((Text(row.kind.name), unicode.name_key(row.name)))
   }
+}
+
+// This isn't unique, since an older survey's people may share a name, and so may start-up admins.
+pub data NameIndexes { name: store.Index<Text> }
+
+pub NameIndexes is store.Indexes<Text, UserName> {
+  fn add_keys(edit self, _id: Text, name: UserName) { @name.add(unicode.name_key(name)) }
 }
 
 pub data VisitIndexes {

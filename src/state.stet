@@ -3,11 +3,14 @@
 part state_rules
 
 import tzdata
+import unicode
 import server/members
 import server/saved_state
 import server/store
 import ./farm { local_time }
-import ./indexes { RecorderIndexes, SeasonIndexes, SupplyIndexes, TurbineIndexes, VisitIndexes }
+import ./indexes {
+  NameIndexes, RecorderIndexes, SeasonIndexes, SupplyIndexes, TurbineIndexes, VisitIndexes,
+}
 import ./logbook
 import ./records { Farm, Name, Recorder, Report, Season, Supply, Turbine, UserName, Visit }
 import ./roles { Role }
@@ -15,7 +18,7 @@ import ./roles { Role }
 // The whole team works on one survey, so everyone who is signed in may see all of these rows.
 pub type State {
   // By user id. Show these to others, and not email addresses.
-  pub names: store.Table<Text, UserName> = store.Table(),
+  pub names: store.Table<Text, UserName, store.InMemory, NameIndexes> = store.Table(),
   pub farm: Farm = Farm {},
   pub seasons: store.Table<Text, Season, store.InMemory, SeasonIndexes> = store.Table(),
   pub turbines: store.Table<Text, Turbine, store.InMemory, TurbineIndexes> = store.Table(),
@@ -70,6 +73,11 @@ pub State is saved_state.Stored {
     may_name = only_own_name or is_lead
     kept_signing = tx.keeps_rule("only a lead can change a name, or give someone else's", may_name)
     proved require kept_signing
+
+    is_free =
+      gives_only_free_names(before, after, tx.user_id, is_admin: tx.role >= Role.admin.rank())
+    kept_apart = tx.keeps_rule("nobody is given a name that another account has", is_free)
+    proved require kept_apart
 
     may_set_up = is_lead or is_setup_unchanged(before, after)
     kept_setup = tx.keeps_rule("only a lead can change the setup", may_set_up)

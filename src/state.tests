@@ -8,6 +8,7 @@ import ./survey { at_hour }
 fn sample_state() -> State {
   var sample = State {}
   sample.names.insert("cy", "Cy")
+  for id in ["di", "ada"] { sample.names.insert(id, "Reid") }  // An earlier release allowed this.
   for name in ["T1", "T2", "T3"] { sample.turbines.insert(name, Turbine { name }) }
   sample.recorders.insert("R1", Recorder { name: "R1" })
   sample.supplies.insert("card", Supply { kind: :card, name: "Card", nights: 9 })
@@ -41,10 +42,16 @@ fn visit_by(surveyor_id: Str, report: Report) -> Visit {
   Visit { surveyor_id, logged_at: now(), report }
 }
 
-// The first rule that the edit breaks. Lee is the lead, and everyone else is a surveyor.
+// The first rule that the edit breaks. Lee is the lead, Ada and Abe are admins, and everyone else
+// is a surveyor.
 fn broken_rule(user_id: Str, make_edit: fn(edit State)) -> Text? {
   before = sample_state()
-  role = if user_id == "lee" { Role.lead } else { Role.surveyor }
+  role = match user_id {
+    "lee" => Role.lead
+    "ada" | "abe" => Role.admin
+    else => Role.surveyor
+  }
+
   var after = copy before, tx = saved_state.fake_tx(user_id, now(), role.rank())
   make_edit(edit after)
   saved_state.run_rules(before, after, edit tx)
@@ -71,6 +78,23 @@ test "only a lead can change a name, or give someone else's" {
   expect is_allowed("ann", db => db.names.put("ann", "Ann"))
   expect is_only_for_leads(db => db.names.put("bo", "Bo"))
   expect not is_allowed("cy", db => db.names.put("cy", "Bo"))
+}
+
+test "nobody is given a name that another account has" {
+  (rule, name) = ("nobody is given a name that another account has", each("Cy", " cY "))
+  expect broken_rule("ann", db => db.names.put("ann", name)) == rule
+  expect broken_rule("lee", db => db.names.put("lee", name)) == rule
+  for id in ["ada", "di", "new"] {
+    expect broken_rule("ada", db => db.names.put(id, name)) == rule
+  }
+
+  expect rule == broken_rule("lee", db => {
+    for id in ["bo", "di"] { db.names.put(id, "Bo") }
+  })
+
+  expect is_allowed("lee", db => db.names.put("cy", name))
+  expect is_allowed("lee", db => db.names.put("di", "Reid"))
+  expect is_allowed("abe", db => db.names.put("abe", name))
 }
 
 test "only a lead can change the setup" {

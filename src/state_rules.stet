@@ -1,6 +1,15 @@
 // The test behind each of the rules in state.stet. Each looks only at the rows that have changed.
 part of state
 
+// An admin only gives themselves a first name as they're added at start-up, which must always work.
+fn gives_only_free_names(before: State, after: State, user_id: Str, is_admin: Bool) -> Bool {
+  after.names.all_changes(before.names, (id, old_name, new_name) => {
+    name = new_name else return true
+    is_new_admin = is_admin and id == user_id and old_name is none
+    is_new_admin or after.names.count_by(it => it.name, unicode.name_key(name)) <= 1
+  })
+}
+
 fn is_setup_unchanged(before: State, after: State) -> Bool {
   after.farm == before.farm
     and after.seasons.all_changes(before.seasons, (_, _, _) => false)
