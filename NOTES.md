@@ -13,9 +13,6 @@
    author's account, a lead can strike a visit out, and their name and reason stay on it.
 5. **When is a night over?** Here it's at 09:00 the next morning, by the wind farm's clock. That's
    after sunrise whenever bats fly, and early enough for a morning's visit to show at once.
-7. **May two people have the same name?** Here they may, and a visit shows only its surveyor's
-   present name. So a lead can take a surveyor's name, and their visits then look alike. The
-   alternative is to refuse a name that's taken.
 8. **Which test counts if one passes and a later one fails on the same day?** Here it's the first,
    as the brief says. So logging a pass for an hour before someone else's failure covers the nights
    before it, though both visits stay in the log. The alternative is to leave those nights doubtful.
@@ -34,6 +31,7 @@
   surveyors.
 - An **admin** is a lead who also gives out roles.
 - Only leads and admins see email addresses.
+- No invitation or renaming gives someone a name that another account has.
 
 ### Nights
 
@@ -116,3 +114,7 @@
 - A date has to be in the years 2000 to 2199.
 - Two turbines can't share a name, whatever its case, and nor can two recorders, two seasons, two
   types of battery or two types of card.
+- People's names are compared without regard to case or to spaces at their ends, against every other
+  account, even one that's invited or disabled. An invitation that's refused sends no mail.
+- People who already share a name keep it, and can be invited again under it. Any change, even of its
+  case, has to be to a free name. An admin who's added at start-up is always let in, as "Admin".

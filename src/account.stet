@@ -1,5 +1,6 @@
 // Joining, signing in, and a user's own account.
 import calls
+import unicode
 import server/backend { Password, Session, User }
 import ../share/joining { anyone_may_join }
 import ./access
@@ -11,6 +12,15 @@ import ./state { database, State }
 pub type UserName = records.UserName
 
 pub fn name_of(db: State, user_id: Str) -> Text { db.names.get(user_id) else "" }
+
+// Visits are signed with names, so a new one has to be free. A failure takes the change back.
+pub fn give_name(edit db: State, user_id: Str, name: UserName) {
+  if db.names.get(user_id) == name { return }
+  db.names.put(user_id, name)
+  if db.names.count_by(it => it.name, unicode.name_key(name)) > 1 {
+    fail calls.invalid("That name is taken. Add a surname or an initial.")
+  }
+}
 
 export query my_name(user: User, db: State) -> Text { name_of(db, user.id) }
 

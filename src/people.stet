@@ -64,7 +64,7 @@ Invitation is backend.Change {
     if @role is not :surveyor { roles.check_at_least(staff.role, :admin) }
     member = password_reset.invite(edit tx, @email, members.as_staff(staff), database)
     members.set_role(edit tx, member.id, @role.rank(), members.as_staff(staff), database)
-    db.names.put(member.id, @name)
+    account.give_name(edit db, member.id, @name)
   }
 }
 
@@ -78,7 +78,7 @@ export mutation withdraw(staff: Staff, edit db: State, edit tx: Tx, id: Text) {
 export mutation rename(_: Staff, edit db: State, id: Text, change: Edit<UserName>) -> UserName {
   saved = db.names.get(id) else fail calls.not_found("That account has been removed.")
   name = change.over(saved)
-  db.names.put(id, name)
+  account.give_name(edit db, id, name)
   name
 }
 

@@ -1,5 +1,6 @@
+import tasks
 import test_tabs { open_tab }
-import server/scenarios { TestClient, anonymous, checkpoint, wait }
+import server/scenarios { TestClient, anonymous, checkpoint, simulate, start, wait }
 import ./account { mailed_code, signed_in }
 import ./main { play }
 import ./people
@@ -129,5 +130,76 @@ test "a name is taken for as long as another account has it" with scenarios {
     expect try_renaming(lead, "ann", "Ann Lee") == ""
     expect try_inviting(lead, "other", "Ann") == ""
     expect not mailed_code("other", since).is_empty()
+  })
+}
+
+test "an invitation holds its name until it's withdrawn, and can be sent again" with scenarios {
+  play(() => {
+    admin = signed_in("admin")
+    expect try_inviting(admin, "ann", "Åsa") == ""
+    expect try_inviting(admin, "bo", "åsa") == taken
+    admin.send(Server.people.withdraw(id_of(admin, "ann")))
+    expect try_inviting(admin, "bo", "åsa") == ""
+    wait(1m)
+
+    // A refusal leaves the last link working.
+    since = checkpoint()
+    expect try_inviting(admin, "bo", "åsa") == ""
+    code = mailed_code("bo", since)
+    expect try_inviting(admin, "bo", "Admin") == taken
+    anonymous().send(Server.reset.set_password(code, "a-password"))
+    expect signed_in("bo").send(Server.account.my_name()) == "åsa"
+  })
+}
+
+test "a start-up admin is let in, and a shared name is kept until it's changed" with scenarios {
+  play(() => {
+    first = signed_in("admin")
+    expect try_renaming(first, "admin", "Ada") == "" and try_inviting(first, "bo", "Admin") == ""
+    start(["ADMIN_EMAIL=second@example.com"])
+    start([])
+    second = signed_in("second")
+    expect second.send(Server.people.list()).count(it => it.name == "Admin") == 2
+    expect try_inviting(second, "bo", "Admin") == ""
+    expect try_renaming(second, "second", "Admin") == ""
+    expect try_renaming(second, "second", "ADMIN") == taken
+    expect try_renaming(second, "second", "Abe") == ""
+    expect try_renaming(second, "second", "Admin") == taken
+  })
+}
+
+test "of three leads who give out one name at once, one succeeds" with scenarios {
+  play(() => {
+    leads = [signed_in("admin"), invited("ann", :lead).0, invited("bo", :lead).0]
+    ann_id = id_of(leads[0], "ann")
+    simulate(only: [], () => {
+      replies = tasks.map_index(3, i => {
+        if i == 1 { return leads[i].post_call(Server.people.rename(ann_id, Edit.of("ann", "Cy"))) }
+        leads[i].post_call(Server.people.invite("cy", "cy{i}@example.com", :surveyor))
+      })
+
+      expect replies.count(reply => reply.contains(taken)) == 2
+    })
+
+    expect leads[0].send(Server.people.list()).count(it => it.name.lower_ascii() == "cy") == 1
+  })
+}
+
+test "both forms say that a name is taken" with scenarios, test_tabs {
+  play(() => {
+    _ = invited("Ann")
+    office = signed_in("admin").open_tab("/people")
+    if each(true, false) {
+      office.type("Their name", " ann ")
+      office.type("Their email", "other@example.com")
+      office.click("Invite")
+    } else {
+      office.click("Change admin@example.com")
+      office.click("Rename")
+      office.type("Name on their visits", "ANN")
+      office.click("Save")
+    }
+
+    expect office.is_visible(taken)
   })
 }

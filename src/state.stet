@@ -76,8 +76,7 @@ pub State is saved_state.Stored {
 
     is_free =
       gives_only_free_names(before, after, tx.user_id, is_admin: tx.role >= Role.admin.rank())
-    kept_apart = tx.keeps_rule("nobody is given a name that another account has", is_free)
-    proved require kept_apart
+    tx.guard_rule("nobody is given a name that another account has", is_free)
 
     may_set_up = is_lead or is_setup_unchanged(before, after)
     kept_setup = tx.keeps_rule("only a lead can change the setup", may_set_up)
