@@ -2,23 +2,7 @@
 
 ## Open questions about the spec
 
-1. **Is a night doubtful or lost when the next microphone test fails?** Here it's doubtful, since
-   nobody knows when the microphone died. It doesn't count either way.
-2. **What if a microphone fails, is left on, and passes its next test?** The brief's rule would
-   allow those nights. Here they're doubtful, since the microphone was known to be dead when they
-   began. Until it passes or is replaced, they're lost.
-3. **Does a card go on filling while the batteries are flat, and the other way round?** Here both
-   do, which can only count too few nights. Neither is used up while the recorder is at base.
-4. **May a lead correct someone else's visit?** Not here. So that a mistake doesn't outlive its
-   author's account, a lead can strike a visit out, and their name and reason stay on it.
-5. **When is a night over?** Here it's at 09:00 the next morning, by the wind farm's clock. That's
-   after sunrise whenever bats fly, and early enough for a morning's visit to show at once.
-8. **Which test counts if one passes and a later one fails on the same day?** Here it's the first,
-   as the brief says. So logging a pass for an hour before someone else's failure covers the nights
-   before it, though both visits stay in the log. The alternative is to leave those nights doubtful.
-9. **Should there be a limit on visits or corrections?** Here there's none, as everyone is invited.
-   Each correction saves the visit's whole history again, so a script that makes thousands slows
-   everyone's saves.
+None.
 
 ## Rules that must always hold
 
@@ -53,7 +37,8 @@
   changed, and gives the true time of each, and of its logging and any striking out.
 - Nobody logs a visit for a day or a time that hasn't come at the wind farm, or moves one to such a
   time.
-- Only its own surveyor or a lead can strike a visit out, and they have to say why.
+- Only its own surveyor or a lead can strike a visit out, and they have to say why. Their name and
+  reason stay on it. Not even a lead can correct someone else's visit.
 - A turbine, recorder, battery or card that a visit names can't be removed. One that only its
   earlier wording names can be, and its name then stays in the history, marked "(removed)".
 - A type of card never becomes a type of battery, or the other way round.
@@ -87,6 +72,12 @@
   which they fitted. Changing that number works out past nights again, so new stock that lasts
   longer should be a new type.
 - A recorder has no life in it until a visit says that batteries and a card were fitted.
+- A card goes on filling while the batteries are flat, and the other way round. Neither is used up at
+  base.
+- A night whose next microphone test fails is doubtful, and not lost.
+- The nights after a microphone fails and is left on are lost, or doubtful if it passes its next test.
+- Of two tests on one day, the first speaks for the nights before it, even if the second fails.
+- There's no limit on visits or corrections.
 - A night with no recorder is empty, and not lost.
 - If several recorders stand at a turbine, the night gets the best of their results. Of the
   doubtful ones, awaiting a test is best, then a visit in the dark, and then a failed microphone.

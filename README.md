@@ -6,7 +6,9 @@ A bat survey's equipment log. Surveyors log their visits to the recorders at a w
 - **The recorders** are listed by which will stop soonest, with what to bring.
 - **The log** keeps every visit, correction and striking out, with who made it.
 
-NOTES.md has the rules, and the questions that the brief left open.
+A recorder that's visited between dusk and dawn can't cover that night. One dusk and one dawn serve the whole year, and part of a night is never counted.
+
+NOTES.md has the rules.
 
 ## Starting it
 
@@ -28,11 +30,12 @@ The proofs begin with the saved rows and the wind farm's date and time, and end 
 
 **The calendar** has every turbine, and every night of a saved season.
 
-- A night at a turbine is covered exactly when a recorder stood there with life in its batteries and its card, its next microphone test passed, and it hadn't been left with a failed microphone.
+- A night at a turbine is covered exactly when a recorder stood there with life in its batteries and its card, its next microphone test passed, it hadn't been left with a failed microphone, and it wasn't disturbed.
+- A recorder's night is disturbed exactly when a visit to it that isn't struck out falls between that dusk and dawn, to the minute. Such a night is never covered, or awaiting a test.
 - A recorder's night is lost exactly when its batteries were flat, its card was full, or it had been left with a failed microphone that didn't pass its next test. Any other night that it was out and didn't cover is doubtful. The reason that's picked is a true one.
 - A turbine gets the best of its recorders' nights, and one recorder's night never counts at two turbines.
 - A night counts as covered, doubtful or lost just when it's over, which is from 09:00 the next morning. Every number in a turbine's tally is exact.
-- Each of the five badges is given exactly when NOTES.md says. A turbine "Falls short" exactly when its covered and untested nights, with every night from tonight on, wouldn't make up the number.
+- Each of the five badges is given exactly when NOTES.md says. A turbine "Falls short" exactly when its covered and untested nights, with every undisturbed night whose dusk hasn't passed, wouldn't make up the number.
 
 **The list of recorders** has every recorder, where its last visit left it. Those that stop soonest come first, and those at base last.
 
@@ -54,6 +57,8 @@ The code tests these itself, and refuses the call. It's proved that no change ge
 - A recorder's visits have no clash. It's proved that this means that it was taken away from one turbine before it was seen anywhere else.
 - The time zone exists.
 
+Every change is also checked for giving someone a name that another account has, unless they're an admin who's added at start-up. That rule has no proof.
+
 A new release also tests the saved rows for clashes, for what they name and for their time zone. The other rules are only about changes.
 
 ## What's only tested
@@ -66,7 +71,7 @@ src/logbook.tests draws visits out of order and in the same minute, with correct
 - Which season is shown, and that two names can't be the same.
 - That a visit is saved once through lost replies, races and crashes.
 - That nobody joins uninvited, that visitors see nothing, that surveyors don't see email addresses, and who may invite, disable or give roles. No table is private, since the whole team reads the whole survey.
-- That the form sends the place that a surveyor gave, and that an unsent visit keeps its day and time.
+- That the form sends the place that a surveyor gave, that it warns of a time in the dark, and that an unsent visit keeps its day and time.
 - All that the page shows, and the CSV. The one proof there is that the look for a covered or a lost night goes only to such a night that's over.
 - A wind farm with 60 turbines and 5,000 visits, on the server alone.
 
