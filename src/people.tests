@@ -174,7 +174,10 @@ test "of three leads who give out one name at once, one succeeds" with scenarios
     ann_id = id_of(leads[0], "ann")
     simulate(only: [], () => {
       replies = tasks.map_index(3, i => {
-        if i == 1 { return leads[i].post_call(Server.people.rename(ann_id, Edit.of("ann", "Cy"))) }
+        if i == 1 {
+          return leads[i].post_call(Server.people.rename(ann_id, Edit.of("ann", "Cy")))
+        }
+
         leads[i].post_call(Server.people.invite("cy", "cy{i}@example.com", :surveyor))
       })
 
