@@ -90,7 +90,8 @@ pub view VisitFields(
   <div><label>"Notes" <textarea rows="2" value={edit @report.notes}></textarea></label></div>
 }
 
-// A day's round is often logged in the evening, when the time that the form offers would cost a night.
+// A day's round is often logged in the evening, when the time that the form offers would cost a
+// night.
 view DarkNotice(day: time.Date, clock: time.TimeOfDay, choices: Choices) {
   if daylight.at(clock, choices.dusk, choices.dawn).night(day.day_number()) is some(night) {
     date = locale.date(time.Date.from_day_number(night), :month_and_day)
