@@ -9,10 +9,11 @@ None.
 ### Who may do what
 
 - Nobody sees anything until they've been invited and have signed in.
-- A **surveyor** sees the whole survey, logs visits, and corrects or strikes out their own.
+- A **surveyor** sees the whole survey, logs visits, and corrects or strikes out their own. They
+  record findings about any recorder, and strike out their own.
 - A **lead** does that too, and sets up the wind farm, its seasons, turbines, recorders, batteries
-  and cards. They can strike out anyone's visit, change anyone's name, and invite or disable
-  surveyors.
+  and cards. They can strike out anyone's visit or finding, change anyone's name, and invite or
+  disable surveyors.
 - An **admin** is a lead who also gives out roles.
 - Only leads and admins see email addresses.
 - No invitation or renaming gives someone a name that another account has.
@@ -43,6 +44,21 @@ None.
   earlier wording names can be, and its name then stays in the history, marked "(removed)".
 - A type of card never becomes a type of battery, or the other way round.
 - The wind farm's time zone is one that exists.
+
+### Findings
+
+- A recorder never covers a night that a standing finding says it missed.
+- A finding never makes a night better, and a night that no standing finding reaches is as it would
+  be with no findings.
+- Nobody records a finding in another's name, and none is ever reworded or erased. It gives the true
+  time of its recording, and of any striking out.
+- Only its author or a lead can strike a finding out, and they have to say why. It then counts for
+  nothing, and never changes again.
+- When a finding is recorded, its dates are before today at the wind farm, and its recorder stood at
+  a turbine on its first night. After that it never blocks a change to a visit or to the time zone.
+- Only "something else" needs a note, and only it may have a last night, which can't be before the
+  first.
+- A recorder that any finding names can't be removed, even if the finding is struck out.
 
 ## Other rules that a user would notice
 
@@ -77,10 +93,24 @@ None.
 - A night whose next microphone test fails is doubtful, and not lost.
 - The nights after a microphone fails and is left on are lost, or doubtful if it passes its next test.
 - Of two tests on one day, the first speaks for the nights before it, even if the second fails.
-- There's no limit on visits or corrections.
+- There's no limit on visits, corrections or findings. A finding's note has up to 1,000 characters.
+- Batteries or a card that a finding says ran out are spent from its first night until a visit on a
+  later day fits fresh ones, wherever the recorder goes. Their gauge shows nothing left.
+- "Something else" puts a recorder out of action through its last night, whatever visits come
+  between. With no last night, that lasts until its next visit on a later day, even one at base.
+- A night out of action is lost, even if it was doubtful. One that's lost anyway keeps its reason,
+  and an empty one stays empty. Batteries and card run down meanwhile. Findings may overlap.
+- A finding is listed on its recorder's screen, and on that of the turbine where the visits now put
+  the recorder on its first night, whichever season is shown. The latest first night comes first,
+  and of two with the same, the one that was recorded later.
+- The setup says of each type of battery and card how many ran out early, and the fewest nights at a
+  turbine that one of those lasted. It says nothing if none did. A finding is about the last fitting
+  on or before its first night. Each fitting counts once, by its earliest standing finding, and only
+  if its type's life, as it's now set, should have reached that night.
 - A night with no recorder is empty, and not lost.
 - If several recorders stand at a turbine, the night gets the best of their results. Of the
-  doubtful ones, awaiting a test is best, then a visit in the dark, and then a failed microphone.
+  doubtful ones, awaiting a test is best, then a visit in the dark, and then a failed microphone. Of
+  the lost ones, out of action is the reason that's given first.
 - A season is a run of up to 366 nights, with the number that every turbine needs. Seasons may
   overlap, and changing or removing one changes no visit.
 - The calendar opens on the season that's under way, or else the last one, or else the next. Every
@@ -95,10 +125,14 @@ None.
 - No visit saves a night once its dusk has passed. The list of recorders has it among a silent
   recorder's lost nights from midnight, and a turbine's tally from 09:00.
 - "Visit by" gives the last day on which a visit in daylight loses no night. "Visit today" stays until
-  midnight. A recorder with a dead microphone counts as stopped, and those that have been silent
-  longest come first.
+  midnight. A recorder with a dead microphone counts as stopped, as does one that's out of action,
+  and those that have been silent longest come first.
 - A change of time zone leaves each visit's day and time as they are. If that puts a visit on a day
   that hasn't come, it still stands, and its recorder is listed as that visit left it.
+- A change of time zone leaves a finding's dates as they are too, so it may reach tonight or tomorrow
+  night. Its recorder is then listed as stopping on the first night that it loses, even if it's only
+  out of action for that night. A badge still hopes for such a night, which another recorder could
+  get.
 - A correction or a striking out is refused if it would leave a recorder in two places. To replace
   a wrong collection, log the right one and then strike the wrong one out. To move a whole stay to
   another turbine, strike out its visits from the first on, and log them again from the last back.
