@@ -117,7 +117,7 @@ test "the first screen draws each turbine's nights, and adds them up" with test_
       "Feb 25 – Feb 26 · 2 nights lost: the card was full",
       "Feb 27 – Feb 28 · 2 nights doubtful: the microphone hasn't been tested since",
       "Mar 1 – Mar 2 · 2 nights to come that should be recorded",
-      "Mar 3 – Mar 10 · 8 nights to come that will be lost without a visit",
+      "Mar 3 – Mar 10 · 8 nights to come that will be lost without a visit: the card will be full",
     ]
     expect tab.texts(css(".soonest li > a")) == ["R1 at T1", "R2 at T2", "R3 at T3"]
   })
@@ -159,6 +159,23 @@ test "a turbine's screen has each night on its own date, with the reasons and th
     expect tab.texts(css(".runs li > :last-child"))[2] == "2 nights lost: the card was full"
     expect tab.texts(css(".soonest a")) == ["R2"]
     expect tab.texts(css("tbody td:nth-child(4)")) == ["Serviced", "Set out"]
+  })
+}
+
+test "each run of nights that will be lost gives its cause" with test_tabs {
+  play(() => {
+    survey = set_up()
+    _ = log_all(survey.ann, [
+      survey.leaving("R1", "T1", "02-25", battery: "Alkaline", card: "Large", mic_test: :failed),
+    ])
+
+    tab = survey.ann.open_tab("/turbines/{survey.id("T1")}")
+    to_be_lost = "to come that will be lost without a visit"
+    expect tab.texts(css(".runs li > :last-child"))[2..] == [
+      "2 nights {to_be_lost}: the microphone had failed, and wasn't replaced",
+      "6 nights {to_be_lost}: the batteries will be flat",
+      "2 nights {to_be_lost}: the batteries will be flat and the card will be full",
+    ]
   })
 }
 
@@ -223,7 +240,7 @@ test "in the early morning, nobody is sent to save a night that's already past s
     expect tab.texts(css(".turbine-row .badge"))[0] == "Falls short"
     expect strip(tab, 1)[2..] == [
       "Feb 28 · 1 night that it's too late to save: the card was full",
-      "Mar 1 – Mar 3 · 3 nights to come that will be lost without a visit",
+      "Mar 1 – Mar 3 · 3 nights to come that will be lost without a visit: the card will be full",
     ]
   })
 }

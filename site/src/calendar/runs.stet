@@ -71,7 +71,15 @@ pub fn Run.story(self) -> Text {
     :vacant => "{nights} with no recorder"
     :due => "{nights} to come that should be recorded"
     :silent if @is_too_late => "{nights} that it's too late to save: {@outcome.reason}"
-    :silent => "{nights} to come that will be lost without a visit"
+    :silent => "{nights} to come that will be lost without a visit: {cause_to_come(@outcome)}"
     else => "{nights} {@outcome.verdict.name}: {@outcome.reason}"
   }
+}
+
+// What hasn't run out yet can't be spoken of in the past.
+table cause_to_come(outcome: Outcome) -> Str {
+  :flat_battery  => "the batteries will be flat"
+  :full_card     => "the card will be full"
+  :flat_and_full => "the batteries will be flat and the card will be full"
+  else           => outcome.reason
 }
