@@ -14,6 +14,7 @@ pub table Outcome | verdict: Verdict | reason: Str {
   disturbed       | :doubtful        | "the recorder was visited in the dark"
   mic_recovered   | :doubtful        | "the microphone had failed, though it passed later"
   mic_failed      | :doubtful        | "the next microphone test failed"
+  out_of_action   | :lost            | "the recorder was out of action"
   dead_mic        | :lost            | "the microphone had failed, and wasn't replaced"
   flat_battery    | :lost            | "the batteries were flat"
   full_card       | :lost            | "the card was full"

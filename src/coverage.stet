@@ -1,4 +1,5 @@
-// Works out from one recorder's visits where it stood each night, and whether it was listening.
+// Works out from one recorder's visits and findings where it stood each night, and whether it was
+// listening.
 //
 // Days and nights are numbered as `time.Date.day_number` does. A night has the number of its
 // evening, so it comes after that day's visits, and before the next day's. That goes for a visit in
@@ -6,6 +7,7 @@
 part coverage_spec
 
 import time { DayNumber }
+import ../share/cause { Cause }
 import ../share/daylight { Daylight }
 import ../share/mic_test { MicTest }
 import ../share/outcome { Outcome }
@@ -31,17 +33,20 @@ pub fn Entry.fitted(self, kind: SupplyKind) -> Size? {
   }
 }
 
-pub type Log { pub readonly entries: List<Entry> }
+// What a finding says that the recorder missed, from the night `first` on.
+pub data Gap { cause: Cause, first: DayNumber, last: DayNumber? = none }
+
+pub type Log { pub readonly entries: List<Entry>, pub readonly gaps: List<Gap> }
   claim every j in 0..@entries.size {
     every i in 0..j { @entries[i].day <= @entries[j].day }
   }
 
 // One day's entries stay in the order that they're given in.
-pub fn Log.new(entries: [Entry]) -> Log {
-  claim is_permutation(result.entries, entries)
+pub fn Log.new(entries: [Entry], gaps: [Gap] = []) -> Log {
+  claim is_permutation(result.entries, entries) and identical(result.gaps[..], gaps)
   claim if entries.sorted((a, b) => a.day < b.day) { identical(result.entries[..], entries) }
 
-  Log { entries: entries.sorted_by(entry => entry.day) }
+  Log { entries: entries.sorted_by(entry => entry.day), gaps }
 }
 
 // The visits that were made by the evening of `night`.
@@ -64,14 +69,20 @@ pub fn Log.turbine_on(self, night: Int) -> read Text? {
 }
 
 // The nights that the batteries or the card had left on that evening. It's 0 if none has been
-// fitted, and goes on below 0 for each night that a recorder stands with a spent one.
+// fitted, or if it was found to have run out. Otherwise it goes on below 0 for each night that a
+// recorder stands with a spent one.
 pub fn Log.life_left(self, kind: SupplyKind, night: DayNumber) -> Int {
-  claim (result > 0) == had_life(@entries, kind, night)
+  claim (result > 0) == had_life(@entries, @gaps, kind, night)
 
   count = @count_before(night)
   fitting = @entries[..count].find_last_where(entry => entry.fitted(kind) is not none) else return 0
   life = @entries[fitting].fitted(kind) else panic("that entry was found by its fitting")
+  if @ran_out_between(kind, @entries[fitting].day, night) { return 0 }
   life - @nights_out(fitting, night)
+}
+
+fn Log.ran_out_between(self, kind: SupplyKind, first: Int, last: Int) -> Bool {
+  @gaps.any(gap => first <= gap.first <= last and gap.cause.ran_out == kind)
 }
 
 // How many nights it stood at a turbine, from the visit at `since` up to the evening of `night`.
@@ -120,12 +131,26 @@ pub fn Log.is_disturbed(self, night: DayNumber) -> Bool {
   on_its_two_days.any(entry => entry.daylight.night(entry.day) == night)
 }
 
+// If it was out of action that night, the first night of the earliest finding that says so.
+pub fn Log.out_of_action_since(self, night: Int) -> DayNumber? {
+  claim (result is not none) == was_out_of_action(@entries, @gaps, night)
+
+  last_visit = @entries[..@count_before(night)].last()?.day
+  @gaps.filter(gap => gap.keeps_out_of_action(night, last_visit)).map(gap => gap.first).min()
+}
+
+fn Gap.keeps_out_of_action(self, night: Int, last_visit: DayNumber?) -> Bool {
+  if @cause is not :other or night < @first { return false }
+  if @last is some(last) { return night <= last }
+  last_visit is not some(day) or day <= @first
+}
+
 pub fn Log.outcome(self, night: DayNumber) -> Outcome {
-  claim (result == :covered) == listened(@entries, night)
+  claim (result == :covered) == listened(@entries, @gaps, night)
   claim (result == :no_recorder) == not was_out(@entries, night)
-  claim (result.verdict == :lost) == was_silent(@entries, night)
-  claim (result.verdict == :doubtful) == is_in_doubt(@entries, night)
-  claim has_true_reason(@entries, night, result)
+  claim (result.verdict == :lost) == was_silent(@entries, @gaps, night)
+  claim (result.verdict == :doubtful) == is_in_doubt(@entries, @gaps, night)
+  claim has_true_reason(@entries, @gaps, night, result)
 
   // No night is vouched for by a visit that was made before it.
   claim if result == :covered {
@@ -141,6 +166,7 @@ pub fn Log.outcome(self, night: DayNumber) -> Outcome {
     next_test: @next_test(night)?.mic_test else :not_tested,
   )
 
+  if outcome.verdict != :lost and @out_of_action_since(night) is not none { return :out_of_action }
   if outcome is :covered | :untested and @is_disturbed(night) { :disturbed } else { outcome }
 }
 
@@ -175,7 +201,7 @@ pub fn Log.nights_to_go(self, start: DayNumber) -> Int {
 // The best that any of the recorders did at this turbine, so a night never counts twice.
 pub fn outcome_at(logs: [Log], turbine_id: Str, night: DayNumber) -> Outcome {
   claim (result == :covered) == any log in logs {
-    stood_at(log.entries, turbine_id, night) and listened(log.entries, night)
+    stood_at(log.entries, turbine_id, night) and listened(log.entries, log.gaps, night)
   }
 
   claim (result == :no_recorder)
@@ -193,7 +219,7 @@ pub fn outcome_at(logs: [Log], turbine_id: Str, night: DayNumber) -> Outcome {
   // A night isn't written off while any recorder there may have heard it.
   claim every log in logs {
     if result.verdict == :lost and stood_at(log.entries, turbine_id, night) {
-      was_silent(log.entries, night)
+      was_silent(log.entries, log.gaps, night)
     }
   }
 

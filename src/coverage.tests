@@ -5,6 +5,7 @@ pub table letter(outcome: Outcome) -> Str {
   :disturbed     => "d"
   :mic_recovered => "r"
   :mic_failed    => "f"
+  :out_of_action => "O"
   :dead_mic      => "M"
   :flat_battery  => "B"
   :full_card     => "S"
@@ -19,7 +20,7 @@ fn nights_at(turbine_id: Str, logs: [Log]) -> Text {
   letters
 }
 
-fn nights(entries: [Entry]) -> Text { nights_at("T1", [Log(entries)]) }
+fn nights(entries: [Entry], gaps: [Gap] = []) -> Text { nights_at("T1", [Log(entries, gaps)]) }
 
 fn set_out(day: DayNumber, battery: Size = 99, card: Size = 99) -> Entry {
   Entry { day, left_at: "T1", battery, card }
@@ -96,6 +97,45 @@ test "a visit in the dark changes only a night that was covered, or awaited a te
   expect nights([set_out(0), tested(1, :failed), visit, collected(5, :passed)]) == "frrrr....."
 }
 
+// ## Findings
+
+fn found(cause: Cause, first: DayNumber, last: DayNumber? = none) -> Gap {
+  Gap { cause, first, last }
+}
+
+test "what ran out early stays spent until a visit on a later day fits a fresh one" {
+  visits = [set_out(0), Entry { day: 5, left_at: "T1", battery: 99 }, collected(9, :passed)]
+  expect nights(visits, [found(:batteries, 3)]) == "CCCBBCCCC."
+  expect nights(visits, [found(:batteries, 5)]) == "CCCCCBBBB."
+  expect nights(visits, [found(:card, 3)]) == "CCCSSSSSS."
+  expect nights(visits, [found(:card, 3), found(:batteries, 4), found(:batteries, 2)])
+    == "CCBXXSSSS."
+}
+
+test "a recorder is out of action through the last night, or else until a visit on a later day" {
+  visits = [set_out(0), tested(5, :not_tested), collected(9, :passed)]
+  expect nights(visits, [found(:other, 3)]) == "CCCOOCCCC."
+  expect nights(visits, [found(:other, 5)]) == "CCCCCOOOO."
+  expect nights(visits, [found(:other, 3, 3)]) == "CCCOCCCCC."
+  expect nights(visits, [found(:other, 3, 9)]) == "CCCOOOOOO."
+  expect nights(visits, [found(:other, 2, 2), found(:other, 1)]) == "COOOOCCCC."
+}
+
+test "a doubtful night out of action is lost, and one that's lost anyway keeps its reason" {
+  flood = [found(:other, 2, 4)]
+  expect nights([set_out(0)], flood) == "??OOO?????"
+  expect nights([set_out(0, battery: 4)], flood) == "??OOBBBBBB"
+  expect nights([set_out(0), tested(3, :failed)], flood) == "ffOMMMMMMM"
+  expect nights([set_out(0), tested(3, :failed), tested(6, :passed)], flood) == "ffOOOr????"
+}
+
+test "a finding still applies if the visits no longer have the recorder out on its first night" {
+  visits = [set_out(0), collected(2, :passed), tested(5, :passed)]
+  expect nights(visits, [found(:batteries, 3)]) == "CC...BBBBB"
+  expect nights(visits, [found(:other, 3)]) == "CC...?????"
+  expect nights(visits, [found(:other, 3, 6)]) == "CC...OO???"
+}
+
 // ## A plain model
 
 pub type Few = Int where 0 <= it <= 4
@@ -110,6 +150,9 @@ pub data Step {
   mic_test: MicTest,
 }
 
+// What's keeping the recorder out of action. With no `last_night`, a visit puts it right.
+pub data Mishap { first_night: Int, last_night: Int? }
+
 // Lives through the visits a day at a time. Each night that's recorded waits for a test.
 pub data Model {
   nights: List<(Place, Outcome)> = [],
@@ -119,10 +162,16 @@ pub data Model {
   is_mic_dead: Bool = false,
   is_disturbed_tonight: Bool = false,
   first_waiting: Int = 0,
+  mishaps: List<Mishap> = [],
+  nights_out_of_action: List<Int> = [],
 }
 
 pub fn Model.pass_night(edit self) {
   is_disturbed = replace(edit @is_disturbed_tonight, false)
+  is_out_of_action = not @mishaps.is_empty()
+  tonight = @nights.size
+  if is_out_of_action { @nights_out_of_action.push(tonight) }
+  @mishaps.retain(mishap => mishap.last_night != tonight)
   if @place is :base { return @nights.push((:base, :no_recorder)) }
 
   outcome: Outcome = match (@battery > 0, @card > 0) {
@@ -131,6 +180,8 @@ pub fn Model.pass_night(edit self) {
     (true, false) => :full_card
     (true, true) => if @is_mic_dead {
       :dead_mic
+    } else if is_out_of_action {
+      :out_of_action
     } else if is_disturbed {
       :disturbed
     } else {
@@ -143,12 +194,22 @@ pub fn Model.pass_night(edit self) {
   @card -= 1
 }
 
+// What a finding tells of happens in the evening, after all of that day's visits.
+pub fn Model.suffer(edit self, cause: Cause, last_night: Int?) {
+  match cause {
+    :batteries => @battery = 0
+    :card => @card = 0
+    :other => @mishaps.push(Mishap { first_night: @nights.size, last_night })
+  }
+}
+
 pub fn Model.visit(edit self, step: Step) {
   if step.daylight is :after_dusk { @is_disturbed_tonight = true }
   if step.daylight is :before_dawn and @nights.last() is some((_, :untested | :covered)) {
     @nights[@nights.size - 1].1 = :disturbed
   }
 
+  @mishaps.retain(mishap => mishap.last_night is not none)
   @place = step.place
   @battery = step.battery else @battery
   @card = step.card else @card
@@ -162,17 +223,36 @@ pub fn Model.visit(edit self, step: Step) {
     }
 
     if outcome is :disturbed and not has_passed { outcome = :mic_failed }
-    if outcome is :dead_mic and has_passed { outcome = :mic_recovered }
+    if outcome is :dead_mic and has_passed {
+      outcome = if @nights_out_of_action.has(i) { :out_of_action } else { :mic_recovered }
+    }
   }
 
   @first_waiting = @nights.size
   @is_mic_dead = step.mic_test is :failed
 }
 
-test "every night agrees with the model" (steps: List<Step>) {
+type Night = Int where 0 <= it <= 24
+
+fn Model.pass_night_with(edit self, gaps: [Gap]) {
+  for gap in gaps {
+    if gap.first == @nights.size { @suffer(gap.cause, gap.last.map(last => Int(last))) }
+  }
+
+  @pass_night()
+}
+
+test "every night agrees with the model" (steps: List<Step>, findings: List<(Cause, Night, Few?)>) {
+  compare_with_model(steps, [])
+  compare_with_model(steps, findings.map(((cause, first, more)) => {
+    found(cause, first, if cause is :other and more is some(count) { first + count } else { none })
+  }))
+}
+
+fn compare_with_model(steps: [Step], gaps: [Gap]) {
   var model = Model {}, entries = List<Entry>()
   for step in steps {
-    for _ in 0..step.days_later { model.pass_night() }
+    for _ in 0..step.days_later { model.pass_night_with(gaps) }
     model.visit(step)
     entries.push(Entry {
       day: model.nights.size,
@@ -184,8 +264,8 @@ test "every night agrees with the model" (steps: List<Step>) {
     })
   }
 
-  for _ in 0..6 { model.pass_night() }
-  logs = [Log(entries)]
+  for _ in 0..6 { model.pass_night_with(gaps) }
+  logs = [Log(entries, gaps)]
   for night, (place, outcome) in model.nights {
     for turbine in [Place.north, Place.south] {
       expected = if place == turbine { outcome } else { Outcome.no_recorder }

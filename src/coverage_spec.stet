@@ -1,5 +1,5 @@
-// The brief's rule, said slowly and plainly about a list of visits in order. The claims in
-// coverage.stet hold the code to it, so nothing here may call that code.
+// The brief's rule, said slowly and plainly about a list of visits in order and what was found. The
+// claims in coverage.stet hold the code to it, so nothing here may call that code.
 part of coverage
 
 // The visit at `i` was the last one before that night.
@@ -25,9 +25,36 @@ spec fn count_nights_out(entries: [Entry], from: Int, until: Int) -> Int {
   range_list(from, until).count(night => was_out(entries, night))
 }
 
-// The last one to be fitted had been out for fewer nights than it lasts.
-spec fn had_life(entries: [Entry], kind: SupplyKind, night: Int) -> Bool {
-  any i in 0..entries.size {
+// The finding says that the recorder missed that night, if it was out.
+pub spec fn reaches(entries: [Entry], gap: Gap, night: Int) -> Bool {
+  gap.first <= night and match (gap.cause, gap.last) {
+    (:other, some(last)) => night <= last
+    else => every entry in entries {
+      not (gap.first < entry.day <= night and puts_right(entry, gap.cause))
+    }
+  }
+}
+
+spec fn puts_right(entry: Entry, cause: Cause) -> Bool {
+  match cause {
+    :batteries => entry.battery is not none
+    :card => entry.card is not none
+    :other => true
+  }
+}
+
+spec fn was_found_spent(entries: [Entry], gaps: [Gap], kind: SupplyKind, night: Int) -> Bool {
+  cause: Cause = if kind is :battery { :batteries } else { :card }
+  any gap in gaps { gap.cause == cause and reaches(entries, gap, night) }
+}
+
+spec fn was_out_of_action(entries: [Entry], gaps: [Gap], night: Int) -> Bool {
+  any gap in gaps { gap.cause == :other and reaches(entries, gap, night) }
+}
+
+// The last one to be fitted had been out for fewer nights than it lasts, and hadn't run out early.
+spec fn had_life(entries: [Entry], gaps: [Gap], kind: SupplyKind, night: Int) -> Bool {
+  not was_found_spent(entries, gaps, kind, night) and any i in 0..entries.size {
     entries[i].day <= night
       and entries[i].fitted(kind) is some(life)
       and (every j in i + 1..entries.size {
@@ -64,13 +91,14 @@ spec fn was_visited_in_the_dark(entries: [Entry], night: Int) -> Bool {
   }
 }
 
-spec fn listened(entries: [Entry], night: Int) -> Bool {
+spec fn listened(entries: [Entry], gaps: [Gap], night: Int) -> Bool {
   was_out(entries, night)
-    and had_life(entries, :battery, night)
-    and had_life(entries, :card, night)
+    and had_life(entries, gaps, :battery, night)
+    and had_life(entries, gaps, :card, night)
     and next_test_passed(entries, night)
     and not was_left_with_dead_mic(entries, night)
     and not was_visited_in_the_dark(entries, night)
+    and not was_out_of_action(entries, gaps, night)
 }
 
 spec fn is_tested_after(entries: [Entry], night: Int) -> Bool {
@@ -78,20 +106,24 @@ spec fn is_tested_after(entries: [Entry], night: Int) -> Bool {
 }
 
 // It's known to have heard nothing.
-spec fn was_silent(entries: [Entry], night: Int) -> Bool {
+spec fn was_silent(entries: [Entry], gaps: [Gap], night: Int) -> Bool {
   was_out(entries, night)
-    and (not had_life(entries, :battery, night)
-      or not had_life(entries, :card, night)
+    and (not had_life(entries, gaps, :battery, night)
+      or not had_life(entries, gaps, :card, night)
+      or was_out_of_action(entries, gaps, night)
       or (was_left_with_dead_mic(entries, night) and not next_test_passed(entries, night)))
 }
 
-spec fn is_in_doubt(entries: [Entry], night: Int) -> Bool {
-  was_out(entries, night) and not listened(entries, night) and not was_silent(entries, night)
+spec fn is_in_doubt(entries: [Entry], gaps: [Gap], night: Int) -> Bool {
+  was_out(entries, night)
+    and not listened(entries, gaps, night)
+    and not was_silent(entries, gaps, night)
 }
 
 // Whether the reason that a reader is given for a night is so.
-spec fn has_true_reason(entries: [Entry], night: Int, outcome: Outcome) -> Bool {
-  (has_power, has_room) = (had_life(entries, :battery, night), had_life(entries, :card, night))
+spec fn has_true_reason(entries: [Entry], gaps: [Gap], night: Int, outcome: Outcome) -> Bool {
+  (has_power, has_room) =
+    (had_life(entries, gaps, :battery, night), had_life(entries, gaps, :card, night))
   (had_failed, passed) = (was_left_with_dead_mic(entries, night), next_test_passed(entries, night))
   (is_tested, was_visited) =
     (is_tested_after(entries, night), was_visited_in_the_dark(entries, night))
@@ -101,6 +133,10 @@ spec fn has_true_reason(entries: [Entry], night: Int, outcome: Outcome) -> Bool 
     :disturbed => was_visited and not had_failed and (passed or not is_tested)
     :mic_recovered => had_failed and passed
     :mic_failed => is_tested and not passed
+    :out_of_action => was_out_of_action(entries, gaps, night)
+      and has_power
+      and has_room
+      and (passed or not had_failed)
     :dead_mic => had_failed and has_power and has_room
     :flat_battery => not has_power and has_room
     :full_card => has_power and not has_room

@@ -52,7 +52,9 @@ pub spec fn Tally.adds_up(self, outcomes: [Outcome], past_count: Int, begun_coun
   @covered == past.count(it => it is :covered)
     and @doubtful == past.count(it => it is :untested | :disturbed | :mic_recovered | :mic_failed)
     and @untested == past.count(it => it is :untested)
-    and @lost == past.count(it => it is :dead_mic | :flat_battery | :full_card | :flat_and_full)
+    and @lost == past.count(
+      it => it is :out_of_action | :dead_mic | :flat_battery | :full_card | :flat_and_full
+    )
     and @due == coming.count(it => it is :covered | :untested)
     and @savable == outcomes[begun_count..].count(it => it is not :covered | :untested | :disturbed)
     and @to_come == coming.size

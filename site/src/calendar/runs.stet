@@ -78,6 +78,7 @@ pub fn Run.story(self) -> Text {
 
 // What hasn't run out yet can't be spoken of in the past.
 table cause_to_come(outcome: Outcome) -> Str {
+  :out_of_action => "the recorder is out of action"
   :flat_battery  => "the batteries will be flat"
   :full_card     => "the card will be full"
   :flat_and_full => "the batteries will be flat and the card will be full"
