@@ -5,10 +5,11 @@ import server/two_worlds
 import ../share/mic_test { MicTest }
 import ./account { joined, signed_in }
 import ./corrections
+import ./findings
 import ./main { play }
 import ./people { invited }
 import ./recorders
-import ./records { Report, Season }
+import ./records { Loss, Report, Season }
 import ./seasons
 import ./supplies { SupplyDetails }
 import ./survey { Survey, date, ids_by_name }
@@ -24,7 +25,7 @@ test "each route keeps users apart" with scenarios {
     :shared("/_calls/reset/*"),
     // The whole team works on one survey.
     :shared("/_calls/forecast/* /_calls/history/* /_calls/nights/* /_calls/farm/steps_left"),
-    :shared("/_calls/visits/log /_calls/visits/choices"),
+    :shared("/_calls/visits/log /_calls/visits/choices /_calls/findings/record"),
     // A correction may name anything in the setup, but only a visit of one's own.
     :shared_reply("/_calls/corrections/correct"),
     :shared_input("/_calls/corrections/correct", "recorder_id"),
@@ -104,7 +105,8 @@ fn set_up_users(name: Str) -> Customer {
   }
 }
 
-// The tests can't make up a visit or a correction that the server would accept, so they copy these.
+// The tests can't make up a visit, a correction or a finding that the server would accept, so they
+// copy these.
 fn log_a_visit(lead: TestClient, surveyor: TestClient, name: Str) {
   (turbine, recorder, battery, card) =
     ("turbine-{name}", "recorder-{name}", "battery-{name}", "card-{name}")
@@ -119,6 +121,9 @@ fn log_a_visit(lead: TestClient, surveyor: TestClient, name: Str) {
     corrected = Report { ..report, mic_test, notes: name }
     report = surveyor.send(Server.corrections.correct(id, Edit.of(report, corrected)))
   }
+
+  loss = Loss { cause: :other, first_night: date("02-21"), last_night: date("02-22"), note: name }
+  _ = surveyor.send(Server.findings.record(report.recorder_id, loss))
 }
 
 fn try_the_setup(lead: TestClient, surveyor: TestClient) {

@@ -1,7 +1,7 @@
 // The other keys that the tables' rows are found by.
 import unicode
 import server/store
-import ./records { Recorder, Season, Supply, Turbine, UserName, Visit }
+import ./records { Finding, Recorder, Season, Supply, Turbine, UserName, Visit }
 
 // These keep two rows of a table from having names that people would take for the same.
 pub data SeasonIndexes { name: store.Index<Text> }
@@ -47,4 +47,10 @@ pub VisitIndexes is store.Indexes<Text, Visit> {
     if visit.report.battery_id is some(id) { @supply.add(id) }
     if visit.report.card_id is some(id) { @supply.add(id) }
   }
+}
+
+pub data FindingIndexes { recorder: store.Index<Text> }
+
+pub FindingIndexes is store.Indexes<Text, Finding> {
+  fn add_keys(edit self, _id: Text, finding: Finding) { @recorder.add(finding.recorder_id) }
 }

@@ -1,10 +1,10 @@
-// Reads the saved visits in the order that they happened.
+// Reads the saved visits in the order that they happened, and the findings that stand.
 part logbook_spec
 
 import time
 import ../share/daylight
-import ./coverage { Entry, Log }
-import ./records { Farm, Report, Visit }
+import ./coverage { Entry, Gap, Log }
+import ./records { Farm, Finding, Report, Visit }
 import ./state { State }
 import ./whereabouts { Clash }
 
@@ -47,19 +47,40 @@ pub fn clash(db: State, recorder_id: Str) -> Clash? {
   whereabouts.first_clash(reports_on(db, recorder_id))
 }
 
+// One recorder's findings, with their ids.
+pub fn findings_on(db: State, recorder_id: Str) -> List<(Text, Finding)> {
+  db.findings.all_with_key(it => it.recorder, recorder_id).to_list()
+}
+
+// Leaves out the findings that have been struck out.
+fn gaps_of(db: State, recorder_id: Str) -> List<Gap> {
+  standing = findings_on(db, recorder_id).filter(((_, finding)) => finding.strike is none)
+  standing.map(((_, finding)) => Gap {
+    cause: finding.loss.cause,
+    first: finding.loss.first_night.day_number(),
+    last: finding.loss.last_night.map(night => night.day_number()),
+  })
+}
+
 pub fn log_of(db: State, recorder_id: Str) -> Log {
   spec visits = visits_that_count(db, recorder_id)
   claim result.entries.size == visits.size
   claim every i in 0..visits.size { says_the_same(db, result.entries[i], visits[i].1.report) }
 
-  Log(reports_on(db, recorder_id).map(report => Entry {
+  entries = reports_on(db, recorder_id).map(report => Entry {
     day: report.day.day_number(),
     daylight: daylight.at(report.time, db.farm.dusk, db.farm.dawn),
     left_at: whereabouts.left_at(report),
     battery: report.battery_id.map(id => life_of(db, id)),
     card: report.card_id.map(id => life_of(db, id)),
     mic_test: report.mic_test,
-  }))
+  })
+
+  Log(entries, gaps_of(db, recorder_id))
+}
+
+pub fn was_at_a_turbine(db: State, recorder_id: Str, night: time.Date) -> Bool {
+  log_of(db, recorder_id).turbine_on(night.day_number()) is not none
 }
 
 pub fn all_logs(db: State) -> List<Log> {

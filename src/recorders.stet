@@ -38,6 +38,10 @@ export mutation remove(_: Staff, edit db: State, seen: Seen<ListedRecorder>) {
   id = seen.value.id
   seen.check_unchanged(ListedRecorder { id, recorder: access.recorder(db, id) })
   access.check_unused(seen.value.recorder.name, db.visits.count_by(it => it.recorder, id))
+  if db.findings.count_by(it => it.recorder, id) > 0 {
+    fail calls.invalid("A finding names {seen.value.recorder.name}, so it can't be removed.")
+  }
+
   db.recorders.remove(id)
   db.removed.insert(id, seen.value.recorder.name)
 }

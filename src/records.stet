@@ -1,6 +1,7 @@
 // The rows that the server saves. A form shows the message that follows each `where`.
 import json { Json }
 import time
+import ../share/cause { Cause }
 import ../share/daylight { Dawn, Dusk, time_of }
 import ../share/mic_test { MicTest }
 import ../share/supply_kind { SupplyKind }
@@ -73,7 +74,7 @@ pub data Report {
 // `earlier` is what the visit said until then.
 pub data Correction { at: Moment, earlier: Report }
 
-// A visit that's struck out stays in the log, but doesn't count.
+// A visit or a finding that's struck out stays in the log, but doesn't count.
 pub data Strike { by_id: Text, at: Moment, reason: Reason }
 
 pub data Visit {
@@ -81,5 +82,26 @@ pub data Visit {
   logged_at: Moment,
   report: Report,
   corrections: List<Correction> = [],
+  strike: Strike? = none,
+}
+
+// ## Findings
+
+// What someone says that a recorder missed, once they've read its card.
+pub data Loss {
+  cause: Cause,
+  first_night: SurveyDate,
+  last_night: SurveyDate? = none,
+  note: Notes = "",
+}
+  where cause == :other or last_night is none, "Only \"Something else\" can have a last night.",
+    first_night <= (last_night else first_night), "The last night can't be before the first.",
+    cause != :other or not note.is_blank(), "Say in the note what happened."
+
+pub data Finding {
+  recorder_id: Text,
+  author_id: Text,
+  recorded_at: Moment,
+  loss: Loss,
   strike: Strike? = none,
 }

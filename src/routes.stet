@@ -5,6 +5,7 @@ import ./account
 import ./account_mail
 import ./corrections
 import ./farm
+import ./findings
 import ./forecast
 import ./history
 import ./nights
@@ -29,6 +30,7 @@ pub fn add(edit router: backend.Router) {
   account.add_routes(edit router)
   corrections.add_routes(edit router)
   farm.add_routes(edit router)
+  findings.add_routes(edit router)
   forecast.add_routes(edit router)
   history.add_routes(edit router)
   nights.add_routes(edit router)

@@ -9,10 +9,11 @@ import server/saved_state
 import server/store
 import ./farm { local_time }
 import ./indexes {
-  NameIndexes, RecorderIndexes, SeasonIndexes, SupplyIndexes, TurbineIndexes, VisitIndexes,
+  FindingIndexes, NameIndexes, RecorderIndexes, SeasonIndexes, SupplyIndexes, TurbineIndexes,
+  VisitIndexes,
 }
 import ./logbook
-import ./records { Farm, Name, Recorder, Report, Season, Supply, Turbine, UserName, Visit }
+import ./records { Farm, Finding, Name, Recorder, Report, Season, Supply, Turbine, UserName, Visit }
 import ./roles { Role }
 
 // The whole team works on one survey, so everyone who is signed in may see all of these rows.
@@ -25,6 +26,7 @@ pub type State {
   pub recorders: store.Table<Text, Recorder, store.InMemory, RecorderIndexes> = store.Table(),
   pub supplies: store.Table<Text, Supply, store.InMemory, SupplyIndexes> = store.Table(),
   pub visits: store.Table<Text, Visit, store.InMemory, VisitIndexes> = store.Table(),
+  pub findings: store.Table<Text, Finding, store.InMemory, FindingIndexes> = store.Table(),
 
   // The names of removed turbines, recorders and supplies, by id. A visit's history may have them.
   pub removed: store.Table<Text, Name> = store.Table(),
@@ -60,6 +62,7 @@ pub State is saved_state.Stored {
       recorders: _,
       supplies: _,
       visits: _,
+      findings: _,
       removed: _,
     } = after
 
@@ -111,6 +114,24 @@ pub State is saved_state.Stored {
     has_come = have_times_come(before, after, tx.now)
     kept_times = tx.keeps_rule("nobody logs a visit for a time that hasn't come", has_come)
     proved require kept_times
+
+    is_signed = are_recorded_by(before, after, tx.user_id, tx.now)
+    kept_authors = tx.keeps_rule("a finding says truly who recorded it, and when", is_signed)
+    proved require kept_authors
+
+    is_intact = keeps_findings(before, after)
+    kept_findings = tx.keeps_rule("no finding is reworded or erased", is_intact)
+    proved require kept_findings
+
+    may_withdraw = may_strike_findings_out(before, after, tx.user_id, is_lead, tx.now)
+    kept_standing =
+      tx.keeps_rule("only its author or a lead can strike a finding out", may_withdraw)
+    proved require kept_standing
+
+    was_out = are_of_past_nights_out(before, after, tx.now)
+    kept_nights =
+      tx.keeps_rule("a new finding is about the past, from a night at a turbine", was_out)
+    proved require kept_nights
   }
 
   // These also run on all of the rows when a new release starts.
@@ -126,6 +147,10 @@ pub State is saved_state.Stored {
     is_still_there = keeps_what_is_named(before, after)
     kept_named = checks.keeps_rule("what a visit names isn't removed", is_still_there)
     proved require kept_named
+
+    has_recorders = keeps_found_recorders(before, after)
+    kept_recorders = checks.keeps_rule("a finding's recorder is in the setup", has_recorders)
+    proved require kept_recorders
 
     kept_zone = checks.keeps_rule("the time zone exists", has_known_time_zone(before, after))
     proved require kept_zone

@@ -1,10 +1,11 @@
 // These tests break each rule on purpose. The mutations never do, so nothing else would notice if a
 // rule were weakened or removed.
 import time
-import ./records { Correction, Strike }
+import ./records { Correction, Loss, Strike }
 import ./survey { at_hour }
 
-// Ann has left R1 at T1, and struck out a visit to it at T2. It's now noon on the 10th.
+// Ann has left R1 at T1, and struck out a visit to it at T2. Bo has two findings about it, and
+// has struck one out. It's now noon on the 10th.
 fn sample_state() -> State {
   var sample = State {}
   sample.names.insert("cy", "Cy")
@@ -18,6 +19,8 @@ fn sample_state() -> State {
   sample.visits.insert("first", visit_by("ann", report_at("T1", 5)))
   sample.visits.insert("wrong", visit_by("ann", report_at("T2", 7)))
   strike_out(edit sample, "wrong", by_id: "ann")
+  sample.findings.insert("flood", finding_by("bo"))
+  sample.findings.insert("mistake", Finding { ..finding_by("bo"), strike: strike_by("bo") })
   sample
 }
 
@@ -266,4 +269,88 @@ test "only its surveyor or a lead can strike a visit out" {
   expect is_allowed("lee", db => strike_out(edit db, "first", by_id: "lee"))
   expect not is_allowed("bo", db => strike_out(edit db, "first", by_id: "bo"))
   expect not is_allowed("lee", db => strike_out(edit db, "first", by_id: "ann"))
+}
+
+// ## Findings
+
+fn finding_by(author_id: Str, first: Int = 6, last: Int? = none) -> Finding {
+  loss = Loss {
+    cause: :other,
+    first_night: march(first),
+    last_night: last.map(day => march(day)),
+    note: "Flooded",
+  }
+
+  Finding { recorder_id: "R1", author_id, recorded_at: now(), loss }
+}
+
+fn strike_by(by_id: Str) -> Strike { Strike { by_id, at: now(), reason: "Wrong" } }
+
+fn broken_by_saving(user_id: Str, id: Str, finding: Finding) -> Text? {
+  broken_rule(user_id, db => db.findings.put(id, finding))
+}
+
+test "a finding says truly who recorded it, and when" {
+  (rule, finding) = ("a finding says truly who recorded it, and when", finding_by("bo"))
+  expect broken_by_saving("bo", "new", finding) is none
+  expect broken_by_saving(each("ann", "lee"), "new", finding) == rule
+  expect broken_by_saving("bo", "new", Finding { ..finding, recorded_at: now() - 1h }) == rule
+  expect broken_by_saving("bo", "new", Finding { ..finding, strike: strike_by("bo") }) == rule
+}
+
+test "no finding is reworded or erased" {
+  (rule, user_id, saved) = ("no finding is reworded or erased", each("bo", "lee"), finding_by("bo"))
+  expect broken_rule(user_id, db => db.findings.remove(each("flood", "mistake"))) == rule
+  for reworded in [
+    finding_by("bo", first: 7),
+    finding_by("lee"),
+    Finding { ..saved, recorder_id: "R2" },
+    Finding { ..saved, recorded_at: now() - 1h },
+    Finding { ..saved, loss: Loss { ..saved.loss, note: "Stolen" }, strike: strike_by(user_id) },
+  ] {
+    expect broken_by_saving(user_id, "flood", reworded) == rule
+  }
+
+  expect broken_by_saving(user_id, "mistake", saved) == rule
+  expect broken_by_saving("lee", "mistake", Finding { ..saved, strike: strike_by("lee") }) == rule
+}
+
+fn may_strike_finding(user_id: Str, strike: Strike) -> Bool {
+  broken_by_saving(user_id, "flood", Finding { ..finding_by("bo"), strike }) is none
+}
+
+test "only its author or a lead can strike a finding out" {
+  expect may_strike_finding("bo", strike_by("bo")) and may_strike_finding("lee", strike_by("lee"))
+  expect not may_strike_finding("ann", strike_by("ann"))
+  expect not may_strike_finding("lee", strike_by("bo"))
+  expect not may_strike_finding("bo", Strike { ..strike_by("bo"), at: now() - 1h })
+}
+
+test "a new finding is about the past, from a night at a turbine" {
+  expect broken_by_saving("bo", "new", finding_by("bo", first: 5, last: 9)) is none
+  for finding in [
+    finding_by("bo", first: 4),
+    finding_by("bo", first: 10),
+    finding_by("bo", last: 10),
+  ] {
+    expect broken_by_saving("bo", "new", finding)
+      == "a new finding is about the past, from a night at a turbine"
+  }
+}
+
+test "a finding's recorder is in the setup" {
+  var before = sample_state()
+  before.findings.insert("moved", Finding {
+    ..finding_by("bo"),
+    recorder_id: "R2",
+    strike: strike_by("bo"),
+  })
+
+  expect keeps_found_recorders(State {}, before)
+
+  var after = copy before, tx = saved_state.fake_tx("lee", now(), Role.lead.rank())
+  remove(edit after, "R2", leaving: "R2")
+  saved_state.run_rules(before, after, edit tx)
+  expect tx.broken_rule.map(rule => Text(rule.text())) == "a finding's recorder is in the setup"
+  expect not keeps_found_recorders(State {}, after)
 }

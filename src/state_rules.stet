@@ -164,3 +164,59 @@ fn keeps_kinds(before: State, after: State) -> Bool {
 fn has_known_time_zone(before: State, after: State) -> Bool {
   after.farm.time_zone == before.farm.time_zone or tzdata.load(after.farm.time_zone) is not none
 }
+
+// ## Findings
+
+fn are_recorded_by(before: State, after: State, user_id: Str, now: Moment) -> Bool {
+  after.findings.all_changes(before.findings, (_, old_finding, new_finding) => {
+    (none, some(added)) = (old_finding, new_finding) else return true
+    added.author_id == user_id and added.recorded_at == now and added.strike is none
+  })
+}
+
+// All that can happen to a finding is to be struck out, once.
+fn keeps_findings(before: State, after: State) -> Bool {
+  after.findings.all_changes(before.findings, (_, old_finding, new_finding) => {
+    earlier = old_finding else return true
+    earlier.strike is none and new_finding == Finding { ..earlier, strike: new_finding?.strike }
+  })
+}
+
+fn may_strike_findings_out(
+  before: State,
+  after: State,
+  user_id: Str,
+  is_lead: Bool,
+  now: Moment,
+) -> Bool {
+  after.findings.all_changes(before.findings, (_, _, new_finding) => {
+    strike = new_finding?.strike else return true
+    strike.by_id == user_id and strike.at == now and (is_lead or new_finding?.author_id == user_id)
+  })
+}
+
+// This only tests a new finding, so that none blocks a change to a visit or to the time zone.
+fn are_of_past_nights_out(before: State, after: State, now: Moment) -> Bool {
+  after.findings.all_changes(before.findings, (_, old_finding, new_finding) => {
+    (none, some(added)) = (old_finding, new_finding) else return true
+    today = local_time(after.farm, now).date
+    added.loss.first_night < today
+      and (added.loss.last_night is not some(last) or last < today)
+      and logbook.was_at_a_turbine(after, added.recorder_id, added.loss.first_night)
+  })
+}
+
+// This is inline for the same reason as `keeps_what_is_named`.
+inline fn keeps_found_recorders(before: State, after: State) -> Bool {
+  State { recorders, findings, .. } = after
+  are_known = findings.all_new_values(
+    before.findings,
+    finding => finding.recorder_id,
+    id => recorders.has(id),
+  )
+  are_kept = recorders.all_changes(before.recorders, (id, _, _) => {
+    recorders.has(id) or findings.count_by(it => it.recorder, id) == 0
+  })
+
+  are_known and are_kept
+}

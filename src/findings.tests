@@ -1,0 +1,234 @@
+import calls { Seen }
+import test_tabs { css }
+import time
+import server/scenarios { TestClient, anonymous, kill, start }
+import ../share/cause { Cause }
+import ./corrections
+import ./coverage { letter }
+import ./main { play }
+import ./nights
+import ./records { Notes, Report, Season }
+import ./seasons
+import ./supplies { SupplyDetails }
+import ./survey { Survey, at_hour, date, ids_by_name, log_all, set_up }
+
+with scenarios
+
+pub fn august(day: Int) -> time.Date {
+  time.Date.of(2026, 8, day) else panic("that isn't in August")
+}
+
+// Adds a season of 1 to 10 August, last year, which needs 6 nights.
+pub fn last_august() -> Survey {
+  var survey = set_up()
+  season = Season {
+    name: "August",
+    first_night: august(1),
+    last_night: august(10),
+    nights_needed: 6,
+  }
+
+  survey.lead.send(Server.seasons.add(season))
+  survey.lead.send(Server.supplies.add(:card, SupplyDetails { name: "Huge", nights: 20 }))
+  survey.lead.send(Server.supplies.add(:card, SupplyDetails { name: "Tiny", nights: 3 }))
+  survey.ids = ids_by_name(survey.lead)
+  survey
+}
+
+// A visit to R1 in August that changes nothing, and whose test passes.
+pub fn visit(survey: Survey, day: Int, turbine: Str = "T1") -> Report {
+  Report { ..survey.leaving("R1", turbine, "02-20", mic_test: :passed), day: august(day) }
+}
+
+// On the 1st, with batteries and a card that last 20 nights.
+pub fn setting_out(survey: Survey) -> Report {
+  Report { ..visit(survey, 1), battery_id: survey.id("Lithium"), card_id: survey.id("Huge") }
+}
+
+pub fn collection(survey: Survey, day: Int, turbine: Str = "T1") -> Report {
+  Report { ..visit(survey, day, turbine), is_taken_away: true }
+}
+
+// R1 stood at T1 for the whole season.
+pub fn ten_nights_covered() -> Survey {
+  survey = last_august()
+  _ = log_all(survey.ann, [setting_out(survey), collection(survey, 11)])
+  survey
+}
+
+pub fn ran_out(cause: Cause, day: Int) -> Loss { Loss { cause, first_night: august(day) } }
+
+pub fn mishap(note: Notes, first: Int, last: Int? = none) -> Loss {
+  Loss { cause: :other, first_night: august(first), last_night: last.map(day => august(day)), note }
+}
+
+// Bo records a finding about R1.
+pub fn find(survey: Survey, loss: Loss) -> Text {
+  survey.bo.send(Server.findings.record(survey.id("R1"), loss))
+}
+
+pub fn august_at(survey: Survey, turbine: Str) -> Text {
+  shown = survey.ann.send(Server.nights.at_turbine(survey.id(turbine), survey.id("August")))
+  shown.nights.outcomes.map(it => Text(letter(it))).join("")
+}
+
+// ## What a finding changes
+
+test "batteries that ran out early lose their nights, on the calendar and in the CSV"
+    with test_tabs {
+  play(() => {
+    survey = ten_nights_covered()
+    expect august_at(survey, "T1") == "CCCCCCCCCC"
+    _ = find(survey, ran_out(:batteries, 4))
+    expect august_at(survey, "T1") == "CCCBBBBBBB"
+
+    _ = find(survey, ran_out(:batteries, 6))
+    kill()
+    start([])
+    tab = survey.ann.open_tab("/?season={survey.id("August")}")
+    expect tab.texts(css(".stats dd")) == ["0 of 3", "3", "0", "7"]
+    expect tab.texts(css(".turbine-row .badge"))[0] == "Falls short"
+    tab.click("Download CSV")
+    rows = tab.downloads()[0].text().replace("\"", "").lines()
+    expect rows[3] == "T1,2026-08-03,Covered,the next microphone test passed"
+    for day in 4..=10 {
+      expect rows[day] == "T1,{august(day)},Lost,the batteries were flat"
+    }
+  })
+}
+
+// R1 spends the 5th at base on its way to T2, where it gets fresh batteries on the 8th.
+pub fn moved_to_t2() -> Survey {
+  survey = last_august()
+  _ = log_all(survey.ann, [
+    setting_out(survey),
+    collection(survey, 5),
+    visit(survey, 6, "T2"),
+    Report { ..visit(survey, 8, "T2"), battery_id: survey.id("Lithium") },
+    collection(survey, 11, "T2"),
+  ])
+
+  survey
+}
+
+test "flat batteries go with the recorder, until fresh ones are fitted on a later day" {
+  (first, at_t1, at_t2) = each(
+    (3, "CCBB......", ".....BBCCC"),
+    (7, "CCCC......", ".....CBCCC"),
+    (8, "CCCC......", ".....CCBBB"),
+  )
+
+  play(() => {
+    survey = moved_to_t2()
+    _ = find(survey, ran_out(:batteries, first))
+    expect august_at(survey, "T1") == at_t1 and august_at(survey, "T2") == at_t2
+  })
+}
+
+test "a recorder is out of action until its next visit that stands, unless a last night is given" {
+  play(() => {
+    survey = ten_nights_covered()
+    visit_id = log_all(survey.ann, [visit(survey, 7)])[0]
+    has_last_night = each(false, true)
+    _ = find(survey, mishap("Knocked over", 4, if has_last_night { 8 } else { none }))
+    expect august_at(survey, "T1") == if has_last_night { "CCCOOOOOCC" } else { "CCCOOOCCCC" }
+
+    survey.ann.send(Server.corrections.strike_out(visit_id, Seen.of(visit(survey, 7)), "Wrong"))
+    expect august_at(survey, "T1") == if has_last_night { "CCCOOOOOCC" } else { "CCCOOOOOOO" }
+  })
+}
+
+// R1 has a 3-night card, is visited on the 2nd in the dark, and is flooded from then to the 5th.
+pub fn flooded() -> Survey {
+  survey = last_august()
+  _ = log_all(survey.ann, [
+    Report { ..setting_out(survey), card_id: survey.id("Tiny") },
+    Report { ..visit(survey, 2), time: at_hour(22) },
+    collection(survey, 11),
+  ])
+
+  _ = find(survey, mishap("Flooded", 2, 5))
+  survey
+}
+
+test "a night that's lost anyway keeps its reason, and another recorder can still cover it" {
+  play(() => {
+    survey = flooded()
+    expect august_at(survey, "T1") == "COOSSSSSSS"
+    _ = find(survey, ran_out(:card, 5))
+    expect august_at(survey, "T1") == "COOSSSSSSS"
+
+    stay = [setting_out(survey), collection(survey, 11)]
+    _ = log_all(survey.ann, stay.map(it => Report { ..it, recorder_id: survey.id("R2") }))
+    expect august_at(survey, "T1") == "CCCCCCCCCC"
+  })
+}
+
+// ## What's refused
+
+fn refusal(survey: Survey, loss: Loss) -> Text? {
+  _ = find(survey, loss) catch e { return e.message }
+  none
+}
+
+test "a finding begins on a night that the recorder was out, and needs someone who is signed in" {
+  play(() => {
+    survey = ten_nights_covered()
+    july_31 = august(1).plus_days(-1) else never
+    expect refusal(survey, Loss { ..mishap("Flooded", 1, 4), first_night: july_31 })
+      == "R1 wasn't at a turbine on the night of 31 Jul 2026. Check the date, or log its visits first."
+    expect refusal(survey, ran_out(:batteries, 11))
+      == "R1 wasn't at a turbine on the night of 11 Aug 2026. Check the date, or log its visits first."
+    expect refusal(survey, Loss { ..mishap("Flooded", 4), last_night: date("03-01") })
+      == "The last night has to be before today at the wind farm."
+
+    loss = ran_out(:batteries, 4)
+    expect anonymous().post_call(Server.findings.record(survey.id("R1"), loss)).status() == 401
+    expect survey.bo.send(Server.findings.record("R9", loss)) fails e and e.kind is :not_found
+    expect august_at(survey, "T1") == "CCCCCCCCCC"
+  })
+}
+
+// A `Loss` can't hold any of these, so they're sent as a caller's own JSON.
+test "only something else needs a note or has a last night, which can't come before the first" {
+  (fields, reason) = each(
+    (
+      `"cause": "other", "note": "Flooded", "last_night": "2026-08-03"`,
+      "can't be before the first",
+    ),
+    (`"cause": "other", "note": " "`, "Say in the note what happened"),
+    (`"cause": "batteries", "note": "", "last_night": "2026-08-06"`, "can have a last night"),
+    (`"cause": "card", "note": "", "last_night": "2026-08-06"`, "can have a last night"),
+  )
+
+  play(() => {
+    survey = ten_nights_covered()
+    loss = "\{\"first_night\": \"2026-08-04\", {fields}}"
+    reply = survey.bo.post(
+      "/_calls/findings/record",
+      "\{\"recorder_id\": \"{survey.id("R1")}\", \"loss\": {loss}}",
+    )
+    expect reply.status() == 400 and reply.body.contains(reason)
+    expect august_at(survey, "T1") == "CCCCCCCCCC"
+  })
+}
+
+test "a finding's dates are before today, by the wind farm's clock" {
+  play(() => {
+    survey = set_up()
+    _ = log_all(survey.ann, [survey.leaving("R1", "T1", "02-20")])
+    too_soon = "The first night has to be before today at the wind farm."
+    expect refusal(survey, Loss { cause: :card, first_night: date("03-01") }) == too_soon
+
+    last_night = Loss {
+      cause: :other,
+      first_night: date("02-28"),
+      last_night: date("02-28"),
+      note: "Fell",
+    }
+
+    expect refusal(survey, last_night) is none
+    survey.set_time_zone("Pacific/Honolulu")  // It's still February 28 there.
+    expect refusal(survey, last_night) == too_soon
+  })
+}
