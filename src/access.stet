@@ -2,7 +2,7 @@
 // up take `Staff`, which only a lead can be. A mutation gets the row that it changes from here.
 import calls
 import server/backend { User }
-import ./records { Recorder, Season, Supply, Turbine, Visit }
+import ./records { Finding, Recorder, Season, Supply, Turbine, Visit }
 import ./roles { Role }
 import ./state { State }
 
@@ -40,6 +40,21 @@ table visit_rules(action: VisitAction, is_struck_out: Bool, is_own: Bool, by_lea
 pub fn visit(db: State, user: User, id: Str, action: VisitAction) -> Visit {
   saved = db.visits.get(id) else fail calls.not_found("There's no such visit.")
   if visit_refusal(user, saved, action) is some(reason) { fail calls.forbidden(reason) }
+  saved
+}
+
+// ## Findings
+
+// Returns why `user` may not strike this finding out, or none if they may.
+pub fn finding_refusal(user: User, saved: Finding) -> Str? {
+  if saved.strike is not none { return "That finding has been struck out." }
+  if saved.author_id == user.id or is_lead(user) { return none }
+  "Only a lead can strike out someone else's finding."
+}
+
+pub fn finding_to_strike_out(db: State, user: User, id: Str) -> Finding {
+  saved = db.findings.get(id) else fail calls.not_found("There's no such finding.")
+  if finding_refusal(user, saved) is some(reason) { fail calls.forbidden(reason) }
   saved
 }
 

@@ -1,12 +1,15 @@
-// Recording what a card really held.
+// What the cards really held: recording a finding, striking it out, and listing them.
 import calls
+import fields
 import zone
 import server/backend { Tx, User }
 import ../share/daylight { time_of }
 import ./access
+import ./account
 import ./farm
+import ./history { PastStrike }
 import ./logbook
-import ./records { Finding, Loss }
+import ./records { Finding, Loss, Reason, Strike }
 import ./state { State }
 
 // allow(mass-assignment): a finding's author gives every field of its loss.
@@ -49,4 +52,58 @@ fn check_is_past(db: State, now: Moment, loss: Loss) {
       field: "last_night",
     )
   }
+}
+
+// A finding is never corrected, so it can't have changed since it was shown.
+export mutation strike_out(user: User, edit db: State, edit tx: Tx, id: Text, reason: Reason) {
+  var finding = access.finding_to_strike_out(db, user, id)
+  finding.strike = Strike { by_id: tx.user_id, at: tx.now, reason }
+  db.findings.put(id, finding)
+}
+
+// `turbine_id` and `place` are where the visits now put the recorder on the first night.
+pub data ListedFinding {
+  key id: Text,
+  recorder: Text,
+  turbine_id: Text?,
+  place: Text,
+  loss: Loss,
+  author: Text,
+  recorded_at: Moment,
+  strike: PastStrike?,
+  may_strike_out: Bool,
+}
+
+pub ListedFinding is fields.Fields
+
+export query on_recorder(user: User, db: State, id: Text) -> List<ListedFinding> {
+  _ = access.recorder(db, id)
+  latest_first(of_recorder(db, user, id))
+}
+
+export query at_turbine(user: User, db: State, id: Text) -> List<ListedFinding> {
+  all = db.recorders.all().keys().flat_map(recorder_id => of_recorder(db, user, recorder_id))
+  latest_first(all.filter(finding => finding.turbine_id == id))
+}
+
+fn latest_first(findings: [ListedFinding]) -> List<ListedFinding> {
+  findings.sorted_by(finding => (finding.loss.first_night, finding.id[..])).reversed()
+}
+
+fn of_recorder(db: State, user: User, recorder_id: Str) -> List<ListedFinding> {
+  (name, log) = (access.recorder(db, recorder_id).name, logbook.log_of(db, recorder_id))
+  logbook.findings_on(db, recorder_id).map(((id, finding)) => {
+    turbine_id: Text? = log.turbine_on(finding.loss.first_night.day_number())
+    ListedFinding {
+      id,
+      recorder: name,
+      turbine_id,
+      place: logbook.place_name(db, turbine_id),
+      loss: finding.loss,
+      author: account.name_of(db, finding.author_id),
+      recorded_at: finding.recorded_at,
+      strike: finding.strike.map(it => history.past_strike(db, it)),
+      may_strike_out: access.finding_refusal(user, finding) is none,
+    }
+  })
 }

@@ -1,4 +1,5 @@
-import calls { Seen }
+import calls { Edit, Seen }
+import tasks
 import test_tabs { css }
 import time
 import server/scenarios { TestClient, anonymous, kill, start }
@@ -7,6 +8,7 @@ import ./corrections
 import ./coverage { letter }
 import ./main { play }
 import ./nights
+import ./recorders
 import ./records { Notes, Report, Season }
 import ./seasons
 import ./supplies { SupplyDetails }
@@ -230,5 +232,98 @@ test "a finding's dates are before today, by the wind farm's clock" {
     expect refusal(survey, last_night) is none
     survey.set_time_zone("Pacific/Honolulu")  // It's still February 28 there.
     expect refusal(survey, last_night) == too_soon
+  })
+}
+
+// ## Keeping them
+
+pub fn about_r1(survey: Survey) -> List<ListedFinding> {
+  survey.ann.send(Server.findings.on_recorder(survey.id("R1")))
+}
+
+fn listed_at(survey: Survey, turbine: Str) -> List<ListedFinding> {
+  survey.ann.send(Server.findings.at_turbine(survey.id(turbine)))
+}
+
+test "findings are listed latest night first, at the turbine of their first night" {
+  play(() => {
+    survey = moved_to_t2()
+    [a, b, c, d] = [4, 7, 2, 4].map(day => find(survey, mishap("Flooded", day, 9))) else never
+    expect about_r1(survey).map(it => it.id) == [b, d, a, c]
+    expect listed_at(survey, "T1").map(it => it.id) == [d, a, c]
+    expect listed_at(survey, "T2").map(it => it.id) == [b]
+  })
+}
+
+test "its author or a lead can strike a finding out, once, and it then counts for nothing" {
+  play(() => {
+    survey = ten_nights_covered()
+    id = find(survey, ran_out(:batteries, 4))
+    striking = Server.findings.strike_out(id, "Wrong recorder")
+    expect survey.ann.send(striking) fails e and e.kind is :forbidden
+    no_reason = "\{\"id\": \"{id}\", \"reason\": \" \"}"
+    expect survey.bo.post("/_calls/findings/strike_out", no_reason).body.contains("Say why")
+    expect august_at(survey, "T1") == "CCCBBBBBBB"
+
+    name = each("Bo", "Admin")
+    striker = if name == "Bo" { survey.bo } else { survey.lead }
+    striker.send(striking)
+    expect august_at(survey, "T1") == "CCCCCCCCCC"
+    expect survey.lead.send(Server.findings.strike_out(id, "Again")) fails e
+      and e.kind is :forbidden
+
+    [listed] = about_r1(survey) else never
+    expect listed.author == "Bo" and listed.strike?.by == name
+    expect listed.strike?.reason == "Wrong recorder" and listed_at(survey, "T1") == [listed]
+  })
+}
+
+test "of two people who strike a finding out at once, one succeeds" {
+  play(() => {
+    survey = ten_nights_covered()
+    id = find(survey, ran_out(:batteries, 4))
+    people = [(copy survey.bo, "Bo"), (copy survey.lead, "Admin")]
+    simulate(only: [], () => {
+      statuses = tasks.map_index(2, i => {
+        people[i].0.post_call(Server.findings.strike_out(id, "Wrong")).status()
+      })
+
+      expect statuses.sorted() == [200, 403]
+      expect about_r1(survey)[0].strike?.by == people[statuses.find(200) else never].1
+    })
+  })
+}
+
+test "a finding stays with its recorder when the visit is corrected, and keeps it in the setup" {
+  play(() => {
+    survey = last_august()
+    report = setting_out(survey)
+    visit_id = log_all(survey.ann, [report])[0]
+    id = find(survey, ran_out(:batteries, 4))
+    to_r2 = Edit.of(report, Report { ..report, recorder_id: survey.id("R2") })
+    _ = survey.ann.send(Server.corrections.correct(visit_id, to_r2))
+    expect august_at(survey, "T1") == "??????????"
+    expect about_r1(survey).size == 1 and listed_at(survey, "T1").is_empty()
+
+    if each(false, true) {
+      survey.bo.send(Server.findings.strike_out(id, "Wrong recorder"))
+    }
+
+    r1 = copy survey.lead.send(Server.recorders.list())[0]
+    expect survey.lead.send(Server.recorders.remove(Seen.of(r1))) fails e
+      and e.message == "A finding names R1, so it can't be removed."
+  })
+}
+
+test "a finding is recorded once, even if the server crashes or its disk fails" {
+  play(() => {
+    survey = ten_nights_covered()
+    same_call = survey.bo.with_header("idempotency-key", "first-finding")
+    recording = Server.findings.record(survey.id("R1"), ran_out(:card, 4))
+    _ = simulate(() => same_call.post_call(recording))
+    _ = same_call.send(recording)
+    kill()
+    start([])
+    expect about_r1(survey).size == 1
   })
 }

@@ -7,7 +7,7 @@ import ../share/work { Work }
 import ./access
 import ./account
 import ./logbook
-import ./records { Report, Visit }
+import ./records { Report, Strike, Visit }
 import ./state { State }
 import ./whereabouts
 
@@ -59,11 +59,7 @@ export query one(user: User, db: State, id: Text) -> Story {
     report: saved.report,
     logged_at: saved.logged_at,
     corrections: past_corrections(db, saved),
-    strike: saved.strike.map(it => PastStrike {
-      by: account.name_of(db, it.by_id),
-      at: it.at,
-      reason: it.reason,
-    }),
+    strike: saved.strike.map(it => past_strike(db, it)),
     may_correct: access.visit_refusal(user, saved, :correct) is none,
     may_strike_out: access.visit_refusal(user, saved, :strike_out) is none,
   }
@@ -115,6 +111,10 @@ table work_done(is_at_turbine: Bool, is_taken_away: Bool, was_out: Bool) -> Work
   true  | true  | _     => :collected
   true  | false | true  => :serviced
   true  | false | false => :set_out
+}
+
+pub fn past_strike(db: State, strike: Strike) -> PastStrike {
+  PastStrike { by: account.name_of(db, strike.by_id), at: strike.at, reason: strike.reason }
 }
 
 fn past_corrections(db: State, visit: Visit) -> List<PastCorrection> {
