@@ -35,6 +35,7 @@ pub fn Entry.fitted(self, kind: SupplyKind) -> Size? {
 
 // What a finding says that the recorder missed, from the night `first` on.
 pub data Gap { cause: Cause, first: DayNumber, last: DayNumber? = none }
+  where first <= (last else first)
 
 pub type Log { pub readonly entries: List<Entry>, pub readonly gaps: List<Gap> }
   claim every j in 0..@entries.size {
@@ -194,8 +195,12 @@ pub fn Log.forecast_start(self, tonight: DayNumber) -> DayNumber {
 pub fn Log.nights_to_go(self, start: DayNumber) -> Int {
   proved require every entry in @entries { entry.day <= start }
 
-  if @has_dead_mic(start) { return 0 }
-  max(0, min(@life_left(:battery, start), @life_left(:card, start)))
+  if @has_dead_mic(start) or @out_of_action_since(start) is not none { return 0 }
+  life = max(0, min(@life_left(:battery, start), @life_left(:card, start)))
+
+  // A change of time zone can leave a finding's first night still to come.
+  found = @gaps.filter(gap => gap.first > start).map(gap => gap.first).min() else return life
+  min(life, found - start)
 }
 
 // The best that any of the recorders did at this turbine, so a night never counts twice.

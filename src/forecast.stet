@@ -16,8 +16,14 @@ import ./state { State }
 pub data Gauge { left: Int, life: Int }
 
 // `night` is the first that's lost unless someone visits by that day, and may have passed. `spent`
-// is what will have run out by then, or by tonight if that's later.
-pub data Stop { night: time.Date, nights_away: Int, spent: List<SupplyKind> }
+// is what will have run out by then, or by tonight if that's later, and `out_of_action_since` is
+// there if it's out of action then.
+pub data Stop {
+  night: time.Date,
+  nights_away: Int,
+  spent: List<SupplyKind>,
+  out_of_action_since: time.Date? = none,
+}
 
 // A recorder that's at base has no `turbine_id` and no `stop`.
 pub data Status {
@@ -103,13 +109,17 @@ fn stop(log: Log, tonight: DayNumber) -> Stop? {
 
   // Nobody is sent to a recorder without being told what it needs.
   claim if result is some(it) {
-    not it.spent.is_empty() or log.has_dead_mic(log.forecast_start(tonight))
+    not it.spent.is_empty()
+      or it.out_of_action_since is not none
+      or log.has_dead_mic(log.forecast_start(tonight))
   }
 
   start = log.forecast_start(tonight)
   turbine_id: Text = try log.turbine_on(start)
   var night: DayNumber = start + log.nights_to_go(start)
   spent = SupplyKind.all.filter(kind => log.life_left(kind, night) <= 0)
+  out_of_action_since =
+    log.out_of_action_since(night).map(first => time.Date.from_day_number(first))
   proof coverage.stops_when_forecast(log, tonight, night)
   prove every later: DayNumber {
     if later >= start { (log.outcome(later).verdict == :lost) == (later >= night) }
@@ -126,7 +136,12 @@ fn stop(log: Log, tonight: DayNumber) -> Stop? {
     night -= 1
   }
 
-  Stop { night: time.Date.from_day_number(night), nights_away: night - tonight, spent }
+  Stop {
+    night: time.Date.from_day_number(night),
+    nights_away: night - tonight,
+    spent,
+    out_of_action_since,
+  }
 }
 
 fn is_lost_at(log: Log, turbine_id: Text?, night: DayNumber) -> Bool {

@@ -3,7 +3,8 @@ part of forecast
 
 spec fn loses_night(log: Log, place: Text?, night: DayNumber) -> Bool {
   log.turbine_on(night) == place
-    and log.outcome(night) is :dead_mic | :flat_battery | :full_card | :flat_and_full
+    and log.outcome(night) is :out_of_action | :dead_mic | :flat_battery | :full_card
+      | :flat_and_full
 }
 
 // If nobody visits, the calendar loses every night from the stop on, and not the night before it.
