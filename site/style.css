@@ -67,6 +67,10 @@ tr:has(.struck-out) td { color: var(--muted-foreground); text-decoration: line-t
 .tiles input { margin-block: 0 }
 .tiles label:has(:checked) { border-color: var(--primary); background: var(--selected) }
 
+/* Findings */
+
+.found small { max-width: 32rem; white-space: pre-wrap; overflow-wrap: anywhere }
+
 @media (max-width: 52rem) {
   .welcome, .setup-part { grid-template-columns: minmax(0, 1fr) }
 }

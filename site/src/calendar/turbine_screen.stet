@@ -1,8 +1,10 @@
 // One turbine's season: which nights counted, and why the others didn't.
 import icons { Icon }
+import ../../../src/findings
 import ../../../src/forecast
 import ../../../src/history
 import ../../../src/nights { Period, TurbineNights }
+import ../findings/finding_table { FindingTable }
 import ../layout { Shell }
 import ../recorders/status { Prospect }
 import ../visits/new_visit_screen { LogVisitLink }
@@ -15,6 +17,7 @@ view TurbineScreen(id: Text, edit season: Text? = none) at "/turbines/{id}" in S
   live shown = await Server.nights.at_turbine(id, @season)
   live recorders = await Server.forecast.soonest_first()
   live visits = await Server.history.to_turbine(id)
+  live found = await Server.findings.at_turbine(id)
   live standing = @recorders.filter(status => status.turbine_id == id)
   live runs = runs_of(@shown.nights.outcomes, @shown.period)
   live visit_days = @visits.filter(visit => not visit.is_struck_out).map(visit => visit.said.day)
@@ -52,6 +55,10 @@ view TurbineScreen(id: Text, edit season: Text? = none) at "/turbines/{id}" in S
     <section>
       <h2>"Visits"</h2>
       <VisitTable visits={@visits}/>
+    </section>
+    <section>
+      <h2>"Findings"</h2>
+      <FindingTable all={@found}/>
     </section>
   </main>
 }

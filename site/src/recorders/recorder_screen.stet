@@ -1,6 +1,8 @@
-// One recorder, as it is now and as each visit left it.
+// One recorder, as it is now and as each visit left it, with what its cards were found to hold.
+import ../../../src/findings
 import ../../../src/forecast
 import ../../../src/history
+import ../findings/finding_table { FindingTable }
 import ../layout { Shell }
 import ../visits/new_visit_screen { LogVisitLink }
 import ../visits/visit_table { VisitTable }
@@ -9,6 +11,7 @@ import ./status { StatusFacts }
 view RecorderScreen(id: Text) at "/recorders/{id}" in Shell {
   live status = await Server.forecast.one(id)
   live visits = await Server.history.to_recorder(id)
+  live found = await Server.findings.on_recorder(id)
 
   <title>{@status.name}</title>
   <main class="flow">
@@ -23,6 +26,10 @@ view RecorderScreen(id: Text) at "/recorders/{id}" in Shell {
     <section>
       <h2>"Visits"</h2>
       <VisitTable visits={@visits}/>
+    </section>
+    <section>
+      <h2>"Findings"</h2>
+      <FindingTable all={@found}/>
     </section>
   </main>
 }

@@ -12,7 +12,7 @@ view LogScreen() at "/visits" in Shell {
     <header>
       <hgroup>
         <h1>"Visits"</h1>
-        <p>"Every night on the calendar is worked out from these."</p>
+        <p>"Every night on the calendar is worked out from these, and from any findings."</p>
       </hgroup>
       <LogVisitLink/>
     </header>

@@ -1,7 +1,10 @@
 // One visit, with all that's been done to it since it was logged.
+import calls
 import icons { Icon }
 import locale
+import ../../../src/corrections
 import ../../../src/history { PastCorrection, Wording }
+import ../../../src/records { Report }
 import ../layout { Shell }
 import ./strike_out { StrikeOutButton }
 
@@ -23,7 +26,7 @@ view VisitScreen(id: Text) at "/visits/{id}" in Shell {
       if @story.may_correct {
         <a class="button" href="/visits/{id}/correct"><Icon name={icons.pencil}/>"Correct"</a>
       }
-      if @story.may_strike_out { <StrikeOutButton id={id} report={@story.report}/> }
+      if @story.may_strike_out { <StrikeOutVisit id={id} report={@story.report}/> }
     </header>
     if @visit.is_struck_out {
       <p class="alert danger">"This visit has been struck out, so it doesn't count."</p>
@@ -54,6 +57,15 @@ view VisitScreen(id: Text) at "/visits/{id}" in Shell {
       </ol>
     </section>
   </main>
+}
+
+view StrikeOutVisit(id: Text, report: Report) {
+  live decision = calls.deciding_on(report)
+
+  <StrikeOutButton
+    noun="visit"
+    on.strike={await Server.corrections.strike_out(id, @decision.seen, value)}
+  />
 }
 
 view CorrectionRow(correction: PastCorrection) {
