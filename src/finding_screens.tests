@@ -1,7 +1,7 @@
-// Findings, as the page shows them.
+// Findings, as the page shows and records them.
 import test_tabs { BrowserTab, css }
-import server/scenarios { TestClient }
-import ./findings { august_at, find, mishap, moved_to_t2, ran_out, ten_nights_covered }
+import server/scenarios { TestClient, wait }
+import ./findings { about_r1, august_at, find, mishap, moved_to_t2, ran_out, ten_nights_covered }
 import ./main { play }
 import ./survey { Survey }
 
@@ -57,5 +57,79 @@ test "a finding that's struck out stays on both screens, with both names and the
       ]
       expect lines(screen, 5)[0] == "Bo" and not screen.is_visible("Strike out")
     }
+  })
+}
+
+// ## The form
+
+fn form_with(survey: Survey, cause: Str, first_night: Str) -> BrowserTab {
+  tab = r1_screen(survey, survey.bo)
+  tab.click("Record a finding")
+  tab.click(cause)
+  tab.type("First night missed", first_night)
+  tab
+}
+
+test "a finding is recorded from its recorder's screen, once, whatever the network does" {
+  play(() => {
+    survey = ten_nights_covered()
+    tab = form_with(survey, "The batteries ran out", "2026-08-04")
+    tab.set_network(each(:ok, :lost_reply(1), :repeat(5s)))
+    tab.click("Record finding")
+    wait(45s)
+    expect about_r1(survey).map(it => it.loss) == [ran_out(:batteries, 4)]
+    expect lines(tab, 4) == ["The batteries ran out"]
+
+    tab.click("Record a finding")
+    expect tab.value("First night missed") == ""
+  })
+}
+
+test "the form says why a finding is refused, and takes it once it's put right" {
+  (first, last, note, reason) = each(
+    ("2026-07-31", "", "Flooded", "R1 wasn't at a turbine on the night of 31 Jul 2026."),
+    ("2026-08-04", "2026-08-03", "Flooded", "The last night can't be before the first."),
+    ("2026-08-04", "2027-03-01", "Flooded", "The last night has to be before today"),
+    ("2026-08-04", "", " ", "Say in the note what happened."),
+  )
+
+  play(() => {
+    survey = ten_nights_covered()
+    tab = form_with(survey, "Something else", first)
+    tab.type("Last night missed", last)
+    tab.type("Note", note)
+    tab.click("Record finding")
+    expect tab.has_text(css("dialog"), reason) and about_r1(survey).is_empty()
+
+    tab.type("First night missed", "2026-08-04")
+    tab.type("Last night missed", "2026-08-04")
+    tab.type("Note", "Flooded")
+    tab.click("Record finding")
+    expect about_r1(survey).map(it => it.loss) == [mishap("Flooded", 4, 4)]
+  })
+}
+
+test "a note can have 1,000 characters, and no more" {
+  play(() => {
+    survey = ten_nights_covered()
+    tab = form_with(survey, "The card filled", "2026-08-04")
+    tab.type("Note", "é".repeat(1_001))
+    tab.click("Record finding")
+    expect tab.is_visible("Keep this to 1,000 characters.")
+    tab.type("Note", "é".repeat(1_000))
+    tab.click("Record finding")
+    expect about_r1(survey).map(it => it.loss.note.char_count()) == [1_000]
+  })
+}
+
+test "a last night that was typed is dropped when the cause can't have one" {
+  play(() => {
+    survey = ten_nights_covered()
+    tab = form_with(survey, "Something else", "2026-08-04")
+    tab.type("Last night missed", "2026-08-06")
+    tab.click("The card filled")
+    expect not tab.is_visible("Last night missed")
+    tab.click("Record finding")
+    expect about_r1(survey).map(it => it.loss) == [ran_out(:card, 4)]
   })
 }

@@ -2,10 +2,11 @@
 import test_tabs { css, open_tab }
 import server/scenarios
 import ./account { joined }  // so that stet eval has it
+import ./findings
 import ./history
 import ./nights { busy_survey }
-import ./records { Report }
-import ./survey { Survey, log_all }
+import ./records { Loss, Report }
+import ./survey { Survey, date, log_all }
 import ./turbines
 
 // Starts the server and runs a scene. Put any settings that the server needs here, as in "LIMIT=5".
@@ -65,6 +66,8 @@ test "every screen fits a phone, even with long names and notes" with scenarios,
     )
     notes = "Sheep had chewed through the microphone's cable. ".repeat(10)
     _ = log_all(survey.bo, [Report { ..survey.leaving("R2", "T2", "03-01"), notes }])
+    loss = Loss { cause: :other, first_night: date("02-23"), note: notes + "x".repeat(200) }
+    _ = survey.ann.send(Server.findings.record(survey.id("R2"), loss))
     tab = survey.lead.open_tab("/")
     tab.resize(360, 740)
     for address in screens(survey) + leads_screens {

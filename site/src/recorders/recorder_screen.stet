@@ -3,6 +3,7 @@ import ../../../src/findings
 import ../../../src/forecast
 import ../../../src/history
 import ../findings/finding_table { FindingTable }
+import ../findings/new_finding { RecordFindingButton }
 import ../layout { Shell }
 import ../visits/new_visit_screen { LogVisitLink }
 import ../visits/visit_table { VisitTable }
@@ -20,6 +21,7 @@ view RecorderScreen(id: Text) at "/recorders/{id}" in Shell {
         <h1>"Recorder {@status.name}"</h1>
         if not @status.notes.is_blank() { <p>{@status.notes}</p> }
       </hgroup>
+      <RecordFindingButton recorder_id={id} name={@status.name}/>
       <LogVisitLink recorder_id={id}/>
     </header>
     <StatusFacts status={@status}/>
