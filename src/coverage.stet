@@ -86,6 +86,22 @@ fn Log.ran_out_between(self, kind: SupplyKind, first: Int, last: Int) -> Bool {
   @gaps.any(gap => first <= gap.first <= last and gap.cause.ran_out == kind)
 }
 
+// The nights at a turbine that the batteries or the card of the visit at `fitting` lasted, if they
+// were found to have run out while they should still have had life.
+pub fn Log.lasted_if_early(self, kind: SupplyKind, fitting: Size) -> Int? {
+  require fitting < @entries.size
+
+  life = try @entries[fitting].fitted(kind)
+  renewal = @entries[fitting + 1..].first_where(entry => entry.fitted(kind) is not none)
+  since_fitted =
+    @gaps.filter(gap => gap.cause.ran_out == kind and gap.first >= @entries[fitting].day)
+  earliest = try since_fitted.map(gap => gap.first).min()
+  if renewal is some(entry) and entry.day <= earliest { return none }
+
+  lasted = @nights_out(fitting, earliest)
+  if lasted < life { lasted } else { none }
+}
+
 // How many nights it stood at a turbine, from the visit at `since` up to the evening of `night`.
 fn Log.nights_out(self, since: Size, night: DayNumber) -> Int {
   proved require since < @entries.size and @entries[since].day <= night

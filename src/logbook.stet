@@ -91,6 +91,25 @@ pub fn all_logs(db: State) -> List<Log> {
   db.recorders.all().keys().map(id => log_of(db, id))
 }
 
+// Batteries or a card that ran out early, after this many nights at a turbine.
+pub data EarlyEnd { supply_id: Text, nights: Int }
+
+pub fn early_ends(db: State, recorder_id: Str) -> List<EarlyEnd> {
+  log = log_of(db, recorder_id)
+  var ends = List<EarlyEnd>()
+  for i, report in reports_on(db, recorder_id) {
+    if report.battery_id is some(supply_id) and log.lasted_if_early(:battery, i) is some(nights) {
+      ends.push(EarlyEnd { supply_id, nights })
+    }
+
+    if report.card_id is some(supply_id) and log.lasted_if_early(:card, i) is some(nights) {
+      ends.push(EarlyEnd { supply_id, nights })
+    }
+  }
+
+  ends
+}
+
 fn life_of(db: State, supply_id: Str) -> Size {
   db.supplies.get(supply_id)?.nights else panic("what a visit names isn't removed")
 }

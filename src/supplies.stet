@@ -4,6 +4,7 @@ import extra/text_order
 import server/backend { Staff, Tx }
 import ../share/supply_kind { SupplyKind }
 import ./access
+import ./logbook
 import ./records { Name, NightCount, Supply }
 import ./state { State }
 
@@ -23,6 +24,17 @@ pub fn in_order(db: State) -> List<ListedSupply> {
 }
 
 export query list(_: Staff, db: State) -> List<ListedSupply> { in_order(db) }
+
+pub data RanOutEarly { supply_id: Text, count: Int, fewest_nights: Int }
+
+// Leaves out the types of which none did.
+export query ran_out_early(_: Staff, db: State) -> List<RanOutEarly> {
+  ends = db.recorders.all().keys().flat_map(id => logbook.early_ends(db, id))
+  in_order(db).filter_map(supply => {
+    lasted = ends.filter(end => end.supply_id == supply.id).map(end => end.nights)
+    RanOutEarly { supply_id: supply.id, count: lasted.size, fewest_nights: try lasted.min() }
+  })
+}
 
 export mutation add(
   _: Staff,

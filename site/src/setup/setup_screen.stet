@@ -20,6 +20,7 @@ view SetupScreen(edit part: SetupStep = :farm) at "/setup" in Shell {
   live all_turbines = await Server.turbines.list()
   live all_recorders = await Server.recorders.list()
   live all_supplies = await Server.supplies.list()
+  live early = await Server.supplies.ran_out_early()
 
   <title>"Setup"</title>
   <main class="flow">
@@ -39,8 +40,8 @@ view SetupScreen(edit part: SetupStep = :farm) at "/setup" in Shell {
         :seasons => <SeasonsPart all={@all_seasons}/>
         :turbines => <TurbinesPart all={@all_turbines}/>
         :recorders => <RecordersPart all={@all_recorders}/>
-        :batteries => <SuppliesPart kind={:battery} all={@all_supplies}/>
-        :cards => <SuppliesPart kind={:card} all={@all_supplies}/>
+        :batteries => <SuppliesPart kind={:battery} all={@all_supplies} early={@early}/>
+        :cards => <SuppliesPart kind={:card} all={@all_supplies} early={@early}/>
       }
     </tabs.Panel>
   </main>

@@ -3,7 +3,7 @@ import calls
 import editing { Draft }
 import widgets/dialog
 import ../../../share/supply_kind { SupplyKind }
-import ../../../src/supplies { ListedSupply, SupplyDetails }
+import ../../../src/supplies { ListedSupply, RanOutEarly, SupplyDetails }
 import ../layout { Field }
 import ../words
 import ./parts { Part, Row, SaveOrCancel }
@@ -13,7 +13,7 @@ table example(kind: SupplyKind) -> Str {
   :card    => "64 GB"
 }
 
-pub view SuppliesPart(kind: SupplyKind, all: List<ListedSupply>) {
+pub view SuppliesPart(kind: SupplyKind, all: List<ListedSupply>, early: List<RanOutEarly>) {
   live shown = all.filter(supply => supply.kind == kind)
   var draft = Draft<SupplyDetails>.blank()
 
@@ -22,7 +22,9 @@ pub view SuppliesPart(kind: SupplyKind, all: List<ListedSupply>) {
     empty="Add each type of {kind.noun} that surveyors fit, with the nights that it lasts."
   >
     view rows() {
-      for supply in @shown { <SupplyRow supply={supply}/> }
+      for supply in @shown {
+        <SupplyRow supply={supply} early={early.first_where(it => it.supply_id == supply.id)}/>
+      }
     }
     view adding() {
       <h2>"Add a type of {kind.noun}"</h2>
@@ -41,13 +43,20 @@ pub view SuppliesPart(kind: SupplyKind, all: List<ListedSupply>) {
   </Part>
 }
 
-view SupplyRow(supply: ListedSupply) {
+fn life_in_words(nights: Int, early: RanOutEarly?) -> Text {
+  life = "Lasts {words.nights(nights)}"
+  found = early else return life
+  after = if found.count == 1 { "after" } else { "the soonest after" }
+  "{life} · {found.count} ran out early, {after} {words.nights(found.fewest_nights)}"
+}
+
+view SupplyRow(supply: ListedSupply, early: RanOutEarly?) {
   live decision = calls.deciding_on(supply)
   var is_editing = false
 
   <Row
     name={supply.details.name}
-    detail="Lasts {words.nights(supply.details.nights)}"
+    detail={life_in_words(supply.details.nights, early)}
     on.edit={@is_editing = true}
     on.remove={await Server.supplies.remove(@decision.seen)}
   >
