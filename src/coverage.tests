@@ -164,6 +164,8 @@ pub data Model {
   first_waiting: Int = 0,
   mishaps: List<Mishap> = [],
   nights_out_of_action: List<Int> = [],
+  // The night, what ran out, and the life that it had left.
+  cut_short: List<(Int, Cause, Int)> = [],
 }
 
 pub fn Model.pass_night(edit self) {
@@ -196,6 +198,8 @@ pub fn Model.pass_night(edit self) {
 
 // What a finding tells of happens in the evening, after all of that day's visits.
 pub fn Model.suffer(edit self, cause: Cause, last_night: Int?) {
+  left = if cause is :batteries { @battery } else { @card }
+  if cause is not :other and left > 0 { @cut_short.push((@nights.size, cause, left)) }
   match cause {
     :batteries => @battery = 0
     :card => @card = 0

@@ -1,5 +1,5 @@
-// Draws a survey's worth of visits, corrections and strikings out, in any order, and compares what
-// the server then gives with the model in notebook.tests.
+// Draws a survey's worth of visits, corrections, findings and strikings out, in any order, and
+// compares what the server then gives with the model in notebook.tests.
 import calls { Edit, Seen }
 import time
 import server/scenarios { TestClient, kill, move_clock, start }
@@ -7,12 +7,13 @@ import ../share/daylight { time_of }
 import ../share/supply_kind { SupplyKind }
 import ./corrections
 import ./coverage { Place }
+import ./findings
 import ./forecast
 import ./history
 import ./main { play }
 import ./nights
-import ./notebook { Line, Listing, Notebook, Person, Sketch, date_of, name_of }
-import ./records { Season }
+import ./notebook { Found, Line, Listing, Notebook, Person, Reading, Sketch, date_of, name_of }
+import ./records { Loss, Season }
 import ./seasons
 import ./supplies { SupplyDetails }
 import ./survey { Survey, ids_by_name, log_all, set_up }
@@ -49,12 +50,14 @@ type Hours = Int where 1 <= it <= 24
 type DuskHour = Int where 14 <= it <= 23
 type DawnHour = Int where 0 <= it <= 8
 
-// A `u8` picks one of the visits so far.
+// A `u8` picks one of the visits or findings so far.
 type Action =
   | log(Person, Sketch)
   | correct(u8, Sketch)
   | meddle(u8, Person, Sketch)
   | strike_out(u8, Person)
+  | find(Person, Reading)
+  | strike_finding_out(u8, Person)
   | set_life(SupplyKind, Life)
   | set_zone(Zone)
   | set_dark(DuskHour, DawnHour)
@@ -162,6 +165,36 @@ fn World.strike_out(edit self, at: Int, person: Person) {
   @notebook = after
 }
 
+fn World.find(edit self, person: Person, reading: Reading) {
+  loss = Loss {
+    cause: reading.cause,
+    first_night: date_of(reading.first),
+    last_night: reading.last().map(night => date_of(night)),
+    note: "From the card",
+  }
+
+  id = @client(person)
+      .send(Server.findings.record(@survey.id(reading.device.label), loss)) catch e {
+    expect not @notebook.accepts(reading) and e.kind is :invalid
+    return
+  }
+
+  expect @notebook.accepts(reading)
+  @notebook.findings.push(Found { id, author: person, reading })
+}
+
+fn World.strike_finding_out(edit self, at: Int, person: Person) {
+  found = copy @notebook.findings[at]
+  is_allowed = (found.author == person or person is :lead) and not found.is_struck_out
+  @client(person).send(Server.findings.strike_out(found.id, "Wrong")) catch e {
+    expect not is_allowed and e.kind is :forbidden
+    return
+  }
+
+  expect is_allowed
+  @notebook.findings[at].is_struck_out = true
+}
+
 fn World.act(edit self, action: Action) {
   count = @notebook.lines.size
   match action {
@@ -170,6 +203,9 @@ fn World.act(edit self, action: Action) {
     :correct(pick, sketch) => @correct(pick % count, @notebook.lines[pick % count].author, sketch)
     :meddle(pick, person, sketch) => @correct(pick % count, person, sketch)
     :strike_out(pick, person) => @strike_out(pick % count, person)
+    :find(person, reading) => @find(person, reading)
+    :strike_finding_out(_, _) if @notebook.findings.is_empty() => {}
+    :strike_finding_out(pick, person) => @strike_finding_out(pick % @notebook.findings.size, person)
     :set_life(kind, life) => @set_life(if kind is :battery { "Alkaline" } else { "Small" }, life)
     :set_zone(zone) => {
       @survey.set_time_zone(zone.label)
@@ -196,6 +232,16 @@ fn World.check(self) {
     expect turbines[i].outcomes == @notebook.outcomes(place)
     expect turbines[i].tally == @notebook.tally(place)
     expect turbines[i].outlook == @notebook.outlook(place)
+    expect reader.send(Server.findings.at_turbine(turbines[i].id))
+        .map(it => (it.id, it.strike is not none))
+      == @notebook.findings_at(place).map(it => (it.id, it.is_struck_out))
+  }
+
+  early = @survey.lead.send(Server.supplies.ran_out_early())
+  for name, _ in @notebook.lives {
+    (shown, lasted) =
+      (early.first_where(it => it.supply_id == @survey.id(name)), @notebook.cut_short(name))
+    expect (shown?.count else 0) == lasted.size and shown?.fewest_nights == lasted.min()
   }
 
   expect reader.send(Server.nights.at_turbine(turbines[1].id, season_id)).nights == turbines[1]
@@ -217,17 +263,21 @@ fn World.check(self) {
 }
 
 type Logged = List<(Person, Sketch)> where 8 <= it.size <= 16
+type Readings = List<(Person, Reading)> where it.size <= 16
 type Actions = List<Action> where it.size <= 20
 
-// The visits come first so that the actions have a busy log to work on.
+// The visits and findings come first so that the actions have a busy log to work on.
 test "the calendar, the recorders and the log agree with the model" (
   logged: Logged,
+  readings: Readings,
   actions: Actions,
 ) {
   set_time_limit(5m)
   play(() => {
     var world = World()
     for (person, sketch) in logged { world.log(person, sketch) }
+    world.check()
+    for (person, reading) in readings { world.find(person, reading) }
     world.check()
     for action in actions {
       world.act(action)

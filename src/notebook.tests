@@ -1,6 +1,7 @@
-// A plain model of the whole survey, written from NOTES.md. It keeps the visits as they were
-// logged, and lives through them a day at a time. It calls none of the server's code.
+// A plain model of the whole survey, written from NOTES.md. It keeps the visits and findings as
+// they were logged, and lives through them a day at a time. It calls none of the server's code.
 import time
+import ../share/cause { Cause }
 import ../share/mic_test { MicTest }
 import ../share/outcome { Outcome }
 import ../share/outlook { Outlook }
@@ -52,10 +53,18 @@ pub data Sketch {
 pub type Person = ann | bo | lead
 pub data Line { id: Text, author: Person, sketch: Sketch, is_struck_out: Bool = false }
 
+pub data Reading { device: Device, cause: Cause, first: Day, more_nights: Few? }
+pub data Found { id: Text, author: Person, reading: Reading, is_struck_out: Bool = false }
+
+pub fn Reading.last(self) -> Int? {
+  if @cause is :other { @first + (try @more_nights) } else { none }
+}
+
 // `hour` is the wind farm's clock, counted from the start of day 0. Dusk and dawn are at half past
 // their hours, so a visit can fall right on them.
 pub data Notebook {
   lines: List<Line> = [],
+  findings: List<Found> = [],
   lives: Map<Text, Few> = Map(),
   hour: Int,
   dusk: Int = 20,
@@ -119,6 +128,11 @@ fn Notebook.step(self, visit: Sketch) -> Step {
   }
 }
 
+fn Notebook.readings(self, device: Device, first: Int) -> List<Reading> {
+  standing = @findings.filter(it => not it.is_struck_out).map(it => it.reading)
+  standing.filter(it => it.device == device and it.first == first)
+}
+
 // The recorder on the evening of `last_day`.
 fn Notebook.live_until(self, device: Device, last_day: Int) -> Model {
   var model = Model {}
@@ -128,15 +142,55 @@ fn Notebook.live_until(self, device: Device, last_day: Int) -> Model {
     for visit in visits {
       if visit.day == day { model.visit(@step(visit)) }
     }
+
+    for reading in @readings(device, day) { model.suffer(reading.cause, reading.last()) }
   }
 
   model
 }
 
+// ## Findings
+
+pub fn Notebook.place_of(self, reading: Reading) -> Place {
+  @live_until(reading.device, reading.first).place
+}
+
+pub fn Notebook.accepts(self, reading: Reading) -> Bool {
+  (reading.last() else reading.first) < @hour / 24 and @place_of(reading) != :base
+}
+
+pub fn Notebook.findings_at(self, turbine: Place) -> List<Found> {
+  var listed = List<Found>()
+  for day in reverse 0..=7 {
+    listed.extend(@findings.filter(it => it.reading.first == day).reversed())
+  }
+
+  listed.filter(it => @place_of(it.reading) == turbine)
+}
+
+// The nights that each of this type lasted, if it had some left when it was found to run out.
+pub fn Notebook.cut_short(self, label: Str) -> List<Int> {
+  var lasted = List<Int>()
+  for device in Device.all {
+    for (night, cause, left) in @live_until(device, 7).cut_short {
+      earlier = @visits_to(device).filter(visit => visit.day <= night)
+      is_that_type = if cause is :batteries {
+        earlier.filter_map(visit => visit.battery).last()?.label == label
+      } else {
+        earlier.filter_map(visit => visit.card).last()?.label == label
+      }
+
+      if is_that_type { lasted.push(@life(label) - left) }
+    }
+  }
+
+  lasted
+}
+
 // ## The calendar
 
 const best_first: List<Outcome> = [
-  :covered, :untested, :disturbed, :mic_recovered, :mic_failed, :dead_mic, :flat_battery,
+  :covered, :untested, :disturbed, :mic_recovered, :mic_failed, :out_of_action, :dead_mic, :flat_battery,
   :full_card, :flat_and_full,
 ]
 
@@ -182,7 +236,7 @@ pub fn Notebook.tally(self, turbine: Place) -> Tally {
 }
 
 fn is_lost(outcome: Outcome) -> Bool {
-  outcome is :dead_mic | :flat_battery | :full_card | :flat_and_full
+  outcome is :out_of_action | :dead_mic | :flat_battery | :full_card | :flat_and_full
 }
 
 pub fn Notebook.outlook(self, turbine: Place) -> Outlook {
@@ -233,20 +287,22 @@ fn Notebook.listing(self, device: Device) -> Listing {
     card: Gauge { left: max(0, model.card), life: steps.filter_map(it => it.card).last() else 0 },
     has_dead_mic: model.is_mic_dead,
     last_visit: visits.last().map(visit => date_of(visit.day)),
-    stop: stop_of(model, today: @hour / 24),
+    stop: @stop_of(device, model),
   }
 }
 
-fn stop_of(take model: Model, today: Int) -> Stop? {
+fn Notebook.stop_of(self, device: Device, take model: Model) -> Stop? {
   if model.place is :base { return none }
-  while model.battery > 0 and model.card > 0 and not model.is_mic_dead { model.pass_night() }
+  while model.battery > 0 and model.card > 0 and not model.is_mic_dead and model.mishaps.is_empty() {
+    model = @live_until(device, model.nights.size + 1)
+  }
 
   var spent = List<SupplyKind>()
   if model.battery <= 0 { spent.push(:battery) }
   if model.card <= 0 { spent.push(:card) }
   last_other = model.nights.find_last_where(it => it.0 != model.place or not is_lost(it.1))
   night = (last_other else -1) + 1
-  Stop { night: date_of(night), nights_away: night - today, spent }
+  Stop { night: date_of(night), nights_away: night - @hour / 24, spent, out_of_action_since: model.mishaps.first().map(it => date_of(it.first_night)) }
 }
 
 pub fn Notebook.soonest_first(self) -> List<Listing> {
