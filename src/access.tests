@@ -89,6 +89,9 @@ fn set_up_users(name: Str) -> Customer {
   expect signed_out.post("/_calls/sign_out", "").status() == 204
   ((clerk, _), (leaver, leaver_id)) =
     (invited("clerk-{name}", :lead), invited("left-{name}", :lead))
+
+  // The test needs a type that it can always remove, so no visit names this one.
+  admin.send(Server.supplies.add(:battery, SupplyDetails { name: "a-spare-{name}", nights: 9 }))
   log_a_visit(admin, user, name)
   Customer {
     people: [user],
