@@ -90,6 +90,9 @@ fn Log.ran_out_between(self, kind: SupplyKind, first: Int, last: Int) -> Bool {
 // were found to have run out while they should still have had life.
 pub fn Log.lasted_if_early(self, kind: SupplyKind, fitting: Size) -> Int? {
   require fitting < @entries.size
+  claim every nights: Int {
+    (result == nights) == ended_early(@entries, @gaps, kind, fitting, nights)
+  }
 
   life = try @entries[fitting].fitted(kind)
   renewal = @entries[fitting + 1..].first_where(entry => entry.fitted(kind) is not none)
@@ -172,6 +175,11 @@ pub fn Log.outcome(self, night: DayNumber) -> Outcome {
   // No night is vouched for by a visit that was made before it.
   claim if result == :covered {
     any entry in @entries { entry.day > night and entry.mic_test == :passed }
+  }
+
+  // Whatever else is so, a night that a finding says was missed is never counted or hoped for.
+  claim every gap in @gaps {
+    if reaches(@entries, gap, night) { result.verdict is :lost | :empty }
   }
 
   if @turbine_on(night) is none { return :no_recorder }

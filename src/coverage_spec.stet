@@ -64,6 +64,26 @@ spec fn had_life(entries: [Entry], gaps: [Gap], kind: SupplyKind, night: Int) ->
   }
 }
 
+// The finding is about the batteries or the card that the visit at `i` fitted.
+spec fn is_about_fitting(entries: [Entry], gap: Gap, kind: SupplyKind, i: Int) -> Bool {
+  gap.cause == (if kind is :battery { Cause.batteries } else { Cause.card })
+    and entries[i].day <= gap.first
+    and every j in i + 1..entries.size {
+      entries[j].day > gap.first or entries[j].fitted(kind) is none
+    }
+}
+
+// The earliest finding about that fitting came after `nights` at a turbine, short of its life.
+spec fn ended_early(entries: [Entry], gaps: [Gap], kind: SupplyKind, i: Int, nights: Int) -> Bool {
+  entries[i].fitted(kind) is some(life) and nights < life and any gap in gaps {
+    is_about_fitting(entries, gap, kind, i)
+      and (every other in gaps {
+        other.first >= gap.first or not is_about_fitting(entries, other, kind, i)
+      })
+      and nights == count_nights_out(entries, entries[i].day, gap.first)
+  }
+}
+
 spec fn next_test_passed(entries: [Entry], night: Int) -> Bool {
   any i in 0..entries.size {
     entries[i].day > night
@@ -167,6 +187,12 @@ proof fn count_to_next_visit(log: Log, from: Int, i: Int, until: Int) {
   if until > log.entries[i].day { count_to_next_visit(log, from, i, until - 1) }
 }
 
+// A finding's last night is past when it's recorded, but a change of time zone can put it ahead
+// again. Only then can a recorder that has stopped start again with no visit.
+pub spec fn may_come_back(log: Log, start: Int, night: Int) -> Bool {
+  any gap in log.gaps { gap.last is some(last) and start <= last < night }
+}
+
 // The list of recorders that stop soonest agrees with the calendar. If nobody visits, a night to
 // come is lost just when it's beyond the recorder's nights to go.
 pub proof fn stops_when_forecast(log: Log, tonight: DayNumber, night: DayNumber) {
@@ -175,6 +201,7 @@ pub proof fn stops_when_forecast(log: Log, tonight: DayNumber, night: DayNumber)
   require log.turbine_on(start) is not none and start <= night
 
   claim (log.outcome(night).verdict == :lost) == (night >= start + log.nights_to_go(start))
+    or (night > start + log.nights_to_go(start) and may_come_back(log, start, night))
 
   runs_down(log, :battery, start, night)
   runs_down(log, :card, start, night)
@@ -184,7 +211,9 @@ pub proof fn stops_when_forecast(log: Log, tonight: DayNumber, night: DayNumber)
 proof fn runs_down(log: Log, kind: SupplyKind, tonight: DayNumber, night: DayNumber) {
   require log.turbine_on(tonight) is not none and tonight <= night
   require every entry in log.entries { entry.day <= tonight }
-  claim (log.life_left(kind, night) > 0) == (log.life_left(kind, tonight) > night - tonight)
+  claim (log.life_left(kind, night) > 0)
+    == (log.life_left(kind, tonight) > night - tonight
+      and not was_found_spent(log.entries, log.gaps, kind, night))
 
   last = log.entries.size - 1
   if log.entries.find_last_where(entry => entry.fitted(kind) is not none) is some(fitting) {
@@ -198,4 +227,45 @@ pub proof fn counts_at_one_turbine(log: Log, first: Str, second: Str, night: Day
   claim first == second
     or outcome_at([log], first, night) == :no_recorder
     or outcome_at([log], second, night) == :no_recorder
+}
+
+// `later` has the same visits as `earlier`, and all of its findings.
+spec fn only_adds_findings(earlier: Log, later: Log) -> Bool {
+  identical(later.entries, earlier.entries) and every gap in earlier.gaps { later.gaps.has(gap) }
+}
+
+pub proof fn findings_only_take_nights_away(earlier: Log, later: Log, night: DayNumber) {
+  spec before = earlier.outcome(night)
+  spec after = later.outcome(night)
+
+  require only_adds_findings(earlier, later)
+
+  // A night is as it was, or else it's lost. An empty one stays empty.
+  claim after == before or (after.verdict == :lost and before != :no_recorder)
+
+  // It only changes if a new finding reaches it, and "something else" leaves a lost night's reason.
+  claim after == before or any gap in later.gaps {
+    not earlier.gaps.has(gap)
+      and reaches(later.entries, gap, night)
+      and (gap.cause != :other or before.verdict != :lost)
+  }
+}
+
+// Nor does a turbine's night get better, however many recorders stood there.
+pub proof fn findings_never_help_a_turbine(
+  earlier: [Log],
+  later: [Log],
+  turbine_id: Str,
+  night: DayNumber,
+) {
+  require later.size == earlier.size
+  require every i in 0..later.size { only_adds_findings(earlier[i], later[i]) }
+  claim promise(outcome_at(later, turbine_id, night))
+    <= promise(outcome_at(earlier, turbine_id, night))
+
+  prove every i in 0..later.size {
+    promise(later[i].outcome(night)) <= promise(earlier[i].outcome(night))
+  } by {
+    findings_only_take_nights_away(earlier[i], later[i], night)
+  }
 }

@@ -122,7 +122,10 @@ fn stop(log: Log, tonight: DayNumber) -> Stop? {
     log.out_of_action_since(night).map(first => time.Date.from_day_number(first))
   proof coverage.stops_when_forecast(log, tonight, night)
   prove every later: DayNumber {
-    if later >= start { (log.outcome(later).verdict == :lost) == (later >= night) }
+    if later >= start {
+      (log.outcome(later).verdict == :lost) == (later >= night)
+        or (later > night and coverage.may_come_back(log, start, later))
+    }
   } by {
     coverage.stops_when_forecast(log, tonight, later)
   }
@@ -130,7 +133,10 @@ fn stop(log: Log, tonight: DayNumber) -> Stop? {
   while is_lost_at(log, turbine_id, night - 1) {
     invariant night <= start + log.nights_to_go(start)
     invariant every later: DayNumber {
-      if later >= night { loses_night(log, turbine_id, later) }
+      if later >= night {
+        loses_night(log, turbine_id, later)
+          or (later > start + log.nights_to_go(start) and coverage.may_come_back(log, start, later))
+      }
     }
 
     night -= 1

@@ -8,11 +8,17 @@ spec fn loses_night(log: Log, place: Text?, night: DayNumber) -> Bool {
 }
 
 // If nobody visits, the calendar loses every night from the stop on, and not the night before it.
+// A recorder that comes back by itself loses at least those up to `needed_on`.
 spec fn is_true_stop(log: Log, tonight: DayNumber, stop: Stop) -> Bool {
   (first, place) = (stop.night.day_number(), log.entries.last()?.left_at)
   needed_on = if first < log.forecast_start(tonight) { log.forecast_start(tonight) } else { first }
   stop.nights_away == first - tonight
-    and (every night: DayNumber { night < first or loses_night(log, place, night) })
+    and (every night: DayNumber {
+      night < first
+        or loses_night(log, place, night)
+        or (night > needed_on and coverage.may_come_back(log, log.forecast_start(tonight), night))
+    })
+    and stop.out_of_action_since?.day_number() == log.out_of_action_since(needed_on)
     and (every night: DayNumber { night != first - 1 or not loses_night(log, place, night) })
     and every kind: SupplyKind {
       stop.spent.has(kind) == (log.life_left(kind, needed_on) <= 0)

@@ -49,11 +49,23 @@ pub fn clash(db: State, recorder_id: Str) -> Clash? {
 
 // One recorder's findings, with their ids.
 pub fn findings_on(db: State, recorder_id: Str) -> List<(Text, Finding)> {
+  claim every (id, finding) in result {
+    db.findings.row(id) == finding and finding.recorder_id == recorder_id
+  }
+
+  claim every id: Text {
+    if db.findings.row(id) is some(finding) and finding.recorder_id == recorder_id {
+      result.has((id, finding))
+    }
+  }
+
   db.findings.all_with_key(it => it.recorder, recorder_id).to_list()
 }
 
 // Leaves out the findings that have been struck out.
 fn gaps_of(db: State, recorder_id: Str) -> List<Gap> {
+  claim are_its_findings(db, recorder_id, result)
+
   standing = findings_on(db, recorder_id).filter(((_, finding)) => finding.strike is none)
   standing.map(((_, finding)) => Gap {
     cause: finding.loss.cause,
@@ -66,6 +78,7 @@ pub fn log_of(db: State, recorder_id: Str) -> Log {
   spec visits = visits_that_count(db, recorder_id)
   claim result.entries.size == visits.size
   claim every i in 0..visits.size { says_the_same(db, result.entries[i], visits[i].1.report) }
+  claim are_its_findings(db, recorder_id, result.gaps)
 
   entries = reports_on(db, recorder_id).map(report => Entry {
     day: report.day.day_number(),

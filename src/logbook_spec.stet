@@ -91,3 +91,43 @@ pub proof fn is_only_disturbed_by_a_visit(db: State, recorder_id: Text, night: t
       and is_during(db.farm, visit.report, night)
   }
 }
+
+// ## Findings
+
+spec fn stands_for(finding: Finding, recorder_id: Str) -> Bool {
+  finding.recorder_id == recorder_id and finding.strike is none
+}
+
+spec fn is_gap_of(gap: Gap, finding: Finding) -> Bool {
+  gap.cause == finding.loss.cause
+    and gap.first == finding.loss.first_night.day_number()
+    and gap.last == finding.loss.last_night?.day_number()
+}
+
+// Every standing finding about that recorder is there, and nothing else is.
+spec fn are_its_findings(db: State, recorder_id: Str, gaps: [Gap]) -> Bool {
+  (every gap in gaps {
+    any id: Text {
+      db.findings.row(id) is some(finding)
+        and stands_for(finding, recorder_id)
+        and is_gap_of(gap, finding)
+    }
+  })
+    and every id: Text {
+      if db.findings.row(id) is some(finding) and stands_for(finding, recorder_id) {
+        any gap in gaps { is_gap_of(gap, finding) }
+      }
+    }
+}
+
+// Whatever the visits say, a recorder never covers a night that a standing finding gives by its
+// dates.
+pub proof fn never_covers_a_missed_night(db: State, id: Text, finding: Finding, night: time.Date) {
+  require db.findings.row(id) == finding and finding.strike is none
+  require finding.loss.first_night
+    <= night
+    <= (finding.loss.last_night else finding.loss.first_night)
+  claim if log_of(db, finding.recorder_id) returns log {
+    log.outcome(night.day_number()).verdict is :lost | :empty
+  }
+}

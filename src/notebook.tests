@@ -190,8 +190,8 @@ pub fn Notebook.cut_short(self, label: Str) -> List<Int> {
 // ## The calendar
 
 const best_first: List<Outcome> = [
-  :covered, :untested, :disturbed, :mic_recovered, :mic_failed, :out_of_action, :dead_mic, :flat_battery,
-  :full_card, :flat_and_full,
+  :covered, :untested, :disturbed, :mic_recovered, :mic_failed, :out_of_action, :dead_mic,
+  :flat_battery, :full_card, :flat_and_full,
 ]
 
 pub fn Notebook.outcomes(self, turbine: Place) -> List<Outcome> {
@@ -293,7 +293,10 @@ fn Notebook.listing(self, device: Device) -> Listing {
 
 fn Notebook.stop_of(self, device: Device, take model: Model) -> Stop? {
   if model.place is :base { return none }
-  while model.battery > 0 and model.card > 0 and not model.is_mic_dead and model.mishaps.is_empty() {
+  while model.battery > 0
+      and model.card > 0
+      and not model.is_mic_dead
+      and model.mishaps.is_empty() {
     model = @live_until(device, model.nights.size + 1)
   }
 
@@ -302,7 +305,12 @@ fn Notebook.stop_of(self, device: Device, take model: Model) -> Stop? {
   if model.card <= 0 { spent.push(:card) }
   last_other = model.nights.find_last_where(it => it.0 != model.place or not is_lost(it.1))
   night = (last_other else -1) + 1
-  Stop { night: date_of(night), nights_away: night - @hour / 24, spent, out_of_action_since: model.mishaps.first().map(it => date_of(it.first_night)) }
+  Stop {
+    night: date_of(night),
+    nights_away: night - @hour / 24,
+    spent,
+    out_of_action_since: model.mishaps.first().map(it => date_of(it.first_night)),
+  }
 }
 
 pub fn Notebook.soonest_first(self) -> List<Listing> {
