@@ -2,7 +2,8 @@
 """Logs a large wind farm's visits through the built server, and checks its calendar.
 
 Each of 60 turbines is visited weekly for 84 weeks, and gets batteries that last five nights. So in
-a season of 52 weeks, each has 260 nights covered and 104 lost.
+a season of 52 weeks, each has 260 nights covered and 104 lost. Then every set of batteries is found
+to have lasted four nights, which loses one more each week.
 """
 import datetime
 import http.cookiejar
@@ -74,9 +75,26 @@ def log_visits():
             })
 
 
-def check():
+def record_findings():
+    for recorder in call("recorders/list"):
+        for week in range(WEEKS):
+            call("findings/record", recorder_id=recorder["id"], loss={
+                "cause": "batteries",
+                "first_night": str(FIRST_VISIT + datetime.timedelta(weeks=week, days=4)),
+                "note": "x" * 1000,
+            })
+
+
+def check_findings():
+    [early] = timed("supplies/ran_out_early")
+    assert (early["count"], early["fewest_nights"]) == (TURBINES * WEEKS, 4), early
+    assert len(timed("findings/at_turbine", id=call("turbines/list")[0]["id"])) == WEEKS
+    assert len(timed("findings/on_recorder", id=call("recorders/list")[0]["id"])) == WEEKS
+
+
+def check(covered, lost):
     tallies = [turbine["tally"] for turbine in timed("nights/overview")["turbines"]]
-    assert [(it["covered"], it["lost"]) for it in tallies] == [(260, 104)] * TURBINES, tallies
+    assert [(it["covered"], it["lost"]) for it in tallies] == [(covered, lost)] * TURBINES, tallies
     assert len(timed("forecast/soonest_first")) == TURBINES
     assert len(timed("history/all")) == TURBINES * WEEKS
 
@@ -88,7 +106,10 @@ with open("server.log", "w") as log:
         wait_until_serving()
         set_up()
         log_visits()
-        check()
+        check(covered=260, lost=104)
+        record_findings()
+        check(covered=208, lost=156)
+        check_findings()
     finally:
         server.terminate()
         server.wait()
