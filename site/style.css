@@ -69,6 +69,7 @@ tr:has(.struck-out) td { color: var(--muted-foreground); text-decoration: line-t
 
 /* Findings */
 
+.findings dialog { text-align: start }
 .found small { max-width: 32rem; white-space: pre-wrap; overflow-wrap: anywhere }
 
 @media (max-width: 52rem) {

@@ -1,5 +1,5 @@
 import test_tabs { css }
-import server/scenarios { TestClient }
+import server/scenarios { TestClient, wait }
 import ./history
 import ./main { play }
 import ./recorders
@@ -218,4 +218,23 @@ test "a whole stay at the wrong turbine is put right by striking it out and logg
 
 test "striking out needs a reason" {
   expect Reason.of(each("", "  ")) is none and Reason.of("Wrong day") is not none
+}
+
+test "a lead who is striking a visit out is stopped once if it's corrected meanwhile"
+    with test_tabs {
+  play(() => {
+    survey = set_up()
+    report = survey.leaving("R1", "T1", "02-26")
+    id = log_all(survey.ann, [report])[0]
+    tab = survey.lead.open_tab("/visits/{id}")
+    tab.click("Strike out")
+    tab.type("Reason", "This was R2")
+    expect refusal(survey.ann, id, report, Report { ..report, recorder_id: survey.id("R2") }) == ""
+    wait(5s)
+    tab.click("Strike it out")
+    expect survey.bo.send(Server.history.one(id)).strike is none
+    wait(5s)
+    tab.click("Strike it out")
+    expect survey.bo.send(Server.history.one(id)).strike is not none
+  })
 }

@@ -60,6 +60,21 @@ test "a finding that's struck out stays on both screens, with both names and the
   })
 }
 
+test "the finding that's struck out is the one that was chosen, even if another arrives above it" {
+  play(() => {
+    survey = ten_nights_covered()
+    _ = find(survey, ran_out(:batteries, 4))
+    tab = r1_screen(survey, survey.lead)
+    tab.click("Strike out")
+    tab.type("Reason", "It was the card")
+    _ = find(survey, ran_out(:card, 6))
+    wait(5s)
+    expect lines(tab, 1).size == 2
+    tab.click("Strike it out")
+    expect august_at(survey, "T1") == "CCCCCSSSSS"
+  })
+}
+
 // ## The form
 
 fn form_with(survey: Survey, cause: Str, first_night: Str) -> BrowserTab {
