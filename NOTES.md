@@ -131,8 +131,8 @@ None.
   that hasn't come, it still stands, and its recorder is listed as that visit left it.
 - A change of time zone leaves a finding's dates as they are too, so it may reach tonight or tomorrow
   night. Its recorder is then listed as stopping on the first night that it loses, even if it's only
-  out of action for that night. A badge still hopes for such a night, which another recorder could
-  get.
+  out of action for that night. No visit to it can save such a night, but a badge still hopes for
+  one whose dusk is ahead, since another recorder could get it.
 - A correction or a striking out is refused if it would leave a recorder in two places. To replace
   a wrong collection, log the right one and then strike the wrong one out. To move a whole stay to
   another turbine, strike out its visits from the first on, and log them again from the last back.
