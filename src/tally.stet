@@ -34,6 +34,23 @@ pub fn Tally.new(outcomes: [Outcome], past_count: Size, begun_count: Size) -> Ta
       + outcomes[begun_count..].count(it => it is not :disturbed)
 
   (past, coming) = (outcomes[..past_count], outcomes[past_count..])
+
+  // Without these, the search for the last claim's proof can reach its limit.
+  prove past.count(it => it == :covered) + past.count(it => it == :untested)
+    == past.count(it => it is :covered | :untested)
+  prove coming.count(it => it is :untested | :covered)
+    == coming.count(it => it is :covered | :untested)
+  prove past.count(it => it is :covered | :untested)
+      + coming.count(it => it is :covered | :untested)
+    == outcomes.count(it => it is :covered | :untested)
+  spec ahead = outcomes[begun_count..]
+  prove outcomes[..begun_count].count(it => it is :covered | :untested)
+      + ahead.count(it => it is :covered | :untested)
+    == outcomes.count(it => it is :covered | :untested)
+  prove ahead.count(it => it is :covered | :untested)
+      + ahead.count(it => it is not :untested | :covered | :disturbed)
+    == ahead.count(it => it is not :disturbed)
+
   Tally {
     covered: past.count(outcome => outcome == :covered),
     doubtful: past.count(outcome => outcome.verdict == :doubtful),
