@@ -2,7 +2,10 @@
 
 ## Open questions about the spec
 
-None.
+- Should a stay that several people logged be movable in one step? A move is offered wherever
+  "Correct" is, but it corrects every visit of the stay, and nobody may correct someone else's. That
+  rule is kept, so such a move is refused, even for a lead, and the screen says whose visit is in the
+  way.
 
 ## Rules that must always hold
 
@@ -44,6 +47,15 @@ None.
   earlier wording names can be, and its name then stays in the history, marked "(removed)".
 - A type of card never becomes a type of battery, or the other way round.
 - The wind farm's time zone is one that exists.
+
+### Stays
+
+- A stay moves whole, or not at all.
+- A move changes nothing that a visit says but its turbine, and touches no visit outside the stay.
+- Each of the recorder's own nights keeps its result and its reason through a move. Only the turbine
+  that gets it changes.
+- A move is a correction of each of the stay's visits, so only someone who logged them all can make
+  it.
 
 ### Findings
 
@@ -134,8 +146,17 @@ None.
   out of action for that night. No visit to it can save such a night, but a badge still hopes for
   one whose dusk is ahead, since another recorder could get it.
 - A correction or a striking out is refused if it would leave a recorder in two places. To replace
-  a wrong collection, log the right one and then strike the wrong one out. To move a whole stay to
-  another turbine, strike out its visits from the first on, and log them again from the last back.
+  a wrong collection, log the right one and then strike the wrong one out.
+- A stay is one recorder's run of visits at one turbine, from the one that sets it out through the
+  one that takes it away, or through the latest. Setting it out again begins another, even in the
+  same minute. A collection with no setting out is a stay of one visit.
+- A visit at base belongs to no stay, and nor does one that's struck out. That isn't counted, doesn't
+  end a stay or stop its move, and goes on naming the old turbine, which then can't be removed.
+- A stay can be moved to any other turbine in the setup, even one where another recorder stands.
+- A move is refused if, since the stay was shown, a visit has joined it, left it or been corrected in
+  any way, even if that was then undone. Renaming its recorder or its turbine doesn't change it.
+- To move a stay that several people logged, strike out its visits from the first on, and log them
+  again from the last back.
 - A date has to be in the years 2000 to 2199.
 - Two turbines can't share a name, whatever its case, and nor can two recorders, two seasons, two
   types of battery or two types of card.
