@@ -2,6 +2,8 @@
 // up take `Staff`, which only a lead can be. A mutation gets the row that it changes from here.
 import calls
 import server/backend { User }
+import ./account
+import ./logbook
 import ./records { Finding, Recorder, Season, Supply, Turbine, Visit }
 import ./roles { Role }
 import ./state { State }
@@ -41,6 +43,26 @@ pub fn visit(db: State, user: User, id: Str, action: VisitAction) -> Visit {
   saved = db.visits.get(id) else fail calls.not_found("There's no such visit.")
   if visit_refusal(user, saved, action) is some(reason) { fail calls.forbidden(reason) }
   saved
+}
+
+// ## Stays
+
+// A move corrects every visit of the stay. Returns why `user` may not, or none if they may.
+pub fn move_refusal(db: State, user: User, stay: [(Text, Visit)]) -> Text? {
+  (_, visit) = try stay.first_where(((_, it)) => visit_refusal(user, it, :correct) is not none)
+  name = account.name_of(db, visit.surveyor_id)
+  "This stay can't be moved, because {name} logged a visit in it. Only the surveyor who logged a visit can correct it."
+}
+
+// The stay that one of the user's own visits belongs to. Its other visits may be anyone's.
+pub fn stay(db: State, user: User, visit_id: Str) -> List<(Text, Visit)> {
+  _ = visit(db, user, visit_id, :correct)
+  visits = logbook.stay_with(db, visit_id)
+  if visits.is_empty() {
+    fail calls.invalid("A visit at base doesn't belong to a stay.")
+  }
+
+  visits
 }
 
 // ## Findings

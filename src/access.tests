@@ -33,6 +33,8 @@ test "each route keeps users apart" with scenarios {
     :shared_input("/_calls/corrections/correct", "turbine_id"),
     :shared_input("/_calls/corrections/correct", "battery_id"),
     :shared_input("/_calls/corrections/correct", "card_id"),
+    // A stay is reached by a visit of one's own, but it may have anyone's.
+    :shared_reply("/_calls/stays/to_move"),
   ])
 }
 

@@ -47,6 +47,16 @@ pub fn clash(db: State, recorder_id: Str) -> Clash? {
   whereabouts.first_clash(reports_on(db, recorder_id))
 }
 
+// The visits of the stay that this one belongs to, in order. It's empty if there's no such stay.
+pub fn stay_with(db: State, visit_id: Str) -> List<(Text, Visit)> {
+  recorder_id = db.visits.get(visit_id)?.report.recorder_id else return []
+  visits = visits_that_count(db, recorder_id)
+  at = visits.find_where(((id, _)) => id == visit_id) else return []
+  (first, last) =
+    whereabouts.stay_around(visits.map(((_, visit)) => visit.report), at) else return []
+  visits[first..=last]
+}
+
 // One recorder's findings, with their ids.
 pub fn findings_on(db: State, recorder_id: Str) -> List<(Text, Finding)> {
   claim every (id, finding) in result {

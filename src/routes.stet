@@ -14,6 +14,7 @@ import ./recorders
 import ./reset
 import ./seasons
 import ./state { database }
+import ./stays
 import ./supplies
 import ./turbines
 import ./visits
@@ -38,6 +39,7 @@ pub fn add(edit router: backend.Router) {
   recorders.add_routes(edit router)
   reset.add_routes(edit router)
   seasons.add_routes(edit router)
+  stays.add_routes(edit router)
   supplies.add_routes(edit router)
   turbines.add_routes(edit router)
   visits.add_routes(edit router)

@@ -31,6 +31,20 @@ spec fn can_follow(earlier: Report, later: Report) -> Bool {
   earlier.turbine_id is none or earlier.is_taken_away or later.turbine_id == earlier.turbine_id
 }
 
+// The first and the last visit of the stay that has the one at `at`. One at base is in no stay.
+pub fn stay_around(reports: [Report], at: Size) -> (Size, Size)? {
+  require at < reports.size
+
+  turbine_id = try reports[at].turbine_id
+  var first = at, last = at
+  while first > 0 and left_at(reports[first - 1]) == turbine_id { first -= 1 }
+  while not reports[last].is_taken_away and reports.get(last + 1)?.turbine_id == turbine_id {
+    last += 1
+  }
+
+  (first, last)
+}
+
 // However many visits come between, a recorder that was left at one turbine had been taken away
 // from it before it was seen anywhere else.
 pub proof fn is_never_in_two_places(reports: [Report], left: Int, found: Int) {
