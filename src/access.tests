@@ -11,6 +11,7 @@ import ./people { invited }
 import ./recorders
 import ./records { Loss, Report, Season }
 import ./seasons
+import ./stays
 import ./supplies { SupplyDetails }
 import ./survey { Survey, date, ids_by_name }
 import ./turbines
@@ -35,6 +36,7 @@ test "each route keeps users apart" with scenarios {
     :shared_input("/_calls/corrections/correct", "card_id"),
     // A stay is reached by a visit of one's own, but it may have anyone's.
     :shared_reply("/_calls/stays/to_move"),
+    :shared_input("/_calls/stays/move", "turbine_id"),
   ])
 }
 
@@ -111,12 +113,12 @@ fn set_up_users(name: Str) -> Customer {
   }
 }
 
-// The tests can't make up a visit, a correction or a finding that the server would accept, so they
-// copy these.
+// The tests can't make up a visit, a correction, a move or a finding that the server would accept,
+// so they copy these.
 fn log_a_visit(lead: TestClient, surveyor: TestClient, name: Str) {
   (turbine, recorder, battery, card) =
     ("turbine-{name}", "recorder-{name}", "battery-{name}", "card-{name}")
-  lead.send(Server.turbines.add(turbine))
+  lead.send(Server.turbines.add("{turbine}, next-{turbine}"))
   lead.send(Server.recorders.add(recorder))
   lead.send(Server.supplies.add(:battery, SupplyDetails { name: battery, nights: 9 }))
   lead.send(Server.supplies.add(:card, SupplyDetails { name: card, nights: 9 }))
@@ -127,6 +129,11 @@ fn log_a_visit(lead: TestClient, surveyor: TestClient, name: Str) {
     corrected = Report { ..report, mic_test, notes: name }
     report = surveyor.send(Server.corrections.correct(id, Edit.of(report, corrected)))
   }
+
+  // This is a stay of its own, so that moving it leaves the corrected visit as it is.
+  lone_id = surveyor.send(Server.visits.log(survey.collecting(recorder, turbine, "02-19")))
+  seen = Seen.of(surveyor.send(Server.stays.to_move(lone_id)).visits)
+  surveyor.send(Server.stays.move(lone_id, seen, survey.id("next-{turbine}")))
 
   loss = Loss { cause: :other, first_night: date("02-21"), last_night: date("02-22"), note: name }
   _ = surveyor.send(Server.findings.record(report.recorder_id, loss))

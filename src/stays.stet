@@ -1,10 +1,12 @@
 // Moving a stay, which is one recorder's run of visits at a turbine, to the right turbine.
+import calls { Seen }
 import time
-import server/backend { User }
+import server/backend { Tx, User }
 import ./access
 import ./logbook
-import ./records { Visit }
+import ./records { Correction, Report, Visit }
 import ./state { State }
+import ./visits
 
 // A visit gains a correction whenever it changes, so this tells even of a change that was undone.
 pub data Revision { visit_id: Text, correction_count: Int }
@@ -31,6 +33,37 @@ export query to_move(user: User, db: State, id: Text) -> Stay {
     visits: revisions(stay),
     refusal: access.move_refusal(db, user, stay),
   }
+}
+
+// `seen` is the stay's visits as they were shown, so nobody moves one that they didn't know of.
+export mutation move(
+  user: User,
+  edit db: State,
+  edit tx: Tx,
+  id: Text,
+  seen: Seen<List<Revision>>,
+  turbine_id: Text,
+) {
+  stay = access.stay(db, user, id)
+  if access.move_refusal(db, user, stay) is some(reason) { fail calls.forbidden(reason) }
+  seen.check_unchanged(
+    revisions(stay),
+    message: "This stay has changed since it was shown, so it wasn't moved. Check it, and try again.",
+  )
+
+  name = access.turbine(db, turbine_id).name
+  if stay[0].1.report.turbine_id == turbine_id {
+    fail calls.invalid("This stay is already at {name}.", field: "turbine_id")
+  }
+
+  for (visit_id, visit) in stay {
+    report = Report { ..visit.report, turbine_id }
+    visits.check_in_setup(db, report)
+    corrections = visit.corrections + [Correction { at: tx.now, earlier: visit.report }]
+    db.visits.put(visit_id, Visit { ..visit, report, corrections })
+  }
+
+  visits.check_one_place(db, stay[0].1.report.recorder_id)
 }
 
 fn revisions(stay: [(Text, Visit)]) -> List<Revision> {

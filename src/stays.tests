@@ -1,10 +1,14 @@
 import calls { Edit, Seen }
-import server/scenarios { TestClient }
+import tasks
+import server/scenarios { TestClient, anonymous, kill, start }
 import ./corrections
-import ./findings { august, collection, last_august, setting_out, visit }
+import ./findings { august, august_at, collection, find, last_august, ran_out, setting_out, visit }
+import ./forecast
+import ./history
 import ./main { play }
-import ./records { Report }
-import ./survey { Survey, log_all }
+import ./nights
+import ./survey { Survey, log_all, set_up }
+import ./turbines
 
 with scenarios
 
@@ -81,5 +85,267 @@ test "a stay is only offered from a visit of one's own, and says if another's is
     _ = log_all(survey.bo, [visit(survey, 7)])
     stay = shown(survey.ann, ids[0])
     expect stay.visits.size == 4 and stay.refusal?.contains("Bo logged a visit in it") == true
+  })
+}
+
+// ## Moving one
+
+// What Ann is told, which is nothing if the stay is moved.
+fn refusal(survey: Survey, id: Str, seen: Stay, turbine: Str) -> Text {
+  survey.ann.send(Server.stays.move(id, Seen.of(seen.visits), survey.id(turbine))) catch e {
+    return e.message
+  }
+
+  ""
+}
+
+pub fn move_to(survey: Survey, id: Str, turbine: Str) {
+  expect refusal(survey, id, shown(survey.ann, id), turbine) == ""
+}
+
+// Every turbine that each of these visits has named, as in "T1, T2".
+pub fn places(survey: Survey, ids: [Text]) -> List<Text> {
+  ids.map(id => {
+    story = survey.bo.send(Server.history.one(id))
+    (story.corrections.map(it => it.earlier.place) + [story.visit.said.place]).join(", ")
+  })
+}
+
+pub fn remove_turbine(survey: Survey, name: Str) {
+  listed = survey.lead.send(Server.turbines.list()).first_where(it => it.turbine.name == name)
+    else panic("that isn't in the setup")
+  survey.lead.send(Server.turbines.remove(Seen.of(listed)))
+}
+
+test "a stay moves from any of its visits, and each gains one correction" {
+  play(() => {
+    survey = last_august()
+    ids = log_three_visits(survey)
+    before = ids.map(id => survey.bo.send(Server.history.one(id)).report)
+    move_to(survey, ids[each(0..3)], "T2")
+    for _ in 0..2 {
+      expect august_at(survey, "T2") == "CCCCCCCCCC" and august_at(survey, "T1") == ".........."
+      expect survey.bo.send(Server.history.all()).size == 3
+      expect places(survey, ids) == ["T1, T2", "T1, T2", "T1, T2"]
+      expect ids.map(id => survey.bo.send(Server.history.one(id)).report)
+        == before.map(report => Report { ..report, turbine_id: survey.id("T2") })
+      kill()
+      start([])
+    }
+  })
+}
+
+test "a stay can move on again, and the turbine that it left can be removed" {
+  play(() => {
+    survey = last_august()
+    ids = log_three_visits(survey)
+    for turbine in ["T2", "T3"] { move_to(survey, ids[1], turbine) }
+    expect places(survey, ids) == List.filled(3, Text("T1, T2, T3"))
+    remove_turbine(survey, "T1")
+    expect places(survey, ids) == List.filled(3, Text("T1 (removed), T2, T3"))
+  })
+}
+
+test "a stay that's begun in the minute that another ends stays where it is" {
+  play(() => {
+    survey = last_august()
+    ids = log_all(survey.ann, [
+      setting_out(survey),
+      collection(survey, 5),
+      visit(survey, 5),
+      collection(survey, 11),
+    ])
+
+    expect shown(survey.ann, ids[0]).visits.size == 2
+    move_to(survey, ids[0], "T2")
+    expect august_at(survey, "T2") == "CCCC......" and august_at(survey, "T1") == "....CCCCCC"
+    expect places(survey, ids) == ["T1, T2", "T1, T2", "T1", "T1"]
+  })
+}
+
+test "a recorder that's still out is then listed and visited at its new turbine" {
+  play(() => {
+    survey = last_august()
+    ids = log_all(survey.ann, [
+      survey.leaving("R1", "T1", "02-24", battery: "Lithium", card: "Huge", mic_test: :passed),
+      survey.leaving("R1", "T1", "02-28", mic_test: :passed),
+    ])
+
+    before = copy survey.bo.send(Server.forecast.soonest_first())[0]
+    move_to(survey, ids[0], "T2")
+    after = copy survey.bo.send(Server.forecast.soonest_first())[0]
+    expect (after.name, after.place) == ("R1", "T2")
+    expect after.stop?.nights_away == 15 and after.stop == before.stop
+
+    expect log_all(survey.ann, [survey.leaving("R1", "T1", "03-01")]) fails e
+      and e.message.contains("two places at once")
+    expect log_all(survey.ann, [survey.leaving("R1", "T2", "03-01")]) succeeds
+  })
+}
+
+test "a stay takes its findings along, even to a turbine that has a recorder" {
+  play(() => {
+    survey = last_august()
+    id = log_all(survey.ann, [setting_out(survey), collection(survey, 11)])[0]
+    finding_id = find(survey, ran_out(:batteries, 4))
+    (t2, recorder_id) = (survey.id("T2"), survey.id("R2"))
+    others = log_all(survey.ann, [
+      Report { ..setting_out(survey), recorder_id, turbine_id: t2, day: august(8) },
+      Report { ..collection(survey, 11, "T2"), recorder_id },
+    ])
+
+    move_to(survey, id, "T2")
+    expect august_at(survey, "T2") == "CCCBBBBCCC"
+    expect survey.bo.send(Server.nights.at_turbine(t2, survey.id("August"))).nights.outlook.title
+      == "Enough nights"
+    expect survey.bo.send(Server.findings.at_turbine(t2)).map(it => it.id) == [finding_id]
+    expect survey.bo.send(Server.findings.at_turbine(survey.id("T1"))).is_empty()
+    expect places(survey, others) == ["T2", "T2"]
+  })
+}
+
+test "a lone collection moves as a stay of one visit" {
+  play(() => {
+    survey = last_august()
+    ids = log_three_visits(survey)
+    lone = log_all(survey.ann, [Report { ..collection(survey, 11), recorder_id: survey.id("R2") }])
+    expect shown(survey.ann, lone[0]).visits.size == 1
+    move_to(survey, lone[0], "T2")
+    expect places(survey, lone + ids) == ["T1, T2", "T1", "T1", "T1"]
+  })
+}
+
+test "a visit that's struck out is left behind, whoever logged it" {
+  play(() => {
+    survey = last_august()
+    ids = log_three_visits(survey)
+    struck = log_all(survey.bo, [visit(survey, 7)])
+    survey.bo.send(Server.corrections.strike_out(struck[0], Seen.of(visit(survey, 7)), "Wrong"))
+    move_to(survey, ids[0], "T2")
+    expect places(survey, ids + struck) == ["T1, T2", "T1, T2", "T1, T2", "T1"]
+  })
+}
+
+test "a stay that a new time zone leaves ahead of the clock can be moved" {
+  play(() => {
+    survey = set_up()
+    ids = log_all(survey.ann, [survey.leaving("R1", "T1", "03-01")])
+    survey.set_time_zone("Pacific/Honolulu")
+    move_to(survey, ids[0], "T2")
+    expect places(survey, ids) == ["T1, T2"]
+  })
+}
+
+// ## Refusing a move
+
+test "a move to the same turbine or a removed one, from base or by a visitor changes nothing" {
+  play(() => {
+    survey = last_august()
+    ids = log_all(survey.ann, [setting_out(survey), collection(survey, 11), at_base(survey, 12)])
+    seen = shown(survey.ann, ids[0])
+    remove_turbine(survey, "T3")
+    expect refusal(survey, ids[0], seen, "T1") == "This stay is already at T1."
+    expect refusal(survey, ids[0], seen, "T3") == "That turbine has been removed."
+    expect refusal(survey, ids[2], seen, "T2") == "A visit at base doesn't belong to a stay."
+
+    moving = Server.stays.move(ids[0], Seen.of(seen.visits), survey.id("T2"))
+    expect anonymous().send(moving) fails e and e.kind is :signed_out
+    expect places(survey, ids) == ["T1", "T1", "Base"]
+  })
+}
+
+test "nobody moves a stay that has someone else's visit, not even a lead" {
+  play(() => {
+    survey = last_august()
+    ids = log_three_visits(survey) + log_all(survey.lead, [visit(survey, 7)])
+    seen = Seen.of(shown(survey.ann, ids[0]).visits)
+    for person in [copy survey.ann, copy survey.bo, copy survey.lead] {
+      for id in ids {
+        expect person.send(Server.stays.move(id, seen, survey.id("T2"))) fails e
+          and e.kind is :forbidden
+      }
+    }
+
+    expect places(survey, ids) == ["T1", "T1", "T1", "T1"]
+  })
+}
+
+fn correct(survey: Survey, id: Str, was: Report, now: Report) {
+  _ = survey.ann.send(Server.corrections.correct(id, Edit.of(was, now)))
+}
+
+type Change = added | reworded | struck_out | swapped | cut_in_two | moved_and_back
+
+test "a move is refused if the stay has changed in any way, until it's been shown again" {
+  play(() => {
+    survey = last_august()
+    ids = log_three_visits(survey)
+    (seen, middle) = (shown(survey.ann, ids[0]), visit(survey, 5))
+    change = each(Change.all)
+    if change is :struck_out | :swapped {
+      survey.lead.send(Server.corrections.strike_out(ids[1], Seen.of(middle), "Wrong"))
+    }
+
+    match change {
+      :added | :swapped => _ = log_all(survey.ann, [middle])
+      :reworded => correct(survey, ids[1], middle, Report { ..middle, notes: "Windy" })
+      :cut_in_two => correct(survey, ids[1], middle, collection(survey, 5))
+      :moved_and_back => for turbine in ["T3", "T1"] { move_to(survey, ids[0], turbine) }
+      :struck_out => {}
+    }
+
+    before = places(survey, ids)
+    expect refusal(survey, ids[0], seen, "T2").starts_with("This stay has changed")
+    expect places(survey, ids) == before
+    move_to(survey, ids[0], "T2")
+  })
+}
+
+test "a finding, or a visit outside the stay, doesn't stop its move" {
+  play(() => {
+    survey = last_august()
+    ids = log_three_visits(survey)
+    seen = shown(survey.ann, ids[0])
+    _ = find(survey, ran_out(:card, 4))
+    _ = log_all(survey.bo, [visit(survey, 11)])
+    expect refusal(survey, ids[0], seen, "T2") == ""
+  })
+}
+
+// ## Races and crashes
+
+test "of two moves and a visit to the stay that are sent at once, just one is saved" {
+  play(() => {
+    survey = last_august()
+    ids = log_three_visits(survey)
+    seen = shown(survey.ann, ids[0])
+    simulate(only: [], () => {
+      are_saved = tasks.map_index(3, i => {
+        if i == 2 {
+          return survey.bo.post_call(Server.visits.log(visit(survey, 7))).status() == 200
+        }
+
+        refusal(survey, ids[i], seen, "T{i + 2}") == ""
+      })
+
+      expect are_saved.count(it => it) == 1
+      winner = are_saved.find(true) else never
+      expect places(survey, ids) == List.filled(3, Text(["T1, T2", "T1, T3", "T1"][winner]))
+    })
+  })
+}
+
+test "a stay moves whole and once, even if the server crashes or its disk fails" {
+  play(() => {
+    survey = last_august()
+    ids = log_three_visits(survey)
+    same_call = survey.ann.with_header("idempotency-key", "first-move")
+    moving = Server.stays.move(ids[0], Seen.of(shown(survey.ann, ids[0]).visits), survey.id("T2"))
+    _ = simulate(() => same_call.post_call(moving))
+    kill()
+    start([])
+    expect Set.of(places(survey, ids)).size == 1
+    same_call.send(moving)
+    expect places(survey, ids) == ["T1, T2", "T1, T2", "T1, T2"]
   })
 }
