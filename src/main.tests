@@ -70,7 +70,8 @@ test "every screen fits a phone, even with long names and notes" with scenarios,
     _ = survey.ann.send(Server.findings.record(survey.id("R2"), loss))
     tab = survey.lead.open_tab("/")
     tab.resize(360, 740)
-    for address in screens(survey) + leads_screens {
+    own = log_all(survey.lead, [survey.collecting("R3", "T1", "02-20")])[0]
+    for address in screens(survey) + leads_screens + ["/visits/{own}", "/visits/{own}/move"] {
       tab.visit(address)
       expect tab.is_visible("Account menu") and not tab.overflows_horizontally(css("html"))
     }

@@ -13,6 +13,7 @@ import ./setup/setup_screen
 import ./sign_in { Welcome }
 import ./visits/correction_screen
 import ./visits/log_screen
+import ./visits/move_screen
 import ./visits/new_visit_screen
 import ./visits/visit_screen
 

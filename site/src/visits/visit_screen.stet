@@ -25,6 +25,11 @@ view VisitScreen(id: Text) at "/visits/{id}" in Shell {
       </hgroup>
       if @story.may_correct {
         <a class="button" href="/visits/{id}/correct"><Icon name={icons.pencil}/>"Correct"</a>
+        if @visit.turbine_id is not none {
+          <a class="button" href="/visits/{id}/move">
+            <Icon name={icons.arrow_right_left}/>"Move this stay"
+          </a>
+        }
       }
       if @story.may_strike_out { <StrikeOutVisit id={id} report={@story.report}/> }
     </header>
