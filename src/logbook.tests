@@ -1,5 +1,5 @@
-// Draws a survey's worth of visits, corrections, findings and strikings out, in any order, and
-// compares what the server then gives with the model in notebook.tests.
+// Draws a survey's worth of visits, corrections, moves, findings and strikings out, in any order,
+// and compares what the server then gives with the model in notebook.tests.
 import calls { Edit, Seen }
 import time
 import server/scenarios { TestClient, kill, move_clock, start }
@@ -15,6 +15,7 @@ import ./nights
 import ./notebook { Found, Line, Listing, Notebook, Person, Reading, Sketch, date_of, name_of }
 import ./records { Loss, Season }
 import ./seasons
+import ./stays
 import ./supplies { SupplyDetails }
 import ./survey { Survey, ids_by_name, log_all, set_up }
 import ./visits
@@ -50,11 +51,14 @@ type Hours = Int where 1 <= it <= 24
 type DuskHour = Int where 14 <= it <= 23
 type DawnHour = Int where 0 <= it <= 8
 
+type Turbine = Place where it != :base
+
 // A `u8` picks one of the visits or findings so far.
 type Action =
   | log(Person, Sketch)
   | correct(u8, Sketch)
   | meddle(u8, Person, Sketch)
+  | move(u8, Turbine)
   | strike_out(u8, Person)
   | find(Person, Reading)
   | strike_finding_out(u8, Person)
@@ -150,6 +154,35 @@ fn World.correct(edit self, at: Int, person: Person, sketch: Sketch) {
   @notebook = after
 }
 
+// The line's own author tries to move its stay.
+fn World.move(edit self, at: Int, place: Turbine) {
+  line = copy @notebook.lines[at]
+  (client, stay) = (@client(line.author), @notebook.stay_with(line) else [])
+  shown = client.send(Server.stays.to_move(line.id)) catch _ {
+    expect stay.is_empty()
+    return
+  }
+
+  is_allowed = stay.all(it => it.author == line.author)
+  expect shown.visits.map(it => it.visit_id) == stay.map(it => it.id)
+  expect (shown.refusal is none) == is_allowed
+
+  before = @notebook.lines.map(it => client.send(Server.history.one(it.id)))
+  status = client.post_call(
+    Server.stays.move(line.id, Seen.of(shown.visits), @survey.id(name_of(place)))
+  ).status()
+  expect status
+    == (if not is_allowed { 403 } else if line.sketch.place == place { 400 } else { 200 })
+
+  for i, was in before {
+    is_moved = status == 200 and stay.has(@notebook.lines[i])
+    if is_moved { @notebook.lines[i].sketch.place = place }
+    story = client.send(Server.history.one(was.visit.id))
+    expect story.report == @report(@notebook.lines[i].sketch)
+    expect story.corrections.size == was.corrections.size + (if is_moved { 1 } else { 0 })
+  }
+}
+
 fn World.strike_out(edit self, at: Int, person: Person) {
   line = copy @notebook.lines[at]
   var after = copy @notebook
@@ -199,9 +232,10 @@ fn World.act(edit self, action: Action) {
   count = @notebook.lines.size
   match action {
     :log(person, sketch) => @log(person, sketch)
-    :correct(_, _) | :meddle(_, _, _) | :strike_out(_, _) if count == 0 => {}
+    :correct(_, _) | :meddle(_, _, _) | :move(_, _) | :strike_out(_, _) if count == 0 => {}
     :correct(pick, sketch) => @correct(pick % count, @notebook.lines[pick % count].author, sketch)
     :meddle(pick, person, sketch) => @correct(pick % count, person, sketch)
+    :move(pick, place) => @move(pick % count, place)
     :strike_out(pick, person) => @strike_out(pick % count, person)
     :find(person, reading) => @find(person, reading)
     :strike_finding_out(_, _) if @notebook.findings.is_empty() => {}
@@ -281,6 +315,20 @@ test "the calendar, the recorders and the log agree with the model" (
     world.check()
     for action in actions {
       world.act(action)
+      world.check()
+    }
+  })
+}
+
+// Above, most stays are short or shared. Here Ann logs every visit, and all are to one recorder.
+test "each visit's stay is found and moved as the model says" (logged: Logged, readings: Readings) {
+  set_time_limit(5m)
+  play(() => {
+    var world = World()
+    for (_, sketch) in logged { world.log(:ann, Sketch { ..sketch, device: :r1 }) }
+    for (person, reading) in readings { world.find(person, reading) }
+    for at in 0..world.notebook.lines.size {
+      world.move(at, if world.notebook.lines[at].sketch.place is :north { :south } else { :north })
       world.check()
     }
   })

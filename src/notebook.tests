@@ -109,6 +109,19 @@ pub fn Notebook.has_clash(self) -> Bool {
   false
 }
 
+// The lines of the stay that this one belongs to, if it belongs to one.
+pub fn Notebook.stay_with(self, line: Line) -> List<Line>? {
+  var stays: List<List<Line>> = [[]]
+  for it in @as_made() {
+    if it.sketch.device != line.sketch.device or it.is_struck_out { continue }
+    if it.sketch.place is :base { continue }
+    stays[stays.size - 1].push(it)
+    if it.sketch.is_taken_away { stays.push([]) }
+  }
+
+  stays.first_where(stay => stay.has(line))
+}
+
 fn Notebook.life(self, label: Str) -> Few { @lives.get(label) else panic("that has no life") }
 
 fn Notebook.step(self, visit: Sketch) -> Step {
