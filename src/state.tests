@@ -159,6 +159,16 @@ test "a recorder is never in two places at once" {
   expect may_log(Report { ..report_at("T2", 4), is_taken_away: true })
 }
 
+test "one recorder's sound log doesn't excuse another's clash in the same change" {
+  (sound, clashing) = each(("a", "b"), ("b", "a"))
+  rule = broken_rule("ann", db => {
+    db.visits.insert(sound, visit_by("ann", Report { ..report_at("T2", 6), recorder_id: "R2" }))
+    db.visits.insert(clashing, visit_by("ann", report_at("T2", 6)))
+  })
+
+  expect rule == "a recorder is never in two places at once"
+}
+
 test "a visit only names what's in the setup" {
   report = report_at("T1", 6)
   expect not may_log(Report { ..report, recorder_id: "R9" })

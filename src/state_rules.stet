@@ -109,16 +109,22 @@ fn have_times_come(before: State, after: State, now: Moment) -> Bool {
   )
 }
 
-// A visit that's moved to another recorder could leave a clash in either one's log.
+// A visit that's moved to another recorder could leave a clash in either one's log. Each log is
+// read just once, since a move changes every visit of a stay.
 fn are_in_one_place(before: State, after: State) -> Bool {
+  var cleared = Set<Text>()
   after.visits.all_changes(before.visits, (_, old_visit, new_visit) => {
-    has_no_clash(after, old_visit) and has_no_clash(after, new_visit)
+    has_no_clash(after, old_visit, edit cleared) and has_no_clash(after, new_visit, edit cleared)
   })
 }
 
-fn has_no_clash(db: State, visit: Visit?) -> Bool {
+// `cleared` has the recorders that are already known to have none.
+fn has_no_clash(db: State, visit: Visit?, edit cleared: Set<Text>) -> Bool {
   recorder_id = visit?.report.recorder_id else return true
-  logbook.clash(db, recorder_id) is none
+  if cleared.has(recorder_id) { return true }
+  if logbook.clash(db, recorder_id) is not none { return false }
+  cleared.add(recorder_id)
+  true
 }
 
 fn name_only_the_setup(before: State, after: State) -> Bool {

@@ -4,6 +4,8 @@
 Each of 60 turbines is visited weekly for 84 weeks, and gets batteries that last five nights. So in
 a season of 52 weeks, each has 260 nights covered and 104 lost. Then every set of batteries is found
 to have lasted four nights, which loses one more each week.
+
+Last, one recorder's stay grows to 3,000 visits, and is moved to the next turbine.
 """
 import datetime
 import http.cookiejar
@@ -14,6 +16,7 @@ import time
 import urllib.request
 
 TURBINES, WEEKS, FIRST_VISIT = 60, 84, datetime.date(2023, 7, 3)
+LONG_STAY = 3000
 ADMIN = {"email": "admin@example.com", "password": "a-password"}
 
 browser = urllib.request.build_opener(
@@ -92,6 +95,24 @@ def check_findings():
     assert len(timed("findings/on_recorder", id=call("recorders/list")[0]["id"])) == WEEKS
 
 
+def move_a_long_stay():
+    (wrong, right, *_), recorder = call("turbines/list"), call("recorders/list")[0]
+    for days_before in range(1, LONG_STAY - WEEKS + 1):
+        visit_id = call("visits/log", report={
+            "recorder_id": recorder["id"],
+            "turbine_id": wrong["id"],
+            "day": str(FIRST_VISIT - datetime.timedelta(days=days_before)),
+            "time": "12:00",
+            "is_taken_away": False,
+            "mic_test": "passed",
+            "notes": "x" * 1000,
+        })
+    stay = timed("stays/to_move", id=visit_id)
+    timed("stays/move", id=visit_id, seen=stay["visits"], turbine_id=right["id"])
+    assert call("history/to_turbine", id=wrong["id"]) == []
+    assert len(call("history/to_turbine", id=right["id"])) == LONG_STAY + WEEKS
+
+
 def check(covered, lost):
     tallies = [turbine["tally"] for turbine in timed("nights/overview")["turbines"]]
     assert [(it["covered"], it["lost"]) for it in tallies] == [(covered, lost)] * TURBINES, tallies
@@ -110,6 +131,7 @@ with open("server.log", "w") as log:
         record_findings()
         check(covered=208, lost=156)
         check_findings()
+        move_a_long_stay()
     finally:
         server.terminate()
         server.wait()
