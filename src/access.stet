@@ -56,6 +56,10 @@ pub fn move_refusal(db: State, user: User, stay: [(Text, Visit)]) -> Text? {
 
 // The stay that one of the user's own visits belongs to. Its other visits may be anyone's.
 pub fn stay(db: State, user: User, visit_id: Str) -> List<(Text, Visit)> {
+  claim if succeeds {
+    not result.is_empty() and logbook.is_stay_with(db, visit_id, result)
+  }
+
   _ = visit(db, user, visit_id, :correct)
   visits = logbook.stay_with(db, visit_id)
   if visits.is_empty() {

@@ -49,11 +49,19 @@ pub fn clash(db: State, recorder_id: Str) -> Clash? {
 
 // The visits of the stay that this one belongs to, in order. It's empty if there's no such stay.
 pub fn stay_with(db: State, visit_id: Str) -> List<(Text, Visit)> {
+  claim is_stay_with(db, visit_id, result)
+
   recorder_id = db.visits.get(visit_id)?.report.recorder_id else return []
   visits = visits_that_count(db, recorder_id)
   at = visits.find_where(((id, _)) => id == visit_id) else return []
   (first, last) =
     whereabouts.stay_around(visits.map(((_, visit)) => visit.report), at) else return []
+  prove every i in 0..visits.size {
+    share_a_stay(db, visit_id, visits[i].0) == (first <= i <= last)
+  } by {
+    shares_by_position(db, recorder_id, visits, at, i)
+  }
+
   visits[first..=last]
 }
 

@@ -92,6 +92,69 @@ pub proof fn is_only_disturbed_by_a_visit(db: State, recorder_id: Text, night: t
   }
 }
 
+// ## Stays
+
+// Both visits count, they're to one recorder at one turbine, and from the earlier up to the later
+// nobody took it away or saw it anywhere else.
+pub spec fn share_a_stay(db: State, one_id: Str, other_id: Str) -> Bool {
+  (some(one), some(other)) = (db.visits.row(one_id), db.visits.row(other_id)) else return false
+  (recorder_id, turbine_id) = (one.report.recorder_id, one.report.turbine_id)
+  counts_for(one, recorder_id)
+    and counts_for(other, recorder_id)
+    and turbine_id is not none
+    and other.report.turbine_id == turbine_id
+    and every id: Text {
+      if db.visits.row(id) is some(visit)
+          and counts_for(visit, recorder_id)
+          and comes_before((id, visit), (one_id, one))
+            != comes_before((id, visit), (other_id, other)) {
+        not visit.report.is_taken_away and visit.report.turbine_id == turbine_id
+      }
+    }
+}
+
+pub spec fn is_stay_with(db: State, visit_id: Str, visits: [(Text, Visit)]) -> Bool {
+  are_in_order(visits)
+    and (every (id, visit) in visits {
+      db.visits.row(id) == visit and share_a_stay(db, visit_id, id)
+    })
+    and every id: Text {
+      if db.visits.row(id) is some(visit) and share_a_stay(db, visit_id, id) {
+        visits.has((id, visit))
+      }
+    }
+}
+
+spec fn are_all_that_count(db: State, recorder_id: Str, visits: [(Text, Visit)]) -> Bool {
+  are_saved(db, recorder_id, visits)
+    and are_in_order(visits)
+    and (every (_, visit) in visits { visit.strike is none })
+    and every id: Text {
+      if db.visits.row(id) is some(visit) and counts_for(visit, recorder_id) {
+        visits.has((id, visit))
+      }
+    }
+}
+
+// What it is to share a stay, in a list of the recorder's visits.
+proof fn shares_by_position(db: State, recorder_id: Str, visits: [(Text, Visit)], i: Int, j: Int) {
+  spec turbine_id = visits[i].1.report.turbine_id
+
+  require are_all_that_count(db, recorder_id, visits)
+  require 0 <= i < visits.size and 0 <= j < visits.size
+
+  claim share_a_stay(db, visits[i].0, visits[j].0)
+    == (turbine_id is not none
+      and visits[j].1.report.turbine_id == turbine_id
+      and every k in min(i, j)..max(i, j) {
+        not visits[k].1.report.is_taken_away and visits[k].1.report.turbine_id == turbine_id
+      })
+
+  prove every k in 0..visits.size {
+    comes_before(visits[k], visits[i]) == (k < i) and comes_before(visits[k], visits[j]) == (k < j)
+  }
+}
+
 // ## Findings
 
 spec fn stands_for(finding: Finding, recorder_id: Str) -> Bool {

@@ -1,4 +1,6 @@
 // Moving a stay, which is one recorder's run of visits at a turbine, to the right turbine.
+part stays_spec
+
 import calls { Seen }
 import time
 import server/backend { Tx, User }
@@ -44,6 +46,16 @@ export mutation move(
   seen: Seen<List<Revision>>,
   turbine_id: Text,
 ) {
+  // The whole stay moves, and nothing else changes.
+  claim if succeeds { is_move(old db, db, id, turbine_id, tx.now) }
+
+  // The visit that it was asked from ends up at another turbine, which is in the setup.
+  claim if succeeds {
+    db.turbines.has(turbine_id)
+      and db.visits.row(id)?.report.turbine_id == turbine_id
+      and (old db).visits.row(id)?.report.turbine_id != turbine_id
+  }
+
   stay = access.stay(db, user, id)
   if access.move_refusal(db, user, stay) is some(reason) { fail calls.forbidden(reason) }
   seen.check_unchanged(
@@ -56,7 +68,16 @@ export mutation move(
     fail calls.invalid("This stay is already at {name}.", field: "turbine_id")
   }
 
-  for (visit_id, visit) in stay {
+  for done, (visit_id, visit) in stay {
+    invariant every (moved_id, was) in stay[..done] {
+      db.visits.row(moved_id) is some(now) and is_moved(was, now, turbine_id, tx.now)
+    }
+
+    invariant every other_id: Text {
+      logbook.share_a_stay(old db, id, other_id)
+        or db.visits.row(other_id) == (old db).visits.row(other_id)
+    }
+
     report = Report { ..visit.report, turbine_id }
     visits.check_in_setup(db, report)
     corrections = visit.corrections + [Correction { at: tx.now, earlier: visit.report }]

@@ -34,6 +34,14 @@ spec fn can_follow(earlier: Report, later: Report) -> Bool {
 // The first and the last visit of the stay that has the one at `at`. One at base is in no stay.
 pub fn stay_around(reports: [Report], at: Size) -> (Size, Size)? {
   require at < reports.size
+  claim (result is none) == (reports[at].turbine_id is none)
+  claim if result is some((first, last)) {
+    first <= at <= last < reports.size
+      and (every i in first..=last { reports[i].turbine_id == reports[at].turbine_id })
+      and (every i in first..last { not reports[i].is_taken_away })
+      and (first == 0 or not carries_on(reports[first - 1], reports[first]))
+      and (last + 1 == reports.size or not carries_on(reports[last], reports[last + 1]))
+  }
 
   turbine_id = try reports[at].turbine_id
   var first = at, last = at
@@ -43,6 +51,10 @@ pub fn stay_around(reports: [Report], at: Size) -> (Size, Size)? {
   }
 
   (first, last)
+}
+
+spec fn carries_on(earlier: Report, later: Report) -> Bool {
+  not earlier.is_taken_away and later.turbine_id == earlier.turbine_id
 }
 
 // However many visits come between, a recorder that was left at one turbine had been taken away
