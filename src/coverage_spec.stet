@@ -269,3 +269,35 @@ pub proof fn findings_never_help_a_turbine(
     findings_only_take_nights_away(earlier[i], later[i], night)
   }
 }
+
+// The same visits and findings, though a visit may leave the recorder at another turbine.
+pub spec fn differ_only_in_turbines(earlier: Log, later: Log) -> Bool {
+  later.entries.size == earlier.entries.size
+    and (every i in 0..later.entries.size {
+      (was, entry) = (earlier.entries[i], later.entries[i])
+      entry == Entry { ..was, left_at: entry.left_at }
+        and (entry.left_at is none) == (was.left_at is none)
+    })
+    and (every gap in earlier.gaps { later.gaps.has(gap) })
+    and every gap in later.gaps { earlier.gaps.has(gap) }
+}
+
+// Which turbine a recorder stood at makes no difference to its own night.
+pub proof fn any_turbine_gives_the_same_night(earlier: Log, later: Log, night: DayNumber) {
+  require differ_only_in_turbines(earlier, later)
+  claim later.outcome(night) == earlier.outcome(night)
+
+  prove every it: Int { was_out(later.entries, it) == was_out(earlier.entries, it) }
+  prove every from: Int {
+    count_nights_out(later.entries, from, night) == count_nights_out(earlier.entries, from, night)
+  }
+
+  prove every gap: Gap {
+    reaches(later.entries, gap, night) == reaches(earlier.entries, gap, night)
+  }
+
+  prove every kind: SupplyKind {
+    had_life(later.entries, later.gaps, kind, night)
+      == had_life(earlier.entries, earlier.gaps, kind, night)
+  }
+}

@@ -155,6 +155,59 @@ proof fn shares_by_position(db: State, recorder_id: Str, visits: [(Text, Visit)]
   }
 }
 
+// Visits may name other turbines, and that's all that differs in how the log is read.
+pub spec fn differ_only_in_turbines(before: State, after: State) -> Bool {
+  identical(after, State { ..before, visits: after.visits }) and every id: Text {
+    match (before.visits.row(id), after.visits.row(id)) {
+      (some(was), some(visit)) => is_same_but_for_turbine(was, visit)
+      (none, none) => true
+      else => false
+    }
+  }
+}
+
+spec fn is_same_but_for_turbine(was: Visit, visit: Visit) -> Bool {
+  visit.strike == was.strike
+    and visit.report == Report { ..was.report, turbine_id: visit.report.turbine_id }
+    and (visit.report.turbine_id is none) == (was.report.turbine_id is none)
+}
+
+spec fn is_same_visit(was: (Text, Visit), visit: (Text, Visit)) -> Bool {
+  was.0 == visit.0 and is_same_but_for_turbine(was.1, visit.1)
+}
+
+// The same visits can only be put in order in one way.
+proof fn line_up(earlier: [(Text, Visit)], later: [(Text, Visit)], count: Int) {
+  require are_in_order(earlier) and are_in_order(later) and 0 <= count
+  require every was in earlier {
+    any visit in later { is_same_visit(was, visit) }
+  }
+
+  require every visit in later {
+    any was in earlier { is_same_visit(was, visit) }
+  }
+
+  decreases count
+  claim min(count, earlier.size) == min(count, later.size)
+  claim every i in 0..min(count, earlier.size) { is_same_visit(earlier[i], later[i]) }
+
+  if count > 0 { line_up(earlier, later, count - 1) }
+}
+
+pub proof fn keeps_its_night(before: State, after: State, recorder_id: Str, night: time.DayNumber) {
+  require differ_only_in_turbines(before, after)
+  claim if log_of(before, recorder_id) returns was and log_of(after, recorder_id) returns log {
+    log.outcome(night) == was.outcome(night)
+  }
+
+  earlier = visits_that_count(before, recorder_id)
+  later = visits_that_count(after, recorder_id)
+  line_up(earlier, later, earlier.size + later.size)
+  if log_of(before, recorder_id) returns was and log_of(after, recorder_id) returns log {
+    coverage.any_turbine_gives_the_same_night(was, log, night)
+  }
+}
+
 // ## Findings
 
 spec fn stands_for(finding: Finding, recorder_id: Str) -> Bool {

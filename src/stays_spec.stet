@@ -18,3 +18,22 @@ spec fn is_move(before: State, after: State, id: Str, turbine_id: Text, now: Mom
     }
   }
 }
+
+// After a move, each night of every recorder has the result and the reason that it had before.
+pub proof fn keeps_every_night(
+  before: State,
+  after: State,
+  id: Str,
+  turbine_id: Text,
+  now: Moment,
+  recorder_id: Str,
+  night: time.DayNumber,
+) {
+  require is_move(before, after, id, turbine_id, now)
+  claim if logbook.log_of(before, recorder_id) returns was
+      and logbook.log_of(after, recorder_id) returns log {
+    log.outcome(night) == was.outcome(night)
+  }
+
+  logbook.keeps_its_night(before, after, recorder_id, night)
+}
