@@ -4,7 +4,7 @@ A bat survey's equipment log. Surveyors log their visits to the recorders at a w
 
 - **The calendar** shows every turbine's covered, doubtful and lost nights, and whether it will get enough. Each turbine's own screen says why a night didn't count, and a season downloads as CSV.
 - **The recorders** are listed by which will stop soonest, with what to bring.
-- **The log** keeps every visit, correction and striking out, with who made it.
+- **The log** keeps every visit, correction and striking out, with who made it. If a recorder was logged at the wrong turbine, **Move this stay** on any of those visits puts them all right, so long as one person logged them.
 - **Findings** say what a card really held, when batteries ran out early, the card filled or the recorder was out of action. Anyone records one from the recorder's screen, and the setup shows how many of each type ran out early.
 
 A recorder that's visited between dusk and dawn can't cover that night. One dusk and one dawn serve the whole year, and part of a night is never counted.
@@ -48,6 +48,11 @@ The proofs begin with the saved rows and the wind farm's date and time, and end 
 
 **What ran out early.** A fitting is early exactly when its earliest finding came before its life was up, and it lasted the nights at a turbine until then. Adding those up by type is only tested.
 
+**Moving a stay.** A move that succeeds puts every visit of the stay at the turbine that was asked for, which is another one in the setup. That a move which fails saves nothing is left to the store, and tested.
+
+- Each of those visits gains one correction, and says all else as it did. No other visit changes, and nor does anything else in the survey.
+- Every night of every recorder keeps its result and its reason.
+
 **For every change that the server can make:**
 
 - Nobody corrects someone else's visit or adds to its corrections, or logs one from another's account. Only its surveyor or a lead strikes one out.
@@ -71,22 +76,23 @@ A new release also tests the saved rows for clashes, for what they name and for 
 
 ## What's only tested
 
-src/logbook.tests draws visits out of order and in the same minute, with corrections, findings, strikings out, new time zones and restarts. It compares the running server with a plain model, which covers the first four of these.
+src/logbook.tests draws visits out of order and in the same minute, with corrections, moves, findings, strikings out, new time zones and restarts. It compares the running server with a plain model, which covers the first four of these.
 
 - The wind farm's date and time, from its time zone, and that ids go up as visits are logged.
-- That a sound visit, correction, finding or striking out is accepted.
+- That a sound visit, correction, move, finding or striking out is accepted.
 - Which findings a turbine lists and in what order, the date since which a recorder is out of action, and the setup's figures for what ran out early.
 - A recorder's gauges and last visit, the names of turbines and recorders, the order of the visit log, and which reason is given when two recorders at a turbine both lost a night or both leave it in doubt.
 - Which season is shown, and that two names can't be the same.
-- That a visit is saved once through lost replies, races and crashes, and a finding through lost replies and crashes.
+- What's shown of a stay, and that its move is refused if it has changed since.
+- That a visit or a move is saved once through lost replies, races and crashes, and a finding through lost replies and crashes.
 - That nobody joins uninvited, that visitors see nothing, that surveyors don't see email addresses, and who may invite, disable or give roles. No table is private, since the whole team reads the whole survey.
 - That the form sends the place that a surveyor gave, that it warns of a time in the dark, and that an unsent visit keeps its day and time.
 - All that the page shows, and the CSV. The one proof there is that the look for a covered or a lost night goes only to such a night that's over.
-- A wind farm with 60 turbines, 5,000 visits and 5,000 findings, on the server alone.
+- A wind farm with 60 turbines, 5,000 visits and 5,000 findings, and the move of a stay of 3,000 visits, on the server alone.
 
 ## Stet's parts
 
-The page uses the starter's look, data_table, dialog, drafts, menus, tabs, toasts, tooltips, avatar and icons. The calendars are drawn by hand, since they're charts, with nothing to sort or filter. The setup's short lists use the look's `list`, as they have no columns. A visit's choices are the browser's own selects and not comboboxes, since they're short, and need no typing on a phone in the field. A finding's form doesn't use drafts, since it's short and is filled in at a desk.
+The page uses the starter's look, data_table, dialog, drafts, menus, tabs, toasts, tooltips, avatar and icons. The calendars are drawn by hand, since they're charts, with nothing to sort or filter. The setup's short lists use the look's `list`, as they have no columns. A visit's choices, and a move's, are the browser's own selects and not comboboxes, since they're short, and need no typing on a phone in the field. A finding's form doesn't use drafts, since it's short and is filled in at a desk.
 
 ## Putting it online
 Stet's pages are experimental.
