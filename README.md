@@ -29,28 +29,30 @@ The server is in src/. Start with coverage.stet, which judges a night, then reco
 
 The proofs begin with the saved rows and the wind farm's date and time, and end with what the server's queries return. They take Stet's store and libraries at their word, and say nothing of a call that panics.
 
-**Reading the log.** A recorder's nights are worked out from just its saved visits that aren't struck out, each once, with the lives that the setup gives their batteries and cards. They're taken by day and minute, and then by id. All of its findings that aren't struck out apply, and no others.
+**Reading the log.** A recorder's nights are worked out from just its saved visits that aren't struck out, each once, with the lives that the setup gives their batteries and cards. The visits are taken in order of day and minute, and those in the same minute in order of id. All of its findings that aren't struck out apply, and no others.
 
 **The calendar** has every turbine, and every night of a saved season.
 
 - A night at a turbine is covered exactly when a recorder stood there with life in its batteries and its card, its next microphone test passed, it hadn't been left with a failed microphone, and it wasn't disturbed or out of action.
-- A recorder's night is disturbed exactly when a visit to it that isn't struck out falls between that dusk and dawn, to the minute. Such a night is never covered, or awaiting a test.
-- A recorder's night is lost exactly when its batteries were flat, its card was full, it was out of action, or it had been left with a failed microphone that didn't pass its next test. Any other night that it was out and didn't cover is doubtful. The reason that's picked is a true one.
-- A finding reaches just the nights that NOTES.md says, and its recorder loses each of those on which it was out. It never makes a night better, for a recorder or for a turbine. A recorder's night that it doesn't reach is as it was, and "something else" leaves the reason for one that's lost anyway.
+- A recorder's night is disturbed exactly when a visit to it that isn't struck out falls between that dusk and dawn, to the minute. The recorder doesn't cover such a night, and no later test can change that.
+- A recorder's night is lost exactly when its batteries were flat, its card was full, it was out of action, or it had been left with a failed microphone that didn't pass its next test. Any other night that it was out and didn't cover is doubtful. The reason that's picked for a night is always true of it.
+- A finding applies to just the nights that NOTES.md says. Its recorder loses each of those on which it was out, and its other nights don't change. If a night was lost already, a finding of "something else" doesn't change the reason.
+- A finding never makes a night better, for a recorder or for a turbine.
 - A turbine gets the best of its recorders' nights, and one recorder's night never counts at two turbines.
 - A night counts as covered, doubtful or lost just when it's over, which is from 09:00 the next morning. Every number in a turbine's tally is exact.
 - Each of the five badges is given exactly when NOTES.md says. A turbine "Falls short" exactly when its covered and untested nights, with every undisturbed night whose dusk hasn't passed, wouldn't make up the number.
 
 **The list of recorders** has every recorder, where its last visit left it. Those that stop soonest come first, and those at base last.
 
-- If nobody visits, the recorder's nights are lost from the stop that's listed, and the night before that wasn't lost at that turbine. That holds even if a new time zone has left a visit on tomorrow. If one has left a finding's last night on tonight or later, the stop is still right, but the recorder may come back after that night.
-- The batteries and the card are listed as spent just when they will be, and the recorder as out of action just when it is. A stop always has a cause.
+- If nobody visits, a recorder loses every night from the one on which it's listed as stopping. It didn't lose the night before that at the same turbine.
+- That date is right even after a change of time zone. But if the change puts a finding's last night on tonight or later, the recorder may start again after that night with no visit.
+- The batteries and the card are listed as spent just when they will be, and the recorder as out of action just when it is. A recorder that's listed as stopping always has a cause: one of those, or a dead microphone.
 
-**What ran out early.** A fitting is early exactly when its earliest finding came before its life was up, and it lasted the nights at a turbine until then. Adding those up by type is only tested.
+**What ran out early.** A set of batteries or a card ran out early exactly when a finding says that it was spent before its type's life was up. It lasted the nights that it stood at a turbine before the earliest such finding's first night. That's proved for one set or one card. The setup's figures, which gather them by type, are only tested.
 
-**Moving a stay.** A move that succeeds puts every visit of the stay at the turbine that was asked for, which is another one in the setup. That a move which fails saves nothing is left to the store, and tested.
+**Moving a stay.** A stay is one recorder's run of visits at one turbine. A move that succeeds puts every visit of the stay at the turbine that was asked for, which is another one in the setup. The store sees to it that a failed move saves nothing, which is only tested.
 
-- Each of those visits gains one correction, and says all else as it did. No other visit changes, and nor does anything else in the survey.
+- Each of those visits gains one correction, and only its turbine changes. No other visit changes, and nor does anything else in the survey.
 - Every night of every recorder keeps its result and its reason.
 
 **For every change that the server can make:**
@@ -58,28 +60,29 @@ The proofs begin with the saved rows and the wind farm's date and time, and end 
 - Nobody corrects someone else's visit or adds to its corrections, or logs one from another's account. Only its surveyor or a lead strikes one out.
 - No visit is erased, a correction keeps what was said before, and a visit that's struck out never changes. A history gains a correction only when the visit changes, and nothing in it is backdated.
 - Nobody records a finding from another's account or backdates one, and none is reworded or erased. Only its author or a lead strikes it out, once. Its recorder isn't removed.
-- Only a lead changes the setup or anyone's name. A visit names only what's in the setup, what it now names isn't removed, and a card never becomes a battery or the other way round.
+- Only a lead changes the setup or anyone's name, and a card never becomes a battery or the other way round.
+- A visit can only be given a turbine, recorder, battery or card that's in the setup, and none of those is removed while a visit is found to name it. Finding those visits is proved for a recorder, and only tested for a turbine, a battery or a card.
 - A turbine, recorder, battery or card that's removed leaves its name, which is kept for good. That a visit's history shows it is only tested.
 
 ## What's checked on every call
 
 The code tests these itself, and refuses the call. It's proved that no change gets past the test.
 
-- A visit's day and time have come, when it's logged or moved.
-- A recorder's visits have no clash. It's proved that this means that it was taken away from one turbine before it was seen anywhere else.
+- A visit's day and time have come, when it's logged and whenever either is corrected.
+- A recorder is never in two places: a visit takes it away from one turbine before it's seen anywhere else.
 - A new finding's dates are before today, and its recorder stood at a turbine on its first night.
 - The time zone exists.
 
 Every change is also checked for giving someone a name that another account has, unless they're an admin who's added at start-up. That rule has no proof.
 
-A new release also tests the saved rows for clashes, for what they name and for their time zone. The other rules are only about changes.
+A new release also tests the saved rows: that no recorder is in two places, that they name only what's in the setup, and that the time zone exists. The other rules are only about changes.
 
 ## What's only tested
 
 src/logbook.tests draws visits out of order and in the same minute, with corrections, moves, findings, strikings out, new time zones and restarts. It compares the running server with a plain model, which covers the first four of these.
 
 - The wind farm's date and time, from its time zone, and that ids go up as visits are logged.
-- That a sound visit, correction, move, finding or striking out is accepted.
+- That a sound visit, correction, move, finding or striking out is accepted, and that a visit, correction or finding is saved as it was sent.
 - Which findings a turbine lists and in what order, the date since which a recorder is out of action, and the setup's figures for what ran out early.
 - A recorder's gauges and last visit, the names of turbines and recorders, the order of the visit log, and which reason is given when two recorders at a turbine both lost a night or both leave it in doubt.
 - Which season is shown, and that two names can't be the same.
@@ -87,7 +90,7 @@ src/logbook.tests draws visits out of order and in the same minute, with correct
 - That a visit or a move is saved once through lost replies, races and crashes, and a finding through lost replies and crashes.
 - That nobody joins uninvited, that visitors see nothing, that surveyors don't see email addresses, and who may invite, disable or give roles. No table is private, since the whole team reads the whole survey.
 - That the form sends the place that a surveyor gave, that it warns of a time in the dark, and that an unsent visit keeps its day and time.
-- All that the page shows, and the CSV. The one proof there is that the look for a covered or a lost night goes only to such a night that's over.
+- All that the page shows, and the CSV. Its one proof is of the table that picks a night's color, and not that the right night is looked up in it.
 - A wind farm with 60 turbines, 5,000 visits and 5,000 findings, and the move of a stay of 3,000 visits, on the server alone.
 
 ## Stet's parts
