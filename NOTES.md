@@ -2,10 +2,7 @@
 
 ## Open questions about the spec
 
-- Should a stay that several people logged be movable in one step? A move is offered wherever
-  "Correct" is, but it corrects every visit of the stay, and nobody may correct someone else's. That
-  rule is kept, so such a move is refused, even for a lead, and the screen says whose visit is in the
-  way.
+None.
 
 ## Rules that must always hold
 
@@ -55,7 +52,7 @@
 - Each of the recorder's own nights keeps its result and its reason through a move. Only the turbine
   that gets it changes.
 - A move is a correction of each of the stay's visits, so only someone who logged them all can make
-  it.
+  it. A stay that several people logged can't be moved, even by a lead.
 
 ### Findings
 
@@ -153,10 +150,11 @@
 - A visit at base belongs to no stay, and nor does one that's struck out. That isn't counted, doesn't
   end a stay or stop its move, and goes on naming the old turbine, which then can't be removed.
 - A stay can be moved to any other turbine in the setup, even one where another recorder stands.
-- A move is refused if, since the stay was shown, a visit has joined it, left it or been corrected in
-  any way, even if that was then undone. Renaming its recorder or its turbine doesn't change it.
-- To move a stay that several people logged, strike out its visits from the first on, and log them
-  again from the last back.
+- A move is refused if the stay no longer has just the visits that were shown, or if one of those has
+  since been corrected in any way, even if that was then undone. A visit that joined the stay and left
+  it again needn't stop the move, and renaming its recorder or its turbine doesn't.
+- If several people logged a stay, its move's screen says whose visit is in the way. To put it right,
+  strike out its visits from the first on, and log them again from the last back.
 - A date has to be in the years 2000 to 2199.
 - Two turbines can't share a name, whatever its case, and nor can two recorders, two seasons, two
   types of battery or two types of card.
