@@ -1,7 +1,8 @@
 import test_tabs { BrowserTab, css }
 import server/scenarios
+import ./findings { collection, visit }
 import ./main { play }
-import ./survey { Survey, log_all, set_up }
+import ./survey { Survey, at_hour, log_all, set_up }
 
 with scenarios, test_tabs
 
@@ -49,3 +50,30 @@ test "a recorder's screen has its own visits, and what it has left after them" {
       == ["Base", "Not recording", "17 of 20 nights", "5 of 12 nights"]
   })
 }
+
+// ## Sorting by "When"
+
+test "oldest first, a day's visits come by their times, and then as they were logged" {
+  play(() => {
+    survey = set_up()
+    _ = log_all(survey.ann, [
+      visit(survey, 1),
+      Report { ..collection(survey, 5), time: at_hour(10) },
+      Report { ..visit(survey, 5, "T2"), time: at_hour(11) },
+      Report { ..collection(survey, 7, "T2"), time: at_hour(9) },
+      Report { ..visit(survey, 7, "T3"), time: at_hour(9) },
+    ])
+
+    for address in [Text("/visits"), "/recorders/{survey.id("R1")}"] {
+      tab = survey.bo.open_tab(address)
+      sort_by_when(tab)
+      expect column(tab, 3) == ["T1", "T1", "T2", "T2", "T3"]
+      expect column(tab, 4) == ["Set out", "Collected", "Set out", "Collected", "Set out"]
+      sort_by_when(tab)
+      expect column(tab, 3) == ["T3", "T2", "T2", "T1", "T1"]
+      expect column(tab, 4) == ["Set out", "Collected", "Set out", "Collected", "Set out"]
+    }
+  })
+}
+
+fn sort_by_when(tab: BrowserTab) { tab.click(css(".visits th button", text: "When")) }
