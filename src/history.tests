@@ -2,7 +2,9 @@ import test_tabs { BrowserTab, css }
 import server/scenarios
 import ./findings { collection, visit }
 import ./main { play }
+import ./notebook { Line, Notebook, Sketch, date_of }
 import ./survey { Survey, at_hour, log_all, set_up }
+import ./visits
 
 with scenarios, test_tabs
 
@@ -72,6 +74,45 @@ test "oldest first, a day's visits come by their times, and then as they were lo
       sort_by_when(tab)
       expect column(tab, 3) == ["T3", "T2", "T2", "T1", "T1"]
       expect column(tab, 4) == ["Set out", "Collected", "Set out", "Collected", "Set out"]
+    }
+  })
+}
+
+type Sketches = List<Sketch> where 2 <= it.size <= 14
+
+test "every table of visits sorts by day, then time, then the order of logging" (
+  sketches: Sketches,
+) {
+  set_time_limit(2m)
+  play(() => {
+    survey = set_up()
+    survey.set_time_zone("Pacific/Kiritimati")  // It's late on day 6 there.
+    var notebook = Notebook { hour: 6 * 24 + 23 }
+    for i, sketch in sketches {
+      if not notebook.has_come(sketch) { continue }
+      notebook.lines.push(Line { id: "Visit {i}", author: :ann, sketch })
+      _ = survey.ann.send(Server.visits.log(Report {
+        ..survey.leaving(sketch.device.label, "T1", "02-20"),
+        day: date_of(sketch.day),
+        time: at_hour(sketch.slot.hour).plus(1s * sketch.slot.second),
+        notes: "Visit {i}",
+      }))
+    }
+
+    all = notebook.as_made()
+    for (address, lines) in [
+      (Text("/visits"), all),
+      ("/turbines/{survey.id("T1")}", all),
+      ("/recorders/{survey.id("R1")}", all.filter(line => line.sketch.device is :r1)),
+    ] {
+      if lines.is_empty() { continue }
+      (tab, oldest_first) = (survey.bo.open_tab(address), lines.map(line => line.id))
+
+      // A third press goes back to the order that the table opens with.
+      for expected in [oldest_first, oldest_first.reversed(), oldest_first.reversed()] {
+        sort_by_when(tab)
+        expect tab.texts(css(".visit-notes")) == expected
+      }
     }
   })
 }
