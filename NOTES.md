@@ -78,7 +78,7 @@ None.
 - A night has the date of its evening. A visit on the 5th, at any hour, tests the nights up to the
   4th. Its fresh batteries, and a recorder that it sets out, start with the night of the 5th.
 - A visit's time puts one day's visits in order. At the same minute, the one that was logged first
-  comes first.
+  comes first. Every table of visits sorts that way by "When", and newest first is the exact reverse.
 - A visit later than dusk disturbs its recorder's night of that day, and one earlier than dawn the
   night before, whatever was done at it. Seconds are ignored, so the whole minute of dusk or of dawn
   is by day. Changing dusk or dawn works out past nights again.

@@ -53,6 +53,16 @@ test "a recorder's screen has its own visits, and what it has left after them" {
   })
 }
 
+test "the log's search finds a visit by its date, and by nothing that isn't shown" {
+  play(() => {
+    tab = survey_with_visits().bo.open_tab("/visits")
+    tab.type("Search", "Feb 24")
+    expect column(tab, 4) == ["Serviced"]
+    tab.type("Search", "5")
+    expect tab.is_visible("No results")
+  })
+}
+
 // ## Sorting by "When"
 
 test "oldest first, a day's visits come by their times, and then as they were logged" {

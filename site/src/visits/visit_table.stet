@@ -1,34 +1,46 @@
 // A table of visits, for the whole log or for one recorder or turbine.
+import fields
 import locale
 import extra/data_table { FilterOption }
 import ../../../share/mic_test { MicTest }
 import ../../../src/history { LoggedVisit }
 
+// A column sorts by one field, so "When" goes by `turn`, which counts up from the oldest visit.
+// That's text, since a column of numbers would be aligned to the right.
+data Row { turn: Text, visit: LoggedVisit }
+
+Row is fields.Fields
+
+// `visits` are newest first, as the server lists them.
 pub view VisitTable(visits: List<LoggedVisit>, has_toolbar: Bool = false) {
+  live rows = List.filled_by(visits.size, i => Row {
+    turn: (visits.size - i).zero_pad("{visits.size}".size),
+    visit: visits[i],
+  })
   live columns = [
-    data_table.column("said.day", "When"),
-    data_table.column("said.recorder", "Recorder", filter: true),
-    data_table.column("said.place", "Where", filter: true),
-    data_table.column("work", "Visit", cell_class: "wrap", also_shows: ["said.notes"]),
-    data_table.column("said.battery", "Fresh batteries"),
-    data_table.column("said.card", "Fresh card"),
-    data_table.column("said.mic_test", "Microphone", options: MicTest.all.map(test => FilterOption {
+    data_table.column("turn", "When", searchable: false, also_shows: ["visit.said.day"]),
+    data_table.column("visit.said.recorder", "Recorder", filter: true),
+    data_table.column("visit.said.place", "Where", filter: true),
+    data_table.column("visit.work", "Visit", cell_class: "wrap", also_shows: ["visit.said.notes"]),
+    data_table.column("visit.said.battery", "Fresh batteries"),
+    data_table.column("visit.said.card", "Fresh card"),
+    data_table.column("visit.said.mic_test", "Microphone", options: MicTest.all.map(test => FilterOption {
       value: test.name,
       label: test.summary,
     })),
-    data_table.column("surveyor", "Surveyor", filter: true),
+    data_table.column("visit.surveyor", "Surveyor", filter: true),
   ]
-  live table = data_table.table(visits, visit => visit.id, @columns)
+  live table = data_table.table(@rows, row => row.visit.id, @columns)
 
   <div class="stack visits">
     if has_toolbar { <data_table.Toolbar table={@table}/> }
     <data_table.Table table={@table} label="Visits" empty="No visits have been logged yet.">
-      view cell(visit, field) {
+      view cell(row, field) {
         match field {
-          "said.day" => <When visit={visit}/>
-          "work" => <WorkDone visit={visit}/>
-          "said.mic_test" => <MicResult test={visit.said.mic_test}/>
-          else => "{@table.cell_text(visit, field)}"
+          "turn" => <When visit={row.visit}/>
+          "visit.work" => <WorkDone visit={row.visit}/>
+          "visit.said.mic_test" => <MicResult test={row.visit.said.mic_test}/>
+          else => "{@table.cell_text(row, field)}"
         }
       }
     </data_table.Table>
