@@ -94,7 +94,7 @@ test "an invitation can be withdrawn only until it's accepted" with scenarios {
 // ## Names
 
 // These return why the call was refused, or "" if it wasn't.
-fn try_renaming(staff: TestClient, login: Str, name: UserName) -> Text {
+pub fn try_renaming(staff: TestClient, login: Str, name: UserName) -> Text {
   id = id_of(staff, login)
   saved =
     staff.send(Server.people.list()).first_where(it => it.id == id)?.name else panic("not listed")
@@ -102,7 +102,7 @@ fn try_renaming(staff: TestClient, login: Str, name: UserName) -> Text {
   ""
 }
 
-fn try_inviting(staff: TestClient, login: Str, name: UserName) -> Text {
+pub fn try_inviting(staff: TestClient, login: Str, name: UserName) -> Text {
   staff.send(Server.people.invite(name, "{login}@example.com", :surveyor)) catch e {
     return e.message
   }
@@ -110,7 +110,7 @@ fn try_inviting(staff: TestClient, login: Str, name: UserName) -> Text {
   ""
 }
 
-const taken = "That name is taken. Add a surname or an initial."
+pub const taken = "That name is taken. Add a surname or an initial."
 
 test "a name is taken for as long as another account has it" with scenarios {
   play(() => {
