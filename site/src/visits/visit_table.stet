@@ -17,6 +17,7 @@ pub view VisitTable(visits: List<LoggedVisit>, has_toolbar: Bool = false) {
     turn: (visits.size - i).zero_pad("{visits.size}".size),
     visit: visits[i],
   })
+
   live columns = [
     data_table.column("turn", "When", searchable: false, also_shows: ["visit.said.day"]),
     data_table.column("visit.said.recorder", "Recorder", filter: true),
@@ -24,10 +25,11 @@ pub view VisitTable(visits: List<LoggedVisit>, has_toolbar: Bool = false) {
     data_table.column("visit.work", "Visit", cell_class: "wrap", also_shows: ["visit.said.notes"]),
     data_table.column("visit.said.battery", "Fresh batteries"),
     data_table.column("visit.said.card", "Fresh card"),
-    data_table.column("visit.said.mic_test", "Microphone", options: MicTest.all.map(test => FilterOption {
-      value: test.name,
-      label: test.summary,
-    })),
+    data_table.column(
+      "visit.said.mic_test",
+      "Microphone",
+      options: MicTest.all.map(test => FilterOption { value: test.name, label: test.summary }),
+    ),
     data_table.column("visit.surveyor", "Surveyor", filter: true),
   ]
   live table = data_table.table(@rows, row => row.visit.id, @columns)
