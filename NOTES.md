@@ -17,6 +17,8 @@ None.
 - An **admin** is a lead who also gives out roles.
 - Only leads and admins see email addresses.
 - No invitation or renaming gives someone a name that another account has.
+- No turbine, recorder, season, type of battery or type of card is given a name that another of its
+  kind has.
 
 ### Nights
 
@@ -156,9 +158,10 @@ None.
 - If several people logged a stay, its move's screen says whose visit is in the way. To put it right,
   strike out its visits from the first on, and log them again from the last back.
 - A date has to be in the years 2000 to 2199.
-- Two turbines can't share a name, whatever its case, and nor can two recorders, two seasons, two
-  types of battery or two types of card.
-- People's names are compared without regard to case or to spaces at their ends, against every other
-  account, even one that's invited or disabled. An invitation that's refused sends no mail.
-- People who already share a name keep it, and can be invited again under it. Any change, even of its
-  case, has to be to a free name. An admin who's added at start-up is always let in, as "Admin".
+- Names are compared without regard to case, to invisible characters or to spaces at their ends, and
+  any run of spaces of any kind counts as one. A name is saved as it was typed.
+- A person's name is compared with every other account's, even one that's invited or disabled. An
+  invitation that's refused sends no mail.
+- People, or things in the setup, that already share a name keep it, and can be edited or invited again
+  under it. Any change to the name, even of its case, has to be to a free one. An admin who's added at
+  start-up is always let in, as "Admin".

@@ -11,6 +11,8 @@ A recorder that's visited between dusk and dawn can't cover that night. One dusk
 
 A finding only takes nights away, so batteries that outlast their type's life earn nothing, and nor does a card.
 
+Two people can't be given the same name, and nor can two turbines, recorders, seasons, batteries or cards. Case, spacing and invisible characters don't make a name different. Look-alike letters from different alphabets aren't caught, so a Latin "A" and a Cyrillic "А" still do.
+
 NOTES.md has the rules.
 
 ## Starting it
@@ -73,7 +75,7 @@ The code tests these itself, and refuses the call. It's proved that no change ge
 - A new finding's dates are before today, and its recorder stood at a turbine on its first night.
 - The time zone exists.
 
-Every change is also checked for giving someone a name that another account has, unless they're an admin who's added at start-up. That rule has no proof.
+Every change is also checked for giving someone a name that another account has, unless they're an admin who's added at start-up, and for giving anything in the setup a name that's taken. Those two rules have no proof.
 
 A new release also tests the saved rows: that no recorder is in two places, that they name only what's in the setup, and that the time zone exists. The other rules are only about changes.
 
@@ -85,7 +87,7 @@ src/logbook.tests draws visits out of order and in the same minute, with correct
 - That a sound visit, correction, move, finding or striking out is accepted, and that a visit, correction or finding is saved as it was sent.
 - Which findings a turbine lists and in what order, the date since which a recorder is out of action, and the setup's figures for what ran out early.
 - A recorder's gauges and last visit, the names of turbines and recorders, the order of the visit log, and which reason is given when two recorders at a turbine both lost a night or both leave it in doubt.
-- Which season is shown, and that two names can't be the same.
+- Which season is shown, and which names count as the same.
 - What's shown of a stay, and that its move is refused if it has changed since.
 - That a visit or a move is saved once through lost replies, races and crashes, and a finding through lost replies and crashes.
 - That nobody joins uninvited, that visitors see nothing, that surveyors don't see email addresses, and who may invite, disable or give roles. No table is private, since the whole team reads the whole survey.

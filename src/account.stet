@@ -1,10 +1,10 @@
 // Joining, signing in, and a user's own account.
 import calls
-import unicode
 import server/backend { Password, Session, User }
 import ../share/joining { anyone_may_join }
 import ./access
 import ./account_mail
+import ./names { key_of }
 import ./records
 import ./roles { Role }
 import ./state { database, State }
@@ -17,7 +17,7 @@ pub fn name_of(db: State, user_id: Str) -> Text { db.names.get(user_id) else "" 
 pub fn give_name(edit db: State, user_id: Str, name: UserName) {
   if db.names.get(user_id) == name { return }
   db.names.put(user_id, name)
-  if db.names.count_by(it => it.name, unicode.name_key(name)) > 1 {
+  if db.names.count_by(it => it.name, key_of(name)) > 1 {
     fail calls.invalid("That name is taken. Add a surname or an initial.")
   }
 }

@@ -2,6 +2,7 @@
 import calls { Edit, Seen }
 import server/backend { Staff, Tx }
 import ./access
+import ./names { key_of }
 import ./records { Season }
 import ./state { State }
 
@@ -36,8 +37,10 @@ export mutation remove(_: Staff, edit db: State, seen: Seen<ListedSeason>) {
   db.seasons.remove(id)
 }
 
+// A name that's left alone may be one that an older survey has twice.
 fn save(edit db: State, id: Str, season: Season) {
-  if db.seasons.has_conflict(id, season) {
+  alike = db.seasons.all_with_key(it => it.name, key_of(season.name)).keys()
+  if db.seasons.get(id)?.name != season.name and alike.any(other => other != id) {
     fail calls.invalid("There's already a season called {season.name}.")
   }
 

@@ -3,16 +3,16 @@
 part state_rules
 
 import tzdata
-import unicode
 import server/members
 import server/saved_state
 import server/store
 import ./farm { local_time }
 import ./indexes {
   FindingIndexes, NameIndexes, RecorderIndexes, SeasonIndexes, SupplyIndexes, TurbineIndexes,
-  VisitIndexes,
+  VisitIndexes, supply_key,
 }
 import ./logbook
+import ./names { key_of }
 import ./records { Farm, Finding, Name, Recorder, Report, Season, Supply, Turbine, UserName, Visit }
 import ./roles { Role }
 
@@ -80,6 +80,9 @@ pub State is saved_state.Stored {
     is_free =
       gives_only_free_names(before, after, tx.user_id, is_admin: tx.role >= Role.admin.rank())
     tx.guard_rule("nobody is given a name that another account has", is_free)
+
+    is_distinct = sets_up_only_free_names(before, after)
+    tx.guard_rule("nothing in the setup is given a name that's taken", is_distinct)
 
     may_set_up = is_lead or is_setup_unchanged(before, after)
     kept_setup = tx.keeps_rule("only a lead can change the setup", may_set_up)

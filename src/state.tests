@@ -1,7 +1,7 @@
 // These tests break each rule on purpose. The mutations never do, so nothing else would notice if a
 // rule were weakened or removed.
 import time
-import ./records { Correction, Loss, Strike }
+import ./records { Correction, Loss, NightCount, Strike }
 import ./survey { at_hour }
 
 // Ann has left R1 at T1, and struck out a visit to it at T2. Bo has two findings about it, and
@@ -9,7 +9,14 @@ import ./survey { at_hour }
 fn sample_state() -> State {
   var sample = State {}
   sample.names.insert("cy", "Cy")
-  for id in ["di", "ada"] { sample.names.insert(id, "Reid") }  // An earlier release allowed this.
+
+  // Earlier releases allowed these.
+  for id in ["di", "ada"] { sample.names.insert(id, "Reid") }
+  for kind in ["turbine", "recorder", "season", "card"] {
+    set_up_one(edit sample, kind, "original", "WTG 1")
+    set_up_one(edit sample, kind, "twin", "WTG  1")
+  }
+
   for name in ["T1", "T2", "T3"] { sample.turbines.insert(name, Turbine { name }) }
   sample.recorders.insert("R1", Recorder { name: "R1" })
   sample.supplies.insert("card", Supply { kind: :card, name: "Card", nights: 9 })
@@ -84,7 +91,8 @@ test "only a lead can change a name, or give someone else's" {
 }
 
 test "nobody is given a name that another account has" {
-  (rule, name) = ("nobody is given a name that another account has", each("Cy", " cY "))
+  rule = "nobody is given a name that another account has"
+  name = each("Cy", " cY ", "C\u{200b}y")
   expect broken_rule("ann", db => db.names.put("ann", name)) == rule
   expect broken_rule("lee", db => db.names.put("lee", name)) == rule
   for id in ["ada", "di", "new"] {
@@ -98,6 +106,43 @@ test "nobody is given a name that another account has" {
   expect is_allowed("lee", db => db.names.put("cy", name))
   expect is_allowed("lee", db => db.names.put("di", "Reid"))
   expect is_allowed("abe", db => db.names.put("abe", name))
+}
+
+// Saves a turbine, a recorder, a season or a card. `nights` stands for the rest of the row.
+fn set_up_one(edit db: State, kind: Str, id: Str, name: Name, nights: NightCount = 1) {
+  match kind {
+    "turbine" => db.turbines.put(id, Turbine { name, notes: "{nights}" })
+    "recorder" => db.recorders.put(id, Recorder { name, notes: "{nights}" })
+    "season" => db.seasons.put(id, Season {
+      name,
+      first_night: march(1),
+      last_night: march(9),
+      nights_needed: nights,
+    })
+    else => db.supplies.put(id, Supply { kind: :card, name, nights })
+  }
+}
+
+test "nothing in the setup is given a name that's taken" {
+  (rule, kind) = (
+    "nothing in the setup is given a name that's taken",
+    each("turbine", "recorder", "season", "card"),
+  )
+  for id in ["new", "twin"] {
+    expect broken_rule("lee", db => set_up_one(edit db, kind, id, "wtg\u{a0}1")) == rule
+  }
+
+  expect rule == broken_rule("lee", db => {
+    for id in ["new", "newer"] { set_up_one(edit db, kind, id, "WTG 2") }
+  })
+
+  expect is_allowed("lee", db => set_up_one(edit db, kind, "twin", "WTG  1", nights: 2))
+  expect is_allowed("lee", db => set_up_one(edit db, kind, "twin", "WTG1"))
+  expect is_allowed("lee", db => db.supplies.put("new", Supply {
+    kind: :battery,
+    name: "WTG 1",
+    nights: 1,
+  }))
 }
 
 test "only a lead can change the setup" {

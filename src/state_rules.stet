@@ -6,8 +6,33 @@ fn gives_only_free_names(before: State, after: State, user_id: Str, is_admin: Bo
   after.names.all_changes(before.names, (id, old_name, new_name) => {
     name = new_name else return true
     is_new_admin = is_admin and id == user_id and old_name is none
-    is_new_admin or after.names.count_by(it => it.name, unicode.name_key(name)) <= 1
+    is_new_admin or after.names.count_by(it => it.name, key_of(name)) <= 1
   })
+}
+
+// This only tests a new name, since an older survey may have two that look the same.
+fn sets_up_only_free_names(before: State, after: State) -> Bool {
+  State { seasons, turbines, recorders, supplies, .. } = after
+  seasons.all_new_values(
+    before.seasons,
+    row => row.name,
+    name => seasons.count_by(it => it.name, key_of(name)) <= 1,
+  )
+    and turbines.all_new_values(
+      before.turbines,
+      row => row.name,
+      name => turbines.count_by(it => it.name, key_of(name)) <= 1,
+    )
+    and recorders.all_new_values(
+      before.recorders,
+      row => row.name,
+      name => recorders.count_by(it => it.name, key_of(name)) <= 1,
+    )
+    and supplies.all_new_values(
+      before.supplies,
+      row => (row.kind, row.name),
+      ((kind, name)) => supplies.count_by(it => it.kind_and_name, supply_key(kind, name)) <= 1,
+    )
 }
 
 fn is_setup_unchanged(before: State, after: State) -> Bool {

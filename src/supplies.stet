@@ -4,6 +4,7 @@ import extra/text_order
 import server/backend { Staff, Tx }
 import ../share/supply_kind { SupplyKind }
 import ./access
+import ./indexes { supply_key }
 import ./logbook
 import ./records { Name, NightCount, Supply }
 import ./state { State }
@@ -68,9 +69,11 @@ export mutation remove(_: Staff, edit db: State, seen: Seen<ListedSupply>) {
   db.removed.insert(id, seen.value.details.name)
 }
 
+// A name that's left alone may be one that an older survey has twice.
 fn checked(db: State, id: Str, kind: SupplyKind, details: SupplyDetails) -> Supply {
   supply = Supply { kind, name: details.name, nights: details.nights }
-  if db.supplies.has_conflict(id, supply) {
+  alike = db.supplies.all_with_key(it => it.kind_and_name, supply_key(kind, supply.name)).keys()
+  if db.supplies.get(id)?.name != supply.name and alike.any(other => other != id) {
     fail calls.invalid("There's already a type of {kind.noun} called {supply.name}.")
   }
 
