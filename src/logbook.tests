@@ -1,8 +1,10 @@
 // Draws a survey's worth of visits, corrections, moves, findings and strikings out, in any order,
 // and compares what the server then gives with the model in notebook.tests.
 import calls { Edit, Seen }
+import test_tabs { BrowserTab }
 import time
-import server/scenarios { TestClient, kill, move_clock, start }
+import zone
+import server/scenarios { TestClient, kill, move_clock, start, wait }
 import ../share/daylight { time_of }
 import ../share/supply_kind { SupplyKind }
 import ./corrections
@@ -12,10 +14,13 @@ import ./forecast
 import ./history
 import ./main { play }
 import ./nights
-import ./notebook { Found, Line, Listing, Notebook, Person, Reading, Sketch, date_of, name_of }
+import ./notebook {
+  Device, Found, Line, Listing, Notebook, Person, Reading, Sketch, date_of, name_of,
+}
 import ./records { Loss, Season }
 import ./seasons
 import ./stays
+import ./strays { warnings }
 import ./supplies { SupplyDetails }
 import ./survey { Survey, ids_by_name, log_all, set_up }
 import ./visits
@@ -330,6 +335,44 @@ test "each visit's stay is found and moved as the model says" (logged: Logged, r
     for at in 0..world.notebook.lines.size {
       world.move(at, if world.notebook.lines[at].sketch.place is :north { :south } else { :north })
       world.check()
+    }
+  })
+}
+
+fn World.check_warnings(self, tab: BrowserTab) {
+  wait(5s)
+  expect warnings(tab) == @notebook.strays().map(it => {
+    night = zone.format("%b %-d, %Y", date_of(it.reading.first).at(time_of(0, 0)))
+    "{it.reading.device.label}, on the night of {night}"
+  })
+}
+
+// Few drawn actions leave a finding behind. So each recorder begins at a turbine, where its
+// findings are accepted, and in the end the lead tries to strike every visit out.
+test "the calendar warns of just the standing findings that the model puts at no turbine" (
+  logged: Logged,
+  readings: Readings,
+  actions: Actions,
+) with test_tabs {
+  set_time_limit(5m)
+  play(() => {
+    var world = World()
+    for device in Device.all {
+      world.log(:ann, Sketch { ..logged[0].1, device, day: 0, place: :north, is_taken_away: false })
+      world.find(:bo, Reading { device, cause: :card, first: 0, more_nights: none })
+    }
+
+    for (person, sketch) in logged { world.log(person, sketch) }
+    for (person, reading) in readings { world.find(person, reading) }
+    tab = world.survey.bo.open_tab("/")
+    for action in actions {
+      world.act(action)
+      world.check_warnings(tab)
+    }
+
+    for at in 0..world.notebook.lines.size {
+      world.strike_out(at, :lead)
+      world.check_warnings(tab)
     }
   })
 }

@@ -181,6 +181,11 @@ pub fn Notebook.findings_at(self, turbine: Place) -> List<Found> {
   listed.filter(it => @place_of(it.reading) == turbine)
 }
 
+// The calendar warns of these.
+pub fn Notebook.strays(self) -> List<Found> {
+  @findings_at(:base).filter(it => not it.is_struck_out)
+}
+
 // The nights that each of this type lasted, if it had some left when it was found to run out.
 pub fn Notebook.cut_short(self, label: Str) -> List<Int> {
   var lasted = List<Int>()
