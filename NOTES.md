@@ -70,6 +70,8 @@ None.
 - Only "something else" needs a note, and only it may have a last night, which can't be before the
   first.
 - A recorder that any finding names can't be removed, even if the finding is struck out.
+- The calendar warns of every standing finding whose recorder stands at no turbine on its first night,
+  and of no other. The warning changes no night, and blocks no correction.
 
 ## Other rules that a user would notice
 
@@ -114,6 +116,9 @@ None.
 - A finding is listed on its recorder's screen, and on that of the turbine where the visits now put
   the recorder on its first night, whichever season is shown. The latest first night comes first,
   and of two with the same, the one that was recorded later.
+- The warning of a finding at no turbine is on the first screen, for everyone, whichever season is
+  shown. It has a line for each such finding, in that same order, which names the recorder and the
+  night, and links to the recorder's screen.
 - The setup says of each type of battery and card how many ran out early, and the fewest nights at a
   turbine that one of those lasted. It says nothing if none did. A finding is about the last fitting
   on or before its first night. Each fitting counts once, by its earliest standing finding, and only

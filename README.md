@@ -11,6 +11,8 @@ A recorder that's visited between dusk and dawn can't cover that night. One dusk
 
 A finding only takes nights away, so batteries that outlast their type's life earn nothing, and nor does a card.
 
+A finding never follows visits to another recorder. If a correction or a striking out leaves its recorder at no turbine on its first night, the calendar warns everyone until that's put right. There's no warning if its own recorder stood at any turbine that night, so check a recorder's findings when you correct its visits to another.
+
 Two people can't be given the same name, and nor can two turbines, recorders, seasons, batteries or cards. Case, spacing and invisible characters don't make a name different. Look-alike letters from different alphabets aren't caught, so a Latin "A" and a Cyrillic "А" still do.
 
 NOTES.md has the rules.
@@ -49,6 +51,8 @@ The proofs begin with the saved rows and the wind farm's date and time, and end 
 - If nobody visits, a recorder loses every night from the one on which it's listed as stopping. It didn't lose the night before that at the same turbine.
 - That date is right even after a change of time zone. But if the change puts a finding's last night on tonight or later, the recorder may start again after that night with no visit.
 - The batteries and the card are listed as spent just when they will be, and the recorder as out of action just when it is. A recorder that's listed as stopping always has a cause: one of those, or a dead microphone.
+
+**Findings that are left behind.** For every recorder in the setup, the calendar is sent each standing finding on whose first night that recorder stood at no turbine, with the recorder and the night. It's sent no other. That the page shows them, and in what order, is only tested.
 
 **What ran out early.** A set of batteries or a card ran out early exactly when a finding says that it was spent before its type's life was up. It lasted the nights that it stood at a turbine before the earliest such finding's first night. That's proved for one set or one card. The setup's figures, which gather them by type, are only tested.
 

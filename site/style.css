@@ -70,6 +70,8 @@ tr:has(.struck-out) td { color: var(--muted-foreground); text-decoration: line-t
 /* Findings */
 
 .findings dialog { text-align: start }
+.strays { display: grid; gap: .5rem; overflow-wrap: anywhere }
+.strays ul { max-height: 10rem; margin: 0; overflow-y: auto }
 .found small { max-width: 32rem; white-space: pre-wrap; overflow-wrap: anywhere }
 
 @media (max-width: 52rem) {

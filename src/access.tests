@@ -28,6 +28,7 @@ test "each route keeps users apart" with scenarios {
     :shared("/_calls/forecast/* /_calls/history/* /_calls/nights/* /_calls/farm/steps_left"),
     :shared("/_calls/visits/log /_calls/visits/choices"),
     :shared("/_calls/findings/record /_calls/findings/on_recorder /_calls/findings/at_turbine"),
+    :shared("/_calls/strays/all"),
     // A correction may name anything in the setup, but only a visit of one's own.
     :shared_reply("/_calls/corrections/correct"),
     :shared_input("/_calls/corrections/correct", "recorder_id"),

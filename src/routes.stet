@@ -15,6 +15,7 @@ import ./reset
 import ./seasons
 import ./state { database }
 import ./stays
+import ./strays
 import ./supplies
 import ./turbines
 import ./visits
@@ -40,6 +41,7 @@ pub fn add(edit router: backend.Router) {
   reset.add_routes(edit router)
   seasons.add_routes(edit router)
   stays.add_routes(edit router)
+  strays.add_routes(edit router)
   supplies.add_routes(edit router)
   turbines.add_routes(edit router)
   visits.add_routes(edit router)

@@ -2,6 +2,8 @@
 import ../../../src/farm
 import ../../../src/forecast { Status }
 import ../../../src/nights { TurbineNights }
+import ../../../src/strays
+import ../findings/stray_warning { StrayWarning }
 import ../layout { Shell }
 import ../recorders/status { Prospect }
 import ../visits/new_visit_screen { LogVisitLink }
@@ -13,6 +15,7 @@ import ./pieces { SeasonLine, SeasonPicker }
 view HomeScreen(edit season: Text? = none) at "/" in Shell {
   live overview = await Server.nights.overview(@season)
   live recorders = await Server.forecast.soonest_first()
+  live stray_findings = await Server.strays.all()
   live steps_left = await Server.farm.steps_left()
 
   <title>{@overview.farm_name}</title>
@@ -31,6 +34,7 @@ view HomeScreen(edit season: Text? = none) at "/" in Shell {
         <LogVisitLink/>
       }
     </header>
+    if not @stray_findings.is_empty() { <StrayWarning strays={@stray_findings}/> }
     if not @steps_left.is_empty() { <GettingStarted steps_left={@steps_left}/> }
     if @overview.period is some(period) and not @overview.turbines.is_empty() {
       <Totals turbines={@overview.turbines}/>
