@@ -4,7 +4,7 @@ import test_tabs { BrowserTab, css }
 import server/scenarios { move_clock, wait }
 import ./history
 import ./main { play }
-import ./survey { at_hour, date, log_all, set_up }
+import ./survey { Survey, at_hour, date, log_all, set_up }
 
 with scenarios, test_tabs
 
@@ -69,6 +69,82 @@ test "Where is the place that the surveyor gave, or if they gave none, where the
 
       expect tab.value("Where") == (if expected == "Base" { "" } else { survey.id(expected) })
     }
+  })
+}
+
+// R1 stands at T1, R2 stands at T2, and R3 is at base.
+fn two_out() -> Survey {
+  survey = set_up()
+  _ = log_all(survey.ann, [
+    survey.leaving("R1", "T1", "02-20"), survey.leaving("R2", "T2", "02-20"),
+  ])
+  survey
+}
+
+fn begin_from(tab: BrowserTab, address: Str) {
+  tab.visit(address)
+  tab.click("Log a visit")
+}
+
+// An unsent visit comes back by itself if the form would open just as it did then.
+fn carry_on(tab: BrowserTab) {
+  if tab.is_visible("Continue here") { tab.click("Continue here") }
+}
+
+test "a place that was given stays when the visit is continued, and its recorder is changed" {
+  play(() => {
+    survey = two_out()
+    (tab, r1_screen) = (survey.bo.open_tab("/"), "/recorders/{survey.id("R1")}")
+    if each(true, false) {
+      begin_from(tab, "/turbines/{survey.id("T1")}")
+      tab.click("Passed")
+      tab.click("Recorders")
+      wait(2m)
+      begin_from(tab, r1_screen)
+      tab.click("Continue here")
+    } else {
+      begin_from(tab, r1_screen)
+      tab.type("Where", "T3")
+      tab.type("Where", "T1")
+      tab.click("Passed")
+      tab.reload()
+      carry_on(tab)
+    }
+
+    tab.type("Recorder", "R2")
+    expect tab.value("Where") == survey.id("T1")
+    tab.click("Log visit")
+    expect tab.has_text(css(".form-error"), "R2 can't be in two places at once. It was left at T2")
+    expect survey.ann.send(Server.history.all()).size == 2
+  })
+}
+
+test "a place that nobody gave follows the recorder after a reload" {
+  play(() => {
+    survey = two_out()
+    tab = survey.bo.open_tab("/visits")
+    tab.click("Log a visit")
+    tab.type("Recorder", "R1")
+    tab.click("Passed")
+    tab.reload()
+    carry_on(tab)
+    tab.type("Recorder", "R3")
+    expect tab.value("Where") == ""
+    tab.click("Log visit")
+    visit = survey.ann.send(Server.history.all())[0]
+    expect visit.said.recorder == "R3" and visit.said.place == "Base" and visit.work is :checked
+  })
+}
+
+test "a place that nobody gave follows the recorder after a colleague's visit" {
+  play(() => {
+    survey = two_out()
+    tab = survey.bo.open_tab("/recorders/{survey.id("R3")}")
+    tab.click("Log a visit")
+    _ = log_all(survey.ann, [survey.leaving("R3", "T3", "02-28")])
+    wait(5s)
+    tab.type("Recorder", "R2")
+    expect tab.value("Where") == survey.id("T2")
   })
 }
 
