@@ -21,16 +21,40 @@ table Place | label: Str {
 }
 
 // The screen on which "Log a visit" is pressed.
-table Start | folder: Str | subject: Str? | place: Str {
-  whole_log | "visits"    | none          | "Base"
-  r1        | "recorders" | "R1"          | "T1"
-  r3        | "recorders" | "R3"          | "Base"
-  t1        | "turbines"  | "T1"          | "T1"
-  t3        | "turbines"  | "T3"          | "T3"
+table Start | folder: Str | recorder: Device? | place: Place? {
+  whole_log | "visits"    | none              | none
+  r1        | "recorders" | :r1               | none
+  r3        | "recorders" | :r3               | none
+  t1        | "turbines"  | none              | :t1
+  t3        | "turbines"  | none              | :t3
 }
 
-type Pick = recorder(Device) | place(Place)
-type Picks = List<Pick> where it.size <= 6
+fn Start.address(self, survey: Survey) -> Text {
+  name = @recorder?.label else @place?.label else return "/{@folder}"
+  "/{@folder}/{survey.id(name)}"
+}
+
+type Pick =
+  | recorder(Device)
+  | place(Place)
+  | reload
+  | continue_from(Start)
+  | moved_by_colleague(Device, Place)
+
+type Picks = List<Pick> where 4 <= it.size <= 10
+
+// Ann takes the recorder from wherever it is, and leaves it at `place`.
+fn move_recorder(survey: Survey, device: Device, from: Str, place: Place) {
+  if from != "Base" {
+    _ = log_all(survey.ann, [survey.collecting(device.label, from, "02-25")])
+  }
+
+  if place != :base {
+    _ = log_all(survey.ann, [survey.leaving(device.label, place.label, "02-25")])
+  }
+
+  wait(5s)
+}
 
 test "Where is the place that the surveyor gave, or if they gave none, where the recorder is" (
   start: Start,
@@ -38,37 +62,54 @@ test "Where is the place that the surveyor gave, or if they gave none, where the
 ) {
   set_time_limit(2m)
   play(() => {
-    survey = set_up()
-    _ = log_all(survey.ann, [
-      survey.leaving("R1", "T1", "02-20"), survey.leaving("R2", "T2", "02-20"),
-    ])
-    tab = survey.bo.open_tab(
-      if start.subject is some(name) {
-        "/{start.folder}/{survey.id(name)}"
-      } else {
-        "/{start.folder}"
-      }
-    )
-
-    tab.click("Log a visit")
-    var expected = Text(start.place), is_given = start.folder == "turbines"
+    survey = two_out()
+    tab = survey.bo.open_tab("/")
+    begin_from(tab, start.address(survey))
+    var chosen = start.recorder, given = start.place
+    var stands_at = Map.of(Device.all, device => (device, Text(device.stands_at)))
+    var expected = Text(given?.label else chosen?.stands_at else "Base")
     for pick in picks {
       match pick {
         :recorder(device) => {
           tab.type("Recorder", device.label)
-          if not is_given { expected = device.stands_at }
+          chosen = device
         }
         // A browser says nothing if the option that's showing is picked again.
         :place(place) if place.label == expected => {}
         :place(place) => {
           tab.type("Where", place.label)
-          expected = place.label
-          is_given = true
+          given = place
+        }
+        :reload => {
+          tab.click("Passed")
+          tab.reload()
+          carry_on(tab)
+        }
+        :continue_from(other) => {
+          tab.click("Passed")
+          begin_from(tab, other.address(survey))
+          carry_on(tab)
+        }
+        :moved_by_colleague(device, place) => {
+          move_recorder(survey, device, stands_at[device], place)
+          stands_at[device] = place.label
         }
       }
 
+      expected = given?.label else chosen.map(device => stands_at[device]) else "Base"
       expect tab.value("Where") == (if expected == "Base" { "" } else { survey.id(expected) })
     }
+
+    // What's shown is also what's sent.
+    device = chosen else return
+    tab.click("Passed")
+    tab.click("Log visit")
+    is_refused = stands_at[device] != "Base" and stands_at[device] != expected
+    expect tab.is_visible(css(".form-error")) == is_refused
+    expect survey.ann.send(Server.history.all())
+        .filter(it => it.surveyor == "Bo")
+        .map(it => it.said.place)
+      == (if is_refused { [] } else { [expected] })
   })
 }
 
