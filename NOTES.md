@@ -2,7 +2,9 @@
 
 ## Open questions about the spec
 
-None.
+- Should a "Where" that nobody gave be where the recorder is now, or where it was at the visit's time?
+  It's where it is now. So if a colleague moves the recorder while a visit waits unsent, "Where" moves
+  too, and the surveyor has to put it back before sending.
 
 ## Rules that must always hold
 
@@ -40,6 +42,8 @@ None.
   changed, and gives the true time of each, and of its logging and any striking out.
 - Nobody logs a visit for a day or a time that hasn't come at the wind farm, or moves one to such a
   time.
+- A new visit's "Where" is the place that the surveyor gave, or if they gave none, where its recorder
+  is. That holds through a reload, a continued visit and a colleague's visit.
 - Only its own surveyor or a lead can strike a visit out, and they have to say why. Their name and
   reason stay on it. Not even a lead can correct someone else's visit.
 - A turbine, recorder, battery or card that a visit names can't be removed. One that only its
@@ -92,7 +96,8 @@ None.
 - A recorder stays at a turbine until a visit there takes it away. Until then, a visit to it
   anywhere else is refused. To fill in a forgotten stay, log its collection first.
 - A new visit's "Where" follows the recorder that's chosen, until the surveyor gives a place. Coming
-  from a turbine's screen gives that turbine.
+  from a turbine's screen gives that turbine. A visit that's continued goes by where it was begun, and
+  not by the screen that it's continued from.
 - When a new or corrected visit's time is in the dark, the form says so and names the night, wherever
   the visit is. It can still be sent.
 - A visit that's been begun and not sent stays on the device for that account, with its recorder,

@@ -95,7 +95,7 @@ src/logbook.tests draws visits out of order and in the same minute, with correct
 - What's shown of a stay, and that its move is refused if it has changed since.
 - That a visit or a move is saved once through lost replies, races and crashes, and a finding through lost replies and crashes.
 - That nobody joins uninvited, that visitors see nothing, that surveyors don't see email addresses, and who may invite, disable or give roles. No table is private, since the whole team reads the whole survey.
-- That the form sends the place that a surveyor gave, that it warns of a time in the dark, and that an unsent visit keeps its day and time.
+- That the form sends the place that a surveyor gave, or else where the recorder is, that it warns of a time in the dark, and that an unsent visit keeps its day and time.
 - All that the page shows, and the CSV. Its one proof is of the table that picks a night's color, and not that the right night is looked up in it.
 - A wind farm with 60 turbines, 5,000 visits and 5,000 findings, and the move of a stay of 3,000 visits, on the server alone.
 

@@ -18,6 +18,7 @@ import ./stays
 import ./strays
 import ./supplies
 import ./turbines
+import ./visit_form
 import ./visits
 
 // To keep one user from filling the server, add `calls_per_tenant` (`stet doc OVERLOAD`).
@@ -44,6 +45,7 @@ pub fn add(edit router: backend.Router) {
   strays.add_routes(edit router)
   supplies.add_routes(edit router)
   turbines.add_routes(edit router)
+  visit_form.add_routes(edit router)
   visits.add_routes(edit router)
   backend.add_sign_out(edit router, database)
   router.background(() => account_mail.send_codes(database))

@@ -5,11 +5,11 @@ import icons { Icon }
 import router
 import widgets/toasts
 import ../../../src/forecast { Status }
-import ../../../src/records { Report }
+import ../../../src/visit_form { FilledIn }
 import ../../../src/visits { Choices }
 import ../layout { Shell }
 import ../recorders/status { StatusFacts }
-import ./visit_fields { VisitFields }
+import ./visit_fields { PlaceField, RecorderField, WhenFields, WorkFields }
 
 // The ids are of the recorder and the turbine that the form begins with, if any.
 pub view LogVisitLink(recorder_id: Str = "", turbine_id: Str = "") {
@@ -39,32 +39,28 @@ view NewVisitScreen(recorder: Text = "", turbine: Text = "") at "/visits/new" in
 }
 
 view NewVisitForm(choices: Choices, recorder_id: Str, turbine_id: Str) {
-  var draft = Draft<Report>.blank().preset((edit new) => {
+  var draft = Draft<FilledIn>.blank().preset((edit new) => {
     new.day.set(choices.today)
     new.time.set(choices.time_now)
     if status_of(choices, recorder_id) is some(status) { new.recorder_id.set(status.id) }
-    new.turbine_id.set(
-      choices.turbines.first_where(it => it.id == turbine_id)?.id
-        else status_of(choices, recorder_id)?.turbine_id
-    )
+    given = choices.turbines.first_where(it => it.id == turbine_id)?.id
+    new.turbine_id.set(given)
+    new.follows_recorder.set(given is none)
   })
-
-  // What the form itself has put in "Where", which is "" for base. It's none once the surveyor has
-  // given a place, in that field or by coming from a turbine's screen.
-  var suggested: Text? = if turbine_id.is_empty() {
-    status_of(choices, recorder_id)?.turbine_id else ""
-  } else {
-    none
-  }
 
   live chosen = status_of(choices, @draft.recorder_id.text())
 
   // A place that the surveyor gave has to reach the server, which refuses it if the recorder is
   // still standing somewhere else.
-  fn suggest_place() {
-    if @suggested != @draft.turbine_id.text() { return }
-    @draft.turbine_id.set(@chosen?.turbine_id)
-    @suggested = @chosen?.turbine_id else ""
+  live place = if @draft.follows_recorder.value() == true {
+    @chosen?.turbine_id
+  } else {
+    @draft.turbine_id.value()
+  }
+
+  fn give_place(id: Str) {
+    editing.enter(edit @draft.turbine_id, id)
+    @draft.follows_recorder.set(false)
   }
 
   <form
@@ -73,21 +69,33 @@ view NewVisitForm(choices: Choices, recorder_id: Str, turbine_id: Str) {
     key="new"
     on.submit={
       visited_id = Text(@draft.recorder_id.text())
-      _ = await Server.visits.log(form)
+      _ = await Server.visit_form.send(@place, form)
       toasts.show("Your visit has been logged.", kind: :success)
       router.push("/recorders/{visited_id}")
     }
   >
     // A visit may have to wait for a signal. This keeps its day and time along with its answers.
     <drafts.Autosave name="visit"/>
-    <VisitFields
-      report={edit @draft}
+    <div class="pair">
+      <RecorderField id={edit @draft.recorder_id} choices={choices}/>
+      <PlaceField
+        value={@place else ""}
+        on.input={give_place(value)}
+        form-part={edit @draft.turbine_id}
+        choices={choices}
+      />
+    </div>
+    if @chosen is some(status) { <StatusFacts status={status}/> }
+    <WhenFields day={edit @draft.day} clock={edit @draft.time} choices={choices}/>
+    <WorkFields
+      mic_test={edit @draft.mic_test}
+      battery_id={edit @draft.battery_id}
+      card_id={edit @draft.card_id}
+      is_taken_away={edit @draft.is_taken_away}
+      notes={edit @draft.notes}
+      is_at_turbine={@place is not none}
       choices={choices}
-      on.choose_recorder={suggest_place()}
-      on.choose_place={@suggested = none}
-    >
-      if @chosen is some(status) { <StatusFacts status={status}/> }
-    </VisitFields>
+    />
     <footer><button class="primary">"Log visit"</button></footer>
   </form>
 }

@@ -5,89 +5,90 @@ import time
 import ../../../share/daylight
 import ../../../share/mic_test { MicTest }
 import ../../../share/supply_kind { SupplyKind }
-import ../../../src/records { Report }
+import ../../../src/records { Notes, SurveyDate }
 import ../../../src/visits { Choices }
 import ../layout { Field }
 import ../words
 
-// `children` is drawn under the choice of recorder.
-pub view VisitFields(
-  edit report: Draft<Report>,
+pub view RecorderField(edit id: Draft<Text>, choices: Choices) {
+  <div>
+    <label>
+      "Recorder"
+      <select value={edit @id} required>
+        <option value="">"Choose…"</option>
+        for recorder in choices.recorders {
+          <option value={recorder.id}>{recorder.name}</option>
+        }
+      </select>
+    </label>
+  </div>
+}
+
+pub view PlaceField(choices: Choices, ...select) {
+  <div>
+    <label>
+      "Where"
+      <select ...>
+        <option value="">"Base"</option>
+        for listed in choices.turbines {
+          <option value={listed.id}>{listed.turbine.name}</option>
+        }
+      </select>
+    </label>
+  </div>
+}
+
+pub view WhenFields(
+  edit day: Draft<SurveyDate>,
+  edit clock: Draft<time.TimeOfDay>,
   choices: Choices,
-  on.choose_recorder,
-  on.choose_place,
-  children: view(),
 ) {
   <div class="pair">
-    <div>
-      <label>
-        "Recorder"
-        <select value={edit @report.recorder_id} on.change={on.choose_recorder()} required>
-          <option value="">"Choose…"</option>
-          for recorder in choices.recorders {
-            <option value={recorder.id}>{recorder.name}</option>
-          }
-        </select>
-      </label>
-    </div>
-    <div>
-      <label>
-        "Where"
-        <select value={edit @report.turbine_id} on.change={on.choose_place()}>
-          <option value="">"Base"</option>
-          for listed in choices.turbines {
-            <option value={listed.id}>{listed.turbine.name}</option>
-          }
-        </select>
-      </label>
-    </div>
+    <Field label="Date" type="date" value={edit @day} required/>
+    <Field label="Time" type="time" value={edit @clock} required/>
   </div>
-  children()
-  <div class="pair">
-    <Field label="Date" type="date" value={edit @report.day} required/>
-    <Field label="Time" type="time" value={edit @report.time} required/>
-  </div>
-  if @report.day.value() is some(day) and @report.time.value() is some(clock) {
-    <DarkNotice day={day} clock={clock} choices={choices}/>
+  if @day.value() is some(date) and @clock.value() is some(at) {
+    <DarkNotice day={date} clock={at} choices={choices}/>
   }
+}
+
+// What was done at the visit.
+pub view WorkFields(
+  edit mic_test: Draft<MicTest>,
+  edit battery_id: Draft<Text?>,
+  edit card_id: Draft<Text?>,
+  edit is_taken_away: Draft<Bool>,
+  edit notes: Draft<Notes>,
+  is_at_turbine: Bool,
+  choices: Choices,
+) {
   <fieldset class="tiles">
     <legend>"Microphone test"</legend>
     for test in MicTest.all {
       <label>
-        <input
-          type="radio"
-          name="mic_test"
-          value={test.name}
-          checked={edit @report.mic_test}
-          required
-        />
+        <input type="radio" name="mic_test" value={test.name} checked={edit @mic_test} required/>
         {test.answer}
       </label>
     }
   </fieldset>
   <div class="pair">
-    <SupplyField kind={:battery} id={edit @report.battery_id} choices={choices}/>
-    <SupplyField kind={:card} id={edit @report.card_id} choices={choices}/>
+    <SupplyField kind={:battery} id={edit @battery_id} choices={choices}/>
+    <SupplyField kind={:card} id={edit @card_id} choices={choices}/>
   </div>
-  if @report.turbine_id.value() is not none {
+  if is_at_turbine {
     <fieldset class="tiles">
       <legend>"Afterwards"</legend>
       <label>
-        <input
-          type="radio"
-          name="is_taken_away"
-          value="false"
-          checked={edit @report.is_taken_away}
-        />
+        <input type="radio" name="is_taken_away" value="false" checked={edit @is_taken_away}/>
         "I left it recording"
       </label>
       <label>
-        <input type="radio" name="is_taken_away" value="true" checked={edit @report.is_taken_away}/>
+        <input type="radio" name="is_taken_away" value="true" checked={edit @is_taken_away}/>
         "I took it away"
       </label>
     </fieldset>
   }
-  <div><label>"Notes" <textarea rows="2" value={edit @report.notes}></textarea></label></div>
+  <div><label>"Notes" <textarea rows="2" value={edit @notes}></textarea></label></div>
 }
 
 // A day's round is often logged in the evening, when the time that the form offers would cost a
