@@ -1,7 +1,10 @@
 // A new visit gets the wind farm's day and time at which it was begun, with a signal or without.
 // `move_clock` is a phone that sleeps, since the date moves on and the page's timers don't.
 import test_tabs { BrowserTab, css }
-import server/scenarios { move_clock, wait }
+import time
+import tzdata
+import zone { LocalTime }
+import server/scenarios { checkpoint, move_clock, wait }
 import ./coverage { letter }
 import ./history
 import ./main { play }
@@ -85,5 +88,92 @@ test "a visit that's begun before dusk keeps that time when it's continued the n
     tab.click("Log visit")
     said = survey.bo.send(Server.history.all())[0].said
     expect said.day == date("03-01") and said.time == clock("19:58")
+  })
+}
+
+// ## Whatever happens to the signal and the clocks
+
+// New York's clocks go forward on March 14.
+table Zone  | label: Str {
+  utc       | "UTC"
+  new_york  | "America/New_York"
+  kathmandu | "Asia/Kathmandu"
+}
+
+type Seconds = Int where 1 <= it <= 150
+type Minutes = Int where 1 <= it <= 1_500
+type Event = pass(Seconds) | sleep(Minutes) | lose_signal | regain_signal
+type Events = List<Event> where 2 <= it.size <= 5
+
+// The field that the surveyor touches first.
+type Touch = recorder | place | date | time | mic_test | batteries | notes
+
+fn live_through(tab: BrowserTab, events: Events) {
+  for event in events {
+    match event {
+      :pass(seconds) => wait(1s * seconds)
+      :sleep(minutes) => move_clock(1m * minutes)
+      :lose_signal => tab.set_network(:offline, optional: true)
+      :regain_signal => tab.set_network(:ok)
+    }
+  }
+}
+
+fn touch(tab: BrowserTab, field: Touch) {
+  match field {
+    :recorder => tab.type("Recorder", "R2")
+    :place => tab.type("Where", "T2")
+    :date => tab.type("Date", "2027-03-05")
+    :time => tab.type("Time", "00:00")
+    :mic_test => tab.click("Not tested")
+    :batteries => tab.type("Batteries", "Fresh Alkaline (6 nights)")
+    :notes => tab.type("Notes", "Wet")
+  }
+}
+
+fn farm_time(zone: Zone, later: Duration = 0s) -> LocalTime {
+  now = Moment.checked_from_ms(checkpoint().at) else panic("that's a moment")
+  local = (tzdata.load(zone.label) else panic("that's a zone")).to_local(now + later)
+  LocalTime { ..local, time: time.TimeOfDay { ..local.time, second: 0, ms: 0 } }
+}
+
+test "a visit is saved for when it was begun, but for a day or a time that the surveyor gave" (
+  zone: Zone,
+  has_signal: Bool,
+  before: Events,
+  first: Touch,
+  after: Events,
+  is_reloaded: Bool,
+) {
+  set_time_limit(3m)
+  play(() => {
+    survey = set_up()
+    survey.set_time_zone(zone.label)
+    move_clock(24h * 13 - 2h - 2m)  // It's two minutes before New York's change.
+    tab = survey.ann.open_tab("/visits/new?recorder={survey.id("R1")}")
+    if not has_signal { tab.set_network(:offline, optional: true) }
+    live_through(tab, before)
+
+    // The page's clock may be ahead by as long as its call to the server took.
+    begun = [farm_time(zone), farm_time(zone, later: 1s)]
+    touch(tab, first)
+    if not before.any(event => event is :sleep(_)) and zone != :new_york {
+      expect not tab.is_visible(question)
+    }
+
+    live_through(tab, after)
+    tab.set_network(:ok)
+    wait(10s)
+    if is_reloaded { tab.reload() }
+    if tab.is_visible("Continue here") { tab.click("Continue here") }
+    tab.click("Passed")
+    confirm_if_asked(tab)
+    tab.click("Log visit")
+
+    [visit] = survey.bo.send(Server.history.all()) else never
+    expect begun.any(it => {
+      visit.said.day == (if first is :date { date("03-05") } else { it.date })
+        and visit.said.time == (if first is :time { at_hour(0) } else { it.time })
+    })
   })
 }
