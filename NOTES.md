@@ -42,6 +42,8 @@
   changed, and gives the true time of each, and of its logging and any striking out.
 - Nobody logs a visit for a day or a time that hasn't come at the wind farm, or moves one to such a
   time.
+- A visit is never saved with a time more than a minute before it was begun, unless the surveyor gave
+  or confirmed it.
 - A new visit's "Where" is the place that the surveyor gave, or if they gave none, where its recorder
   is. That holds through a reload, a continued visit and a colleague's visit.
 - Only its own surveyor or a lead can strike a visit out, and they have to say why. Their name and
@@ -98,6 +100,13 @@
 - A new visit's "Where" follows the recorder that's chosen, until the surveyor gives a place. Coming
   from a turbine's screen gives that turbine. A visit that's continued goes by where it was begun, and
   not by the screen that it's continued from.
+- A new visit is begun by the first entry in any of its fields. It then gets the wind farm's day and
+  time, with a signal or without, but for either of those that the surveyor gives. Until then, a form
+  with no signal shows the last time that it heard.
+- The form can't be sure of that time if it never heard the server's clock, or if since it last did, the
+  device has slept, its clock has been set or the wind farm's clocks have gone forward or back. It then
+  fills in its best guess, which can't be sent until the surveyor confirms it or gives both the day and
+  the time. So too if the wind farm's time zone has been changed before the visit is sent.
 - When a new or corrected visit's time is in the dark, the form says so and names the night, wherever
   the visit is. It can still be sent.
 - A visit that's been begun and not sent stays on the device for that account, with its recorder,

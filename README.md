@@ -7,6 +7,8 @@ A bat survey's equipment log. Surveyors log their visits to the recorders at a w
 - **The log** keeps every visit, correction and striking out, with who made it. If a recorder was logged at the wrong turbine, **Move this stay** on any of those visits puts them all right, so long as one person logged them.
 - **Findings** say what a card really held, when batteries ran out early, the card filled or the recorder was out of action. Anyone records one from the recorder's screen, and the setup shows how many of each type ran out early.
 
+A visit gets the wind farm's day and time at which it was begun, even if the form has lost its signal since it was opened. The page can't always know those, as when the phone has slept with no signal. It then fills in its best guess, and the surveyor has to confirm it, or give the day and time, before sending.
+
 A recorder that's visited between dusk and dawn can't cover that night. One dusk and one dawn serve the whole year, and part of a night is never counted.
 
 A finding only takes nights away, so batteries that outlast their type's life earn nothing, and nor does a card.
@@ -96,6 +98,7 @@ src/logbook.tests draws visits out of order and in the same minute, with correct
 - That a visit or a move is saved once through lost replies, races and crashes, and a finding through lost replies and crashes.
 - That nobody joins uninvited, that visitors see nothing, that surveyors don't see email addresses, and who may invite, disable or give roles. No table is private, since the whole team reads the whole survey.
 - That the form sends the place that a surveyor gave, or else where the recorder is, that it warns of a time in the dark, and that an unsent visit keeps its day and time.
+- That a visit gets the time at which it was begun, or else isn't saved until that's confirmed or given. The server takes the page's word for whether it was sure.
 - All that the page shows, and the CSV. Its one proof is of the table that picks a night's color, and not that the right night is looked up in it.
 - A wind farm with 60 turbines, 5,000 visits and 5,000 findings, and the move of a stay of 3,000 visits, on the server alone.
 

@@ -59,6 +59,7 @@ tr:has(.struck-out) td { color: var(--muted-foreground); text-decoration: line-t
 .visit-form { max-width: none }
 .visit-form :not(footer) > button + button { margin-inline-start: .5rem }
 .visit-form .facts { margin: 0; background: var(--muted) }
+.check-time { display: grid; gap: .5rem }
 .tiles { display: grid; grid-template-columns: repeat(auto-fit, minmax(max(14rem, 40%), 1fr)); gap: .5rem 1rem; padding: 0; border: 0 }
 .tiles label {
   display: flex; align-items: center; min-height: 2.75rem; padding: .5rem .75rem; cursor: pointer;

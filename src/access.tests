@@ -26,7 +26,7 @@ test "each route keeps users apart" with scenarios {
     :shared("/_calls/reset/*"),
     // The whole team works on one survey.
     :shared("/_calls/forecast/* /_calls/history/* /_calls/nights/* /_calls/farm/steps_left"),
-    :shared("/_calls/visits/log /_calls/visits/choices /_calls/visit_form/send"),
+    :shared("/_calls/visits/log /_calls/visits/choices /_calls/visit_form/*"),
     :shared("/_calls/findings/record /_calls/findings/on_recorder /_calls/findings/at_turbine"),
     :shared("/_calls/strays/all"),
     // A correction may name anything in the setup, but only a visit of one's own.

@@ -2,16 +2,18 @@
 import calls { Edit }
 import time
 import tzdata
-import zone { LocalTime }
+import zone { LocalTime, Zone }
 import server/backend { Staff, User }
 import ../share/setup_step { SetupStep }
 import ./access
 import ./records { Farm }
 import ./state { State }
 
-pub fn local_time(farm: Farm, now: Moment) -> LocalTime {
-  (tzdata.load(farm.time_zone) else panic("only a known time zone is saved")).to_local(now)
+pub fn zone_of(farm: Farm) -> Zone {
+  tzdata.load(farm.time_zone) else panic("only a known time zone is saved")
 }
+
+pub fn local_time(farm: Farm, now: Moment) -> LocalTime { zone_of(farm).to_local(now) }
 
 pub fn today(db: State, now: Moment) -> time.Date { local_time(db.farm, now).date }
 

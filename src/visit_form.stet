@@ -1,7 +1,10 @@
 // Logging a visit from its form, which may have waited on the surveyor's device.
+import calls
 import time
-import server/backend { Tx, User }
+import server/backend { Now, Tx, User }
+import ../share/begun
 import ../share/mic_test { MicTest }
+import ./farm
 import ./records { Notes, Report, SurveyDate }
 import ./state { State }
 import ./visits
@@ -22,6 +25,29 @@ pub data FilledIn {
 
   // The surveyor has given no place, so `turbine_id` says nothing.
   follows_recorder: Bool = false,
+
+  // The first entry in any field begins the visit. The form then fills in the day and the time from
+  // its clock, unless the surveyor gave them. `known_in` is as for `begun.needs_confirming`.
+  is_untouched: Bool = false,
+  is_day_from_clock: Bool = false,
+  is_time_from_clock: Bool = false,
+  known_in: Text? = none,
+  is_confirmed: Bool = false,
+}
+
+// An `offset` is how far the wind farm's clock is ahead of UTC.
+pub data ClockChange { at: Moment, offset: time.Seconds }
+pub data Reading { at: Moment, time_zone: Text, offset: time.Seconds, next_change: ClockChange? }
+
+export query clock(_: User, db: State, now: Now) -> Reading {
+  zone = farm.zone_of(db.farm)
+  Reading {
+    at: now,
+    time_zone: db.farm.time_zone,
+    offset: 1s * zone.offset_at(now).seconds,
+    next_change: zone.next_change(now)
+      .map(at => ClockChange { at, offset: 1s * zone.offset_at(at).seconds }),
+  }
 }
 
 // `place` is what "Where" showed. This takes the whole form, and not a Report that's made from it,
@@ -33,6 +59,12 @@ export mutation send(
   place: Text?,
   visit: FilledIn,
 ) -> Text {
+  is_from_clock = visit.is_day_from_clock or visit.is_time_from_clock
+  if begun.needs_confirming(is_from_clock, visit.known_in, db.farm.time_zone)
+      and not visit.is_confirmed {
+    fail calls.invalid("Check the day and the time, and confirm that they're right.")
+  }
+
   visits.log(user, edit db, edit tx, Report {
     recorder_id: visit.recorder_id,
     day: visit.day,

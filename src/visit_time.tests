@@ -1,6 +1,6 @@
 // A new visit gets the wind farm's day and time at which it was begun, with a signal or without.
 // `move_clock` is a phone that sleeps, since the date moves on and the page's timers don't.
-import test_tabs { BrowserTab, css }
+import test_tabs { BrowserTab, css, open_blank_tab }
 import time
 import tzdata
 import zone { LocalTime }
@@ -11,6 +11,7 @@ import ./main { play }
 import ./nights
 import ./supplies { SupplyDetails }
 import ./survey { Survey, at_hour, clock, date, ids_by_name, log_all, set_up }
+import ./visit_form { FilledIn }
 
 with scenarios, test_tabs
 
@@ -88,6 +89,112 @@ test "a visit that's begun before dusk keeps that time when it's continued the n
     tab.click("Log visit")
     said = survey.bo.send(Server.history.all())[0].said
     expect said.day == date("03-01") and said.time == clock("19:58")
+  })
+}
+
+// ## When the page can't be sure
+
+fn sent(survey: Survey) -> List<(time.Date, time.TimeOfDay)> {
+  survey.bo.send(Server.history.all()).map(visit => (visit.said.day, visit.said.time))
+}
+
+test "after a sleep with no signal, a visit waits until its day and time are confirmed or given" {
+  play(() => {
+    survey = set_up()
+    tab = just_before_dusk(survey)
+    move_clock(4m)
+    tab.click("Passed")
+    expect tab.value("Time") == "20:02" and tab.has_text(css("form .warning"), "in the dark")
+    wait(1m)
+    tab.set_network(:ok)
+    if each(true, false) {
+      tab.reload()
+      tab.click("Continue here")
+    }
+
+    tab.type("Time", "20:01")
+    tab.click("Log visit")
+    expect sent(survey).is_empty() and tab.is_visible(question)
+
+    if each(true, false) { tab.click(question) } else { tab.type("Date", "2027-03-01") }
+    tab.click("Log visit")
+    expect sent(survey) == [(date("03-01"), clock("20:01"))]
+  })
+}
+
+test "a device whose clock is set back with no signal doesn't take the visit back with it" {
+  play(() => {
+    survey = set_up()
+    tab = just_before_dusk(survey)
+    wait(4m)
+    move_clock(-1h)
+    tab.click("Passed")
+    expect tab.value("Time") == "20:02" and tab.is_visible(question)
+  })
+}
+
+test "a visit is asked about if the server's clock was never heard" {
+  play(() => {
+    survey = set_up()
+    tab = survey.ann.open_tab("/visits")
+    tab.set_network(:lost_request(99), only: "visit_form/clock")
+    tab.click("Log a visit")
+    tab.click("Passed")
+    expect tab.is_visible(question)
+  })
+}
+
+test "a visit is asked about if the time zone was changed while there was no signal" {
+  play(() => {
+    survey = set_up()
+    tab = just_before_dusk(survey)
+    survey.set_time_zone("Europe/Berlin")
+    tab.click("Passed")
+    tab.set_network(:ok)
+    tab.click("Log visit")
+    wait(10s)
+    expect sent(survey).is_empty() and tab.is_visible(question)
+  })
+}
+
+test "a phone that wakes with a signal isn't asked, whatever its own time zone" {
+  play(() => {
+    survey = set_up()
+    survey.set_time_zone("Asia/Dhaka")
+    open_blank_tab(browser: "phone").set_time_zone("America/Denver")
+    tab = survey.ann.open_tab("/visits/new?recorder={survey.id("R1")}", browser: "phone")
+    (slept, hour) = each((20h, 11), (24h, 15))
+    move_clock(slept)
+    wait(5s)
+    tab.click("Passed")
+    tab.click("Log visit")
+    expect sent(survey) == [(date("03-02"), at_hour(hour))]
+  })
+}
+
+test "the server refuses a guess that hasn't been confirmed" {
+  play(() => {
+    survey = set_up()
+    guess = FilledIn {
+      recorder_id: survey.id("R1"),
+      day: date("03-01"),
+      time: at_hour(8),
+      turbine_id: none,
+      is_taken_away: false,
+      battery_id: none,
+      card_id: none,
+      mic_test: :passed,
+    }
+
+    for visit in [
+      FilledIn { ..guess, is_day_from_clock: true },
+      FilledIn { ..guess, is_time_from_clock: true },
+    ] {
+      expect survey.ann.send(Server.visit_form.send(none, visit)) fails e and e.kind is :invalid
+      _ = survey.ann.send(Server.visit_form.send(none, FilledIn { ..visit, is_confirmed: true }))
+    }
+
+    expect sent(survey).size == 2
   })
 }
 

@@ -18,6 +18,7 @@ import ./turbines { ListedTurbine }
 pub data Choices {
   today: time.Date,
   time_now: time.TimeOfDay,
+  time_zone: Text,
   dusk: Dusk,
   dawn: Dawn,
   recorders: List<Status>,
@@ -30,6 +31,7 @@ export query choices(_: User, db: State, now: Now) -> Choices {
   Choices {
     today: local.date,
     time_now: time.TimeOfDay { ..local.time, second: 0, ms: 0 },
+    time_zone: db.farm.time_zone,
     dusk: db.farm.dusk,
     dawn: db.farm.dawn,
     recorders: forecast.all_on(db, local.date),

@@ -3,12 +3,15 @@ import drafts
 import editing { Draft }
 import icons { Icon }
 import router
+import time
 import widgets/toasts
+import ../../../share/begun
 import ../../../src/forecast { Status }
 import ../../../src/visit_form { FilledIn }
 import ../../../src/visits { Choices }
 import ../layout { Shell }
 import ../recorders/status { StatusFacts }
+import ./farm_clock { farm_clock }
 import ./visit_fields { PlaceField, RecorderField, WhenFields, WorkFields }
 
 // The ids are of the recorder and the turbine that the form begins with, if any.
@@ -42,6 +45,9 @@ view NewVisitForm(choices: Choices, recorder_id: Str, turbine_id: Str) {
   var draft = Draft<FilledIn>.blank().preset((edit new) => {
     new.day.set(choices.today)
     new.time.set(choices.time_now)
+    new.is_untouched.set(true)
+    new.is_day_from_clock.set(true)
+    new.is_time_from_clock.set(true)
     if status_of(choices, recorder_id) is some(status) { new.recorder_id.set(status.id) }
     given = choices.turbines.first_where(it => it.id == turbine_id)?.id
     new.turbine_id.set(given)
@@ -63,10 +69,31 @@ view NewVisitForm(choices: Choices, recorder_id: Str, turbine_id: Str) {
     @draft.follows_recorder.set(false)
   }
 
+  live clock = farm_clock(choices)
+  live needs_confirming = @draft.is_untouched.value() == false
+    and begun.needs_confirming(
+      @draft.is_day_from_clock.value() == true or @draft.is_time_from_clock.value() == true,
+      @draft.known_in.value(),
+      choices.time_zone,
+    )
+
+  // The day and time that the form opened with are only as new as its last signal.
+  fn begin() {
+    if @draft.is_untouched.value() == false { return }
+    @draft.is_untouched.set(false)
+    now = @clock.now() else return
+    @draft.known_in.set(now.known_in)
+    if @draft.is_day_from_clock.value() == true { @draft.day.set(time.date(now.local)) }
+    if @draft.is_time_from_clock.value() == true {
+      @draft.time.set(time.TimeOfDay { ..time.time_of_day(now.local), second: 0, ms: 0 })
+    }
+  }
+
   <form
     class="visit-form"
     edits={edit @draft}
     key="new"
+    on.input={begin()}
     on.submit={
       visited_id = Text(@draft.recorder_id.text())
       _ = await Server.visit_form.send(@place, form)
@@ -86,7 +113,24 @@ view NewVisitForm(choices: Choices, recorder_id: Str, turbine_id: Str) {
       />
     </div>
     if @chosen is some(status) { <StatusFacts status={status}/> }
-    <WhenFields day={edit @draft.day} clock={edit @draft.time} choices={choices}/>
+    <WhenFields
+      day={edit @draft.day}
+      clock={edit @draft.time}
+      choices={choices}
+      on.give_day={@draft.is_day_from_clock.set(false)}
+      on.give_time={@draft.is_time_from_clock.set(false)}
+    />
+    if @needs_confirming {
+      <div class="alert primary check-time" role="status">
+        <p>
+          "This page couldn't be sure of the wind farm's time when you began. Check the day and the time above."
+        </p>
+        <label>
+          <input type="checkbox" checked={edit @draft.is_confirmed} required/>
+          "The day and time are right"
+        </label>
+      </div>
+    }
     <WorkFields
       mic_test={edit @draft.mic_test}
       battery_id={edit @draft.battery_id}

@@ -42,10 +42,12 @@ pub view WhenFields(
   edit day: Draft<SurveyDate>,
   edit clock: Draft<time.TimeOfDay>,
   choices: Choices,
+  on.give_day,
+  on.give_time,
 ) {
   <div class="pair">
-    <Field label="Date" type="date" value={edit @day} required/>
-    <Field label="Time" type="time" value={edit @clock} required/>
+    <Field label="Date" type="date" value={edit @day} on.input={on.give_day()} required/>
+    <Field label="Time" type="time" value={edit @clock} on.input={on.give_time()} required/>
   </div>
   if @day.value() is some(date) and @clock.value() is some(at) {
     <DarkNotice day={date} clock={at} choices={choices}/>
