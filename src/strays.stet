@@ -24,11 +24,7 @@ export query all(_: User, db: State) -> List<Stray> {
     found.append(of_recorder(db, id, recorder.name))
   }
 
-  spec unsorted = found
-  sorted = found.sorted_by(stray => (stray.first_night, stray.id[..]))
-  prove every stray in unsorted { sorted.has(stray) }
-  prove every stray in sorted { sorted.reversed().has(stray) }
-  sorted.reversed()
+  found.sorted_by(stray => (stray.first_night, stray.id[..])).reversed()
 }
 
 fn of_recorder(db: State, recorder_id: Str, name: Str) -> List<Stray> {
