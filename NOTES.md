@@ -99,7 +99,8 @@
   anywhere else is refused. To fill in a forgotten stay, log its collection first.
 - A new visit's "Where" follows the recorder that's chosen, until the surveyor gives a place. Coming
   from a turbine's screen gives that turbine. A visit that's continued goes by where it was begun, and
-  not by the screen that it's continued from.
+  not by the screen that it's continued from. While a visit may or may not have been saved, "Where"
+  stays as it was sent, so that sending it again can't log a second one.
 - A new visit is begun by the first entry in any of its fields. It then gets the wind farm's day and
   time, with a signal or without, but for either of those that the surveyor gives. Until then, a form
   with no signal shows the last time that it heard.

@@ -241,6 +241,24 @@ test "a visit whose reply was lost isn't offered again after a reload" {
   })
 }
 
+test "a collection whose reply was lost is the same visit when it's sent again" {
+  play(() => {
+    survey = two_out()
+    tab = survey.bo.open_tab("/visits/new?recorder={survey.id("R1")}")
+    tab.click("Passed")
+    tab.click("I took it away")
+    tab.set_network(:lost_reply(99))
+    tab.click("Log visit")
+    wait(1m)
+    tab.set_network(:ok)
+    wait(5s)
+    expect tab.value("Where") == survey.id("T1")
+    tab.click("Log visit")
+    expect tab.texts(css("h1")) == ["Recorder R1"]
+    expect survey.ann.send(Server.history.all()).size == 3
+  })
+}
+
 // ## A time in the dark
 
 // The night that the form warns of, or "" if it says nothing of the dark.

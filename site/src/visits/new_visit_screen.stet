@@ -56,12 +56,18 @@ view NewVisitForm(choices: Choices, recorder_id: Str, turbine_id: Str) {
 
   live chosen = status_of(choices, @draft.recorder_id.text())
 
+  // The recorder and the place of a try that may have been saved. If that took the recorder away,
+  // following it to base would make the next try a different visit.
+  var tried: (Text, Text?)? = none
+
   // A place that the surveyor gave has to reach the server, which refuses it if the recorder is
   // still standing somewhere else.
-  live place = if @draft.follows_recorder.value() == true {
-    @chosen?.turbine_id
-  } else {
+  live place = if @draft.follows_recorder.value() == false {
     @draft.turbine_id.value()
+  } else if @tried is some((tried_id, tried_place)) and tried_id == @chosen?.id {
+    tried_place
+  } else {
+    @chosen?.turbine_id
   }
 
   fn give_place(id: Str) {
@@ -95,8 +101,12 @@ view NewVisitForm(choices: Choices, recorder_id: Str, turbine_id: Str) {
     key="new"
     on.input={begin()}
     on.submit={
-      visited_id = Text(@draft.recorder_id.text())
-      _ = await Server.visit_form.send(@place, form)
+      (visited_id, sent_place) = (Text(@draft.recorder_id.text()), copy @place)
+      _ = await Server.visit_form.send(sent_place, form) catch e {
+        if e.kind is :uncertain { @tried = (visited_id, sent_place) }
+        if e.kind is :invalid { @tried = none }
+        fail e
+      }
       toasts.show("Your visit has been logged.", kind: :success)
       router.push("/recorders/{visited_id}")
     }
