@@ -5,7 +5,8 @@ Each of 60 turbines is visited weekly for 84 weeks, and gets batteries that last
 a season of 52 weeks, each has 260 nights covered and 104 lost. Then every set of batteries is found
 to have lasted four nights, which loses one more each week.
 
-Last, one recorder's stay grows to 3,000 visits, and is moved to the next turbine.
+Last, one recorder's stay grows to 3,000 visits, and is moved to the next turbine. Another's visits
+are all struck out, which leaves its findings at no turbine.
 """
 import datetime
 import http.cookiejar
@@ -113,6 +114,15 @@ def move_a_long_stay():
     assert len(call("history/to_turbine", id=right["id"])) == LONG_STAY + WEEKS
 
 
+def leave_findings_behind():
+    assert timed("strays/all") == []
+    recorder = call("recorders/list")[-1]
+    for visit in call("history/to_recorder", id=recorder["id"]):
+        seen = call("history/one", id=visit["id"])["report"]
+        call("corrections/strike_out", id=visit["id"], seen=seen, reason="Wrong")
+    assert [it["recorder_id"] for it in timed("strays/all")] == [recorder["id"]] * WEEKS
+
+
 def check(covered, lost):
     tallies = [turbine["tally"] for turbine in timed("nights/overview")["turbines"]]
     assert [(it["covered"], it["lost"]) for it in tallies] == [(covered, lost)] * TURBINES, tallies
@@ -132,6 +142,7 @@ with open("server.log", "w") as log:
         check(covered=208, lost=156)
         check_findings()
         move_a_long_stay()
+        leave_findings_behind()
     finally:
         server.terminate()
         server.wait()
