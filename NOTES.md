@@ -1,11 +1,5 @@
 # Notes
 
-## Open questions about the spec
-
-- Should a "Where" that nobody gave be where the recorder is now, or where it was at the visit's time?
-  It's where it is now. So if a colleague moves the recorder while a visit waits unsent, "Where" moves
-  too, and the surveyor has to put it back before sending.
-
 ## Rules that must always hold
 
 ### Who may do what
@@ -45,7 +39,8 @@
 - A visit is never saved with a time more than a minute before it was begun, unless the surveyor gave
   or confirmed it.
 - A new visit's "Where" is the place that the surveyor gave, or if they gave none, where its recorder
-  is. That holds through a reload, a continued visit and a colleague's visit.
+  is now, whatever the visit's time. That holds through a reload, a continued visit and a colleague's
+  visit.
 - Only its own surveyor or a lead can strike a visit out, and they have to say why. Their name and
   reason stay on it. Not even a lead can correct someone else's visit.
 - A turbine, recorder, battery or card that a visit names can't be removed. One that only its
