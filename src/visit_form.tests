@@ -4,7 +4,7 @@ import test_tabs { BrowserTab, css }
 import server/scenarios { move_clock, wait }
 import ./history
 import ./main { play }
-import ./survey { Survey, at_hour, date, log_all, set_up }
+import ./survey { Survey, at_hour, clock, date, log_all, set_up }
 
 with scenarios, test_tabs
 
@@ -256,6 +256,83 @@ test "a collection whose reply was lost is the same visit when it's sent again" 
     tab.click("Log visit")
     expect tab.texts(css("h1")) == ["Recorder R1"]
     expect survey.ann.send(Server.history.all()).size == 3
+  })
+}
+
+test "a visit that's discarded leaves nothing behind, not even its place or its time" {
+  play(() => {
+    survey = two_out()
+    tab = survey.bo.open_tab("/")
+    tab.click("Log a visit")
+    tab.type("Recorder", "R1")
+    tab.click("Passed")
+    wait(2m)
+    tab.reload()
+    tab.click("Discard")
+    expect tab.value("Recorder") == "" and not tab.is_checked("Passed")
+    expect survey.ann.send(Server.history.all()).size == 2
+
+    if each(true, false) {
+      tab.reload()
+      expect not tab.is_visible("Continue here") and not tab.is_checked("Passed")
+      return
+    }
+
+    wait(8m)
+    tab.type("Recorder", "R2")
+    tab.click("Passed")
+    tab.click("Log visit")
+    said = survey.ann.send(Server.history.all())[0].said
+    expect (said.recorder, said.place) == ("R2", "T2")
+    expect said.day == date("03-01") and said.time == clock("09:10")
+  })
+}
+
+test "a visit that's continued after its recorder was collected is refused until it's given a place" {
+  play(() => {
+    survey = two_out()
+    tab = survey.bo.open_tab("/")
+    tab.click("Log a visit")
+    tab.type("Recorder", "R1")
+    tab.click("Passed")
+    tab.set_network(:offline, optional: true)
+    move_clock(29h)  // It's 14:00 on the 2nd.
+    _ = log_all(survey.ann, [survey.collecting("R1", "T1", "03-02")])
+
+    tab.set_network(:ok)
+    tab.reload()
+    tab.click("Continue here")
+    expect tab.value("Where") == ""
+    tab.click("Log visit")
+    expect tab.has_text(css(".form-error"), "R1 can't be in two places at once.")
+
+    tab.type("Where", "T1")
+    tab.click("Log visit")
+    [visit] = survey.ann.send(Server.history.all()).filter(it => it.surveyor == "Bo") else never
+    expect visit.said.place == "T1"
+    expect visit.said.day == date("03-01") and visit.said.time == at_hour(9)
+  })
+}
+
+// What an earlier release kept on the device after R1, 08:30 and "Passed" were entered on 1 March.
+const kept_visit: [u8] = embed "golden/unsent_visit.json"
+
+test "a visit that an earlier release kept is continued, and knows what the surveyor gave" {
+  play(() => {
+    survey = two_out()
+    move_clock(24h)
+    tab = survey.bo.open_tab("/")
+    kept = kept_visit.utf8_lossy().replace("ID-OF-R1", survey.id("R1"))
+    tab.store(:unsent, "stet-draft/a37c3848-d97c-4a0c-8f5c-38f5a93916da", kept)
+    tab.visit("/visits/new")
+    tab.click("Continue here")
+    expect tab.value("Where") == survey.id("T1")
+
+    tab.type("Recorder", "R2")
+    tab.click("Log visit")
+    said = survey.ann.send(Server.history.all())[0].said
+    expect (said.recorder, said.place) == ("R2", "T2") and said.mic_test is :passed
+    expect said.day == date("03-01") and said.time == clock("08:30")
   })
 }
 
