@@ -12,6 +12,7 @@ import ../../../src/visits { Choices }
 import ../layout { Shell }
 import ../recorders/status { StatusFacts }
 import ./farm_clock { farm_clock }
+import ./new_visit_place { give_place, new_visit_place, preset_place }
 import ./visit_fields { PlaceField, RecorderField, WhenFields, WorkFields }
 
 // The ids are of the recorder and the turbine that the form begins with, if any.
@@ -49,32 +50,11 @@ view NewVisitForm(choices: Choices, recorder_id: Str, turbine_id: Str) {
     new.is_day_from_clock.set(true)
     new.is_time_from_clock.set(true)
     if status_of(choices, recorder_id) is some(status) { new.recorder_id.set(status.id) }
-    given = choices.turbines.first_where(it => it.id == turbine_id)?.id
-    new.turbine_id.set(given)
-    new.follows_recorder.set(given is none)
+    preset_place(edit new, choices, turbine_id)
   })
 
   live chosen = status_of(choices, @draft.recorder_id.text())
-
-  // The recorder and the place of a try that may have been saved. If that took the recorder away,
-  // following it to base would make the next try a different visit.
-  var tried: (Text, Text?)? = none
-
-  // A place that the surveyor gave has to reach the server, which refuses it if the recorder is
-  // still standing somewhere else.
-  live place = if @draft.follows_recorder.value() == false {
-    @draft.turbine_id.value()
-  } else if @tried is some((tried_id, tried_place)) and tried_id == @chosen?.id {
-    tried_place
-  } else {
-    @chosen?.turbine_id
-  }
-
-  fn give_place(id: Str) {
-    editing.enter(edit @draft.turbine_id, id)
-    @draft.follows_recorder.set(false)
-  }
-
+  live place = new_visit_place(@draft, @chosen)
   live clock = farm_clock(choices)
   live needs_confirming = @draft.is_untouched.value() == false
     and begun.needs_confirming(
@@ -101,14 +81,13 @@ view NewVisitForm(choices: Choices, recorder_id: Str, turbine_id: Str) {
     key="new"
     on.input={begin()}
     on.submit={
-      (visited_id, sent_place) = (Text(@draft.recorder_id.text()), copy @place)
-      _ = await Server.visit_form.send(sent_place, form) catch e {
-        if e.kind is :uncertain { @tried = (visited_id, sent_place) }
-        if e.kind is :invalid { @tried = none }
+      sent = copy @place.placing
+      _ = await Server.visit_form.send(sent.turbine_id, form) catch e {
+        @place.note_failure(sent, e)
         fail e
       }
       toasts.show("Your visit has been logged.", kind: :success)
-      router.push("/recorders/{visited_id}")
+      router.push("/recorders/{sent.recorder_id}")
     }
   >
     // A visit may have to wait for a signal. This keeps its day and time along with its answers.
@@ -116,8 +95,8 @@ view NewVisitForm(choices: Choices, recorder_id: Str, turbine_id: Str) {
     <div class="pair">
       <RecorderField id={edit @draft.recorder_id} choices={choices}/>
       <PlaceField
-        value={@place else ""}
-        on.input={give_place(value)}
+        value={@place.placing.turbine_id else ""}
+        on.input={give_place(edit @draft, value)}
         form-part={edit @draft.turbine_id}
         choices={choices}
       />
@@ -147,7 +126,7 @@ view NewVisitForm(choices: Choices, recorder_id: Str, turbine_id: Str) {
       card_id={edit @draft.card_id}
       is_taken_away={edit @draft.is_taken_away}
       notes={edit @draft.notes}
-      is_at_turbine={@place is not none}
+      is_at_turbine={@place.placing.turbine_id is not none}
       choices={choices}
     />
     <footer><button class="primary">"Log visit"</button></footer>
