@@ -2,16 +2,16 @@
 import calls
 import time
 import server/backend { Now, Tx, User }
-import ../share/begun
 import ../share/mic_test { MicTest }
+import ../share/time_source { TimeSource }
 import ./farm
 import ./records { Notes, Report, SurveyDate }
 import ./state { State }
 import ./visits
 
-// All that's kept of a visit that hasn't been sent. A device keeps each field by its name, and an
-// earlier release kept a plain Report. So a Report's fields aren't nested, and the defaults of the
-// others say that the surveyor gave everything.
+// All that's kept of a visit that hasn't been sent. A device keeps each field by its name, so
+// renaming or nesting one would lose it from the visits that are waiting. An earlier release kept
+// a plain Report, so the defaults of the other fields say that the surveyor gave everything.
 pub data FilledIn {
   recorder_id: Text,
   day: SurveyDate,
@@ -26,12 +26,15 @@ pub data FilledIn {
   // The surveyor has given no place, so `turbine_id` says nothing.
   follows_recorder: Bool = false,
 
-  // The first entry in any field begins the visit. The form then fills in the day and the time from
-  // its clock, unless the surveyor gave them. `known_in` is as for `begun.needs_confirming`.
+  // Nothing has been entered, so the visit hasn't been begun.
   is_untouched: Bool = false,
+
+  // These three are a TimeSource.
   is_day_from_clock: Bool = false,
   is_time_from_clock: Bool = false,
   known_in: Text? = none,
+
+  // The surveyor has ticked "The day and time are right".
   is_confirmed: Bool = false,
 }
 
@@ -59,9 +62,8 @@ export mutation send(
   place: Text?,
   visit: FilledIn,
 ) -> Text {
-  is_from_clock = visit.is_day_from_clock or visit.is_time_from_clock
-  if begun.needs_confirming(is_from_clock, visit.known_in, db.farm.time_zone)
-      and not visit.is_confirmed {
+  source = TimeSource.of(visit.is_day_from_clock, visit.is_time_from_clock, visit.known_in)
+  if source.needs_confirming(db.farm.time_zone) and not visit.is_confirmed {
     fail calls.invalid("Check the day and the time, and confirm that they're right.")
   }
 

@@ -4,9 +4,8 @@ import tab
 import ../../../src/visit_form { Reading }
 import ../../../src/visits { Choices }
 
-// `local` is the wind farm's clock, as if that were UTC. `known_in` is its time zone, or none if
-// `local` is only a guess.
-pub data Told { local: Moment, known_in: Text? }
+// `local` is the clock in `time_zone`, as if that were UTC. Unless `is_sure`, it's only a guess.
+pub data Told { local: Moment, time_zone: Text, is_sure: Bool }
 
 // The device's two clocks are from just before the server was asked, so a slow reply can't make a
 // visit too early.
@@ -36,12 +35,12 @@ pub helper farm_clock(choices: Choices) {
 
     // The clocks may have changed more than once.
     if reading.next_change is some(change) and at >= change.at {
-      return Told { local: at + change.offset, known_in: none }
+      return Told { local: at + change.offset, time_zone: reading.time_zone, is_sure: false }
     }
 
     // The steady clock stops while the device sleeps, and the other can be set. So if they differ,
     // there's no telling how long it has been.
-    is_known = (by_wall - by_steady).abs() <= drift
-    Told { local: at + reading.offset, known_in: if is_known { reading.time_zone } else { none } }
+    is_sure = (by_wall - by_steady).abs() <= drift
+    Told { local: at + reading.offset, time_zone: reading.time_zone, is_sure }
   }
 }

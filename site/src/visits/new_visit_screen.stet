@@ -1,11 +1,10 @@
-// The form that a surveyor fills in at a turbine.
+// The form that a surveyor fills in at a turbine. Its place is decided in new_visit_place.stet, and
+// its day and time in new_visit_time.stet.
 import drafts
 import editing { Draft }
 import icons { Icon }
 import router
-import time
 import widgets/toasts
-import ../../../share/begun
 import ../../../src/forecast { Status }
 import ../../../src/visit_form { FilledIn }
 import ../../../src/visits { Choices }
@@ -13,7 +12,8 @@ import ../layout { Shell }
 import ../recorders/status { StatusFacts }
 import ./farm_clock { farm_clock }
 import ./new_visit_place { give_place, new_visit_place, preset_place }
-import ./visit_fields { PlaceField, RecorderField, WhenFields, WorkFields }
+import ./new_visit_time { TimeFields, begin, preset_time }
+import ./visit_fields { PlaceField, RecorderField, WorkFields }
 
 // The ids are of the recorder and the turbine that the form begins with, if any.
 pub view LogVisitLink(recorder_id: Str = "", turbine_id: Str = "") {
@@ -44,11 +44,7 @@ view NewVisitScreen(recorder: Text = "", turbine: Text = "") at "/visits/new" in
 
 view NewVisitForm(choices: Choices, recorder_id: Str, turbine_id: Str) {
   var draft = Draft<FilledIn>.blank().preset((edit new) => {
-    new.day.set(choices.today)
-    new.time.set(choices.time_now)
-    new.is_untouched.set(true)
-    new.is_day_from_clock.set(true)
-    new.is_time_from_clock.set(true)
+    preset_time(edit new, choices)
     if status_of(choices, recorder_id) is some(status) { new.recorder_id.set(status.id) }
     preset_place(edit new, choices, turbine_id)
   })
@@ -56,30 +52,12 @@ view NewVisitForm(choices: Choices, recorder_id: Str, turbine_id: Str) {
   live chosen = status_of(choices, @draft.recorder_id.text())
   live place = new_visit_place(@draft, @chosen)
   live clock = farm_clock(choices)
-  live needs_confirming = @draft.is_untouched.value() == false
-    and begun.needs_confirming(
-      @draft.is_day_from_clock.value() == true or @draft.is_time_from_clock.value() == true,
-      @draft.known_in.value(),
-      choices.time_zone,
-    )
-
-  // The day and time that the form opened with are only as new as its last signal.
-  fn begin() {
-    if @draft.is_untouched.value() == false { return }
-    @draft.is_untouched.set(false)
-    now = @clock.now() else return
-    @draft.known_in.set(now.known_in)
-    if @draft.is_day_from_clock.value() == true { @draft.day.set(time.date(now.local)) }
-    if @draft.is_time_from_clock.value() == true {
-      @draft.time.set(time.TimeOfDay { ..time.time_of_day(now.local), second: 0, ms: 0 })
-    }
-  }
 
   <form
     class="visit-form"
     edits={edit @draft}
     key="new"
-    on.input={begin()}
+    on.input={begin(edit @draft, @clock)}
     on.submit={
       sent = copy @place.placing
       _ = await Server.visit_form.send(sent.turbine_id, form) catch e {
@@ -102,24 +80,7 @@ view NewVisitForm(choices: Choices, recorder_id: Str, turbine_id: Str) {
       />
     </div>
     if @chosen is some(status) { <StatusFacts status={status}/> }
-    <WhenFields
-      day={edit @draft.day}
-      clock={edit @draft.time}
-      choices={choices}
-      on.give_day={@draft.is_day_from_clock.set(false)}
-      on.give_time={@draft.is_time_from_clock.set(false)}
-    />
-    if @needs_confirming {
-      <div class="alert primary check-time" role="status">
-        <p>
-          "This page couldn't be sure of the wind farm's time when you began. Check the day and the time above."
-        </p>
-        <label>
-          <input type="checkbox" checked={edit @draft.is_confirmed} required/>
-          "The day and time are right"
-        </label>
-      </div>
-    }
+    <TimeFields draft={edit @draft} choices={choices}/>
     <WorkFields
       mic_test={edit @draft.mic_test}
       battery_id={edit @draft.battery_id}
