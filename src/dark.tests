@@ -1,62 +1,16 @@
 // Visits between dusk and dawn. The season is 1 to 10 August 2026, and needs 4 nights.
 import calls { Edit, Seen }
 import test_tabs { BrowserTab, css }
-import time
 import server/scenarios { kill, move_clock, start, wait }
+import ./august { august_at, august_nights, collection, last_august, setting_out, visit }
 import ./corrections
-import ./coverage { letter }
 import ./main { play }
-import ./nights { TurbineNights }
 import ./records { Report, Season }
 import ./seasons
-import ./supplies { SupplyDetails }
-import ./survey { Survey, clock, date, ids_by_name, log_all, set_up }
+import ./survey { Survey, clock, date, log_all, set_up }
 import ./visits
 
 with scenarios, test_tabs
-
-fn august(day: Int) -> time.Date {
-  time.Date.of(2026, 8, day) else panic("that isn't in August")
-}
-
-fn august_survey() -> Survey {
-  var survey = set_up()
-  season = Season {
-    name: "August",
-    first_night: august(1),
-    last_night: august(10),
-    nights_needed: 4,
-  }
-
-  survey.lead.send(Server.seasons.add(season))
-  survey.lead.send(Server.supplies.add(:card, SupplyDetails { name: "Tiny", nights: 2 }))
-  survey.lead.send(Server.supplies.add(:card, SupplyDetails { name: "Huge", nights: 20 }))
-  survey.ids = ids_by_name(survey.lead)
-  survey
-}
-
-// The microphone passes at every visit.
-fn visit(survey: Survey, recorder: Str, turbine: Str, day: Int, at: Str) -> Report {
-  report = survey.leaving(recorder, turbine, "01-01", mic_test: :passed)
-  Report { ..report, day: august(day), time: clock(at) }
-}
-
-fn set_out(survey: Survey, recorder: Str, turbine: Str, day: Int, at: Str) -> Report {
-  report = visit(survey, recorder, turbine, day, at)
-  Report { ..report, battery_id: survey.id("Lithium"), card_id: survey.id("Huge") }
-}
-
-fn collect(survey: Survey, recorder: Str, turbine: Str, day: Int, at: Str) -> Report {
-  Report { ..visit(survey, recorder, turbine, day, at), is_taken_away: true }
-}
-
-fn nights_at(survey: Survey, turbine: Str) -> TurbineNights {
-  survey.bo.send(Server.nights.at_turbine(survey.id(turbine), survey.id("August"))).nights
-}
-
-fn letters(survey: Survey, turbine: Str) -> Text {
-  nights_at(survey, turbine).outcomes.map(it => Text(letter(it))).join("")
-}
 
 fn open_calendar(survey: Survey) -> BrowserTab {
   survey.bo.open_tab("/?season={survey.id("August")}")
@@ -64,10 +18,10 @@ fn open_calendar(survey: Survey) -> BrowserTab {
 
 test "ten minutes around midnight don't cover a night" {
   play(() => {
-    survey = august_survey()
+    survey = last_august(nights_needed: 4)
     _ = log_all(survey.ann, [
-      set_out(survey, "R1", "T1", 3, "23:55"),
-      collect(survey, "R1", "T1", 4, "00:05"),
+      setting_out(survey, 3, at: "23:55"),
+      collection(survey, 4, at: "00:05"),
     ])
 
     tab = open_calendar(survey)
@@ -90,72 +44,72 @@ test "ten minutes around midnight don't cover a night" {
 
 test "a recorder that's moved in the small hours covers that night at neither turbine" {
   play(() => {
-    survey = august_survey()
+    survey = last_august(nights_needed: 4)
     _ = log_all(survey.ann, [
-      set_out(survey, "R2", "T2", 1, "12:00"),
-      collect(survey, "R2", "T2", 5, "00:30"),
-      visit(survey, "R2", "T3", 5, "01:00"),
-      collect(survey, "R2", "T3", 7, "12:00"),
+      setting_out(survey, 1, "T2", recorder: "R2"),
+      collection(survey, 5, "T2", recorder: "R2", at: "00:30"),
+      visit(survey, 5, "T3", recorder: "R2", at: "01:00"),
+      collection(survey, 7, "T3", recorder: "R2"),
     ])
 
-    expect nights_at(survey, "T2").outlook == :short
-    expect letters(survey, "T2") == "CCCd......"
-    expect letters(survey, "T3") == "....CC...."
+    expect august_nights(survey, "T2").outlook == :short
+    expect august_at(survey, "T2") == "CCCd......"
+    expect august_at(survey, "T3") == "....CC...."
   })
 }
 
 test "dusk and dawn themselves are by day, and changing them works out past nights again" {
   play(() => {
-    survey = august_survey()
-    reports = [set_out(survey, "R1", "T1", 1, "20:00"), collect(survey, "R1", "T1", 3, "06:00")]
+    survey = last_august(nights_needed: 4)
+    reports = [setting_out(survey, 1, at: "20:00"), collection(survey, 3, at: "06:00")]
     ids = log_all(survey.ann, reports)
-    expect letters(survey, "T1") == "CC........"
+    expect august_at(survey, "T1") == "CC........"
 
     for i, at in ["20:01", "05:59"] {
       change = Edit.of(reports[i], Report { ..reports[i], time: clock(at) })
       _ = survey.ann.send(Server.corrections.correct(ids[i], change))
     }
 
-    expect letters(survey, "T1") == "dd........"
+    expect august_at(survey, "T1") == "dd........"
     survey.set_dark(clock("21:00"), clock("05:00"))
-    expect letters(survey, "T1") == "CC........"
+    expect august_at(survey, "T1") == "CC........"
     kill()
     start([])
-    expect letters(survey, "T1") == "CC........"
+    expect august_at(survey, "T1") == "CC........"
   })
 }
 
 test "a card that's changed in the small hours doesn't save that night" {
   play(() => {
-    survey = august_survey()
+    survey = last_august(nights_needed: 4)
     _ = log_all(survey.ann, [
-      Report { ..set_out(survey, "R1", "T1", 1, "12:00"), card_id: survey.id("Tiny") },
-      Report { ..visit(survey, "R1", "T1", 4, "02:00"), card_id: survey.id("Huge") },
-      collect(survey, "R1", "T1", 6, "12:00"),
+      Report { ..setting_out(survey, 1), card_id: survey.id("Tiny") },
+      Report { ..visit(survey, 5, at: "02:00"), card_id: survey.id("Huge") },
+      collection(survey, 7),
     ])
 
-    expect letters(survey, "T1") == "CCSCC....."
+    expect august_at(survey, "T1") == "CCCSCC...."
   })
 }
 
 test "another recorder at the turbine covers the night, unless it's disturbed too" {
   play(() => {
-    survey = august_survey()
+    survey = last_august(nights_needed: 4)
     for recorder in ["R1", "R2"] {
       _ = log_all(survey.ann, [
-        set_out(survey, recorder, "T1", 1, "12:00"),
-        collect(survey, recorder, "T1", 4, "12:00"),
+        setting_out(survey, 1, recorder: recorder),
+        collection(survey, 4, recorder: recorder),
       ])
     }
 
-    _ = log_all(survey.ann, [visit(survey, "R1", "T1", 2, "22:00")])
-    expect letters(survey, "T1") == "CCC......."
+    _ = log_all(survey.ann, [visit(survey, 2, at: "22:00")])
+    expect august_at(survey, "T1") == "CCC......."
 
-    second = visit(survey, "R2", "T1", 3, "03:00")
+    second = visit(survey, 3, recorder: "R2", at: "03:00")
     id = survey.ann.send(Server.visits.log(second))
-    expect letters(survey, "T1") == "CdC......."
+    expect august_at(survey, "T1") == "CdC......."
     survey.ann.send(Server.corrections.strike_out(id, Seen.of(second), "Wrong recorder"))
-    expect letters(survey, "T1") == "CCC......."
+    expect august_at(survey, "T1") == "CCC......."
   })
 }
 

@@ -1,7 +1,8 @@
 // Findings, as the page shows and records them.
 import test_tabs { BrowserTab, css }
 import server/scenarios { TestClient, wait }
-import ./findings { about_r1, august_at, find, mishap, moved_to_t2, ran_out, ten_nights_covered }
+import ./august { about_r1, august_at, find, mishap, moved_to_t2, ran_out, ten_nights_covered }
+import ./findings
 import ./main { play }
 import ./survey { Survey }
 

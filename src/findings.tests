@@ -1,78 +1,18 @@
 import calls { Edit, Seen }
 import tasks
 import test_tabs { css }
-import time
 import server/scenarios { TestClient, anonymous, kill, start }
-import ../share/cause { Cause }
+import ./august {
+  about_r1, august, august_at, collection, find, flooded, last_august, mishap, moved_to_t2, ran_out,
+  setting_out, ten_nights_covered, visit,
+}
 import ./corrections
-import ./coverage { letter }
 import ./main { play }
-import ./nights
 import ./recorders
-import ./records { Notes, Report, Season }
-import ./seasons
-import ./supplies { SupplyDetails }
-import ./survey { Survey, at_hour, date, ids_by_name, log_all, set_up }
+import ./records { Report }
+import ./survey { Survey, date, log_all, set_up }
 
 with scenarios
-
-pub fn august(day: Int) -> time.Date {
-  time.Date.of(2026, 8, day) else panic("that isn't in August")
-}
-
-// Adds a season of 1 to 10 August, last year, which needs 6 nights.
-pub fn last_august() -> Survey {
-  var survey = set_up()
-  season = Season {
-    name: "August",
-    first_night: august(1),
-    last_night: august(10),
-    nights_needed: 6,
-  }
-
-  survey.lead.send(Server.seasons.add(season))
-  survey.lead.send(Server.supplies.add(:card, SupplyDetails { name: "Huge", nights: 20 }))
-  survey.lead.send(Server.supplies.add(:card, SupplyDetails { name: "Tiny", nights: 3 }))
-  survey.ids = ids_by_name(survey.lead)
-  survey
-}
-
-// A visit to R1 in August that changes nothing, and whose test passes.
-pub fn visit(survey: Survey, day: Int, turbine: Str = "T1") -> Report {
-  Report { ..survey.leaving("R1", turbine, "02-20", mic_test: :passed), day: august(day) }
-}
-
-// On the 1st, with batteries and a card that last 20 nights.
-pub fn setting_out(survey: Survey) -> Report {
-  Report { ..visit(survey, 1), battery_id: survey.id("Lithium"), card_id: survey.id("Huge") }
-}
-
-pub fn collection(survey: Survey, day: Int, turbine: Str = "T1") -> Report {
-  Report { ..visit(survey, day, turbine), is_taken_away: true }
-}
-
-// R1 stood at T1 for the whole season.
-pub fn ten_nights_covered() -> Survey {
-  survey = last_august()
-  _ = log_all(survey.ann, [setting_out(survey), collection(survey, 11)])
-  survey
-}
-
-pub fn ran_out(cause: Cause, day: Int) -> Loss { Loss { cause, first_night: august(day) } }
-
-pub fn mishap(note: Notes, first: Int, last: Int? = none) -> Loss {
-  Loss { cause: :other, first_night: august(first), last_night: last.map(day => august(day)), note }
-}
-
-// Bo records a finding about R1.
-pub fn find(survey: Survey, loss: Loss) -> Text {
-  survey.bo.send(Server.findings.record(survey.id("R1"), loss))
-}
-
-pub fn august_at(survey: Survey, turbine: Str) -> Text {
-  shown = survey.ann.send(Server.nights.at_turbine(survey.id(turbine), survey.id("August")))
-  shown.nights.outcomes.map(it => Text(letter(it))).join("")
-}
 
 // ## What a finding changes
 
@@ -97,20 +37,6 @@ test "batteries that ran out early lose their nights, on the calendar and in the
       expect rows[day] == "T1,{august(day)},Lost,the batteries were flat"
     }
   })
-}
-
-// R1 spends the 5th at base on its way to T2, where it gets fresh batteries on the 8th.
-pub fn moved_to_t2() -> Survey {
-  survey = last_august()
-  _ = log_all(survey.ann, [
-    setting_out(survey),
-    collection(survey, 5),
-    visit(survey, 6, "T2"),
-    Report { ..visit(survey, 8, "T2"), battery_id: survey.id("Lithium") },
-    collection(survey, 11, "T2"),
-  ])
-
-  survey
 }
 
 test "flat batteries go with the recorder, until fresh ones are fitted on a later day" {
@@ -138,19 +64,6 @@ test "a recorder is out of action until its next visit that stands, unless a las
     survey.ann.send(Server.corrections.strike_out(visit_id, Seen.of(visit(survey, 7)), "Wrong"))
     expect august_at(survey, "T1") == if has_last_night { "CCCOOOOOCC" } else { "CCCOOOOOOO" }
   })
-}
-
-// R1 has a 3-night card, is visited on the 2nd in the dark, and is flooded from then to the 5th.
-pub fn flooded() -> Survey {
-  survey = last_august()
-  _ = log_all(survey.ann, [
-    Report { ..setting_out(survey), card_id: survey.id("Tiny") },
-    Report { ..visit(survey, 2), time: at_hour(22) },
-    collection(survey, 11),
-  ])
-
-  _ = find(survey, mishap("Flooded", 2, 5))
-  survey
 }
 
 test "a night that's lost anyway keeps its reason, and another recorder can still cover it" {
@@ -236,10 +149,6 @@ test "a finding's dates are before today, by the wind farm's clock" {
 }
 
 // ## Keeping them
-
-pub fn about_r1(survey: Survey) -> List<ListedFinding> {
-  survey.ann.send(Server.findings.on_recorder(survey.id("R1")))
-}
 
 fn listed_at(survey: Survey, turbine: Str) -> List<ListedFinding> {
   survey.ann.send(Server.findings.at_turbine(survey.id(turbine)))

@@ -1,6 +1,6 @@
 import test_tabs { css }
 import server/scenarios { move_clock, wait }
-import ./findings { find, last_august }
+import ./august { find, last_august }
 import ./main { play }
 import ./records { Loss, Report, Season }
 import ./seasons

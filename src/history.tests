@@ -1,6 +1,6 @@
 import test_tabs { BrowserTab, css }
 import server/scenarios
-import ./findings { collection, visit }
+import ./august { collection, visit }
 import ./main { play }
 import ./notebook { Line, Notebook, Sketch, date_of }
 import ./survey { Survey, at_hour, log_all, set_up }
@@ -70,10 +70,10 @@ test "oldest first, a day's visits come by their times, and then as they were lo
     survey = set_up()
     _ = log_all(survey.ann, [
       visit(survey, 1),
-      Report { ..collection(survey, 5), time: at_hour(10) },
-      Report { ..visit(survey, 5, "T2"), time: at_hour(11) },
-      Report { ..collection(survey, 7, "T2"), time: at_hour(9) },
-      Report { ..visit(survey, 7, "T3"), time: at_hour(9) },
+      collection(survey, 5, at: "10:00"),
+      visit(survey, 5, "T2", at: "11:00"),
+      collection(survey, 7, "T2", at: "09:00"),
+      visit(survey, 7, "T3", at: "09:00"),
     ])
 
     for address in [Text("/visits"), "/recorders/{survey.id("R1")}"] {

@@ -1,10 +1,10 @@
 import calls { Seen }
 import test_tabs { BrowserTab, css }
 import server/scenarios { kill, start, wait }
+import ./august { at_base, august, collection, last_august, log_three_visits, setting_out, visit }
 import ./corrections
-import ./findings { august, collection, last_august, setting_out, visit }
 import ./main { play }
-import ./stays { at_base, log_three_visits, places, remove_turbine }
+import ./stays { places, remove_turbine }
 import ./survey { log_all }
 
 with scenarios, test_tabs

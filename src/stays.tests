@@ -1,12 +1,15 @@
 import calls { Edit, Seen }
 import tasks
 import server/scenarios { TestClient, anonymous, kill, start }
+import ./august {
+  at_base, august, august_at, august_nights, collection, find, last_august, log_three_visits,
+  ran_out, setting_out, visit,
+}
 import ./corrections
-import ./findings { august, august_at, collection, find, last_august, ran_out, setting_out, visit }
+import ./findings
 import ./forecast
 import ./history
 import ./main { play }
-import ./nights
 import ./survey { Survey, log_all, set_up }
 import ./turbines
 
@@ -18,15 +21,6 @@ fn ids_in_stay(person: TestClient, id: Str) -> List<Text> {
   shown(person, id).visits.map(it => it.visit_id)
 }
 
-// R1 stood at T1 from the 1st to the 11th, and was visited on the 5th.
-pub fn log_three_visits(survey: Survey) -> List<Text> {
-  log_all(survey.ann, [setting_out(survey), visit(survey, 5), collection(survey, 11)])
-}
-
-pub fn at_base(survey: Survey, day: Int) -> Report {
-  Report { ..visit(survey, day), turbine_id: none }
-}
-
 // ## Which visits make a stay
 
 test "a stay is the same from any of its visits, whatever order they were logged in" {
@@ -34,7 +28,7 @@ test "a stay is the same from any of its visits, whatever order they were logged
     survey = last_august()
     reports = [collection(survey, 11), visit(survey, 5), setting_out(survey)]
     ids = log_all(survey.ann, reports).reversed()
-    _ = log_all(survey.ann, [Report { ..visit(survey, 6), recorder_id: survey.id("R2") }])
+    _ = log_all(survey.ann, [visit(survey, 6, recorder: "R2")])
     for id in ids {
       stay = shown(survey.ann, id)
       expect (stay.recorder, stay.turbine) == ("R1", "T1") and stay.refusal is none
@@ -188,16 +182,15 @@ test "a stay takes its findings along, even to a turbine that has a recorder" {
     survey = last_august()
     id = log_all(survey.ann, [setting_out(survey), collection(survey, 11)])[0]
     finding_id = find(survey, ran_out(:batteries, 4))
-    (t2, recorder_id) = (survey.id("T2"), survey.id("R2"))
+    t2 = survey.id("T2")
     others = log_all(survey.ann, [
-      Report { ..setting_out(survey), recorder_id, turbine_id: t2, day: august(8) },
-      Report { ..collection(survey, 11, "T2"), recorder_id },
+      setting_out(survey, 8, "T2", recorder: "R2"),
+      collection(survey, 11, "T2", recorder: "R2"),
     ])
 
     move_to(survey, id, "T2")
     expect august_at(survey, "T2") == "CCCBBBBCCC"
-    expect survey.bo.send(Server.nights.at_turbine(t2, survey.id("August"))).nights.outlook.title
-      == "Enough nights"
+    expect august_nights(survey, "T2").outlook.title == "Enough nights"
     expect survey.bo.send(Server.findings.at_turbine(t2)).map(it => it.id) == [finding_id]
     expect survey.bo.send(Server.findings.at_turbine(survey.id("T1"))).is_empty()
     expect places(survey, others) == ["T2", "T2"]
@@ -208,7 +201,7 @@ test "a lone collection moves as a stay of one visit" {
   play(() => {
     survey = last_august()
     ids = log_three_visits(survey)
-    lone = log_all(survey.ann, [Report { ..collection(survey, 11), recorder_id: survey.id("R2") }])
+    lone = log_all(survey.ann, [collection(survey, 11, recorder: "R2")])
     expect shown(survey.ann, lone[0]).visits.size == 1
     move_to(survey, lone[0], "T2")
     expect places(survey, lone + ids) == ["T1, T2", "T1", "T1", "T1"]

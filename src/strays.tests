@@ -2,8 +2,9 @@
 import calls { Edit, Seen }
 import test_tabs { BrowserTab, css }
 import server/scenarios { TestClient, kill, start, wait }
+import ./august { august, august_at, collection, find, last_august, ran_out, setting_out }
 import ./corrections
-import ./findings { august, august_at, collection, find, last_august, ran_out, setting_out }
+import ./findings
 import ./history
 import ./main { play }
 import ./records { Report }

@@ -1,10 +1,11 @@
 import test_tabs { css }
 import server/scenarios
 import ./account { signed_in }
-import ./findings {
+import ./august {
   collection, find, flooded, last_august, mishap, moved_to_t2, ran_out, setting_out,
   ten_nights_covered,
 }
+import ./findings
 import ./main { play }
 import ./records { Report }
 import ./survey { Survey, log_all }
