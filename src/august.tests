@@ -2,7 +2,7 @@
 // their number in August 2026.
 import time
 import ../share/cause { Cause }
-import ./coverage { letter }
+import ./answers { letters }
 import ./findings { ListedFinding }
 import ./nights { TurbineNights }
 import ./records { Loss, NightCount, Notes, Report, Season }
@@ -131,5 +131,5 @@ pub fn august_nights(survey: Survey, turbine: Str) -> TurbineNights {
 
 // A letter for each night of the season.
 pub fn august_at(survey: Survey, turbine: Str) -> Text {
-  august_nights(survey, turbine).outcomes.map(it => Text(letter(it))).join("")
+  letters(august_nights(survey, turbine).outcomes)
 }

@@ -1,5 +1,6 @@
 import test_tabs { css }
 import server/scenarios { TestClient, wait }
+import ./answers { refusal }
 import ./history
 import ./main { play }
 import ./recorders
@@ -9,10 +10,8 @@ import ./survey { at_hour, date, log_all, set_up }
 
 with scenarios
 
-// What the person is told, which is nothing if the correction is saved.
-fn refusal(person: TestClient, id: Str, was: Report, now: Report) -> Text {
-  _ = person.send(Server.corrections.correct(id, Edit.of(was, now))) catch e { return e.message }
-  ""
+fn try_correcting(person: TestClient, id: Str, was: Report, now: Report) -> Text {
+  refusal(person, Server.corrections.correct(id, Edit.of(was, now)))
 }
 
 test "a surveyor corrects their visit, and its history keeps what it said" with test_tabs {
@@ -79,7 +78,7 @@ test "nobody else can correct a visit, not even a lead" with test_tabs {
     id = log_all(survey.ann, [report])[0]
     other = each(survey.bo, survey.lead)
     reason = "Only the surveyor who logged a visit can correct it."
-    expect refusal(other, id, report, Report { ..report, mic_test: :passed }) == reason
+    expect try_correcting(other, id, report, Report { ..report, mic_test: :passed }) == reason
 
     tab = other.open_tab("/visits/{id}")
     expect tab.has_text(css("ol"), "Logged by Ann")
@@ -101,12 +100,13 @@ test "a correction can't put a recorder in two places, or a visit in the future"
       Report { ..collected, turbine_id: survey.id("T3") },
       Report { ..collected, recorder_id: survey.id("R2") },
     ] {
-      expect refusal(survey.ann, id, collected, mistake).starts_with("R1 can't be in two places")
+      expect try_correcting(survey.ann, id, collected, mistake)
+        .starts_with("R1 can't be in two places")
     }
 
-    expect refusal(survey.ann, id, collected, Report { ..collected, day: date("03-02") })
+    expect try_correcting(survey.ann, id, collected, Report { ..collected, day: date("03-02") })
       .contains("hasn't come")
-    expect refusal(survey.ann, id, collected, collected) == ""
+    expect try_correcting(survey.ann, id, collected, collected) == ""
     expect survey.ann.send(Server.history.one(id)).corrections.is_empty()
   })
 }
@@ -117,9 +117,9 @@ test "a visit that a new time zone leaves ahead of the clock can be corrected, b
     report = survey.leaving("R1", "T1", "03-01")
     id = log_all(survey.ann, [report])[0]
     survey.set_time_zone(each("America/New_York", "Pacific/Honolulu"))
-    expect refusal(survey.ann, id, report, Report { ..report, time: at_hour(9) })
+    expect try_correcting(survey.ann, id, report, Report { ..report, time: at_hour(9) })
       .contains("hasn't come")
-    expect refusal(survey.ann, id, report, Report { ..report, mic_test: :passed }) == ""
+    expect try_correcting(survey.ann, id, report, Report { ..report, mic_test: :passed }) == ""
   })
 }
 
@@ -140,12 +140,8 @@ test "a correction from a phone doesn't undo one from a laptop" with test_tabs {
 
 // ## Striking out
 
-fn strike_refusal(person: TestClient, id: Str, seen: Report) -> Text {
-  person.send(Server.corrections.strike_out(id, Seen.of(seen), "Wrong")) catch e {
-    return e.message
-  }
-
-  ""
+fn try_striking_out(person: TestClient, id: Str, seen: Report) -> Text {
+  refusal(person, Server.corrections.strike_out(id, Seen.of(seen), "Wrong"))
 }
 
 test "a visit that a lead strikes out stays in the log, but no longer counts" with test_tabs {
@@ -163,9 +159,9 @@ test "a visit that a lead strikes out stays in the log, but no longer counts" wi
     tab.click("All visits to R1")
     expect tab.texts(css("tbody td:nth-child(4)")) == ["Set out", "Set out Struck out"]
     expect tab.texts(css(".facts dd"))[2..] == ["None fitted", "None fitted"]
-    expect refusal(survey.ann, id, wrong, Report { ..wrong, notes: "It wasn't" })
+    expect try_correcting(survey.ann, id, wrong, Report { ..wrong, notes: "It wasn't" })
       == "That visit has been struck out."
-    expect strike_refusal(survey.ann, id, wrong) == "That visit has been struck out."
+    expect try_striking_out(survey.ann, id, wrong) == "That visit has been struck out."
   })
 }
 
@@ -175,10 +171,10 @@ test "a surveyor can strike out their own visit, but not another's" with test_ta
     report = survey.leaving("R1", "T1", "02-26")
     id = log_all(survey.ann, [report])[0]
     expect not survey.bo.open_tab("/visits/{id}").is_visible("Strike out")
-    expect strike_refusal(survey.bo, id, report)
+    expect try_striking_out(survey.bo, id, report)
       == "Only a lead can strike out someone else's visit."
     expect survey.ann.open_tab("/visits/{id}").is_visible("Strike out")
-    expect strike_refusal(survey.ann, id, report) == ""
+    expect try_striking_out(survey.ann, id, report) == ""
   })
 }
 
@@ -191,10 +187,11 @@ test "a visit isn't struck out if it has changed unseen, or if a later move depe
       collected,
       survey.leaving("R1", "T2", "02-25"),
     ])[1]
-    expect strike_refusal(survey.lead, id, collected).contains("two places at once")
+    expect try_striking_out(survey.lead, id, collected).contains("two places at once")
 
-    expect refusal(survey.ann, id, collected, Report { ..collected, mic_test: :passed }) == ""
-    expect strike_refusal(survey.lead, id, collected).contains("changed since you saw it")
+    expect try_correcting(survey.ann, id, collected, Report { ..collected, mic_test: :passed })
+      == ""
+    expect try_striking_out(survey.lead, id, collected).contains("changed since you saw it")
   })
 }
 
@@ -206,10 +203,10 @@ test "a whole stay at the wrong turbine is put right by striking it out and logg
     _ = log_all(survey.bo, [survey.leaving("R1", "T3", "02-25")])
     right = wrong.map(report => Report { ..report, turbine_id: survey.id("T2") })
     for i in 0..2 {
-      expect refusal(survey.ann, ids[i], wrong[i], right[i]).contains("two places at once")
+      expect try_correcting(survey.ann, ids[i], wrong[i], right[i]).contains("two places at once")
     }
 
-    for i in 0..2 { expect strike_refusal(survey.ann, ids[i], wrong[i]) == "" }
+    for i in 0..2 { expect try_striking_out(survey.ann, ids[i], wrong[i]) == "" }
     _ = log_all(survey.ann, right.reversed())
     standing = survey.bo.send(Server.history.all()).filter(visit => not visit.is_struck_out)
     expect standing.map(visit => visit.said.place) == ["T3", "T2", "T2"]
@@ -229,7 +226,8 @@ test "a lead who is striking a visit out is stopped once if it's corrected meanw
     tab = survey.lead.open_tab("/visits/{id}")
     tab.click("Strike out")
     tab.type("Reason", "This was R2")
-    expect refusal(survey.ann, id, report, Report { ..report, recorder_id: survey.id("R2") }) == ""
+    expect try_correcting(survey.ann, id, report, Report { ..report, recorder_id: survey.id("R2") })
+      == ""
     wait(5s)
     tab.click("Strike it out")
     expect survey.bo.send(Server.history.one(id)).strike is none

@@ -1,23 +1,8 @@
-// One letter for each outcome, so that a run of nights can be read at a glance.
-pub table letter(outcome: Outcome) -> Str {
-  :covered       => "C"
-  :untested      => "?"
-  :disturbed     => "d"
-  :mic_recovered => "r"
-  :mic_failed    => "f"
-  :out_of_action => "O"
-  :dead_mic      => "M"
-  :flat_battery  => "B"
-  :full_card     => "S"
-  :flat_and_full => "X"
-  :no_recorder   => "."
-}
+import ./answers { letters }
 
 // Nights 0 to 9 at a turbine.
 fn nights_at(turbine_id: Str, logs: [Log]) -> Text {
-  var letters = ""
-  for night in 0..10 { letters.add(letter(outcome_at(logs, turbine_id, night))) }
-  letters
+  letters(List.filled_by(10, night => outcome_at(logs, turbine_id, night)))
 }
 
 fn nights(entries: [Entry], gaps: [Gap] = []) -> Text { nights_at("T1", [Log(entries, gaps)]) }

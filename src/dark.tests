@@ -2,6 +2,7 @@
 import calls { Edit, Seen }
 import test_tabs { BrowserTab, css }
 import server/scenarios { kill, move_clock, start, wait }
+import ./answers { download_csv }
 import ./august { august_at, august_nights, collection, last_august, setting_out, visit }
 import ./corrections
 import ./main { play }
@@ -29,9 +30,8 @@ test "ten minutes around midnight don't cover a night" {
     expect tab.attribute(css(".strip .night-disturbed"), "aria-label")
       == "Aug 3 · 1 night doubtful: the recorder was visited in the dark"
 
-    tab.click("Download CSV")
-    expect tab.downloads()[0].text().replace("\"", "").lines()[3]
-      == "T1,2026-08-03,Doubtful,the recorder was visited in the dark"
+    expect download_csv(tab)[3]
+      == ["T1", "2026-08-03", "Doubtful", "the recorder was visited in the dark"]
 
     expect tab.texts(css(".legend li")).has("Doubtful, visited in the dark")
     tab.click("T1")

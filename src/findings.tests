@@ -2,6 +2,7 @@ import calls { Edit, Seen }
 import tasks
 import test_tabs { css }
 import server/scenarios { TestClient, anonymous, kill, start }
+import ./answers { download_csv, refusal }
 import ./august {
   about_r1, august, august_at, collection, find, flooded, last_august, mishap, moved_to_t2, ran_out,
   setting_out, ten_nights_covered, visit,
@@ -30,11 +31,10 @@ test "batteries that ran out early lose their nights, on the calendar and in the
     tab = survey.ann.open_tab("/?season={survey.id("August")}")
     expect tab.texts(css(".stats dd")) == ["0 of 3", "3", "0", "7"]
     expect tab.texts(css(".turbine-row .badge"))[0] == "Falls short"
-    tab.click("Download CSV")
-    rows = tab.downloads()[0].text().replace("\"", "").lines()
-    expect rows[3] == "T1,2026-08-03,Covered,the next microphone test passed"
+    rows = download_csv(tab)
+    expect rows[3] == ["T1", "2026-08-03", "Covered", "the next microphone test passed"]
     for day in 4..=10 {
-      expect rows[day] == "T1,{august(day)},Lost,the batteries were flat"
+      expect rows[day] == ["T1", "{august(day)}", "Lost", "the batteries were flat"]
     }
   })
 }
@@ -81,20 +81,19 @@ test "a night that's lost anyway keeps its reason, and another recorder can stil
 
 // ## What's refused
 
-fn refusal(survey: Survey, loss: Loss) -> Text? {
-  _ = find(survey, loss) catch e { return e.message }
-  none
+fn try_finding(survey: Survey, loss: Loss) -> Text {
+  refusal(survey.bo, Server.findings.record(survey.id("R1"), loss))
 }
 
 test "a finding begins on a night that the recorder was out, and needs someone who is signed in" {
   play(() => {
     survey = ten_nights_covered()
     july_31 = august(1).plus_days(-1) else never
-    expect refusal(survey, Loss { ..mishap("Flooded", 1, 4), first_night: july_31 })
+    expect try_finding(survey, Loss { ..mishap("Flooded", 1, 4), first_night: july_31 })
       == "R1 wasn't at a turbine on the night of 31 Jul 2026. Check the date, or log its visits first."
-    expect refusal(survey, ran_out(:batteries, 11))
+    expect try_finding(survey, ran_out(:batteries, 11))
       == "R1 wasn't at a turbine on the night of 11 Aug 2026. Check the date, or log its visits first."
-    expect refusal(survey, Loss { ..mishap("Flooded", 4), last_night: date("03-01") })
+    expect try_finding(survey, Loss { ..mishap("Flooded", 4), last_night: date("03-01") })
       == "The last night has to be before today at the wind farm."
 
     loss = ran_out(:batteries, 4)
@@ -133,7 +132,7 @@ test "a finding's dates are before today, by the wind farm's clock" {
     survey = set_up()
     _ = log_all(survey.ann, [survey.leaving("R1", "T1", "02-20")])
     too_soon = "The first night has to be before today at the wind farm."
-    expect refusal(survey, Loss { cause: :card, first_night: date("03-01") }) == too_soon
+    expect try_finding(survey, Loss { cause: :card, first_night: date("03-01") }) == too_soon
 
     last_night = Loss {
       cause: :other,
@@ -142,9 +141,9 @@ test "a finding's dates are before today, by the wind farm's clock" {
       note: "Fell",
     }
 
-    expect refusal(survey, last_night) is none
+    expect try_finding(survey, last_night) == ""
     survey.set_time_zone("Pacific/Honolulu")  // It's still February 28 there.
-    expect refusal(survey, last_night) == too_soon
+    expect try_finding(survey, last_night) == too_soon
   })
 }
 

@@ -7,6 +7,7 @@ import zone
 import server/scenarios { TestClient, kill, move_clock, start, wait }
 import ../share/daylight { time_of }
 import ../share/supply_kind { SupplyKind }
+import ./answers { warnings }
 import ./corrections
 import ./coverage { Place }
 import ./findings
@@ -20,7 +21,6 @@ import ./notebook {
 import ./records { Loss, Season }
 import ./seasons
 import ./stays
-import ./strays { warnings }
 import ./supplies { SupplyDetails }
 import ./survey { Survey, ids_by_name, log_all, set_up }
 import ./visits

@@ -1,6 +1,7 @@
 import calls { Seen }
 import test_tabs { BrowserTab, css }
 import server/scenarios { kill, start, wait }
+import ./answers { download_csv }
 import ./august { at_base, august, collection, last_august, log_three_visits, setting_out, visit }
 import ./corrections
 import ./main { play }
@@ -29,11 +30,10 @@ test "a stay is shown and moved from any of its visits, and the calendar and the
     start([])
     tab.visit("/?season={survey.id("August")}")
     expect tab.texts(css(".turbine-row .badge")) == ["Falls short", "Enough nights", "Falls short"]
-    tab.click("Download CSV")
-    rows = tab.downloads()[0].text().replace("\"", "").lines()
+    rows = download_csv(tab)
     for day in 1..=10 {
-      expect rows[day] == "T1,{august(day)},No recorder,no recorder stood here"
-      expect rows[10 + day] == "T2,{august(day)},Covered,the next microphone test passed"
+      expect rows[day] == ["T1", "{august(day)}", "No recorder", "no recorder stood here"]
+      expect rows[10 + day] == ["T2", "{august(day)}", "Covered", "the next microphone test passed"]
     }
   })
 }

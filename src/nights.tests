@@ -1,8 +1,8 @@
 import calls { Edit, Seen }
 import test_tabs { BrowserTab, css }
 import server/scenarios { becomes_true, move_clock, wait }
+import ./answers { download_csv, letters }
 import ./corrections
-import ./coverage { letter }
 import ./main { play }
 import ./recorders
 import ./records { Report, Season }
@@ -28,14 +28,12 @@ pub fn busy_survey() -> Survey {
   survey
 }
 
-fn letters(turbine: TurbineNights) -> Text { turbine.outcomes.map(it => Text(letter(it))).join("") }
-
 test "each turbine's nights are worked out from everyone's visits, even those before the season" {
   play(() => {
     [t1, t2, t3] = busy_survey().ann.send(Server.nights.overview(none)).turbines else never
-    expect letters(t1) == "CCCCCCCC??SSSSSSSSX"
-    expect letters(t2) == ".ffffSS????SSSSSSSS"
-    expect letters(t3) == ".......????????????"
+    expect letters(t1.outcomes) == "CCCCCCCC??SSSSSSSSX"
+    expect letters(t2.outcomes) == ".ffffSS????SSSSSSSS"
+    expect letters(t3.outcomes) == ".......????????????"
     expect t1.tally
       == Tally { covered: 8, doubtful: 1, untested: 1, lost: 0, due: 1, savable: 9, to_come: 10 }
     expect t2.tally
@@ -51,7 +49,7 @@ test "if the lead finds that cards fill sooner, past nights are lost too" {
     change = Edit.of(large, SupplyDetails { ..large, nights: 9 })
     _ = survey.lead.send(Server.supplies.update(survey.id("Large"), change))
     t1 = survey.ann.send(Server.nights.overview(none)).turbines[0]
-    expect letters(t1) == "CCCCCCCSSSSSSSSSSSX" and t1.outlook == :needs_visit
+    expect letters(t1.outcomes) == "CCCCCCCSSSSSSSSSSSX" and t1.outlook == :needs_visit
   })
 }
 
@@ -268,13 +266,11 @@ test "another season counts only its own nights, against its own number" with te
 test "the spreadsheet has a row for each turbine and each night that's over" with test_tabs {
   play(() => {
     tab = busy_survey().bo.open_tab("/")
-    tab.click("Download CSV")
-    [file] = tab.downloads() else never
-    rows = file.text().replace("\"", "").lines()
-    expect file.name == "Thaw nights.csv" and rows.size == 1 + 3 * 9
-    expect rows[1] == "T1,2027-02-20,Covered,the next microphone test passed"
-    expect rows[15] == "T2,2027-02-25,Lost,the card was full"
-    expect rows[27] == "T3,2027-02-28,Doubtful,the microphone hasn't been tested since"
+    rows = download_csv(tab)
+    expect tab.downloads()[0].name == "Thaw nights.csv" and rows.size == 1 + 3 * 9
+    expect rows[1] == ["T1", "2027-02-20", "Covered", "the next microphone test passed"]
+    expect rows[15] == ["T2", "2027-02-25", "Lost", "the card was full"]
+    expect rows[27] == ["T3", "2027-02-28", "Doubtful", "the microphone hasn't been tested since"]
   })
 }
 

@@ -2,6 +2,7 @@ import tasks
 import test_tabs { open_tab }
 import server/scenarios { TestClient, anonymous, checkpoint, start, wait }
 import ./account { mailed_code, signed_in }
+import ./answers { refusal }
 import ./main { play }
 import ./people
 import ./reset
@@ -93,21 +94,15 @@ test "an invitation can be withdrawn only until it's accepted" with scenarios {
 
 // ## Names
 
-// These return why the call was refused, or "" if it wasn't.
 pub fn try_renaming(staff: TestClient, login: Str, name: UserName) -> Text {
   id = id_of(staff, login)
   saved =
     staff.send(Server.people.list()).first_where(it => it.id == id)?.name else panic("not listed")
-  _ = staff.send(Server.people.rename(id, Edit.of(saved, name))) catch e { return e.message }
-  ""
+  refusal(staff, Server.people.rename(id, Edit.of(saved, name)))
 }
 
 pub fn try_inviting(staff: TestClient, login: Str, name: UserName) -> Text {
-  staff.send(Server.people.invite(name, "{login}@example.com", :surveyor)) catch e {
-    return e.message
-  }
-
-  ""
+  refusal(staff, Server.people.invite(name, "{login}@example.com", :surveyor))
 }
 
 pub const taken = "That name is taken. Add a surname or an initial."

@@ -1,6 +1,7 @@
 import calls { Edit, Seen }
 import tasks
 import server/scenarios { TestClient, anonymous, kill, start }
+import ./answers { refusal }
 import ./august {
   at_base, august, august_at, august_nights, collection, find, last_august, log_three_visits,
   ran_out, setting_out, visit,
@@ -84,17 +85,12 @@ test "a stay is only offered from a visit of one's own, and says if another's is
 
 // ## Moving one
 
-// What Ann is told, which is nothing if the stay is moved.
-fn refusal(survey: Survey, id: Str, seen: Stay, turbine: Str) -> Text {
-  survey.ann.send(Server.stays.move(id, Seen.of(seen.visits), survey.id(turbine))) catch e {
-    return e.message
-  }
-
-  ""
+fn try_moving(survey: Survey, id: Str, seen: Stay, turbine: Str) -> Text {
+  refusal(survey.ann, Server.stays.move(id, Seen.of(seen.visits), survey.id(turbine)))
 }
 
-pub fn move_to(survey: Survey, id: Str, turbine: Str) {
-  expect refusal(survey, id, shown(survey.ann, id), turbine) == ""
+fn move_to(survey: Survey, id: Str, turbine: Str) {
+  expect try_moving(survey, id, shown(survey.ann, id), turbine) == ""
 }
 
 // Every turbine that each of these visits has named, as in "T1, T2".
@@ -237,9 +233,9 @@ test "a move to the same turbine or a removed one, from base or by a visitor cha
     ids = log_all(survey.ann, [setting_out(survey), collection(survey, 11), at_base(survey, 12)])
     seen = shown(survey.ann, ids[0])
     remove_turbine(survey, "T3")
-    expect refusal(survey, ids[0], seen, "T1") == "This stay is already at T1."
-    expect refusal(survey, ids[0], seen, "T3") == "That turbine has been removed."
-    expect refusal(survey, ids[2], seen, "T2") == "A visit at base doesn't belong to a stay."
+    expect try_moving(survey, ids[0], seen, "T1") == "This stay is already at T1."
+    expect try_moving(survey, ids[0], seen, "T3") == "That turbine has been removed."
+    expect try_moving(survey, ids[2], seen, "T2") == "A visit at base doesn't belong to a stay."
 
     moving = Server.stays.move(ids[0], Seen.of(seen.visits), survey.id("T2"))
     expect anonymous().send(moving) fails e and e.kind is :signed_out
@@ -288,7 +284,7 @@ test "a move is refused if the stay has changed in any way, until it's been show
     }
 
     before = places(survey, ids)
-    expect refusal(survey, ids[0], seen, "T2").starts_with("This stay has changed")
+    expect try_moving(survey, ids[0], seen, "T2").starts_with("This stay has changed")
     expect places(survey, ids) == before
     move_to(survey, ids[0], "T2")
   })
@@ -301,7 +297,7 @@ test "a finding, or a visit outside the stay, doesn't stop its move" {
     seen = shown(survey.ann, ids[0])
     _ = find(survey, ran_out(:card, 4))
     _ = log_all(survey.bo, [visit(survey, 11)])
-    expect refusal(survey, ids[0], seen, "T2") == ""
+    expect try_moving(survey, ids[0], seen, "T2") == ""
   })
 }
 
@@ -318,7 +314,7 @@ test "of two moves and a visit to the stay that are sent at once, just one is sa
           return survey.bo.post_call(Server.visits.log(visit(survey, 7))).status() == 200
         }
 
-        refusal(survey, ids[i], seen, "T{i + 2}") == ""
+        try_moving(survey, ids[i], seen, "T{i + 2}") == ""
       })
 
       expect are_saved.count(it => it) == 1

@@ -2,6 +2,7 @@
 import calls { Edit, Seen }
 import test_tabs { BrowserTab, css }
 import server/scenarios { TestClient, kill, start, wait }
+import ./answers { warnings }
 import ./august { august, august_at, collection, find, last_august, ran_out, setting_out }
 import ./corrections
 import ./findings
@@ -12,8 +13,6 @@ import ./stays
 import ./survey { Survey, log_all }
 
 with scenarios, test_tabs
-
-pub fn warnings(tab: BrowserTab) -> List<Text> { tab.texts(css(".strays li")) }
 
 const of_r1: List<Text> = ["R1, on the night of Aug 4, 2026"]
 

@@ -5,7 +5,7 @@ import time
 import tzdata
 import zone { LocalTime }
 import server/scenarios { checkpoint, move_clock, wait }
-import ./coverage { letter }
+import ./answers { letters }
 import ./history
 import ./main { play }
 import ./nights
@@ -49,7 +49,7 @@ test "a visit that's begun the morning after the signal went is saved for that m
     move_clock(28h)
     _ = log_all(survey.ann, [survey.leaving("R1", "T1", "03-03", mic_test: :passed)])
     at_t1 = survey.bo.send(Server.nights.at_turbine(survey.id("T1"), none)).nights
-    expect at_t1.outcomes[..11].map(it => Text(letter(it))).join("") == "CCCCCCBBBBC"
+    expect letters(at_t1.outcomes[..11]) == "CCCCCCBBBBC"
     expect at_t1.tally.covered == 7 and at_t1.outlook == :on_course
   })
 }

@@ -2,6 +2,7 @@ import calls { Seen }
 import tasks
 import test_tabs { BrowserTab, css }
 import server/scenarios { TestClient, anonymous, becomes_true, kill, start, wait }
+import ./answers { refusal }
 import ./history
 import ./main { play }
 import ./survey { Survey, at_hour, log_all, set_up }
@@ -11,14 +12,12 @@ import ./supplies
 
 with scenarios
 
-// What the surveyor is told, which is nothing if the visit is logged.
-fn refusal(surveyor: TestClient, report: Report) -> Text {
-  _ = surveyor.send(Server.visits.log(report)) catch e { return e.message }
-  ""
+fn try_logging(surveyor: TestClient, report: Report) -> Text {
+  refusal(surveyor, Server.visits.log(report))
 }
 
 fn is_clash(surveyor: TestClient, report: Report) -> Bool {
-  refusal(surveyor, report).contains("can't be in two places at once")
+  try_logging(surveyor, report).contains("can't be in two places at once")
 }
 
 test "a recorder has to be collected before it's seen anywhere else" {
@@ -26,14 +25,14 @@ test "a recorder has to be collected before it's seen anywhere else" {
     survey = set_up()
     _ = log_all(survey.ann, [survey.leaving("R1", "T1", "02-20")])
     moved = survey.leaving("R1", "T2", "02-25")
-    expect refusal(survey.bo, moved)
+    expect try_logging(survey.bo, moved)
       == "R1 can't be in two places at once. It was left at T1 on 20 Feb 2027 at 12:00, and no visit takes it away before it's at T2 on 25 Feb 2027 at 12:00. Log its collection first, or check the recorder, the date and the time."
     expect is_clash(survey.bo, Report { ..moved, turbine_id: none })
     expect is_clash(survey.bo, survey.collecting("R1", "T2", "02-25"))
 
     _ = log_all(survey.bo, [survey.collecting("R1", "T1", "02-25")])
     expect is_clash(survey.bo, Report { ..moved, time: at_hour(11) })
-    expect refusal(survey.bo, moved) == ""
+    expect try_logging(survey.bo, moved) == ""
   })
 }
 
@@ -46,7 +45,7 @@ test "a forgotten stay can be filled in, from its collection back, unless it ove
     expect is_clash(survey.ann, survey.collecting("R1", "T1", "02-26"))
 
     collected = Report { ..survey.collecting("R1", "T1", "02-25"), time: at_hour(9) }
-    expect refusal(survey.ann, collected) == "" and refusal(survey.ann, set_out) == ""
+    expect try_logging(survey.ann, collected) == "" and try_logging(survey.ann, set_out) == ""
   })
 }
 
@@ -68,13 +67,13 @@ test "of three people who set one recorder out at three turbines at once, one su
 test "a visit can't be logged before its day has come at the wind farm" {
   play(() => {
     survey = set_up()
-    expect refusal(survey.ann, survey.leaving("R1", "T1", "03-02")).contains("hasn't come yet")
-    expect refusal(survey.ann, survey.leaving("R1", "T1", "03-01")) == ""
+    expect try_logging(survey.ann, survey.leaving("R1", "T1", "03-02")).contains("hasn't come yet")
+    expect try_logging(survey.ann, survey.leaving("R1", "T1", "03-01")) == ""
 
     // It's still Sunday evening in Hawaii.
     survey.set_time_zone("Pacific/Honolulu")
-    expect refusal(survey.ann, survey.leaving("R2", "T1", "03-01")).contains("hasn't come yet")
-    expect refusal(survey.ann, survey.leaving("R2", "T1", "02-28")) == ""
+    expect try_logging(survey.ann, survey.leaving("R2", "T1", "03-01")).contains("hasn't come yet")
+    expect try_logging(survey.ann, survey.leaving("R2", "T1", "02-28")) == ""
   })
 }
 
@@ -83,9 +82,9 @@ test "a visit can't be logged for later today" {
     survey = set_up()
     survey.set_time_zone("Asia/Dhaka")
     made = Report { ..survey.leaving("R1", "T1", "03-01"), time: at_hour(15) }
-    expect refusal(survey.ann, Report { ..made, time: made.time.plus(1m) })
+    expect try_logging(survey.ann, Report { ..made, time: made.time.plus(1m) })
       == "That time hasn't come yet. It's 15:00 at the wind farm (Asia/Dhaka)."
-    expect refusal(survey.ann, made) == ""
+    expect try_logging(survey.ann, made) == ""
   })
 }
 
@@ -93,12 +92,12 @@ test "a visit has to name things that are in the setup, and come from someone wh
   play(() => {
     survey = set_up()
     report = survey.leaving("R1", "T1", "02-20")
-    expect refusal(survey.ann, Report { ..report, recorder_id: "x" })
+    expect try_logging(survey.ann, Report { ..report, recorder_id: "x" })
       == "That recorder has been removed."
-    expect refusal(survey.ann, Report { ..report, turbine_id: "x" })
+    expect try_logging(survey.ann, Report { ..report, turbine_id: "x" })
       == "That turbine has been removed."
-    expect refusal(survey.ann, Report { ..report, card_id: "x" }).contains("has been removed")
-    expect refusal(survey.ann, Report { ..report, battery_id: survey.id("Large") })
+    expect try_logging(survey.ann, Report { ..report, card_id: "x" }).contains("has been removed")
+    expect try_logging(survey.ann, Report { ..report, battery_id: survey.id("Large") })
       == "Large isn't a type of battery."
     expect anonymous().send(Server.visits.log(report)) fails e and e.kind is :signed_out
   })
