@@ -4,9 +4,8 @@ import server/scenarios
 import ./account { joined }  // so that stet eval has it
 import ./findings
 import ./history
-import ./nights { busy_survey }
 import ./records { Loss, Report }
-import ./survey { Survey, date, log_all }
+import ./survey { Survey, busy_survey, date, log_all }
 import ./turbines
 
 // Starts the server and runs a scene. Put any settings that the server needs here, as in "LIMIT=5".

@@ -5,7 +5,6 @@ import ./answers { download_csv }
 import ./august { at_base, august, collection, last_august, log_three_visits, setting_out, visit }
 import ./corrections
 import ./main { play }
-import ./stays { places, remove_turbine }
 import ./survey { log_all }
 
 with scenarios, test_tabs
@@ -48,7 +47,7 @@ test "a stay is moved twice, and its histories still name the turbine that's the
       move_to(tab, turbine)
     }
 
-    remove_turbine(survey, "T1")
+    survey.remove_turbine("T1")
     tab.reload()
     expect tab.texts(css(".change")) == ["Where: T1 (removed) → T2", "Where: T2 → T3"]
   })
@@ -85,11 +84,11 @@ test "a move to the same turbine, or to one that's just been removed, says why i
     expect tab.is_visible("This stay is already at T1.")
 
     tab.type("Right turbine", "T2")
-    remove_turbine(survey, "T2")
+    survey.remove_turbine("T2")
     wait(each(0s, 5s))
     tab.click("Move it")
     expect tab.is_visible("That turbine has been removed.")
-    expect places(survey, ids) == ["T1", "T1", "T1"]
+    expect survey.places(ids) == ["T1", "T1", "T1"]
   })
 }
 
@@ -112,12 +111,12 @@ test "a move is refused once if a visit is added meanwhile, whether or not the p
     wait(10s)
     if not is_slow { tab.click("Move it") }
     expect tab.has_text(css("main"), "has changed since")
-    expect places(survey, ids) == ["T1", "T1", "T1"]
+    expect survey.places(ids) == ["T1", "T1", "T1"]
 
     wait(5s)
     expect tab.texts(css(".facts dd"))[3] == "3"
     tab.click("Move it")
-    expect places(survey, ids) == ["T1, T2", "T1, T2", "T1, T2"]
+    expect survey.places(ids) == ["T1, T2", "T1, T2", "T1, T2"]
   })
 }
 
@@ -130,6 +129,6 @@ test "a move whose reply is lost is made once, and isn't said to have failed" {
     move_to(tab, "T2")
     wait(20s)
     expect tab.address() == "/visits/{ids[0]}"
-    expect places(survey, ids) == ["T1, T2", "T1, T2", "T1, T2"]
+    expect survey.places(ids) == ["T1, T2", "T1, T2", "T1, T2"]
   })
 }

@@ -6,27 +6,10 @@ import ./corrections
 import ./main { play }
 import ./recorders
 import ./records { Report, Season }
-import ./survey { Survey, at_hour, date, ids_by_name, log_all, set_up }
+import ./survey { at_hour, busy_survey, date, ids_by_name, log_all, set_up }
 import ./supplies { SupplyDetails }
 
 with scenarios
-
-// T1 is serviced in good time, T2's card fills and its microphone fails, and T3 has a late start.
-pub fn busy_survey() -> Survey {
-  survey = set_up()
-  _ = log_all(survey.ann, [
-    survey.leaving("R1", "T1", "02-18", battery: "Lithium", card: "Large"),
-    survey.leaving("R1", "T1", "02-28", mic_test: :passed),
-    survey.leaving("R3", "T3", "02-27", battery: "Lithium", card: "Large"),
-  ])
-
-  _ = log_all(survey.bo, [
-    survey.leaving("R2", "T2", "02-21", battery: "Lithium", card: "Small"),
-    survey.leaving("R2", "T2", "02-27", card: "Small", mic_test: :replaced),
-  ])
-
-  survey
-}
 
 test "each turbine's nights are worked out from everyone's visits, even those before the season" {
   play(() => {
@@ -174,17 +157,6 @@ test "each run of nights that will be lost gives its cause" with test_tabs {
       "6 nights {to_be_lost}: the batteries will be flat",
       "2 nights {to_be_lost}: the batteries will be flat and the card will be full",
     ]
-  })
-}
-
-test "a visit that's begun from a turbine's screen is at that turbine" with test_tabs {
-  play(() => {
-    survey = set_up()
-    tab = survey.ann.open_tab("/turbines/{survey.id("T3")}")
-    expect tab.is_visible("No recorder is at this turbine.")
-    tab.click("Log a visit")
-    tab.type("Recorder", "R1")
-    expect tab.value("Where") == survey.id("T3")
   })
 }
 

@@ -12,7 +12,6 @@ import ./forecast
 import ./history
 import ./main { play }
 import ./survey { Survey, log_all, set_up }
-import ./turbines
 
 with scenarios
 
@@ -93,20 +92,6 @@ fn move_to(survey: Survey, id: Str, turbine: Str) {
   expect try_moving(survey, id, shown(survey.ann, id), turbine) == ""
 }
 
-// Every turbine that each of these visits has named, as in "T1, T2".
-pub fn places(survey: Survey, ids: [Text]) -> List<Text> {
-  ids.map(id => {
-    story = survey.bo.send(Server.history.one(id))
-    (story.corrections.map(it => it.earlier.place) + [story.visit.said.place]).join(", ")
-  })
-}
-
-pub fn remove_turbine(survey: Survey, name: Str) {
-  listed = survey.lead.send(Server.turbines.list()).first_where(it => it.turbine.name == name)
-    else panic("that isn't in the setup")
-  survey.lead.send(Server.turbines.remove(Seen.of(listed)))
-}
-
 test "a stay moves from any of its visits, and each gains one correction" {
   play(() => {
     survey = last_august()
@@ -116,7 +101,7 @@ test "a stay moves from any of its visits, and each gains one correction" {
     for _ in 0..2 {
       expect august_at(survey, "T2") == "CCCCCCCCCC" and august_at(survey, "T1") == ".........."
       expect survey.bo.send(Server.history.all()).size == 3
-      expect places(survey, ids) == ["T1, T2", "T1, T2", "T1, T2"]
+      expect survey.places(ids) == ["T1, T2", "T1, T2", "T1, T2"]
       expect ids.map(id => survey.bo.send(Server.history.one(id)).report)
         == before.map(report => Report { ..report, turbine_id: survey.id("T2") })
       kill()
@@ -130,9 +115,9 @@ test "a stay can move on again, and the turbine that it left can be removed" {
     survey = last_august()
     ids = log_three_visits(survey)
     for turbine in ["T2", "T3"] { move_to(survey, ids[1], turbine) }
-    expect places(survey, ids) == List.filled(3, Text("T1, T2, T3"))
-    remove_turbine(survey, "T1")
-    expect places(survey, ids) == List.filled(3, Text("T1 (removed), T2, T3"))
+    expect survey.places(ids) == List.filled(3, Text("T1, T2, T3"))
+    survey.remove_turbine("T1")
+    expect survey.places(ids) == List.filled(3, Text("T1 (removed), T2, T3"))
   })
 }
 
@@ -149,7 +134,7 @@ test "a stay that's begun in the minute that another ends stays where it is" {
     expect shown(survey.ann, ids[0]).visits.size == 2
     move_to(survey, ids[0], "T2")
     expect august_at(survey, "T2") == "CCCC......" and august_at(survey, "T1") == "....CCCCCC"
-    expect places(survey, ids) == ["T1, T2", "T1, T2", "T1", "T1"]
+    expect survey.places(ids) == ["T1, T2", "T1, T2", "T1", "T1"]
   })
 }
 
@@ -189,7 +174,7 @@ test "a stay takes its findings along, even to a turbine that has a recorder" {
     expect august_nights(survey, "T2").outlook.title == "Enough nights"
     expect survey.bo.send(Server.findings.at_turbine(t2)).map(it => it.id) == [finding_id]
     expect survey.bo.send(Server.findings.at_turbine(survey.id("T1"))).is_empty()
-    expect places(survey, others) == ["T2", "T2"]
+    expect survey.places(others) == ["T2", "T2"]
   })
 }
 
@@ -200,7 +185,7 @@ test "a lone collection moves as a stay of one visit" {
     lone = log_all(survey.ann, [collection(survey, 11, recorder: "R2")])
     expect shown(survey.ann, lone[0]).visits.size == 1
     move_to(survey, lone[0], "T2")
-    expect places(survey, lone + ids) == ["T1, T2", "T1", "T1", "T1"]
+    expect survey.places(lone + ids) == ["T1, T2", "T1", "T1", "T1"]
   })
 }
 
@@ -211,7 +196,7 @@ test "a visit that's struck out is left behind, whoever logged it" {
     struck = log_all(survey.bo, [visit(survey, 7)])
     survey.bo.send(Server.corrections.strike_out(struck[0], Seen.of(visit(survey, 7)), "Wrong"))
     move_to(survey, ids[0], "T2")
-    expect places(survey, ids + struck) == ["T1, T2", "T1, T2", "T1, T2", "T1"]
+    expect survey.places(ids + struck) == ["T1, T2", "T1, T2", "T1, T2", "T1"]
   })
 }
 
@@ -221,7 +206,7 @@ test "a stay that a new time zone leaves ahead of the clock can be moved" {
     ids = log_all(survey.ann, [survey.leaving("R1", "T1", "03-01")])
     survey.set_time_zone("Pacific/Honolulu")
     move_to(survey, ids[0], "T2")
-    expect places(survey, ids) == ["T1, T2"]
+    expect survey.places(ids) == ["T1, T2"]
   })
 }
 
@@ -232,14 +217,14 @@ test "a move to the same turbine or a removed one, from base or by a visitor cha
     survey = last_august()
     ids = log_all(survey.ann, [setting_out(survey), collection(survey, 11), at_base(survey, 12)])
     seen = shown(survey.ann, ids[0])
-    remove_turbine(survey, "T3")
+    survey.remove_turbine("T3")
     expect try_moving(survey, ids[0], seen, "T1") == "This stay is already at T1."
     expect try_moving(survey, ids[0], seen, "T3") == "That turbine has been removed."
     expect try_moving(survey, ids[2], seen, "T2") == "A visit at base doesn't belong to a stay."
 
     moving = Server.stays.move(ids[0], Seen.of(seen.visits), survey.id("T2"))
     expect anonymous().send(moving) fails e and e.kind is :signed_out
-    expect places(survey, ids) == ["T1", "T1", "Base"]
+    expect survey.places(ids) == ["T1", "T1", "Base"]
   })
 }
 
@@ -255,7 +240,7 @@ test "nobody moves a stay that has someone else's visit, not even a lead" {
       }
     }
 
-    expect places(survey, ids) == ["T1", "T1", "T1", "T1"]
+    expect survey.places(ids) == ["T1", "T1", "T1", "T1"]
   })
 }
 
@@ -283,9 +268,9 @@ test "a move is refused if the stay has changed in any way, until it's been show
       :struck_out => {}
     }
 
-    before = places(survey, ids)
+    before = survey.places(ids)
     expect try_moving(survey, ids[0], seen, "T2").starts_with("This stay has changed")
-    expect places(survey, ids) == before
+    expect survey.places(ids) == before
     move_to(survey, ids[0], "T2")
   })
 }
@@ -319,7 +304,7 @@ test "of two moves and a visit to the stay that are sent at once, just one is sa
 
       expect are_saved.count(it => it) == 1
       winner = are_saved.find(true) else never
-      expect places(survey, ids) == List.filled(3, Text(["T1, T2", "T1, T3", "T1"][winner]))
+      expect survey.places(ids) == List.filled(3, Text(["T1, T2", "T1, T3", "T1"][winner]))
     })
   })
 }
@@ -333,8 +318,8 @@ test "a stay moves whole and once, even if the server crashes or its disk fails"
     _ = simulate(() => same_call.post_call(moving))
     kill()
     start([])
-    expect Set.of(places(survey, ids)).size == 1
+    expect Set.of(survey.places(ids)).size == 1
     same_call.send(moving)
-    expect places(survey, ids) == ["T1, T2", "T1, T2", "T1, T2"]
+    expect survey.places(ids) == ["T1, T2", "T1, T2", "T1, T2"]
   })
 }

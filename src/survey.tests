@@ -1,11 +1,13 @@
 // A small survey for the scenes to share. A scene begins on Monday 2027-03-01, at 09:00 UTC.
-import calls { Edit }
+import calls { Edit, Seen }
+import test_tabs { BrowserTab }
 import time
 import server/scenarios { TestClient }
 import ../share/daylight { Dawn, Dusk }
 import ../share/mic_test { MicTest }
 import ./account { signed_in }
 import ./farm
+import ./history
 import ./people { invited }
 import ./records { Farm, Report, Season }
 import ./recorders
@@ -105,7 +107,53 @@ pub fn Survey.set_dark(self, dusk: Dusk, dawn: Dawn) {
   _ = @lead.send(Server.farm.update(Edit.of(saved, Farm { ..saved, dusk, dawn })))
 }
 
+pub fn Survey.remove_turbine(self, name: Str) {
+  listed = @lead.send(Server.turbines.list()).first_where(it => it.turbine.name == name)
+    else panic("that isn't in the setup")
+  @lead.send(Server.turbines.remove(Seen.of(listed)))
+}
+
+// Every turbine that each of these visits has named, as in "T1, T2".
+pub fn Survey.places(self, ids: [Text]) -> List<Text> {
+  ids.map(id => {
+    story = @bo.send(Server.history.one(id))
+    (story.corrections.map(it => it.earlier.place) + [story.visit.said.place]).join(", ")
+  })
+}
+
+pub fn Survey.visit_form(self, surveyor: TestClient, recorder: Str) -> BrowserTab {
+  surveyor.open_tab("/visits/new?recorder={@id(recorder)}")
+}
+
 // Logs the visits in turn, and returns their ids.
 pub fn log_all(surveyor: TestClient, reports: [Report]) -> List<Text> {
   reports.map(report => surveyor.send(Server.visits.log(report)))
+}
+
+// ## Surveys that are under way
+
+// R1 stands at T1, R2 stands at T2, and R3 is at base.
+pub fn two_out() -> Survey {
+  survey = set_up()
+  _ = log_all(survey.ann, [
+    survey.leaving("R1", "T1", "02-20"), survey.leaving("R2", "T2", "02-20"),
+  ])
+  survey
+}
+
+// T1 is serviced in good time, T2's card fills and its microphone fails, and T3 has a late start.
+pub fn busy_survey() -> Survey {
+  survey = set_up()
+  _ = log_all(survey.ann, [
+    survey.leaving("R1", "T1", "02-18", battery: "Lithium", card: "Large"),
+    survey.leaving("R1", "T1", "02-28", mic_test: :passed),
+    survey.leaving("R3", "T3", "02-27", battery: "Lithium", card: "Large"),
+  ])
+
+  _ = log_all(survey.bo, [
+    survey.leaving("R2", "T2", "02-21", battery: "Lithium", card: "Small"),
+    survey.leaving("R2", "T2", "02-27", card: "Small", mic_test: :replaced),
+  ])
+
+  survey
 }

@@ -1,11 +1,10 @@
 import calls { Seen }
 import tasks
-import test_tabs { BrowserTab, css }
-import server/scenarios { TestClient, anonymous, becomes_true, kill, start, wait }
+import server/scenarios { TestClient, anonymous, kill, start }
 import ./answers { refusal }
 import ./history
 import ./main { play }
-import ./survey { Survey, at_hour, log_all, set_up }
+import ./survey { at_hour, log_all, set_up }
 import ./turbines
 import ./recorders
 import ./supplies
@@ -119,93 +118,6 @@ test "what a visit names can't be removed from the setup" {
       expect lead.send(Server.supplies.remove(Seen.of(supply))) fails e
         and e.message == "{supply.details.name} is in the visit log, so it can't be removed."
     }
-  })
-}
-
-// ## Through the page
-
-fn form_for(survey: Survey, surveyor: TestClient, recorder: Str) -> BrowserTab {
-  surveyor.open_tab("/visits/new?recorder={survey.id(recorder)}")
-}
-
-test "a surveyor sets a recorder out, and sees when it will stop" with test_tabs {
-  play(() => {
-    tab = set_up().ann.open_tab("/recorders")
-    tab.click("Log a visit")
-    expect tab.value("Date") == "2027-03-01" and tab.value("Time") == "09:00"
-    tab.type("Where", "T3")
-    tab.type("Recorder", "R2")
-    tab.type("Date", "2027-02-28")
-    tab.type("Batteries", "Fresh Alkaline (6 nights)")
-    tab.type("Memory card", "Fresh Small (4 nights)")
-
-    // The test has no default, so that nobody passes a microphone by accident.
-    tab.click("Log visit")
-    expect tab.texts(css("h1")) == ["Log a visit"]
-    tab.click("Passed")
-    tab.click("Log visit")
-    expect tab.texts(css("h1")) == ["Recorder R2"] and tab.texts(css(".facts dd"))[0] == "T3"
-    expect tab.texts(css(".stop > *")) == ["Visit by Thu, Mar 4", "3 nights left · card"]
-  })
-}
-
-test "the form starts where the recorder stands, and can take it away" with test_tabs {
-  play(() => {
-    survey = set_up()
-    _ = log_all(survey.ann, [survey.leaving("R1", "T2", "02-20")])
-    expect form_for(survey, survey.ann, "R1").value("Where") == survey.id("T2")
-
-    tab = survey.bo.open_tab("/visits/new")
-    tab.type("Recorder", "R1")
-    tab.click("Failed, and it's still on")
-    tab.click("I took it away")
-    tab.click("Log visit")
-    expect tab.texts(css(".facts dd"))[..2] == ["Base", "Needs a new microphone"]
-    expect tab.is_visible("Collected")
-  })
-}
-
-test "a visit that's begun at one turbine isn't logged at another, where the recorder was left"
-    with test_tabs {
-  play(() => {
-    survey = set_up()
-    _ = log_all(survey.ann, [survey.leaving("R1", "T1", "02-20")])
-    tab = survey.bo.open_tab("/turbines/{survey.id("T3")}")
-    tab.click("Log a visit")
-    tab.type("Recorder", "R1")
-    tab.click("Passed")
-    tab.click("Log visit")
-    expect survey.bo.send(Server.history.all()).size == 1
-    expect tab.has_text(css(".form-error"), "It was left at T1 on 20 Feb 2027")
-  })
-}
-
-test "a surveyor whose form is out of date is told where the recorder is, and keeps their notes"
-    with test_tabs {
-  play(() => {
-    survey = set_up()
-    tab = form_for(survey, survey.bo, "R1")
-    tab.type("Where", "T2")
-    tab.type("Notes", "On the fence post")
-    tab.click("Not tested")
-    _ = log_all(survey.ann, [survey.leaving("R1", "T1", "02-28")])
-    wait(5s)
-    tab.click("Log visit")
-    expect tab.has_text(css(".form-error"), "It was left at T1 on 28 Feb 2027")
-    expect tab.value("Notes") == "On the fence post"
-  })
-}
-
-test "a visit is logged once, whatever the signal on the hill does" with test_tabs {
-  play(() => {
-    survey = set_up()
-    tab = form_for(survey, survey.ann, "R1")
-    tab.click("Passed")
-    tab.set_network(each(:lost_request(1), :lost_reply(1), :repeat(5s)))
-    tab.click("Log visit")
-    wait(45s)
-    expect survey.bo.send(Server.history.all()).size == 1
-    expect tab.texts(css("h1")) == ["Recorder R1"]
   })
 }
 

@@ -57,7 +57,7 @@ test "a visit that's begun the morning after the signal went is saved for that m
 // It's 19:58, and Ann has opened the form and lost her signal.
 fn just_before_dusk(survey: Survey) -> BrowserTab {
   move_clock(10h + 58m)
-  tab = survey.ann.open_tab("/visits/new?recorder={survey.id("R1")}")
+  tab = survey.visit_form(survey.ann, "R1")
   tab.set_network(:offline)
   tab
 }
@@ -198,6 +198,60 @@ test "the server refuses a guess that hasn't been confirmed" {
   })
 }
 
+// ## A time in the dark
+
+// The night that the form warns of, or "" if it says nothing of the dark.
+fn night_at_stake(tab: BrowserTab) -> Text {
+  if not tab.has_text(css("form"), "dark") { return "" }
+  [warning] = tab.texts(css("form .alert.warning")) else never
+  (warning.cut_text("the night of ").1 else panic("it names no night")).cut('.').0
+}
+
+test "the form names the night that a time in the dark would disturb" {
+  play(() => {
+    survey = set_up()
+    tab = survey.ann.open_tab("/visits/new?recorder={survey.id("R1")}&turbine={survey.id("T1")}")
+    for (day, at, night) in [
+      ("2026-08-03", "22:00", "Aug 3"), ("2026-08-04", "02:00", "Aug 3"),
+      ("2026-08-04", "14:00", ""), ("2026-08-04", "20:00", ""), ("2026-08-04", "20:01", "Aug 4"),
+      ("2026-08-04", "06:00", ""), ("2026-01-01", "05:59", "Dec 31"), ("", "22:00", ""),
+      ("2026-08-03", "", ""), ("2026-08-03", "19:00", ""),
+    ] {
+      tab.type("Date", day)
+      tab.type("Time", at)
+      expect night_at_stake(tab) == night
+    }
+
+    survey.set_dark(at_hour(18), at_hour(8))
+    wait(5s)
+    expect night_at_stake(tab) == "Aug 3"
+    tab.type("Time", "07:00")
+    expect night_at_stake(tab) == "Aug 2"
+  })
+}
+
+test "the time that's offered in the evening gets the warning, and can be sent and corrected" {
+  play(() => {
+    survey = set_up()
+    move_clock(12h)  // It's 21:00.
+    tab = survey.ann.open_tab("/visits/new?recorder={survey.id("R1")}&turbine={survey.id("T1")}")
+    expect night_at_stake(tab) == "Mar 1"
+    tab.click("Passed")
+    tab.click("Log visit")
+    [visit] = survey.ann.send(Server.history.all()) else never
+    expect visit.said.time == at_hour(21)
+
+    tab.visit("/visits/{visit.id}/correct")
+    expect night_at_stake(tab) == "Mar 1"
+    tab.type("Time", "14:00")
+    expect night_at_stake(tab) == ""
+    tab.type("Time", "02:00")
+    expect night_at_stake(tab) == "Feb 28"
+    tab.click("Save correction")
+    expect survey.ann.send(Server.history.all())[0].said.time == at_hour(2)
+  })
+}
+
 // ## Whatever happens to the signal and the clocks
 
 // New York's clocks go forward on March 14.
@@ -257,7 +311,7 @@ test "a visit is saved for when it was begun, but for a day or a time that the s
     survey = set_up()
     survey.set_time_zone(zone.label)
     move_clock(24h * 13 - 2h - 2m)  // It's two minutes before New York's change.
-    tab = survey.ann.open_tab("/visits/new?recorder={survey.id("R1")}")
+    tab = survey.visit_form(survey.ann, "R1")
     if not has_signal { tab.set_network(:offline, optional: true) }
     live_through(tab, before)
 
