@@ -1,11 +1,14 @@
-import calls { Seen }
+import calls { Edit, Seen }
 import test_tabs { BrowserTab, css }
 import server/scenarios { kill, start, wait }
 import ./answers { download_csv }
 import ./august { at_base, august, collection, last_august, log_three_visits, setting_out, visit }
 import ./corrections
+import ./history
 import ./main { play }
-import ./survey { log_all }
+import ./recorders
+import ./records { Recorder }
+import ./survey { log_all, two_out }
 
 with scenarios, test_tabs
 
@@ -117,6 +120,24 @@ test "a move is refused once if a visit is added meanwhile, whether or not the p
     expect tab.texts(css(".facts dd"))[3] == "3"
     tab.click("Move it")
     expect survey.places(ids) == ["T1, T2", "T1, T2", "T1, T2"]
+  })
+}
+
+test "renaming a stay's turbine and its recorder doesn't stop a move that's been begun" {
+  play(() => {
+    survey = two_out()
+    id = survey.ann.send(Server.history.to_recorder(survey.id("R1")))[0].id
+    tab = survey.ann.open_tab("/visits/{id}")
+    tab.click("Move this stay")
+    tab.type("Right turbine", "T3")
+
+    survey.rename_turbine("T1", "North")
+    renaming = Edit.of(Recorder { name: "R1" }, Recorder { name: "Spare" })
+    _ = survey.lead.send(Server.recorders.update(survey.id("R1"), renaming))
+    wait(each(0s, 5s))
+    tab.click("Move it")
+    expect tab.texts(css("h1")) == ["Spare set out at T3"]
+    expect tab.texts(css(".change")) == ["Where: North → T3"]
   })
 }
 

@@ -6,7 +6,7 @@ import ./corrections
 import ./main { play }
 import ./recorders
 import ./records { Report, Season }
-import ./survey { at_hour, busy_survey, date, ids_by_name, log_all, set_up }
+import ./survey { at_hour, busy_survey, date, ids_by_name, log_all, set_up, two_out }
 import ./supplies { SupplyDetails }
 
 with scenarios
@@ -235,6 +235,34 @@ test "another season counts only its own nights, against its own number" with te
   })
 }
 
+test "of two seasons that are under way the later is shown, and removing them changes no visit"
+    with test_tabs {
+  play(() => {
+    survey = two_out()
+    trial = Season {
+      name: "Trial",
+      first_night: date("02-25"),
+      last_night: date("03-05"),
+      nights_needed: 2,
+    }
+
+    survey.lead.send(Server.seasons.add(trial))
+    tab = survey.ann.open_tab("/")
+    expect tab.is_visible("Trial · Feb 25 – Mar 5, 2027 · 2 nights needed at every turbine")
+
+    [thaw_row, trial_row] = survey.lead.send(Server.seasons.list()) else never
+    survey.lead.send(Server.seasons.remove(Seen.of(trial_row)))
+    tab.visit("/?season={trial_row.id}")
+    expect tab.is_visible("Thaw · Feb 20 – Mar 10, 2027 · 8 nights needed at every turbine")
+
+    survey.lead.send(Server.seasons.remove(Seen.of(thaw_row)))
+    tab.visit("/turbines/{survey.id("T1")}")
+    expect tab.texts(css("h1")) == ["The lead hasn't added a season yet."]
+    tab.visit("/visits")
+    expect tab.texts(css("tbody td:nth-child(2)")) == ["R2", "R1"]
+  })
+}
+
 test "the spreadsheet has a row for each turbine and each night that's over" with test_tabs {
   play(() => {
     tab = busy_survey().bo.open_tab("/")
@@ -243,6 +271,20 @@ test "the spreadsheet has a row for each turbine and each night that's over" wit
     expect rows[1] == ["T1", "2027-02-20", "Covered", "the next microphone test passed"]
     expect rows[15] == ["T2", "2027-02-25", "Lost", "the card was full"]
     expect rows[27] == ["T3", "2027-02-28", "Doubtful", "the microphone hasn't been tested since"]
+  })
+}
+
+test "the spreadsheet keeps a turbine's name in one cell, and doesn't let it run as a formula"
+    with test_tabs {
+  play(() => {
+    survey = two_out()
+    quoted: Text = `North, "old" mast`
+    survey.rename_turbine("T1", quoted)
+    survey.rename_turbine("T2", "=1+1")
+    rows = download_csv(survey.bo.open_tab("/"))
+    expect rows[0] == ["Turbine", "Night", "Result", "Reason"] and rows.all(row => row.size == 4)
+    expect rows[1..].map(row => row[0])
+      == List.filled(9, Text("'=1+1")) + List.filled(9, quoted) + List.filled(9, Text("T3"))
   })
 }
 

@@ -1,12 +1,13 @@
 import tasks
-import test_tabs { open_tab }
+import test_tabs { css, open_tab }
 import server/scenarios { TestClient, anonymous, checkpoint, start, wait }
-import ./account { mailed_code, signed_in }
+import ./account { mailed_code, sign_in_by_form, signed_in }
 import ./answers { refusal }
 import ./main { play }
 import ./people
 import ./reset
 import ./roles { Role }
+import ./survey { two_out }
 
 // Returns someone whom the admin has invited, and their account's id.
 pub fn invited(name: Str, role: Role = :surveyor) -> (TestClient, Text) {
@@ -76,6 +77,30 @@ test "a lead can put a name right, and a surveyor can't" with scenarios, test_ta
     office.type("Name on their visits", "Ann Reid")
     office.click("Save")
     expect ann.send(Server.account.my_name()) == "Ann Reid"
+  })
+}
+
+test "someone who is disabled and renamed keeps their visits, and their password once enabled"
+    with scenarios, test_tabs {
+  play(() => {
+    survey = two_out()
+    office = survey.lead.open_tab("/people")
+    office.click("Change ann@example.com")
+    office.click("Disable")
+    office.click("Change ann@example.com")
+    office.click("Rename")
+    office.type("Name on their visits", "Ann Reid")
+    office.click("Save")
+    expect survey.bo.open_tab("/visits").texts(css("tbody td:nth-child(8)"))
+      == ["Ann Reid", "Ann Reid"]
+
+    tab = open_tab("/", browser: "phone")
+    sign_in_by_form(tab, "ann", "a-password")
+    expect not tab.is_visible("Account menu")
+    office.click("Change ann@example.com")
+    office.click("Enable")
+    sign_in_by_form(tab, "ann", "a-password")
+    expect tab.is_visible("Account menu") and tab.is_visible("Ann Reid")
   })
 }
 

@@ -23,6 +23,29 @@ test "a lead adds recorders, and can't rename one to another's name" {
   })
 }
 
+test "a list of names can have 2,000 characters, and no more" {
+  play(() => {
+    tab = signed_in("admin").open_tab("/setup?part=recorders")
+    tab.type("Names", "A" + ",".repeat(2_000))
+    tab.click("Add recorders")
+    expect tab.is_visible("Add fewer at a time.") and tab.count(css("li strong")) == 0
+
+    tab.type("Names", "A" + ",".repeat(1_999))
+    tab.click("Add recorders")
+    expect tab.texts(css("li strong")) == ["A"]
+  })
+}
+
+test "names that were typed for turbines aren't offered for recorders" {
+  play(() => {
+    tab = signed_in("admin").open_tab("/setup?part=turbines")
+    tab.type("Names", "T1, T2")
+    if each(false, true) { tab.reload() }
+    tab.click(css("[role=tab]", text: "Recorders"))
+    expect tab.value("Names") == ""
+  })
+}
+
 test "two that an earlier release saved under one name can have their notes edited" {
   var db = State {}
   db.recorders.insert("first", Recorder { name: "WTG 1" })

@@ -8,9 +8,9 @@ import ./corrections
 import ./findings
 import ./history
 import ./main { play }
-import ./records { Report }
+import ./records { Loss, Report }
 import ./stays
-import ./survey { Survey, log_all }
+import ./survey { Survey, date, log_all, two_out }
 
 with scenarios, test_tabs
 
@@ -86,5 +86,26 @@ test "the warning comes and goes as the visits are corrected" {
     correct(survey, collected, report => report.day = august(5))
     wait(5s)
     expect warnings(tab).is_empty()
+  })
+}
+
+test "the warning counts its findings, and lists the latest first night first" {
+  play(() => {
+    survey = two_out()
+    var filled = [("R1", "02-22"), ("R2", "02-24")]
+    if each(false, true) { filled.reverse() }
+    for (recorder, night) in filled {
+      loss = Loss { cause: :card, first_night: date(night) }
+      _ = survey.bo.send(Server.findings.record(survey.id(recorder), loss))
+    }
+
+    for visit in survey.ann.send(Server.history.all()) {
+      seen = Seen.of(survey.ann.send(Server.history.one(visit.id)).report)
+      survey.ann.send(Server.corrections.strike_out(visit.id, seen, "Never set out"))
+    }
+
+    tab = survey.bo.open_tab("/")
+    expect tab.is_visible("2 findings are about a recorder that stood at no turbine that night.")
+    expect warnings(tab) == ["R2, on the night of Feb 24, 2027", "R1, on the night of Feb 22, 2027"]
   })
 }

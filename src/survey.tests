@@ -9,7 +9,7 @@ import ./account { signed_in }
 import ./farm
 import ./history
 import ./people { invited }
-import ./records { Farm, Report, Season }
+import ./records { Farm, Name, Report, Season, Turbine }
 import ./recorders
 import ./seasons
 import ./supplies { SupplyDetails }
@@ -105,6 +105,10 @@ pub fn Survey.set_time_zone(self, time_zone: Str) {
 pub fn Survey.set_dark(self, dusk: Dusk, dawn: Dawn) {
   saved = @lead.send(Server.farm.details())
   _ = @lead.send(Server.farm.update(Edit.of(saved, Farm { ..saved, dusk, dawn })))
+}
+
+pub fn Survey.rename_turbine(self, was: Name, name: Name) {
+  _ = @lead.send(Server.turbines.update(@id(was), Edit.of(Turbine { name: was }, Turbine { name })))
 }
 
 pub fn Survey.remove_turbine(self, name: Str) {

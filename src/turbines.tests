@@ -33,6 +33,24 @@ test "if one of the names is taken, none of them is added" {
   })
 }
 
+test "a list needs at least one name, and each can have 60 characters" {
+  play(() => {
+    tab = signed_in("admin").open_tab("/setup?part=turbines")
+    for (names, reason) in [
+      (Text(" , ,"), "Enter at least one name."),
+      ("T7, {"x".repeat(61)}", "Keep each name to 60 characters."),
+    ] {
+      tab.type("Names", names)
+      tab.click("Add turbines")
+      expect tab.is_visible(reason) and tab.count(css("li strong")) == 0
+    }
+
+    tab.type("Names", "é".repeat(60))
+    tab.click("Add turbines")
+    expect tab.texts(css("li strong")) == ["é".repeat(60)]
+  })
+}
+
 test "two that an earlier release saved under one name can have their notes edited" {
   var db = State {}
   db.turbines.insert("first", Turbine { name: "WTG 1" })
