@@ -4,8 +4,8 @@ import extra/text_order
 import server/backend { Staff, Tx }
 import ./access
 import ./name_list { NameList }
-import ./names { key_of }
 import ./records { Recorder }
+import ./setup_names
 import ./state { State }
 
 pub data ListedRecorder { key id: Text, recorder: Recorder }
@@ -47,12 +47,7 @@ export mutation remove(_: Staff, edit db: State, seen: Seen<ListedRecorder>) {
   db.removed.insert(id, seen.value.recorder.name)
 }
 
-// A name that's left alone may be one that an older survey has twice.
-fn save(edit db: State, id: Str, recorder: Recorder) {
-  alike = db.recorders.all_with_key(it => it.name, key_of(recorder.name)).keys()
-  if db.recorders.get(id)?.name != recorder.name and alike.any(other => other != id) {
-    fail calls.invalid("There's already a recorder called {recorder.name}.")
-  }
-
+pub fn save(edit db: State, id: Str, recorder: Recorder) {
+  setup_names.check_free(db, :recorder, id, recorder.name)
   db.recorders.put(id, recorder)
 }

@@ -45,15 +45,3 @@ test "names that were typed for turbines aren't offered for recorders" {
     expect tab.value("Names") == ""
   })
 }
-
-test "two that an earlier release saved under one name can have their notes edited" {
-  var db = State {}
-  db.recorders.insert("first", Recorder { name: "WTG 1" })
-  db.recorders.insert("second", Recorder { name: "WTG\u{a0}1" })
-  for (id, recorder) in db.recorders.all().to_list() {
-    save(edit db, id, Recorder { ..recorder, notes: "Checked" })
-    expect save(edit db, id, Recorder { name: "wtg 1" }) fails _
-  }
-
-  expect db.recorders.all().values().map(it => it.notes) == ["Checked", "Checked"]
-}

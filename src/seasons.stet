@@ -2,8 +2,8 @@
 import calls { Edit, Seen }
 import server/backend { Staff, Tx }
 import ./access
-import ./names { key_of }
 import ./records { Season }
+import ./setup_names
 import ./state { State }
 
 pub data ListedSeason { key id: Text, season: Season }
@@ -37,12 +37,7 @@ export mutation remove(_: Staff, edit db: State, seen: Seen<ListedSeason>) {
   db.seasons.remove(id)
 }
 
-// A name that's left alone may be one that an older survey has twice.
-fn save(edit db: State, id: Str, season: Season) {
-  alike = db.seasons.all_with_key(it => it.name, key_of(season.name)).keys()
-  if db.seasons.get(id)?.name != season.name and alike.any(other => other != id) {
-    fail calls.invalid("There's already a season called {season.name}.")
-  }
-
+pub fn save(edit db: State, id: Str, season: Season) {
+  setup_names.check_free(db, :season, id, season.name)
   db.seasons.put(id, season)
 }

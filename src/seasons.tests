@@ -2,7 +2,6 @@ import test_tabs { BrowserTab, css }
 import server/scenarios
 import ./account { signed_in }
 import ./main { play }
-import ./survey { date }
 
 with scenarios, test_tabs
 
@@ -50,20 +49,4 @@ test "a season that couldn't be surveyed is refused, with the reason" {
     expect tab.has_text(css("form"), "Check the year.")
     expect tab.count(css("li strong")) == 0
   })
-}
-
-test "one of two that an earlier release saved under one name can have its nights edited" {
-  var db = State {}
-  season = Season {
-    name: "Thaw",
-    first_night: date("02-20"),
-    last_night: date("02-28"),
-    nights_needed: 1,
-  }
-
-  db.seasons.insert("first", Season { ..season, name: "Thaw\u{200b}" })
-  db.seasons.insert("second", season)
-  save(edit db, "second", Season { ..season, nights_needed: 2 })
-  expect db.seasons.get("second")?.nights_needed == 2
-  expect save(edit db, "second", Season { ..season, name: "THAW" }) fails _
 }

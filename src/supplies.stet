@@ -4,9 +4,9 @@ import extra/text_order
 import server/backend { Staff, Tx }
 import ../share/supply_kind { SupplyKind }
 import ./access
-import ./indexes { supply_key }
 import ./logbook
 import ./records { Name, NightCount, Supply }
+import ./setup_names
 import ./state { State }
 
 // A supply's kind is left out, so that a card can't be turned into a battery once it's been fitted.
@@ -69,13 +69,7 @@ export mutation remove(_: Staff, edit db: State, seen: Seen<ListedSupply>) {
   db.removed.insert(id, seen.value.details.name)
 }
 
-// A name that's left alone may be one that an older survey has twice.
-fn checked(db: State, id: Str, kind: SupplyKind, details: SupplyDetails) -> Supply {
-  supply = Supply { kind, name: details.name, nights: details.nights }
-  alike = db.supplies.all_with_key(it => it.kind_and_name, supply_key(kind, supply.name)).keys()
-  if db.supplies.get(id)?.name != supply.name and alike.any(other => other != id) {
-    fail calls.invalid("There's already a type of {kind.noun} called {supply.name}.")
-  }
-
-  supply
+pub fn checked(db: State, id: Str, kind: SupplyKind, details: SupplyDetails) -> Supply {
+  setup_names.check_free(db, :supply(kind), id, details.name)
+  Supply { kind, name: details.name, nights: details.nights }
 }

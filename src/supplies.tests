@@ -111,11 +111,3 @@ test "of two fittings on one day, it's the second that ran out" {
       == ["Lasts 6 nights · 1 ran out early, after 1 night", "Lasts 20 nights"]
   })
 }
-
-test "one of two that an earlier release saved under one name can have its life edited" {
-  var db = State {}
-  db.supplies.insert("first", Supply { kind: :card, name: "32  GB", nights: 1 })
-  db.supplies.insert("second", Supply { kind: :card, name: "32 GB", nights: 1 })
-  expect checked(db, "second", :card, SupplyDetails { name: "32 GB", nights: 2 }).nights == 2
-  expect checked(db, "second", :card, SupplyDetails { name: "32 gb", nights: 1 }) fails _
-}

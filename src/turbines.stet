@@ -4,8 +4,8 @@ import extra/text_order
 import server/backend { Staff, Tx }
 import ./access
 import ./name_list { NameList }
-import ./names { key_of }
 import ./records { Turbine }
+import ./setup_names
 import ./state { State }
 
 pub data ListedTurbine { key id: Text, turbine: Turbine }
@@ -41,12 +41,7 @@ export mutation remove(_: Staff, edit db: State, seen: Seen<ListedTurbine>) {
   db.removed.insert(id, seen.value.turbine.name)
 }
 
-// A name that's left alone may be one that an older survey has twice.
-fn save(edit db: State, id: Str, turbine: Turbine) {
-  alike = db.turbines.all_with_key(it => it.name, key_of(turbine.name)).keys()
-  if db.turbines.get(id)?.name != turbine.name and alike.any(other => other != id) {
-    fail calls.invalid("There's already a turbine called {turbine.name}.")
-  }
-
+pub fn save(edit db: State, id: Str, turbine: Turbine) {
+  setup_names.check_free(db, :turbine, id, turbine.name)
   db.turbines.put(id, turbine)
 }

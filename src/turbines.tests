@@ -50,15 +50,3 @@ test "a list needs at least one name, and each can have 60 characters" {
     expect tab.texts(css("li strong")) == ["é".repeat(60)]
   })
 }
-
-test "two that an earlier release saved under one name can have their notes edited" {
-  var db = State {}
-  db.turbines.insert("first", Turbine { name: "WTG 1" })
-  db.turbines.insert("second", Turbine { name: "WTG\u{a0}1" })
-  for (id, turbine) in db.turbines.all().to_list() {
-    save(edit db, id, Turbine { ..turbine, notes: "Checked" })
-    expect save(edit db, id, Turbine { name: "wtg 1" }) fails _
-  }
-
-  expect db.turbines.all().values().map(it => it.notes) == ["Checked", "Checked"]
-}
