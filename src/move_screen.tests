@@ -6,8 +6,8 @@ import ./august { at_base, august, collection, last_august, log_three_visits, se
 import ./corrections
 import ./history
 import ./main { play }
+import ./name_list { Named }
 import ./recorders
-import ./records { Recorder }
 import ./survey { log_all, two_out }
 
 with scenarios, test_tabs
@@ -132,7 +132,7 @@ test "renaming a stay's turbine and its recorder doesn't stop a move that's been
     tab.type("Right turbine", "T3")
 
     survey.rename_turbine("T1", "North")
-    renaming = Edit.of(Recorder { name: "R1" }, Recorder { name: "Spare" })
+    renaming = Edit.of(Named { name: "R1" }, Named { name: "Spare" })
     _ = survey.lead.send(Server.recorders.update(survey.id("R1"), renaming))
     wait(each(0s, 5s))
     tab.click("Move it")

@@ -1,8 +1,12 @@
-// Turbines and recorders are entered several at a time, as in "T1, T2, T3".
+// What a lead types for turbines and recorders, which share their forms.
 import calls
 import unicode
-import ./records { Name }
+import ./records { Name, Notes }
 
+// What can be edited of one.
+pub data Named { name: Name, notes: Notes = "" }
+
+// They're added several at a time, as in "T1, T2, T3".
 pub type NameList = Text where it.char_count() <= 2_000, "Add fewer at a time."
 
 pub fn split(names: NameList) -> List<Name> {

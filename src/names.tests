@@ -4,9 +4,10 @@ import unicode
 import server/scenarios { TestClient }
 import ./account { signed_in }
 import ./main { play }
+import ./name_list { Named }
 import ./people { invited, taken, try_inviting, try_renaming }
 import ./recorders
-import ./records { Name, Recorder, Season, Turbine }
+import ./records { Name, Season }
 import ./seasons
 import ./supplies { SupplyDetails }
 import ./survey { date }
@@ -126,9 +127,9 @@ fn rename(lead: TestClient, kind: Kind, at: Int, name: Text) {
   match kind {
     :person => _ = lead.send(Server.people.rename(id, Edit.of(was, name)))
     :turbine =>
-      _ = lead.send(Server.turbines.update(id, Edit.of(Turbine { name: was }, Turbine { name })))
+      _ = lead.send(Server.turbines.update(id, Edit.of(Named { name: was }, Named { name })))
     :recorder =>
-      _ = lead.send(Server.recorders.update(id, Edit.of(Recorder { name: was }, Recorder { name })))
+      _ = lead.send(Server.recorders.update(id, Edit.of(Named { name: was }, Named { name })))
     :season =>
       _ = lead.send(Server.seasons.update(id, Edit.of(season_called(was), season_called(name))))
     :battery | :card => {

@@ -1,7 +1,8 @@
 import test_tabs { css }
-import server/scenarios
+import server/scenarios { wait }
 import ./account { signed_in }
 import ./main { play }
+import ./survey { set_up }
 
 with scenarios, test_tabs
 
@@ -20,6 +21,27 @@ test "a lead adds recorders, and can't rename one to another's name" {
     tab.click("Remove R3")
     tab.click("Remove")
     expect tab.texts(css("li strong")) == ["R1", "Spare"]
+  })
+}
+
+test "removing a recorder is stopped once if another lead has edited it meanwhile" {
+  play(() => {
+    lead = set_up().lead
+    tab = lead.open_tab("/setup?part=recorders")
+    other = lead.open_tab("/setup?part=recorders", browser: "laptop")
+    other.click("Edit R1")
+    other.type("Model or serial number", "SM4")
+    other.click("Save")
+    wait(each(0s, 5s))
+    tab.click("Remove R1")
+    tab.click("Remove")
+    expect tab.has_text(css("body"), "has changed since")
+    expect tab.texts(css("li strong, li small")) == ["R1", "SM4", "R2", "R3"]
+
+    wait(5s)
+    tab.click("Remove R1")
+    tab.click("Remove")
+    expect tab.texts(css("li strong")) == ["R2", "R3"]
   })
 }
 

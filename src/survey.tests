@@ -8,8 +8,9 @@ import ../share/mic_test { MicTest }
 import ./account { signed_in }
 import ./farm
 import ./history
+import ./name_list { Named }
 import ./people { invited }
-import ./records { Farm, Name, Report, Season, Turbine }
+import ./records { Farm, Name, Report, Season }
 import ./recorders
 import ./seasons
 import ./supplies { SupplyDetails }
@@ -108,7 +109,7 @@ pub fn Survey.set_dark(self, dusk: Dusk, dawn: Dawn) {
 }
 
 pub fn Survey.rename_turbine(self, was: Name, name: Name) {
-  _ = @lead.send(Server.turbines.update(@id(was), Edit.of(Turbine { name: was }, Turbine { name })))
+  _ = @lead.send(Server.turbines.update(@id(was), Edit.of(Named { name: was }, Named { name })))
 }
 
 pub fn Survey.remove_turbine(self, name: Str) {

@@ -3,7 +3,7 @@ import calls { Edit, Seen }
 import extra/text_order
 import server/backend { Staff, Tx }
 import ./access
-import ./name_list { NameList }
+import ./name_list { NameList, Named }
 import ./records { Turbine }
 import ./setup_names
 import ./state { State }
@@ -25,11 +25,11 @@ export mutation add(_: Staff, edit db: State, edit tx: Tx, names: NameList) {
   for name in name_list.split(names) { save(edit db, tx.new_id(), Turbine { name }) }
 }
 
-// allow(mass-assignment): a lead may set every field.
-export mutation update(_: Staff, edit db: State, id: Text, change: Edit<Turbine>) -> Turbine {
-  turbine = change.over(access.turbine(db, id))
-  save(edit db, id, turbine)
-  turbine
+export mutation update(_: Staff, edit db: State, id: Text, change: Edit<Named>) -> Named {
+  saved = access.turbine(db, id)
+  named = change.over(Named { name: saved.name, notes: saved.notes })
+  save(edit db, id, Turbine { name: named.name, notes: named.notes })
+  named
 }
 
 // allow(mass-assignment): what was seen is only compared.

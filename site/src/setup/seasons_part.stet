@@ -1,4 +1,3 @@
-import calls
 import editing { Draft }
 import widgets/dialog
 import ../../../src/records { Season }
@@ -37,18 +36,14 @@ pub view SeasonsPart(all: List<ListedSeason>) {
 view SeasonRow(listed: ListedSeason) {
   live season = listed.season
   live dates = words.dates(@season.first_night, @season.last_night)
-  live decision = calls.deciding_on(listed)
-  var is_editing = false
 
   <Row
+    listed={listed}
     name={@season.name}
     detail="{@dates} · {words.nights(@season.nights_needed)} at every turbine"
-    on.edit={@is_editing = true}
-    on.remove={await Server.seasons.remove(@decision.seen)}
+    on.remove={await Server.seasons.remove(value)}
   >
-    if @is_editing {
-      <SeasonEditor listed={listed} on.close={@is_editing = false}/>
-    }
+    view editor(it) { <SeasonEditor listed={listed} on.close={it.close()}/> }
   </Row>
 }
 

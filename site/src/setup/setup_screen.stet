@@ -8,10 +8,9 @@ import ../../../src/supplies
 import ../../../src/turbines
 import ../layout { Shell }
 import ./farm_part { FarmPart }
-import ./recorders_part { RecordersPart }
+import ./named_parts { RecordersPart, TurbinesPart }
 import ./seasons_part { SeasonsPart }
 import ./supplies_part { SuppliesPart }
-import ./turbines_part { TurbinesPart }
 
 view SetupScreen(edit part: SetupStep = :farm) at "/setup" in Shell {
   live details = await Server.farm.details()

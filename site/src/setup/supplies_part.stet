@@ -1,5 +1,4 @@
 // The types of battery, or of card.
-import calls
 import editing { Draft }
 import widgets/dialog
 import ../../../share/supply_kind { SupplyKind }
@@ -51,18 +50,13 @@ fn life_in_words(nights: Int, early: RanOutEarly?) -> Text {
 }
 
 view SupplyRow(supply: ListedSupply, early: RanOutEarly?) {
-  live decision = calls.deciding_on(supply)
-  var is_editing = false
-
   <Row
+    listed={supply}
     name={supply.details.name}
     detail={life_in_words(supply.details.nights, early)}
-    on.edit={@is_editing = true}
-    on.remove={await Server.supplies.remove(@decision.seen)}
+    on.remove={await Server.supplies.remove(value)}
   >
-    if @is_editing {
-      <SupplyEditor supply={supply} on.close={@is_editing = false}/>
-    }
+    view editor(it) { <SupplyEditor supply={supply} on.close={it.close()}/> }
   </Row>
 }
 
