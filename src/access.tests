@@ -56,7 +56,6 @@ test "a visitor can do nothing but sign in or choose a password" with scenarios 
     expect exports.filter(path => anonymous().post(path, "\{}").status() != 401).sorted()
       == open_to_visitors
 
-    // The accounts' tests follow share/joining.stet, so they'd pass if it let anyone in.
     joining = Server.account.join("Eve", "eve@example.com", "a-password", none)
     expect anonymous().send(joining) fails e and e.message == "You need an invitation to join."
   })

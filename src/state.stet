@@ -50,8 +50,9 @@ pub State is saved_state.Stored {
   keeps_jobs = true
   staff_role = Role.lead.rank()
 
-  // This runs after every change, whichever mutation, job or sign-up made it. If a rule is broken,
-  // nothing is saved. Each `proved require` has `stet prove` show that no mutation breaks its rule.
+  // This runs after every change, whether a mutation, a job or a start made it. If a rule is
+  // broken, nothing is saved. Each `proved require` has `stet prove` show that no mutation breaks
+  // its rule.
   fn rules(before: State, after: State, edit tx: saved_state.Tx) {
     // A new table won't compile until it's listed here, as a reminder to give it a rule.
     State {
@@ -68,7 +69,8 @@ pub State is saved_state.Stored {
 
     is_lead = tx.role >= Role.lead.rank()
 
-    // Visits are signed with these names, so all that a surveyor may do is give theirs on joining.
+    // Visits are signed with these names, so a surveyor can't change theirs. An account with no
+    // name may give itself one, as an admin's does when it's added at start-up.
     only_own_name = names.all_changes(before.names, (member_id, old_name, _) => {
       member_id == tx.user_id and old_name is none
     })
