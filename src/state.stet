@@ -56,7 +56,7 @@ pub State is saved_state.Stored {
   fn rules(before: State, after: State, edit tx: saved_state.Tx) {
     // A new table won't compile until it's listed here, as a reminder to give it a rule.
     State {
-      names,
+      names: _,
       farm: _,
       seasons: _,
       turbines: _,
@@ -69,95 +69,109 @@ pub State is saved_state.Stored {
 
     is_lead = tx.role >= Role.lead.rank()
 
-    // Visits are signed with these names, so a surveyor can't change theirs. An account with no
-    // name may give itself one, as an admin's does when it's added at start-up.
-    only_own_name = names.all_changes(before.names, (member_id, old_name, _) => {
-      member_id == tx.user_id and old_name is none
-    })
+    // ## People
 
-    may_name = only_own_name or is_lead
-    kept_signing = tx.keeps_rule("only a lead can change a name, or give someone else's", may_name)
-    proved require kept_signing
+    may_name_people = names_only_self(before, after, tx.user_id) or is_lead
+    kept_who_names_people =
+      tx.keeps_rule("only a lead can change a name, or give someone else's", may_name_people)
+    proved require kept_who_names_people
 
-    is_free =
+    are_people_distinct =
       gives_only_free_names(before, after, tx.user_id, is_admin: tx.role >= Role.admin.rank())
-    tx.guard_rule("nobody is given a name that another account has", is_free)
+    tx.guard_rule("nobody is given a name that another account has", are_people_distinct)
 
-    is_distinct = sets_up_only_free_names(before, after)
-    tx.guard_rule("nothing in the setup is given a name that's taken", is_distinct)
+    // ## The setup
+
+    is_setup_distinct = sets_up_only_free_names(before, after)
+    tx.guard_rule("nothing in the setup is given a name that's taken", is_setup_distinct)
 
     may_set_up = is_lead or is_setup_unchanged(before, after)
-    kept_setup = tx.keeps_rule("only a lead can change the setup", may_set_up)
-    proved require kept_setup
+    kept_who_sets_up = tx.keeps_rule("only a lead can change the setup", may_set_up)
+    proved require kept_who_sets_up
 
-    // Otherwise a visit that fitted a card could be left naming a battery.
-    kept_kinds = tx.keeps_rule("a battery or a card keeps its kind", keeps_kinds(before, after))
-    proved require kept_kinds
+    kept_supply_kinds =
+      tx.keeps_rule("a battery or a card keeps its kind", keeps_kinds(before, after))
+    proved require kept_supply_kinds
 
-    is_own_log = are_logged_by(before, after, tx.user_id)
-    kept_names = tx.keeps_rule("nobody logs a visit in someone else's name", is_own_log)
-    proved require kept_names
+    kept_removed_names =
+      tx.keeps_rule("what's removed leaves its name", leaves_names(before, after))
+    proved require kept_removed_names
 
-    is_own_correction = corrects_only_own(before, after, tx.user_id)
-    kept_corrections = tx.keeps_rule("nobody can correct someone else's visit", is_own_correction)
-    proved require kept_corrections
+    // ## Visits
 
-    may_strike = may_strike_out(before, after, tx.user_id, is_lead)
-    kept_strikes = tx.keeps_rule("only its surveyor or a lead can strike a visit out", may_strike)
-    proved require kept_strikes
+    may_log = are_logged_by(before, after, tx.user_id)
+    kept_who_logs = tx.keeps_rule("nobody logs a visit in someone else's name", may_log)
+    proved require kept_who_logs
 
-    kept_history = tx.keeps_rule("nothing is erased from the log", erases_nothing(before, after))
-    proved require kept_history
+    may_correct = corrects_only_own(before, after, tx.user_id)
+    kept_who_corrects = tx.keeps_rule("nobody can correct someone else's visit", may_correct)
+    proved require kept_who_corrects
 
-    kept_removed = tx.keeps_rule("what's removed leaves its name", leaves_names(before, after))
-    proved require kept_removed
+    may_strike_visit = may_strike_visits_out(before, after, tx.user_id, is_lead)
+    kept_who_strikes_visits =
+      tx.keeps_rule("only its surveyor or a lead can strike a visit out", may_strike_visit)
+    proved require kept_who_strikes_visits
 
-    is_true = makes_nothing_up(before, after, tx.now)
-    kept_truth = tx.keeps_rule("nothing in a visit's history is made up", is_true)
-    proved require kept_truth
+    kept_history_whole =
+      tx.keeps_rule("nothing is erased from the log", erases_nothing(before, after))
+    proved require kept_history_whole
 
-    has_come = have_times_come(before, after, tx.now)
-    kept_times = tx.keeps_rule("nobody logs a visit for a time that hasn't come", has_come)
-    proved require kept_times
+    is_history_true = makes_nothing_up(before, after, tx.now)
+    kept_history_true = tx.keeps_rule("nothing in a visit's history is made up", is_history_true)
+    proved require kept_history_true
 
-    is_signed = are_recorded_by(before, after, tx.user_id, tx.now)
-    kept_authors = tx.keeps_rule("a finding says truly who recorded it, and when", is_signed)
-    proved require kept_authors
+    are_times_past = have_times_come(before, after, tx.now)
+    kept_times_past =
+      tx.keeps_rule("nobody logs a visit for a time that hasn't come", are_times_past)
+    proved require kept_times_past
 
-    is_intact = keeps_findings(before, after)
-    kept_findings = tx.keeps_rule("no finding is reworded or erased", is_intact)
-    proved require kept_findings
+    // ## Findings
 
-    may_withdraw = may_strike_findings_out(before, after, tx.user_id, is_lead, tx.now)
-    kept_standing =
-      tx.keeps_rule("only its author or a lead can strike a finding out", may_withdraw)
-    proved require kept_standing
+    are_findings_signed = are_recorded_by(before, after, tx.user_id, tx.now)
+    kept_findings_signed =
+      tx.keeps_rule("a finding says truly who recorded it, and when", are_findings_signed)
+    proved require kept_findings_signed
 
-    was_out = are_of_past_nights_out(before, after, tx.now)
-    kept_nights =
-      tx.keeps_rule("a new finding is about the past, from a night at a turbine", was_out)
-    proved require kept_nights
+    kept_findings_whole =
+      tx.keeps_rule("no finding is reworded or erased", keeps_findings(before, after))
+    proved require kept_findings_whole
+
+    may_strike_finding = may_strike_findings_out(before, after, tx.user_id, is_lead, tx.now)
+    kept_who_strikes_findings =
+      tx.keeps_rule("only its author or a lead can strike a finding out", may_strike_finding)
+    proved require kept_who_strikes_findings
+
+    are_findings_past = are_of_past_nights_out(before, after, tx.now)
+    kept_findings_past =
+      tx.keeps_rule("a new finding is about the past, from a night at a turbine", are_findings_past)
+    proved require kept_findings_past
   }
 
   // These also run on all of the rows when a new release starts.
   fn invariants(before: State, after: State, edit checks: saved_state.Checks) {
-    is_in_one_place = are_in_one_place(before, after)
-    kept_one_place = checks.keeps_rule("a recorder is never in two places at once", is_in_one_place)
+    kept_one_place = checks.keeps_rule(
+      "a recorder is never in two places at once",
+      are_in_one_place(before, after),
+    )
     proved require kept_one_place
 
-    is_known = name_only_the_setup(before, after)
-    kept_references = checks.keeps_rule("a visit only names what's in the setup", is_known)
-    proved require kept_references
+    kept_visits_in_setup = checks.keeps_rule(
+      "a visit only names what's in the setup",
+      name_only_the_setup(before, after),
+    )
+    proved require kept_visits_in_setup
 
-    is_still_there = keeps_what_is_named(before, after)
-    kept_named = checks.keeps_rule("what a visit names isn't removed", is_still_there)
-    proved require kept_named
+    kept_what_visits_name =
+      checks.keeps_rule("what a visit names isn't removed", keeps_what_is_named(before, after))
+    proved require kept_what_visits_name
 
-    has_recorders = keeps_found_recorders(before, after)
-    kept_recorders = checks.keeps_rule("a finding's recorder is in the setup", has_recorders)
-    proved require kept_recorders
+    kept_finding_recorders = checks.keeps_rule(
+      "a finding's recorder is in the setup",
+      keeps_found_recorders(before, after),
+    )
+    proved require kept_finding_recorders
 
-    kept_zone = checks.keeps_rule("the time zone exists", has_known_time_zone(before, after))
-    proved require kept_zone
+    kept_time_zone = checks.keeps_rule("the time zone exists", has_known_time_zone(before, after))
+    proved require kept_time_zone
   }
 }

@@ -1,5 +1,14 @@
-// The test behind each of the rules in state.stet. Each looks only at the rows that have changed.
+// The test behind each of the rules in state.stet, in the same order. Each looks only at the rows
+// that have changed.
 part of state
+
+// ## People
+
+// Visits are signed with these names, so a surveyor can't change theirs. An account with no name
+// may give itself one, as an admin's does when it's added at start-up.
+fn names_only_self(before: State, after: State, user_id: Str) -> Bool {
+  after.names.all_changes(before.names, (id, old_name, _) => id == user_id and old_name is none)
+}
 
 // An admin only gives themselves a first name as they're added at start-up, which must always work.
 fn gives_only_free_names(before: State, after: State, user_id: Str, is_admin: Bool) -> Bool {
@@ -9,6 +18,8 @@ fn gives_only_free_names(before: State, after: State, user_id: Str, is_admin: Bo
     is_new_admin or after.names.count_by(it => it.name, key_of(name)) <= 1
   })
 }
+
+// ## The setup
 
 // This only tests a new name, since an older survey may have two that look the same.
 fn sets_up_only_free_names(before: State, after: State) -> Bool {
@@ -44,6 +55,35 @@ fn is_setup_unchanged(before: State, after: State) -> Bool {
     and after.removed.all_changes(before.removed, (_, _, _) => false)
 }
 
+// Otherwise a visit that fitted a card could be left naming a battery.
+fn keeps_kinds(before: State, after: State) -> Bool {
+  after.supplies.all_changes(before.supplies, (_, old_supply, new_supply) => {
+    old_supply is none or new_supply is none or new_supply?.kind == old_supply?.kind
+  })
+}
+
+// A history has only ids, so without their names it would no longer say what the visit had said.
+// This is inline so that the proof can follow it through a loop that adds several turbines.
+inline fn leaves_names(before: State, after: State) -> Bool {
+  State { turbines, recorders, supplies, removed, .. } = after
+  names_turbines = turbines.all_changes(before.turbines, (id, old_row, new_row) => {
+    new_row is not none or removed.get(id) == old_row?.name
+  })
+
+  names_recorders = recorders.all_changes(before.recorders, (id, old_row, new_row) => {
+    new_row is not none or removed.get(id) == old_row?.name
+  })
+
+  names_supplies = supplies.all_changes(before.supplies, (id, old_row, new_row) => {
+    new_row is not none or removed.get(id) == old_row?.name
+  })
+
+  keeps_names = removed.all_old_rows(before.removed, _ => false)
+  names_turbines and names_recorders and names_supplies and keeps_names
+}
+
+// ## Visits
+
 fn are_logged_by(before: State, after: State, user_id: Str) -> Bool {
   after.visits.all_new_values(before.visits, visit => visit.surveyor_id, id => id == user_id)
 }
@@ -56,7 +96,7 @@ fn corrects_only_own(before: State, after: State, user_id: Str) -> Bool {
   })
 }
 
-fn may_strike_out(before: State, after: State, user_id: Str, is_lead: Bool) -> Bool {
+fn may_strike_visits_out(before: State, after: State, user_id: Str, is_lead: Bool) -> Bool {
   after.visits.all_new_values(
     before.visits,
     visit => (visit.strike, visit.surveyor_id),
@@ -79,26 +119,6 @@ fn keeps_history(earlier: Visit, later: Visit) -> Bool {
     and later.corrections.size >= count
     and later.corrections[..count] == earlier.corrections
     and (later.report == earlier.report or later.corrections.get(count)?.earlier == earlier.report)
-}
-
-// A history has only ids, so without their names it would no longer say what the visit had said.
-// This is inline for the same reason as `keeps_what_is_named`.
-inline fn leaves_names(before: State, after: State) -> Bool {
-  State { turbines, recorders, supplies, removed, .. } = after
-  names_turbines = turbines.all_changes(before.turbines, (id, old_row, new_row) => {
-    new_row is not none or removed.get(id) == old_row?.name
-  })
-
-  names_recorders = recorders.all_changes(before.recorders, (id, old_row, new_row) => {
-    new_row is not none or removed.get(id) == old_row?.name
-  })
-
-  names_supplies = supplies.all_changes(before.supplies, (id, old_row, new_row) => {
-    new_row is not none or removed.get(id) == old_row?.name
-  })
-
-  keeps_names = removed.all_old_rows(before.removed, _ => false)
-  names_turbines and names_recorders and names_supplies and keeps_names
 }
 
 fn makes_nothing_up(before: State, after: State, now: Moment) -> Bool {
@@ -132,68 +152,6 @@ fn have_times_come(before: State, after: State, now: Moment) -> Bool {
       day < local.date or (day == local.date and time <= local.time)
     },
   )
-}
-
-// A visit that's moved to another recorder could leave a clash in either one's log. Each log is
-// read just once, since a move changes every visit of a stay.
-fn are_in_one_place(before: State, after: State) -> Bool {
-  var cleared = Set<Text>()
-  after.visits.all_changes(before.visits, (_, old_visit, new_visit) => {
-    has_no_clash(after, old_visit, edit cleared) and has_no_clash(after, new_visit, edit cleared)
-  })
-}
-
-// `cleared` has the recorders that are already known to have none.
-fn has_no_clash(db: State, visit: Visit?, edit cleared: Set<Text>) -> Bool {
-  recorder_id = visit?.report.recorder_id else return true
-  if cleared.has(recorder_id) { return true }
-  if logbook.clash(db, recorder_id) is not none { return false }
-  cleared.add(recorder_id)
-  true
-}
-
-fn name_only_the_setup(before: State, after: State) -> Bool {
-  after.visits.all_new_values(
-    before.visits,
-    visit => visit.report,
-    report => is_in_setup(after, report),
-  )
-}
-
-fn is_in_setup(db: State, report: Report) -> Bool {
-  db.recorders.has(report.recorder_id)
-    and (report.turbine_id is not some(turbine) or db.turbines.has(turbine))
-    and (report.battery_id is not some(battery) or db.supplies.get(battery)?.kind == :battery)
-    and (report.card_id is not some(card) or db.supplies.get(card)?.kind == :card)
-}
-
-// This is inline so that the proof can follow it through a loop that adds several turbines.
-inline fn keeps_what_is_named(before: State, after: State) -> Bool {
-  State { turbines, recorders, supplies, visits, .. } = after
-  keeps_turbines = turbines.all_changes(before.turbines, (id, _, _) => {
-    turbines.has(id) or visits.count_by(it => it.turbine, id) == 0
-  })
-
-  keeps_recorders = recorders.all_changes(before.recorders, (id, _, _) => {
-    recorders.has(id) or visits.count_by(it => it.recorder, id) == 0
-  })
-
-  keeps_supplies = supplies.all_changes(before.supplies, (id, _, _) => {
-    supplies.has(id) or visits.count_by(it => it.supply, id) == 0
-  })
-
-  keeps_turbines and keeps_recorders and keeps_supplies
-}
-
-fn keeps_kinds(before: State, after: State) -> Bool {
-  after.supplies.all_changes(before.supplies, (_, old_supply, new_supply) => {
-    old_supply is none or new_supply is none or new_supply?.kind == old_supply?.kind
-  })
-}
-
-// A start compares the saved zone with UTC, so any other is looked up then too.
-fn has_known_time_zone(before: State, after: State) -> Bool {
-  after.farm.time_zone == before.farm.time_zone or tzdata.load(after.farm.time_zone) is not none
 }
 
 // ## Findings
@@ -237,7 +195,60 @@ fn are_of_past_nights_out(before: State, after: State, now: Moment) -> Bool {
   })
 }
 
-// This is inline for the same reason as `keeps_what_is_named`.
+// ## Invariants
+
+// A visit that's moved to another recorder could leave a clash in either one's log. Each log is
+// read just once, since a move changes every visit of a stay.
+fn are_in_one_place(before: State, after: State) -> Bool {
+  var cleared = Set<Text>()
+  after.visits.all_changes(before.visits, (_, old_visit, new_visit) => {
+    has_no_clash(after, old_visit, edit cleared) and has_no_clash(after, new_visit, edit cleared)
+  })
+}
+
+// `cleared` has the recorders that are already known to have none.
+fn has_no_clash(db: State, visit: Visit?, edit cleared: Set<Text>) -> Bool {
+  recorder_id = visit?.report.recorder_id else return true
+  if cleared.has(recorder_id) { return true }
+  if logbook.clash(db, recorder_id) is not none { return false }
+  cleared.add(recorder_id)
+  true
+}
+
+fn name_only_the_setup(before: State, after: State) -> Bool {
+  after.visits.all_new_values(
+    before.visits,
+    visit => visit.report,
+    report => is_in_setup(after, report),
+  )
+}
+
+fn is_in_setup(db: State, report: Report) -> Bool {
+  db.recorders.has(report.recorder_id)
+    and (report.turbine_id is not some(turbine) or db.turbines.has(turbine))
+    and (report.battery_id is not some(battery) or db.supplies.get(battery)?.kind == :battery)
+    and (report.card_id is not some(card) or db.supplies.get(card)?.kind == :card)
+}
+
+// This is inline for the same reason as `leaves_names`.
+inline fn keeps_what_is_named(before: State, after: State) -> Bool {
+  State { turbines, recorders, supplies, visits, .. } = after
+  keeps_turbines = turbines.all_changes(before.turbines, (id, _, _) => {
+    turbines.has(id) or visits.count_by(it => it.turbine, id) == 0
+  })
+
+  keeps_recorders = recorders.all_changes(before.recorders, (id, _, _) => {
+    recorders.has(id) or visits.count_by(it => it.recorder, id) == 0
+  })
+
+  keeps_supplies = supplies.all_changes(before.supplies, (id, _, _) => {
+    supplies.has(id) or visits.count_by(it => it.supply, id) == 0
+  })
+
+  keeps_turbines and keeps_recorders and keeps_supplies
+}
+
+// This is inline for the same reason as `leaves_names`.
 inline fn keeps_found_recorders(before: State, after: State) -> Bool {
   State { recorders, findings, .. } = after
   are_known = findings.all_new_values(
@@ -250,4 +261,9 @@ inline fn keeps_found_recorders(before: State, after: State) -> Bool {
   })
 
   are_known and are_kept
+}
+
+// A start compares the saved zone with UTC, so any other is looked up then too.
+fn has_known_time_zone(before: State, after: State) -> Bool {
+  after.farm.time_zone == before.farm.time_zone or tzdata.load(after.farm.time_zone) is not none
 }
