@@ -10,6 +10,7 @@ import ./farm
 import ./history { PastStrike }
 import ./logbook
 import ./records { Finding, Loss, Reason, Strike }
+import ./shown_names
 import ./state { State }
 
 // allow(mass-assignment): a finding's author gives every field of its loss.
@@ -98,7 +99,7 @@ fn of_recorder(db: State, user: User, recorder_id: Str) -> List<ListedFinding> {
       id,
       recorder: name,
       turbine_id,
-      place: logbook.place_name(db, turbine_id),
+      place: shown_names.place(db, turbine_id),
       loss: finding.loss,
       author: account.name_of(db, finding.author_id),
       recorded_at: finding.recorded_at,

@@ -10,6 +10,7 @@ import ./coverage { Log }
 import ./farm
 import ./logbook
 import ./recorders { ListedRecorder }
+import ./shown_names
 import ./state { State }
 
 // `left` counts tonight. Both are 0 if none has been fitted.
@@ -82,7 +83,7 @@ fn status(db: State, listed: ListedRecorder, today: time.Date) -> Status {
     name: listed.recorder.name,
     notes: listed.recorder.notes,
     turbine_id,
-    place: logbook.place_name(db, turbine_id),
+    place: shown_names.place(db, turbine_id),
     battery: gauge(log, :battery, start),
     card: gauge(log, :card, start),
     has_dead_mic: log.has_dead_mic(start),

@@ -8,6 +8,7 @@ import ./access
 import ./account
 import ./logbook
 import ./records { Report, Strike, Visit }
+import ./shown_names
 import ./state { State }
 import ./whereabouts
 
@@ -129,18 +130,12 @@ fn wording(db: State, report: Report) -> Wording {
   Wording {
     day: report.day,
     time: report.time,
-    recorder: db.recorders.get(report.recorder_id)?.name
-      else logbook.removed_name(db, report.recorder_id, "A recorder"),
-    place: logbook.place_name(db, report.turbine_id),
+    recorder: shown_names.recorder(db, report.recorder_id),
+    place: shown_names.place(db, report.turbine_id),
     is_left_recording: whereabouts.left_at(report) is not none,
-    battery: supply_name(db, report.battery_id),
-    card: supply_name(db, report.card_id),
+    battery: shown_names.supply(db, report.battery_id),
+    card: shown_names.supply(db, report.card_id),
     mic_test: report.mic_test,
     notes: report.notes,
   }
-}
-
-fn supply_name(db: State, supply_id: Text?) -> Text {
-  id = supply_id else return ""
-  db.supplies.get(id)?.name else logbook.removed_name(db, id, "supply")
 }

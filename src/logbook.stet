@@ -144,14 +144,3 @@ pub fn early_ends(db: State, recorder_id: Str) -> List<EarlyEnd> {
 fn life_of(db: State, supply_id: Str) -> Size {
   db.supplies.get(supply_id)?.nights else panic("what a visit names isn't removed")
 }
-
-pub fn place_name(db: State, turbine_id: Text?) -> Text {
-  id = turbine_id else return "Base"
-  db.turbines.get(id)?.name else removed_name(db, id, "A turbine")
-}
-
-// Earlier releases didn't keep the names of what was removed, so those are only known by their
-// kind.
-pub fn removed_name(db: State, id: Str, kind: Str) -> Text {
-  "{db.removed.get(id) else kind} (removed)"
-}

@@ -7,6 +7,7 @@ import server/backend { Tx, User }
 import ./access
 import ./logbook
 import ./records { Correction, Report, Visit }
+import ./shown_names
 import ./state { State }
 import ./visits
 
@@ -29,7 +30,7 @@ export query to_move(user: User, db: State, id: Text) -> Stay {
   (first, last) = (stay[0].1.report, stay[stay.size - 1].1.report)
   Stay {
     recorder: access.recorder(db, first.recorder_id).name,
-    turbine: logbook.place_name(db, first.turbine_id),
+    turbine: shown_names.place(db, first.turbine_id),
     first_day: first.day,
     last_day: last.day,
     visits: revisions(stay),
