@@ -1,6 +1,7 @@
 // What the cards really held: recording a finding, striking it out, and listing them.
 import calls
 import fields
+import time
 import zone
 import server/backend { Tx, User }
 import ../share/daylight { time_of }
@@ -79,16 +80,22 @@ pub ListedFinding is fields.Fields
 
 export query on_recorder(user: User, db: State, id: Text) -> List<ListedFinding> {
   _ = access.recorder(db, id)
-  latest_first(of_recorder(db, user, id))
+  in_order(of_recorder(db, user, id))
 }
 
 export query at_turbine(user: User, db: State, id: Text) -> List<ListedFinding> {
   all = db.recorders.all().keys().flat_map(recorder_id => of_recorder(db, user, recorder_id))
-  latest_first(all.filter(finding => finding.turbine_id == id))
+  in_order(all.filter(finding => finding.turbine_id == id))
 }
 
-fn latest_first(findings: [ListedFinding]) -> List<ListedFinding> {
-  findings.sorted_by(finding => (finding.loss.first_night, finding.id[..])).reversed()
+fn in_order(findings: [ListedFinding]) -> List<ListedFinding> {
+  latest_first(findings, it => (it.loss.first_night, it.id[..]))
+}
+
+// The order of every list of findings: the latest first night comes first, and of two with the
+// same, the one that was recorded later. `night_and_id` gives those of an item.
+pub fn latest_first<T: Copy>(items: [T], night_and_id: fn(T) -> (time.Date, Str)) -> List<T> {
+  items.sorted_by(night_and_id).reversed()
 }
 
 fn of_recorder(db: State, user: User, recorder_id: Str) -> List<ListedFinding> {

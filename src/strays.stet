@@ -2,6 +2,7 @@
 // about a night on which that recorder stood at no turbine. The calendar warns of those.
 import time
 import server/backend { User }
+import ./findings { latest_first }
 import ./logbook
 import ./records { Finding }
 import ./state { State }
@@ -9,7 +10,6 @@ import ./state { State }
 // `id` is the finding's.
 pub data Stray { key id: Text, recorder_id: Text, recorder: Text, first_night: time.Date }
 
-// The latest first night comes first, as in a table of findings.
 export query all(_: User, db: State) -> List<Stray> {
   claim succeeds and every stray in result { is_true(db, stray) }
   claim succeeds
@@ -24,7 +24,7 @@ export query all(_: User, db: State) -> List<Stray> {
     found.append(of_recorder(db, id, recorder.name))
   }
 
-  found.sorted_by(stray => (stray.first_night, stray.id[..])).reversed()
+  latest_first(found, it => (it.first_night, it.id[..]))
 }
 
 fn of_recorder(db: State, recorder_id: Str, name: Str) -> List<Stray> {
