@@ -40,12 +40,19 @@ export query steps_left(user: User, db: State) -> List<SetupStep> {
 
 fn is_done(db: State, step: SetupStep) -> Bool {
   match step {
-    // It doesn't ask for those.
-    :farm => db.farm != Farm { dusk: db.farm.dusk, dawn: db.farm.dawn }
+    :farm => has_own_name_or_zone(db.farm)
     :seasons => db.seasons.size() > 0
     :turbines => db.turbines.size() > 0
     :recorders => db.recorders.size() > 0
     :batteries => db.supplies.all().any(row => row.value().kind == :battery)
     :cards => db.supplies.all().any(row => row.value().kind == :card)
   }
+}
+
+// Nothing records that a lead has been through this step, so it counts as done once the name or the
+// time zone isn't what a new wind farm has. Either will do, since UTC may be the right zone. The
+// step doesn't ask for dusk or dawn, so those don't count.
+fn has_own_name_or_zone(farm: Farm) -> Bool {
+  new = Farm {}
+  farm.name != new.name or farm.time_zone != new.time_zone
 }

@@ -86,9 +86,12 @@ test "the steps go once they're all done" with scenarios, test_tabs {
   play(() => {
     lead = set_up().lead
     expect lead.open_tab("/").count(css(".steps a")) == 1
-    later_dusk = lead.send(Server.farm.update(Edit.of(Farm {}, Farm { dusk: clock("21:00") })))
+    shorter_nights = Farm { dusk: clock("21:00"), dawn: clock("05:00") }
+    _ = lead.send(Server.farm.update(Edit.of(Farm {}, shorter_nights)))
     expect lead.open_tab("/").count(css(".steps a")) == 1
-    _ = lead.send(Server.farm.update(Edit.of(later_dusk, Farm { name: "Black Law" })))
+
+    done = each(Farm { name: "Black Law" }, Farm { time_zone: "Europe/London" })
+    _ = lead.send(Server.farm.update(Edit.of(shorter_nights, done)))
     expect lead.open_tab("/").count(css(".steps")) == 0
   })
 }
