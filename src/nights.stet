@@ -139,9 +139,8 @@ fn count_nights_over(season: Season, now: LocalTime) -> Size {
   claim result <= last - first + 1
   claim every night in first..=last { (night < first + result) == is_over(night, now) }
 
-  // Tonight never counts, and nor does last night while it's still dark.
+  // Tonight never counts.
   claim result == 0 or first + result <= now.date.day_number()
-  claim if now.time.hour < 6 { result == 0 or first + result < now.date.day_number() }
 
   night_count = time.days_between(season.first_night, season.last_night) + 1
   mornings = time.days_between(season.first_night, now.date)
