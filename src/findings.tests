@@ -1,7 +1,7 @@
 import calls { Edit, Seen }
 import tasks
 import test_tabs { css }
-import server/scenarios { TestClient, anonymous, kill, start }
+import server/scenarios { anonymous, kill, start }
 import ./answers { download_csv, refusal }
 import ./august {
   about_r1, august, august_at, collection, find, flooded, last_august, mishap, moved_to_t2, ran_out,

@@ -1,7 +1,7 @@
 // The calendar's warning of a finding whose recorder stands at no turbine on its first night.
 import calls { Edit, Seen }
-import test_tabs { BrowserTab, css }
-import server/scenarios { TestClient, kill, start, wait }
+import test_tabs { css }
+import server/scenarios { kill, start, wait }
 import ./answers { warnings }
 import ./august { august, august_at, collection, find, last_august, ran_out, setting_out }
 import ./corrections

@@ -142,6 +142,23 @@ test "a visit that's continued after its recorder was collected is refused until
   })
 }
 
+// README.md warns of this.
+test "a check at base that waits while its recorder is set out is saved as an earlier setting out" {
+  play(() => {
+    survey = two_out()
+    tab = survey.visit_form(survey.bo, "R3")
+    tab.click("Passed")
+    move_clock(29h)  // It's 14:00 on the 2nd.
+    _ = log_all(survey.ann, [survey.leaving("R3", "T3", "03-02")])
+    tab.reload()
+    tab.click("Continue here")
+    expect tab.value("Where") == survey.id("T3")
+    tab.click("Log visit")
+    [visit] = survey.ann.send(Server.history.all()).filter(it => it.surveyor == "Bo") else never
+    expect visit.work is :set_out and visit.said.day == date("03-01")
+  })
+}
+
 test "a collection whose reply was lost is the same visit when it's sent again" {
   play(() => {
     survey = two_out()
