@@ -1,78 +1,127 @@
 # Nights the Detector Listened
 
-A bat survey's equipment log. Surveyors log their visits to the recorders at a wind farm's turbines, and the app works out which nights each turbine was really covered, given flat batteries, full cards and failed microphones.
+This is a bat survey's equipment log. Surveyors leave sound recorders at a wind farm's turbines, and visit them to change their batteries and memory cards. A recorder that was out all season may still have missed nights, because its batteries went flat, its card filled or its microphone failed.
 
-- **The calendar** shows every turbine's covered, doubtful and lost nights, and whether it will get enough. Each turbine's own screen says why a night didn't count, and a season downloads as CSV.
-- **The recorders** are listed by which will stop soonest, with what to bring.
-- **The log** keeps every visit, correction and striking out, with who made it. If a recorder was logged at the wrong turbine, **Move this stay** on any of those visits puts them all right, so long as one person logged them.
-- **Findings** say what a card really held, when batteries ran out early, the card filled or the recorder was out of action. Anyone records one from the recorder's screen, and the setup shows how many of each type ran out early.
+The app works out which nights each turbine was really covered, and whether it will get as many as it needs. It also lists the recorders that will stop soonest, so that someone can visit them in time. The survey's lead sets it up, and the surveyors log their visits.
 
-A visit gets the wind farm's day and time at which it was begun, even if the form has lost its signal since it was opened. The page can't always know those, as when the phone has slept with no signal. It then fills in its best guess, and the surveyor has to confirm it, or give the day and time, before sending.
+## A first survey
 
-A recorder that's visited between dusk and dawn can't cover that night. One dusk and one dawn serve the whole year, and part of a night is never counted.
-
-A finding only takes nights away, so batteries that outlast their type's life earn nothing, and nor does a card.
-
-A finding never follows visits to another recorder. If a correction or a striking out leaves its recorder at no turbine on its first night, the calendar warns everyone until that's put right. There's no warning if its own recorder stood at any turbine that night, so check a recorder's findings when you correct its visits to another.
-
-Two people can't be given the same name, and nor can two turbines, recorders, seasons, batteries or cards. Case, spacing and invisible characters don't make a name different. Look-alike letters from different alphabets aren't caught, so a Latin "A" and a Cyrillic "А" still do.
-
-NOTES.md has the rules.
-
-## Starting it
+Start the server from this folder. It needs Stet, and Node 22.15 or later.
 
     ADMIN_EMAIL=you@example.com ADMIN_PASSWORD=a-long-password stet run --watch
 
-Open http://127.0.0.1:8081 and sign in with those. The first screen lists what to set up. Everyone else joins by invitation, and `stet run` prints the mail that it would send. It needs Node 22.15 or later, as the tests do.
+Open http://127.0.0.1:8081, and sign in with that address and password.
 
-    stet test --scripts    # runs the tests, and drives the built server
-    stet prove             # proves the claims
-    stet accept            # records the saved types, after they change
+**Set up the survey.** Press "Setup", and fill in each of its six tabs.
 
-The server is in src/. Start with coverage.stet, which judges a night, then records.stet and state.stet for what's saved, and access.stet for who may do what. The page starts in site/src/app.stet, and share/ has what both use.
+| Tab | Enter | Press |
+|-|-|-|
+| Wind farm | The name Black Law, and the time zone Europe/London | Save |
+| Seasons | The name August, the nights from 1 to 10 August 2026, and 6 nights needed | Add season |
+| Turbines | T1, T2 | Add turbines |
+| Recorders | R1 | Add recorders |
+| Batteries | The name Alkaline, which lasts 7 nights | Add battery |
+| Cards | The name 64 GB, which lasts 20 nights | Add card |
 
-## What's proved
+**Log two visits.** The first sets the recorder out, and the second collects it.
 
-The proofs begin with the saved rows and the wind farm's date and time, and end with what the server's queries return. They take Stet's store and libraries at their word, and say nothing of a call that panics.
+1. Press "Calendar", and then "Log a visit". Choose R1, set "Where" to T1, and give 1 August 2026 at 12:00. Tick "Passed" for the microphone test, choose fresh Alkaline batteries and a fresh 64 GB card, and press "Log visit".
+2. You're now on R1's screen. Press "Log a visit" again, and give 11 August 2026 at 12:00. Tick "Passed" and "I took it away", and press "Log visit".
 
-**Reading the log.** A recorder's nights are worked out from just its saved visits that aren't struck out, each once, with the lives that the setup gives their batteries and cards. The visits are taken in order of day and minute, and those in the same minute in order of id. All of its findings that aren't struck out apply, and no others.
+**Read the calendar.** Press "Calendar". T1 has "7 of 6" and the badge "Enough nights". T2 had no recorder, so it has "0 of 6" and "Falls short". Press "T1" to see why three of its ten nights didn't count:
 
-**The calendar** has every turbine, and every night of a saved season.
+    Aug 1 – Aug 7     7 nights covered: the next microphone test passed
+    Aug 8 – Aug 10    3 nights lost: the batteries were flat
 
-- A night at a turbine is covered exactly when a recorder stood there with life in its batteries and its card, its next microphone test passed, it hadn't been left with a failed microphone, and it wasn't disturbed or out of action.
-- A recorder's night is disturbed exactly when a visit to it that isn't struck out falls between that dusk and dawn, to the minute. The recorder doesn't cover such a night, and no later test can change that.
-- A recorder's night is lost exactly when its batteries were flat, its card was full, it was out of action, or it had been left with a failed microphone that didn't pass its next test. Any other night that it was out and didn't cover is doubtful. The reason that's picked for a night is always true of it.
-- A finding applies to just the nights that NOTES.md says. Its recorder loses each of those on which it was out, and its other nights don't change. If a night was lost already, a finding of "something else" doesn't change the reason.
-- A finding never makes a night better, for a recorder or for a turbine.
-- A turbine gets the best of its recorders' nights, and one recorder's night never counts at two turbines.
-- A night counts as covered, doubtful or lost just when it's over, which is from 09:00 the next morning. Every number in a turbine's tally is exact.
-- Each of the five badges is given exactly when NOTES.md says. A turbine "Falls short" exactly when its covered and untested nights, with every undisturbed night whose dusk hasn't passed, wouldn't make up the number.
+"Download CSV", on the calendar, gives the same as a spreadsheet. To bring in your surveyors, invite them under "People". Nobody can join without an invitation. While you're trying the app, `stet run` prints each invitation's link and sends no mail.
 
-**The list of recorders** has every recorder, where its last visit left it. Those that stop soonest come first, and those at base last.
+## Using it
 
-- If nobody visits, a recorder loses every night from the one on which it's listed as stopping. It didn't lose the night before that at the same turbine.
-- That date is right even after a change of time zone. But if the change puts a finding's last night on tonight or later, the recorder may start again after that night with no visit.
-- The batteries and the card are listed as spent just when they will be, and the recorder as out of action just when it is. A recorder that's listed as stopping always has a cause: one of those, or a dead microphone.
+### Reading the calendar
 
-**Findings that are left behind.** For every recorder in the setup, the calendar is sent each standing finding on whose first night that recorder stood at no turbine, with the recorder and the night. It's sent no other. That the page shows them, and in what order, is only tested.
+A night has the date of its evening, and counts from 09:00 the next morning. If several recorders stood at a turbine, the night gets the best of their results.
 
-**What ran out early.** A set of batteries or a card ran out early exactly when a finding says that it was spent before its type's life was up. It lasted the nights that it stood at a turbine before the earliest such finding's first night. That's proved for one set or one card. The setup's figures, which gather them by type, are only tested.
+- A night is **lost** if the batteries were flat, the card was full or the recorder was out of action. So is one after a microphone failed and was left on, unless it passed its next test.
+- Otherwise it's **doubtful** if the next microphone test failed or hasn't been made yet, if the microphone had been left on after failing, or if someone visited the recorder between dusk and dawn.
+- Otherwise it's **covered**: the batteries and the card had life left, and the next microphone test passed.
+- A night with no recorder is empty, and not lost.
 
-**Moving a stay.** A stay is one recorder's run of visits at one turbine. A move that succeeds puts every visit of the stay at the turbine that was asked for, which is another one in the setup. The store sees to it that a failed move saves nothing, which is only tested.
+A turbine's badge is the first of these that's true.
 
-- Each of those visits gains one correction, and only its turbine changes. No other visit changes, and nor does anything else in the survey.
-- Every night of every recorder keeps its result and its reason.
+| Badge | What it means |
+|-|-|
+| Enough nights | The covered nights make up the number. |
+| Needs a mic test | They would, with the nights that are awaiting a test. |
+| On course | They would, with those and the nights that its recorders should still get. |
+| Needs a visit | They would, with those and all the other nights whose dusk hasn't passed. |
+| Falls short | The turbine can no longer get its nights. |
 
-**For every change that the server can make:**
+### Logging a visit in the field
 
-- Nobody corrects someone else's visit or adds to its corrections, or logs one from another's account. Only its surveyor or a lead strikes one out.
-- No visit is erased, a correction keeps what was said before, and a visit that's struck out never changes. A history gains a correction only when the visit changes, and nothing in it is backdated.
-- Nobody records a finding from another's account or backdates one, and none is reworded or erased. Only its author or a lead strikes it out, once. Its recorder isn't removed.
+"Recorders" lists the recorders by which will stop soonest, and says what to bring. Open "Log a visit" before you lose your signal. The visit gets the wind farm's day and time at which you begin to fill it in. If the page can't be sure of those, it asks you to confirm them or give your own.
+
+A visit that you can't send stays on your device, and the form offers to continue it or discard it. **Check "Where" when you continue a visit.** Unless you gave a place, it shows where the recorder is now, and a colleague may have moved it. A check at base can otherwise be saved as an earlier setting out.
+
+### Putting things right
+
+"Visits" is the log, which keeps every visit, correction and striking out, with who made it. Open a visit of your own to correct it or strike it out. If a recorder was logged at the wrong turbine, "Move this stay" on any of those visits puts them all right.
+
+When you read a card, you may find that the batteries ran out early, the card filled or something else stopped the recorder. Press "Record a finding" on the recorder's screen, and those nights are lost. The setup shows the lead how many of each type of battery and card ran out early.
+
+## Limits
+
+**In the field**
+
+- A visit can't be begun with no signal unless its form is already open.
+- The page can't always know the wind farm's time, as when the phone has slept with no signal. It then fills in its best guess and asks. The server takes the page's word for whether it was sure.
+
+**The setup**
+
+- One server keeps one wind farm, and everyone who is signed in sees the whole survey.
+- The time zone stays UTC until a lead picks one, whatever the checklist shows. The checklist ticks that step as soon as the wind farm has a name.
+- One dusk and one dawn serve the whole year, and part of a night is never counted.
+- Changing dusk or adding a turbine affects past seasons. Past nights are worked out again with the new dusk, and a new turbine falls short in every season that's over.
+- Changing dawn, or how long a type of battery or card lasts, works out past nights again too. Add new stock that has a different life as a new type.
+- Look-alike letters from different alphabets aren't caught when names are compared, so a Latin "A" and a Cyrillic "А" make different names.
+
+**Corrections**
+
+- A stay can only be moved if one person logged all of its visits. Otherwise, strike them out from the first on, and log them again from the last back.
+- To replace a wrong collection, you log the right one and then strike the wrong one out. A replaced collection comes after a setting out in the same minute, so it takes the recorder away again. Give it an earlier minute.
+
+**Findings**
+
+- A finding only takes nights away, so batteries or a card that outlast their type's life earn nothing.
+- A finding whose first night is the day of a fitting is about the fresh batteries or card, and not the ones that they replaced.
+- A finding never follows visits to another recorder. The calendar warns of it only if its own recorder is left at no turbine on its first night. So check a recorder's findings when you correct its visits to another.
+
+**Running it**
+
+- Nobody can be invited, or reset a password, unless the server can send mail.
+- Stet's pages are experimental.
+
+## What's proved, and what's only tested
+
+### Proved
+
+The proofs begin with the saved visits, findings and setup, and the wind farm's date and time. They end with what the server sends to the page. They take Stet's store and libraries at their word, and say nothing of a call that panics.
+
+**The calendar follows the rules above.** It has every turbine and every night of the season. Each night gets the right result and a reason that's true of it, and each turbine gets exact totals and the right badge. One recorder's night never counts at two turbines. All of this comes from just the visits and findings that aren't struck out, with the visits taken in order of day and minute.
+
+**A finding takes away just the nights that it's about,** as NOTES.md gives them. It never makes a night better. The calendar is sent every standing finding whose recorder stood at no turbine on its first night, and no other. For any one set of batteries or card, whether it ran out early and how long it lasted are worked out correctly.
+
+**The list of recorders agrees with the calendar.** It has every recorder, where its last visit left it, with those that stop soonest first. If nobody visits, a recorder loses every night from the one that's listed, and it didn't lose the night before at the same turbine. Its batteries and card are listed as spent just when they will be. The exception is a change of time zone that puts a finding's last night on tonight or later, after which the recorder may start again with no visit.
+
+**A move changes only the turbine.** A move that succeeds takes every visit of the stay to the turbine that was asked for, and gives each one correction. Nothing else in the survey changes, and each recorder's nights keep their results and reasons.
+
+**No change that the server makes can rewrite the log.**
+
+- Nobody logs a visit or records a finding from another's account, and nobody corrects someone else's visit. Only its author or a lead strikes either out, and it then never changes again.
+- No visit or finding is erased or has its history backdated. A correction keeps what the visit said before, and a finding is never reworded.
 - Only a lead changes the setup or anyone's name, and a card never becomes a battery or the other way round.
-- A visit can only be given a turbine, recorder, battery or card that's in the setup, and none of those is removed while a visit is found to name it. Finding those visits is proved for a recorder, and only tested for a turbine, a battery or a card.
-- A turbine, recorder, battery or card that's removed leaves its name, which is kept for good. That a visit's history shows it is only tested.
+- A visit can only be given things that are in the setup. A recorder that a visit or a finding names isn't removed. Nor is a turbine, battery or card that a visit is found to name, though finding those visits is only tested. Any of those four that's removed leaves its name for good.
 
-## What's checked on every call
+### Checked on every call
 
 The code tests these itself, and refuses the call. It's proved that no change gets past the test.
 
@@ -81,37 +130,36 @@ The code tests these itself, and refuses the call. It's proved that no change ge
 - A new finding's dates are before today, and its recorder stood at a turbine on its first night.
 - The time zone exists.
 
-Every change is also checked for giving someone a name that another account has, unless they're an admin who's added at start-up, and for giving anything in the setup a name that's taken. Those two rules have no proof.
+Every change is also checked for giving a person, or anything in the setup, a name that's taken. That has no proof. A new release tests the saved rows too, for a recorder in two places, a visit or a finding that names what isn't in the setup, and an unknown time zone.
 
-A new release also tests the saved rows: that no recorder is in two places, that they name only what's in the setup, and that the time zone exists. The other rules are only about changes.
+### Only tested
 
-## What's only tested
+- Everything that the page shows or sends is only tested, including the CSV and how the visit form picks its place and time. The page's one proof is of the table that picks a night's color.
+- Tests show that nobody joins uninvited, that visitors see nothing and that surveyors don't see email addresses. They also cover who may invite, disable or give roles, and which names count as the same.
+- Tests show that a visit, a move or a finding is saved once through lost replies and crashes, and a visit or a move through races. They show that a move which fails saves nothing, and that one is refused if its stay has changed.
+- A test draws whole surveys, and compares the running server with a plain model. It covers the wind farm's date and time, that sound entries are accepted and saved as they were sent, and the order of visits and findings. It also covers the recorders' gauges, the setup's figures for what ran out early, and which reason is given when two recorders both miss a night.
+- Which season is shown is only tested, and so are the names that are shown for turbines and recorders.
+- The largest survey that's tested has 60 turbines, 5,000 visits, 5,000 findings and a stay of 3,000 visits, on the server alone.
 
-src/logbook.tests draws visits out of order and in the same minute, with corrections, moves, findings, strikings out, new time zones and restarts. It compares the running server with a plain model, which covers the first four of these.
+## Working on it
 
-- The wind farm's date and time, from its time zone, and that ids go up as visits are logged.
-- That a sound visit, correction, move, finding or striking out is accepted, and that a visit, correction or finding is saved as it was sent.
-- Which findings a turbine lists and in what order, the date since which a recorder is out of action, and the setup's figures for what ran out early.
-- A recorder's gauges and last visit, the names of turbines and recorders, the order of the visit log, and which reason is given when two recorders at a turbine both lost a night or both leave it in doubt.
-- Which season is shown, and which names count as the same.
-- What's shown of a stay, and that its move is refused if it has changed since.
-- That a visit or a move is saved once through lost replies, races and crashes, and a finding through lost replies and crashes.
-- That nobody joins uninvited, that visitors see nothing, that surveyors don't see email addresses, and who may invite, disable or give roles. No table is private, since the whole team reads the whole survey.
-- That the form sends the place that a surveyor gave, or else where the recorder is, that it warns of a time in the dark, and that an unsent visit keeps its day and time.
-- That a visit gets the time at which it was begun, or else isn't saved until that's confirmed or given. The server takes the page's word for whether it was sure.
-- All that the page shows, and the CSV. Its one proof is of the table that picks a night's color, and not that the right night is looked up in it.
-- A wind farm with 60 turbines, 5,000 visits and 5,000 findings, and the move of a stay of 3,000 visits, on the server alone.
+    stet test --scripts    # runs the tests, and drives the built server
+    stet prove             # proves the claims
+    stet accept            # records the saved types, after they change
 
-## Stet's parts
+NOTES.md has the rules that must always hold, and the finer ones that aren't given here. AGENTS.md says where a change and its tests belong.
+
+The server is in src/. Start with coverage.stet, which judges a night, then records.stet and state.stet for what's saved, and access.stet for who may do what. The page starts in site/src/app.stet, and share/ has what both use.
+
+### Stet's parts
 
 The page uses the starter's look, data_table, dialog, drafts, menus, tabs, toasts, tooltips, avatar and icons. The calendars are drawn by hand, since they're charts, with nothing to sort or filter. The setup's short lists use the look's `list`, as they have no columns. A visit's choices, and a move's, are the browser's own selects and not comboboxes, since they're short, and need no typing on a phone in the field. A finding's form doesn't use drafts, since it's short and is filled in at a desk.
 
 ## Putting it online
-Stet's pages are experimental.
 
 For a hosting service, run `stet release --verify --target x86_64-linux-gnu` and then `stet deploy docker`, which adds a Dockerfile and out/backup. Ship everything in out/, and give it these settings. `stet doc DEPLOY BACKUPS` has the rest.
 - HOST=0.0.0.0 serves other machines, and PORT is 8080 by default. HOSTS lists the names that people call it by, separated by commas, such as notes.example.com or a router's nas.lan or nas.fritz.box. The server refuses any other, apart from an address or a local name such as localhost.
 - STET_BEHIND_PROXY=https says that a proxy in front of it handles TLS. With no proxy, as on a local network, set it to `none`. Passwords and cookies then travel unencrypted.
 - DATA is the folder that it saves in, which has to be on a disk that lasts. After the first start, set DATA_THERE=1, so that it won't start empty if that disk is missing. Back it up with `out/backup --from FOLDER --to NEW_FOLDER`, and never with cp.
 - ADMIN_EMAIL and ADMIN_PASSWORD add an admin. Use an address that's yours, since its mail can reset the password. If no admin can sign in, a new address adds another. Any admin can demote or disable the others.
-- SMTP is the mail relay's HOST:PORT, and SMTP_LOGIN is user:password@HOST if it needs a login. MAIL_FROM is the sender's address, and SITE_URL is where a mail's links lead. Without them nobody can be invited.
+- SMTP is the mail relay's HOST:PORT, and SMTP_LOGIN is user:password@HOST if it needs a login. MAIL_FROM is the sender's address, and SITE_URL is where a mail's links lead.
