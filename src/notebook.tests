@@ -1,5 +1,6 @@
-// A plain model of the whole survey, written from NOTES.md. It keeps the visits and findings as
-// they were logged, and lives through them a day at a time. It calls none of the server's code.
+// A plain model of the whole survey, written from README.md and NOTES.md. It keeps the visits and
+// findings as they were logged, and lives through them a day at a time. It calls none of the
+// server's code.
 import time
 import ../share/cause { Cause }
 import ../share/mic_test { MicTest }
